@@ -1,0 +1,3 @@
+# Spelling Table Auditor
+
+Audits the spelling tables in a Python script, without running it.

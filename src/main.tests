@@ -1,0 +1,24 @@
+// These tests run the real main on a simulated machine.
+import server/scenarios { CommandResult, run_command }
+
+fn with_script(source: Str, scene: fn()) {
+  scenarios.run(main, autostart: false, files: [("census.py", source)], scene)
+}
+
+fn refusal(message: Str) -> CommandResult {
+  CommandResult { exit_code: 2, stderr: "spelling-audit: {message}\n" }
+}
+
+test "a table with nothing wrong" with scenarios {
+  with_script(`T = {"ag lab": "Farm Hand"}`, () => {
+    expect run_command("census.py") == CommandResult { stdout: "T: 1 key\n" }
+  })
+}
+
+test "a script that's missing or isn't Python" with scenarios {
+  with_script("\nT = \{", () => {
+    expect run_command("x.py") == refusal(`"x.py": no such file or folder`)
+    expect run_command("census.py")
+      == refusal("the script isn't valid Python: line 2: '\{' was never closed")
+  })
+}

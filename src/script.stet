@@ -1,0 +1,19 @@
+// Reads a Python script, without running it, into the steps that build its dictionaries.
+// script.py answers the port.
+import ./dictionary { Entry }
+
+pub type Action = put(Entry)
+
+// Dictionaries are numbered from 0, since many have no name and some have several.
+pub data Step { dictionary: Size, action: Action }
+
+// The names that a dictionary has when the script ends.
+pub data Binding { names: Names, dictionary: Size }
+pub type Names = List<Text> where it.size > 0
+
+pub data Script { dictionary_count: Size, steps: List<Step>, bindings: List<Binding> }
+pub data NotPython { message: Text }
+
+pub port PythonReader {
+  read(source: [u8]) readonly -> Script fails NotPython
+}
