@@ -5,6 +5,7 @@ import cli
 import io
 import system
 import ./replay
+import ./report { Report }
 
 // Audits the spelling tables in a Python script, without running it.
 data Options { script: cli.File }
@@ -19,11 +20,12 @@ fn run(options: Options) -> u8 {
     fail Failure { message: "the script isn't valid Python: {e.message}" }
   }
 
-  for found in tables {
-    Console.print("{found.name()}: {found.dictionary.histories.size.with_noun("key")}")
+  reports = tables.map(original => Report(original))
+  io.write_stdout(reports.map(report => report.text()).join("\n")) catch e {
+    fail Failure { message: "the report is incomplete: {e}" }
   }
 
-  0
+  if reports.any(report => report.has_findings()) { 1 } else { 0 }
 }
 
 fn main() -> u8 {

@@ -11,7 +11,7 @@ fn refusal(message: Str) -> CommandResult {
 
 test "a table with nothing wrong" with scenarios {
   with_script(`T = {"ag lab": "Farm Hand"}`, () => {
-    expect run_command("census.py") == CommandResult { stdout: "T: 1 key\n" }
+    expect run_command("census.py") == CommandResult { stdout: "T: 1 key, no problems\n" }
   })
 }
 
@@ -20,5 +20,13 @@ test "a script that's missing or isn't Python" with scenarios {
     expect run_command("x.py") == refusal(`"x.py": no such file or folder`)
     expect run_command("census.py")
       == refusal("the script isn't valid Python: line 2: '\{' was never closed")
+  })
+}
+
+test "a finding makes the exit code 1" with scenarios {
+  with_script(`T = {"a": "1", "a": "2"}`, () => {
+    outcome = run_command("census.py")
+    expect outcome.exit_code == 1
+    expect outcome.stdout.contains(`"a": "2" (line 1) overrides "1" (line 1)`)
   })
 }

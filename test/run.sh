@@ -7,5 +7,5 @@ cat > census.py <<'END'
 open("ran", "w")
 T = {"ag lab": "Farm Hand"}
 END
-test "$("$PROGRAM" census.py)" = "T: 1 key"
+test "$("$PROGRAM" census.py)" = "T: 1 key, no problems"
 test ! -e ran

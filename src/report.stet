@@ -1,0 +1,40 @@
+// Puts what was found in one table into words.
+import ./literal { quoted }
+import ./overrides { Override }
+import ./replay { Table }
+
+// Each item is one thing for a volunteer to look at.
+data Section { title: Text, items: List<Text> }
+
+pub type Report { heading: Text, findings: List<Section> }
+
+pub fn Report.new(original: Table) -> Report {
+  overridden = overrides.find(original.dictionary)
+  Report {
+    heading: "{original.names.join(" = ")}: {original.dictionary.histories.size.with_noun("key")}",
+    findings: [Section { title: "Overridden entries", items: overridden.map(describe_override) }],
+  }
+}
+
+pub fn Report.has_findings(self) -> Bool { @findings.any(section => not section.items.is_empty()) }
+
+pub fn Report.text(self) -> Text {
+  var text = if @has_findings() { "{@heading}\n" } else { "{@heading}, no problems\n" }
+  for section in @findings {
+    if section.items.is_empty() { continue }
+    text.add("\n{section.title} ({section.items.size.with_commas()})\n")
+    for item in section.items { text.add("  {item}\n") }
+  }
+
+  text
+}
+
+fn describe_override(override: Override) -> Text {
+  Override { loser, winner } = override
+  won = "{quoted(winner.key)}: {quoted(winner.value)} (line {winner.line})"
+  if loser.value == winner.value {
+    "{won} repeats line {loser.line}"
+  } else {
+    "{won} overrides {quoted(loser.value)} (line {loser.line})"
+  }
+}
