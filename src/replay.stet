@@ -11,9 +11,13 @@ pub fn read_tables(source: [u8]) -> List<Table> {
   script = PythonReader.read(source)
   var dictionaries = List.filled(script.dictionary_count, Dictionary())
   for step in script.steps {
-    edit dictionary = dictionaries[step.dictionary]
+    target = step.dictionary
     match step.action {
-      :put(entry) => dictionary.put(entry)
+      :put(entry) => dictionaries[target].put(entry)
+      :put_if_absent(entry) => dictionaries[target].put_if_absent(entry)
+      :merge(other) => if other != target {
+        dictionaries.edit_two(target, other, (into, from) => into.merge(from))
+      }
     }
   }
 

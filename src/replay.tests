@@ -29,3 +29,43 @@ test "a script that Python would refuse is refused" {
   expect read_tables(source) fails NotPython { .. }
   expect read_tables([0xff]) fails NotPython { .. }
 }
+
+test "each way of merging lets the later table win" {
+  merge = each(
+    "T = \{**A, **B}",
+    "T = A | B",
+    "T = dict(A, **B)",
+    "T: dict[str, str] = dict(A); T |= B",
+    "T = A.copy(); T.update(B)",
+  )
+  expect replayed("A = dict(a='1', b='2')\nB = dict(a='3')\n{merge}")
+    == "A: a=1 b=2\nB: a=3\nT: a=3<1 b=2"
+}
+
+test "each way of updating one key overrides it" {
+  update = each(
+    "T['a'] = '2'",
+    "T.update(a='2')",
+    "T.update([('a', '2')])",
+    "T |= dict.fromkeys(['a'], '2')",
+    "KEY = 'a'; VALUE = '2'; T[KEY] = VALUE",
+  )
+  expect replayed("T = dict(a='1')\n{update}") == "T: a=2<1"
+}
+
+test "setdefault lets the earlier entry win" {
+  expect replayed("T = dict(a='1'); T.setdefault('a', '2'); T.setdefault('b', '3')")
+    == "T: a=1<2 b=3"
+}
+
+test "an alias shares later updates, and a copy doesn't" {
+  expect replayed("A = dict(a='1'); B = A; C = A.copy(); B['a'] = '2'") == "A=B: a=2<1\nC: a=1"
+}
+
+test "an entry that's merged in twice doesn't override itself" {
+  expect replayed("A = dict(a='1'); T = A | A; T |= T") == "A: a=1\nT: a=1"
+}
+
+test "update's arguments are worked out before it changes anything" {
+  expect replayed("T = dict(a='1'); T.update(dict(a='2'), **T)") == "T: a=1<2"
+}

@@ -32,6 +32,7 @@ class Reader:
         self.dictionary_count = 0
         self.entry_count = 0
         self.dictionaries = {}  # The number of the dictionary that each name has now.
+        self.constants = {}  # The string that each name has now.
 
     def script(self):
         names = {}
@@ -42,33 +43,130 @@ class Reader:
 
     def read_statement(self, statement):
         match statement:
-            case ast.Assign([ast.Name(name)], ast.Dict() as value):
-                self.dictionaries[name] = self.read_literal(value)
+            case ast.Assign(targets, value):
+                self.read_assignment(targets, value)
+            case ast.AnnAssign(target, _, value) if value:
+                self.read_assignment([target], value)
+            case ast.AugAssign(ast.Name(name), ast.BitOr(), value) if name in self.dictionaries:
+                self.merge(self.dictionaries[name], value)
+            case ast.Expr(ast.Call(ast.Attribute(ast.Name(name), method)) as call) if name in self.dictionaries:
+                self.read_method_call(self.dictionaries[name], method, call)
 
-    def read_literal(self, node):
+    def read_assignment(self, targets, value):
+        text = self.text(value)
+        dictionary = self.evaluate(value) if self.is_dictionary(value) else None
+        for target in targets:
+            match target:
+                case ast.Name(name):
+                    self.bind(name, dictionary, text)
+                case ast.Subscript(ast.Name(name), key) if name in self.dictionaries:
+                    self.put(self.dictionaries[name], key, self.text(key), text)
+
+    def bind(self, name, dictionary, text):
+        self.constants[name] = text
+        if dictionary is None:
+            self.dictionaries.pop(name, None)
+        else:
+            self.dictionaries[name] = dictionary
+
+    def read_method_call(self, dictionary, method, call):
+        match method, call.args, call.keywords:
+            case "update", _, _:
+                self.add_step(dictionary, Action.merge(self.evaluate_arguments(call)))
+            case "setdefault", [key, value], []:
+                self.put(dictionary, key, self.text(key), self.text(value), Action.put_if_absent)
+
+    def is_dictionary(self, node):
+        match node:
+            case ast.Dict():
+                return True
+            case ast.Name(name) | ast.Call(ast.Attribute(ast.Name(name), "copy"), [], []):
+                return name in self.dictionaries
+            case ast.BinOp(op=ast.BitOr()):
+                return any(map(self.is_dictionary, union_operands(node)))
+            case ast.Call(ast.Name("dict")) | ast.Call(ast.Attribute(ast.Name("dict"), "fromkeys")):
+                return True
+        return False
+
+    def evaluate(self, node):
+        """Adds the steps for an expression that is_dictionary, and returns the dictionary's number."""
+        match node:
+            case ast.Name(name):
+                return self.dictionaries[name]
+            case ast.Call(ast.Name("dict")):
+                return self.evaluate_arguments(node)
+
         dictionary = self.new_dictionary()
-        for key, value in zip(node.keys, node.values):
-            self.put(dictionary, key, self.text(key), self.text(value))
+        match node:
+            case ast.Dict(keys, values):
+                for key, value in zip(keys, values):
+                    if key is None:
+                        self.merge(dictionary, value)
+                    else:
+                        self.put(dictionary, key, self.text(key), self.text(value))
+            case ast.BinOp():
+                for operand in union_operands(node):
+                    self.merge(dictionary, operand)
+            case ast.Call(ast.Attribute(original, "copy")):
+                self.merge(dictionary, original)
+            case ast.Call(args=[ast.List(keys) | ast.Tuple(keys) | ast.Set(keys), value], keywords=[]):
+                for key in keys:
+                    self.put(dictionary, key, self.text(key), self.text(value))
         return dictionary
+
+    def evaluate_arguments(self, call):
+        """Returns the dictionary that the arguments of dict(...) or update(...) describe."""
+        dictionary = self.new_dictionary()
+        for argument in call.args:
+            self.merge(dictionary, argument)
+        for keyword in call.keywords:
+            if keyword.arg is None:
+                self.merge(dictionary, keyword.value)
+            else:
+                self.put(dictionary, keyword, keyword.arg, self.text(keyword.value))
+        return dictionary
+
+    def merge(self, dictionary, node):
+        if self.is_dictionary(node):
+            self.add_step(dictionary, Action.merge(self.evaluate(node)))
+        elif is_list_of_pairs(node):
+            for key, value in (pair.elts for pair in node.elts):
+                self.put(dictionary, key, self.text(key), self.text(value))
 
     def text(self, node):
         """Returns the string that an expression stands for, or None if that isn't known."""
         match node:
             case ast.Constant(str(text)) if is_unicode(text):
                 return text
+            case ast.Name(name):
+                return self.constants.get(name)
 
     def new_dictionary(self):
         self.dictionary_count += 1
         return self.dictionary_count - 1
 
-    def put(self, dictionary, node, key, value):
+    def put(self, dictionary, node, key, value, action=Action.put):
         if key is None or value is None:
             return
         self.entry_count += 1
-        self.add_step(dictionary, Action.put(Entry(self.entry_count, key, value, node.lineno)))
+        self.add_step(dictionary, action(Entry(self.entry_count, key, value, node.lineno)))
 
     def add_step(self, dictionary, action):
         self.steps.append(Step(dictionary, action))
+
+
+def union_operands(node):
+    """Returns [a, b, c] for a | b | c."""
+    operands = []
+    while isinstance(node, ast.BinOp) and isinstance(node.op, ast.BitOr):
+        operands.append(node.right)
+        node = node.left
+    return [node, *reversed(operands)]
+
+
+def is_list_of_pairs(node):
+    sequence = ast.List | ast.Tuple
+    return isinstance(node, sequence) and all(isinstance(item, sequence) and len(item.elts) == 2 for item in node.elts)
 
 
 def is_unicode(text):

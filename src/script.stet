@@ -2,7 +2,7 @@
 // script.py answers the port.
 import ./dictionary { Entry }
 
-pub type Action = put(Entry)
+pub type Action = put(Entry) | put_if_absent(Entry) | merge(source: Size)
 
 // Dictionaries are numbered from 0, since many have no name and some have several.
 pub data Step { dictionary: Size, action: Action }
