@@ -3,14 +3,21 @@
 // One `key: value` as the script wrote it. The number tells equal entries on one line apart.
 pub data Entry { number: Int, key: Text, value: Text, line: Int }
 
-// Every entry that a key has had, in the order that they arrived, and the one that answers now.
-pub data History { entries: Set<Entry>, winner: Entry }
+// What has become of a key: one entry answers for it, or it was removed on some line.
+pub type Fate = won(Entry) | removed(line: Int)
+
+// Every entry that a key has had.
+pub data History { entries: Set<Entry>, fate: Fate }
+
+pub fn History.winner(self) -> Entry? {
+  if @fate is :won(entry) { entry } else { none }
+}
 
 pub fn History.losers(self) -> List<Entry> {
-  claim every entry in @entries { entry == @winner or result.has(entry) }
-  claim every entry in result { entry != @winner and @entries.has(entry) }
+  claim every entry in @entries { @fate == :won(entry) or result.has(entry) }
+  claim every entry in result { @fate != :won(entry) and @entries.has(entry) }
 
-  @entries.keys().filter(entry => entry != @winner)
+  @entries.keys().filter(entry => @fate != :won(entry))
 }
 
 pub type Dictionary { pub readonly histories: Map<Text, History> }
@@ -18,7 +25,15 @@ pub type Dictionary { pub readonly histories: Map<Text, History> }
 pub fn Dictionary.new() -> Dictionary { Dictionary { histories: Map() } }
 
 // What `table.get(key)` gives in Python.
-pub spec fn Dictionary.answer(self, key: Text) -> Text? { @histories.get(key)?.winner.value }
+pub spec fn Dictionary.answer(self, key: Text) -> Text? {
+  if @histories.get(key) is some(history) and history.fate is :won(entry) {
+    entry.value
+  } else {
+    none
+  }
+}
+
+pub fn Dictionary.size(self) -> Int { @histories.count((_, history) => history.fate is :won(_)) }
 
 pub spec fn Dictionary.remembers(self, key: Text, entry: Entry) -> Bool {
   @histories.get(key) is some(history) and history.entries.has(entry)
@@ -38,9 +53,9 @@ pub fn Dictionary.put(edit self, entry: Entry) {
 
   claim @remembers(entry.key, entry), @remembers_all_of(old self)
 
-  edit history = @histories.get_or_insert(entry.key, History { entries: Set(), winner: entry })
+  edit history = @histories.get_or_insert(entry.key, History { entries: Set(), fate: :won(entry) })
   history.entries.add(entry)
-  history.winner = entry
+  history.fate = :won(entry)
 }
 
 // `table.setdefault(key, value)`, in which the earlier entry wins.
@@ -52,8 +67,9 @@ pub fn Dictionary.put_if_absent(edit self, entry: Entry) {
 
   claim @remembers(entry.key, entry), @remembers_all_of(old self)
 
-  edit history = @histories.get_or_insert(entry.key, History { entries: Set(), winner: entry })
+  edit history = @histories.get_or_insert(entry.key, History { entries: Set(), fate: :won(entry) })
   history.entries.add(entry)
+  if history.fate is :removed(_) { history.fate = :won(entry) }
 }
 
 // `table.update(other)`
@@ -66,12 +82,52 @@ pub fn Dictionary.merge(edit self, other: Dictionary) {
 
   for key, theirs in other.histories {
     invariant @remembers_all_of(old self)
+    invariant every each: Text {
+      @answer(each)
+        == if _rest.has(each) {
+          (old self).answer(each)
+        } else {
+          other.answer(each) else (old self).answer(each)
+        }
+    }
+
     invariant every done: Text, entry: Entry {
       if other.remembers(done, entry) and not _rest.has(done) { @remembers(done, entry) }
     }
 
     edit history = @histories.get_or_insert(key, theirs)
     history.entries.add_all(theirs.entries)
-    history.winner = theirs.winner
+    if theirs.fate is :won(_) { history.fate = theirs.fate }
   }
+}
+
+// `del table[key]`
+pub fn Dictionary.remove(edit self, key: Text, line: Int) {
+  claim every other: Text {
+    @answer(other) == if other == key { none } else { (old self).answer(other) }
+  }
+
+  claim @remembers_all_of(old self)
+
+  edit history = @histories.get(key) else return
+  if history.fate is :won(_) { history.fate = :removed(line) }
+}
+
+// `table.clear()`
+pub fn Dictionary.clear(edit self, line: Int) {
+  claim every key: Text { @answer(key) is none }
+  claim @remembers_all_of(old self)
+
+  for _, edit history in @histories {
+    if history.fate is :won(_) { history.fate = :removed(line) }
+  }
+}
+
+// This dictionary has taken an earlier one's only name, which overrides all of that one's entries.
+pub fn Dictionary.supersede(edit self, take earlier: Dictionary, line: Int) {
+  claim every key: Text { @answer(key) == (old self).answer(key) }
+  claim @remembers_all_of(old earlier), @remembers_all_of(old self)
+
+  earlier.clear(line)
+  @merge(earlier)
 }

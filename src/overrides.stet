@@ -1,21 +1,22 @@
 // The entries that the script wrote, and that don't answer for their key.
-import ./dictionary { Dictionary, Entry }
+import ./dictionary { Dictionary, Entry, Fate }
 
-pub data Override { loser: Entry, winner: Entry }
+// An entry that lost, and what became of its key.
+pub data Override { loser: Entry, fate: Fate }
 
-// Returns them sorted by key.
+// Returns them sorted by key, and then in the script's order.
 pub fn find(dictionary: Dictionary) -> List<Override> {
   // Every overridden entry is listed with the one that won.
   claim every _, history in dictionary.histories {
     every loser in history.entries {
-      loser == history.winner or result.has(Override { loser, winner: history.winner })
+      history.fate == :won(loser) or result.has(Override { loser, fate: history.fate })
     }
   }
 
   var overrides = List<Override>()
   for _, history in dictionary.histories {
-    for loser in history.losers() { overrides.push(Override { loser, winner: history.winner }) }
+    for loser in history.losers() { overrides.push(Override { loser, fate: history.fate }) }
   }
 
-  overrides.sorted_by(override => override.loser.key[..])
+  overrides.sorted_by(override => (override.loser.key[..], override.loser.number))
 }

@@ -18,6 +18,12 @@ pub fn read_tables(source: [u8]) -> List<Table> {
       :merge(other) => if other != target {
         dictionaries.edit_two(target, other, (into, from) => into.merge(from))
       }
+      :remove(key, line) => dictionaries[target].remove(key, line)
+      :clear(line) => dictionaries[target].clear(line)
+      :supersede(earlier, line) => {
+        superseded = replace(edit dictionaries[earlier], Dictionary())
+        dictionaries[target].supersede(superseded, line)
+      }
     }
   }
 

@@ -6,7 +6,7 @@ fn replayed(source: Str) -> Text {
     .map(found => {
       var line = "{found.names.join("=")}:"
       for key, history in found.dictionary.histories {
-        line.add(" {key}={history.winner.value}")
+        line.add(" {key}={history.winner()?.value else "gone"}")
         for loser in history.losers() { line.add("<{loser.value}") }
       }
 
@@ -68,4 +68,20 @@ test "an entry that's merged in twice doesn't override itself" {
 
 test "update's arguments are worked out before it changes anything" {
   expect replayed("T = dict(a='1'); T.update(dict(a='2'), **T)") == "T: a=1<2"
+}
+
+test "a removed entry is remembered" {
+  removal = each("del T['a']", "T.pop('a')", "T.pop('a', None); T.pop('z', None)")
+  expect replayed("T = dict(a='1', b='2')\n{removal}") == "T: a=gone<1 b=2"
+  expect replayed("T = dict(a='1'); T.clear(); T.setdefault('a', '2')") == "T: a=2<1"
+}
+
+test "a key that was removed from one table isn't removed from another by a merge" {
+  expect replayed("A = dict(a='1'); del A['a']; T = dict(a='2') | A; del A") == "T: a=2<1"
+}
+
+test "a second table with the same name overrides the whole of the first" {
+  expect replayed("T = dict(a='1', b='2'); T = dict(a='3')") == "T: a=3<1 b=gone<2"
+  expect replayed("T = dict(a='1'); T = T | dict(b='2'); T = T") == "T: a=1 b=2"
+  expect replayed("T = OLD = dict(a='1'); T = dict(a='2')") == "T: a=2\nOLD: a=1"
 }

@@ -1,4 +1,5 @@
 // Puts what was found in one table into words.
+import ./dictionary { Entry }
 import ./literal { quoted }
 import ./overrides { Override }
 import ./replay { Table }
@@ -11,7 +12,7 @@ pub type Report { heading: Text, findings: List<Section> }
 pub fn Report.new(original: Table) -> Report {
   overridden = overrides.find(original.dictionary)
   Report {
-    heading: "{original.names.join(" = ")}: {original.dictionary.histories.size.with_noun("key")}",
+    heading: "{original.names.join(" = ")}: {original.dictionary.size().with_noun("key")}",
     findings: [Section { title: "Overridden entries", items: overridden.map(describe_override) }],
   }
 }
@@ -29,12 +30,15 @@ pub fn Report.text(self) -> Text {
   text
 }
 
+fn describe(entry: Entry) -> Text {
+  "{quoted(entry.key)}: {quoted(entry.value)} (line {entry.line})"
+}
+
 fn describe_override(override: Override) -> Text {
-  Override { loser, winner } = override
-  won = "{quoted(winner.key)}: {quoted(winner.value)} (line {winner.line})"
-  if loser.value == winner.value {
-    "{won} repeats line {loser.line}"
-  } else {
-    "{won} overrides {quoted(loser.value)} (line {loser.line})"
+  loser = override.loser
+  match override.fate {
+    :won(winner) if winner.value == loser.value => "{describe(winner)} repeats line {loser.line}"
+    :won(winner) => "{describe(winner)} overrides {quoted(loser.value)} (line {loser.line})"
+    :removed(line) => "{describe(loser)} is removed by line {line}"
   }
 }

@@ -22,3 +22,8 @@ test "every overridden entry is shown beside the one that won" {
 
     """
 }
+
+test "an entry that nothing replaced is shown with the line that removed it" {
+  expect report_on("T = dict(a='1')\nT = dict(b='2')")
+    == "T: 1 key\n\nOverridden entries (1)\n  \"a\": \"1\" (line 1) is removed by line 2\n"
+}

@@ -51,6 +51,9 @@ class Reader:
                 self.merge(self.dictionaries[name], value)
             case ast.Expr(ast.Call(ast.Attribute(ast.Name(name), method)) as call) if name in self.dictionaries:
                 self.read_method_call(self.dictionaries[name], method, call)
+            case ast.Delete(targets):
+                for target in targets:
+                    self.read_deletion(target)
 
     def read_assignment(self, targets, value):
         text = self.text(value)
@@ -58,16 +61,26 @@ class Reader:
         for target in targets:
             match target:
                 case ast.Name(name):
-                    self.bind(name, dictionary, text)
+                    self.bind(name, target.lineno, dictionary, text)
                 case ast.Subscript(ast.Name(name), key) if name in self.dictionaries:
                     self.put(self.dictionaries[name], key, self.text(key), text)
 
-    def bind(self, name, dictionary, text):
+    def read_deletion(self, target):
+        match target:
+            case ast.Name(name):
+                self.bind(name, target.lineno)
+            case ast.Subscript(ast.Name(name), key) if name in self.dictionaries:
+                self.remove(self.dictionaries[name], key)
+
+    def bind(self, name, line, dictionary=None, text=None):
         self.constants[name] = text
         if dictionary is None:
             self.dictionaries.pop(name, None)
-        else:
-            self.dictionaries[name] = dictionary
+            return
+        earlier = self.dictionaries.get(name)
+        self.dictionaries[name] = dictionary
+        if earlier is not None and earlier not in self.dictionaries.values():
+            self.add_step(dictionary, Action.supersede(earlier, line))
 
     def read_method_call(self, dictionary, method, call):
         match method, call.args, call.keywords:
@@ -75,6 +88,10 @@ class Reader:
                 self.add_step(dictionary, Action.merge(self.evaluate_arguments(call)))
             case "setdefault", [key, value], []:
                 self.put(dictionary, key, self.text(key), self.text(value), Action.put_if_absent)
+            case "pop", [key] | [key, ast.Constant()], []:
+                self.remove(dictionary, key)
+            case "clear", [], []:
+                self.add_step(dictionary, Action.clear(call.lineno))
 
     def is_dictionary(self, node):
         match node:
@@ -150,6 +167,10 @@ class Reader:
             return
         self.entry_count += 1
         self.add_step(dictionary, action(Entry(self.entry_count, key, value, node.lineno)))
+
+    def remove(self, dictionary, node):
+        if (key := self.text(node)) is not None:
+            self.add_step(dictionary, Action.remove(key, node.lineno))
 
     def add_step(self, dictionary, action):
         self.steps.append(Step(dictionary, action))

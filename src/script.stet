@@ -2,7 +2,13 @@
 // script.py answers the port.
 import ./dictionary { Entry }
 
-pub type Action = put(Entry) | put_if_absent(Entry) | merge(source: Size)
+pub type Action =
+  | put(Entry)
+  | put_if_absent(Entry)
+  | merge(source: Size)
+  | remove(key: Text, line: Int)
+  | clear(line: Int)
+  | supersede(earlier: Size, line: Int)  // No later step mentions the earlier dictionary.
 
 // Dictionaries are numbered from 0, since many have no name and some have several.
 pub data Step { dictionary: Size, action: Action }
