@@ -1,1 +1,2 @@
-# List every package with its version, as pip freeze does, those that your own packages need included.
+# Only Python's standard library is used.
+# files: src/hazards.py

@@ -1,33 +1,45 @@
 // Replays a script's steps, to find what each of its tables holds when it ends.
 import ./dictionary { Dictionary }
-import ./script { Names, PythonReader }
+import ./script { Doubt, Names, PythonReader, Step }
 
 // A dictionary that has a name. Any further names are aliases, as after `B = A`.
-pub data Table { names: Names, dictionary: Dictionary }
+pub data Table { names: Names, dictionary: Dictionary, doubts: List<Doubt> }
 
 pub fn Table.name(self) -> Str { @names[0] }
 
+data Draft { dictionary: Dictionary = Dictionary(), doubts: Set<Doubt> = Set() }
+
+fn Draft.merge(edit self, other: Draft) {
+  @dictionary.merge(other.dictionary)
+  @doubts.add_all(other.doubts)
+}
+
+fn Draft.finish(self, names: Names) -> Table {
+  doubts = @doubts.keys().sorted_by(doubt => (doubt.line, Int(doubt.reason)))
+  Table { names, dictionary: @dictionary, doubts }
+}
+
+fn take_step(edit drafts: List<Draft>, step: Step) {
+  target = step.dictionary
+  match step.action {
+    :put(entry) => drafts[target].dictionary.put(entry)
+    :put_if_absent(entry) => drafts[target].dictionary.put_if_absent(entry)
+    :merge(source) => if source != target {
+      drafts.edit_two(target, source, (into, from) => into.merge(from))
+    }
+    :remove(key, line) => drafts[target].dictionary.remove(key, line)
+    :clear(line) => drafts[target].dictionary.clear(line)
+    :supersede(earlier, line) => {
+      superseded = replace(edit drafts[earlier], Draft {})
+      drafts[target].dictionary.supersede(superseded.dictionary, line)
+    }
+    :doubt(doubt) => drafts[target].doubts.add(doubt)
+  }
+}
+
 pub fn read_tables(source: [u8]) -> List<Table> {
   script = PythonReader.read(source)
-  var dictionaries = List.filled(script.dictionary_count, Dictionary())
-  for step in script.steps {
-    target = step.dictionary
-    match step.action {
-      :put(entry) => dictionaries[target].put(entry)
-      :put_if_absent(entry) => dictionaries[target].put_if_absent(entry)
-      :merge(other) => if other != target {
-        dictionaries.edit_two(target, other, (into, from) => into.merge(from))
-      }
-      :remove(key, line) => dictionaries[target].remove(key, line)
-      :clear(line) => dictionaries[target].clear(line)
-      :supersede(earlier, line) => {
-        superseded = replace(edit dictionaries[earlier], Dictionary())
-        dictionaries[target].supersede(superseded, line)
-      }
-    }
-  }
-
-  script.bindings.map(binding => {
-    Table { names: binding.names, dictionary: dictionaries[binding.dictionary] }
-  })
+  var drafts = List.filled(script.dictionary_count, Draft {})
+  for step in script.steps { take_step(edit drafts, step) }
+  script.bindings.map(binding => drafts[binding.dictionary].finish(binding.names))
 }

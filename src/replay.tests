@@ -1,18 +1,18 @@
 import ./script { NotPython }
 
 // Returns a line for each table, with each key's winner and then its losers, as in "T: a=2<1".
-fn replayed(source: Str) -> Text {
-  read_tables(source)
-    .map(found => {
-      var line = "{found.names.join("=")}:"
-      for key, history in found.dictionary.histories {
-        line.add(" {key}={history.winner()?.value else "gone"}")
-        for loser in history.losers() { line.add("<{loser.value}") }
-      }
+// Its doubts come last, with their lines.
+fn replayed(source: Str) -> Text { read_tables(source).map(summary).join("\n") }
 
-      line
-    })
-    .join("\n")
+fn summary(found: Table) -> Text {
+  var line = "{found.names.join("=")}:"
+  for key, history in found.dictionary.histories {
+    line.add(" {key}={history.winner()?.value else "gone"}")
+    for loser in history.losers() { line.add("<{loser.value}") }
+  }
+
+  for doubt in found.doubts { line.add(" {doubt.reason.name}@{doubt.line}") }
+  line
 }
 
 test "a repeated key replaces the earlier one, however it's quoted" {
@@ -84,4 +84,72 @@ test "a second table with the same name overrides the whole of the first" {
   expect replayed("T = dict(a='1', b='2'); T = dict(a='3')") == "T: a=3<1 b=gone<2"
   expect replayed("T = dict(a='1'); T = T | dict(b='2'); T = T") == "T: a=1 b=2"
   expect replayed("T = OLD = dict(a='1'); T = dict(a='2')") == "T: a=2\nOLD: a=1"
+}
+
+test "an entry that isn't plain text is a doubt" {
+  code = each("T['b'] = f()", "T[1] = 'x'", "T.update(b=None)", `T['\ud800'] = 'x'`, "del T[k]")
+  expect replayed("T = dict(a='1')\n{code}") == "T: a=1 not_text@2"
+}
+
+test "entries from an unknown source are a doubt, which a merge passes on" {
+  code =
+    each("A |= load()", "A.update(**rest)", "A.update(*rest)", "A |= dict.fromkeys(words, 'x')")
+  expect replayed("A = dict(a='1')\n{code}\nT = A.copy(); del A") == "T: a=1 unknown_source@2"
+}
+
+test "a change in code that isn't replayed is a doubt" {
+  code = each(
+    "for word in words: T[word] = 'x'",
+    "if strict: del T['a']",
+    "if strict: T |= more",
+    "x = T.pop('a')",
+    "T.popitem()",
+    "T = load()",
+    "T = 'text'",
+    "T, other = pair",
+    "from more import T",
+    "class T: pass",
+    "print(T := 1)",
+    "def reset(): global T; T = \{}",
+    "def f(T=T.clear()): pass",
+  )
+  expect replayed("T = dict(a='1')\n{code}") == "T: a=1 changed@2"
+}
+
+test "a function can change a table that's made after it" {
+  code = each("def add(): T['b'] = '2'", "add = lambda: T.clear()", "g = (T.pop(k) for k in 'a')")
+  expect replayed("{code}\nT = dict(a='1')") == "T: a=1 changed@1"
+}
+
+test "a table that other code gets hold of is exposed" {
+  code = each(
+    "column.map(T)",
+    "tables = [T]",
+    "def get(): return T",
+    "exec(code)",
+    "from more import *",
+    "len = steal; len(T)",
+  )
+  expect replayed("T = dict(a='1')\n{code}") == "T: a=1 exposed@2"
+}
+
+test "reading a table, or a local of the same name, casts no doubt" {
+  code = each(
+    "def fix(word): global T; return T[word] if word in T else T.get(word.lower())",
+    "for key in sorted(T): print(len(T), f'\{T}', \{**T}, T | more, *T)",
+    "def build(): T = \{}; T['b'] = '2'",
+    "def add(T): T['b'] = '2'",
+    "[T.clear() for T in others]",
+    "T: dict",
+  )
+  expect replayed("T = dict(a='1')\n{code}") == "T: a=1"
+}
+
+test "a name whose string may have changed isn't used" {
+  code = each("if old: V = '2'", "def f(): global V; V = '2'", "V += '2'", "from more import *")
+  expect replayed("V = '1'\n{code}\nT = dict(a=V)") == "T: not_text@3"
+}
+
+test "a script's own dict isn't taken for Python's" {
+  expect replayed("from mine import dict; T = dict(b='2')") == ""
 }

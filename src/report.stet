@@ -13,7 +13,13 @@ pub fn Report.new(original: Table) -> Report {
   overridden = overrides.find(original.dictionary)
   Report {
     heading: "{original.names.join(" = ")}: {original.dictionary.size().with_noun("key")}",
-    findings: [Section { title: "Overridden entries", items: overridden.map(describe_override) }],
+    findings: [
+      Section {
+        title: "Lines that put this report in doubt",
+        items: original.doubts.map(doubt => "line {doubt.line}: {doubt.reason.message}"),
+      },
+      Section { title: "Overridden entries", items: overridden.map(describe_override) },
+    ],
   }
 }
 

@@ -27,3 +27,13 @@ test "an entry that nothing replaced is shown with the line that removed it" {
   expect report_on("T = dict(a='1')\nT = dict(b='2')")
     == "T: 1 key\n\nOverridden entries (1)\n  \"a\": \"1\" (line 1) is removed by line 2\n"
 }
+
+test "a table that can't be fully replayed isn't reported as clean" {
+  expect report_on("T = dict(a='1')\nfor word in words: T[word] = '2'") == """
+    T: 1 key
+
+    Lines that put this report in doubt (1)
+      line 2: code that can't be replayed changes or replaces the table
+
+    """
+}

@@ -2,12 +2,15 @@
 import ast
 import warnings
 
-from stet import Action, Binding, Entry, NotPython, Script, Step
+import hazards
+from hazards import EVERY_NAME, Effect
+from stet import Action, Binding, Doubt, Entry, NotPython, Reason, Script, Step
 
 
 def read(source):
-    reader = Reader()
-    for statement in parse(source).body:
+    module = parse(source)
+    reader = Reader(module)
+    for statement in module.body:
         reader.read_statement(statement)
     return reader.script()
 
@@ -27,12 +30,19 @@ def parse(source):
 
 
 class Reader:
-    def __init__(self):
+    def __init__(self, module):
         self.steps = []
         self.dictionary_count = 0
         self.entry_count = 0
         self.dictionaries = {}  # The number of the dictionary that each name has now.
         self.constants = {}  # The string that each name has now.
+
+        every_hazard = hazards.find(module)
+        self.bound_names = {hazard.name for hazard in every_hazard if hazard.effect == Effect.REBINDS}
+        self.deferred_hazards = {}
+        for hazard in hazards.find(module, self.bound_names):
+            if hazard.is_deferred:
+                self.deferred_hazards.setdefault(hazard.name, []).append(hazard)
 
     def script(self):
         names = {}
@@ -44,9 +54,10 @@ class Reader:
     def read_statement(self, statement):
         match statement:
             case ast.Assign(targets, value):
-                self.read_assignment(targets, value)
-            case ast.AnnAssign(target, _, value) if value:
-                self.read_assignment([target], value)
+                self.read_assignment(statement, targets, value)
+            case ast.AnnAssign(target, _, value):
+                if value is not None:
+                    self.read_assignment(statement, [target], value)
             case ast.AugAssign(ast.Name(name), ast.BitOr(), value) if name in self.dictionaries:
                 self.merge(self.dictionaries[name], value)
             case ast.Expr(ast.Call(ast.Attribute(ast.Name(name), method)) as call) if name in self.dictionaries:
@@ -54,33 +65,34 @@ class Reader:
             case ast.Delete(targets):
                 for target in targets:
                     self.read_deletion(target)
+            case _:
+                self.skip(statement)
 
-    def read_assignment(self, targets, value):
-        text = self.text(value)
-        dictionary = self.evaluate(value) if self.is_dictionary(value) else None
-        for target in targets:
-            match target:
-                case ast.Name(name):
-                    self.bind(name, target.lineno, dictionary, text)
-                case ast.Subscript(ast.Name(name), key) if name in self.dictionaries:
-                    self.put(self.dictionaries[name], key, self.text(key), text)
+    def read_assignment(self, statement, targets, value):
+        only_names = all(isinstance(target, ast.Name) for target in targets)
+        if only_names and self.is_dictionary(value):
+            dictionary = self.evaluate(value)
+            for target in targets:
+                self.name_dictionary(target.id, dictionary, target.lineno)
+        elif all(map(self.is_table_item, targets)):
+            text = self.text(value)
+            for target in targets:
+                self.put(self.dictionaries[target.value.id], target.slice, self.text(target.slice), text)
+        else:
+            text = self.known_text(value)
+            self.skip(statement)
+            if only_names and text is not None:
+                for target in targets:
+                    self.name_text(target.id, text)
 
     def read_deletion(self, target):
-        match target:
-            case ast.Name(name):
-                self.bind(name, target.lineno)
-            case ast.Subscript(ast.Name(name), key) if name in self.dictionaries:
-                self.remove(self.dictionaries[name], key)
-
-    def bind(self, name, line, dictionary=None, text=None):
-        self.constants[name] = text
-        if dictionary is None:
-            self.dictionaries.pop(name, None)
-            return
-        earlier = self.dictionaries.get(name)
-        self.dictionaries[name] = dictionary
-        if earlier is not None and earlier not in self.dictionaries.values():
-            self.add_step(dictionary, Action.supersede(earlier, line))
+        if isinstance(target, ast.Name):
+            self.dictionaries.pop(target.id, None)
+            self.constants.pop(target.id, None)
+        elif self.is_table_item(target):
+            self.remove(self.dictionaries[target.value.id], target.slice)
+        else:
+            self.skip(target)
 
     def read_method_call(self, dictionary, method, call):
         match method, call.args, call.keywords:
@@ -92,6 +104,39 @@ class Reader:
                 self.remove(dictionary, key)
             case "clear", [], []:
                 self.add_step(dictionary, Action.clear(call.lineno))
+            case _:
+                self.skip(call)
+
+    def name_dictionary(self, name, dictionary, line):
+        self.constants.pop(name, None)
+        earlier = self.dictionaries.get(name)
+        self.dictionaries[name] = dictionary
+        if earlier is not None and earlier not in self.dictionaries.values():
+            self.add_step(dictionary, Action.supersede(earlier, line))
+        for hazard in self.deferred_hazards.get(name, []) + self.deferred_hazards.get(EVERY_NAME, []):
+            self.doubt_for_hazard(dictionary, hazard)
+
+    def name_text(self, name, text):
+        if all(hazard.effect != Effect.REBINDS for hazard in self.deferred_hazards.get(name, [])):
+            self.constants[name] = text
+
+    def skip(self, node):
+        """Passes over code that isn't replayed, and casts doubt on whatever it could affect."""
+        for hazard in hazards.find(node, self.bound_names):
+            if hazard.is_deferred:
+                continue  # These apply whenever a name is given its value.
+            names = [*self.dictionaries, *self.constants] if hazard.name == EVERY_NAME else [hazard.name]
+            for name in names:
+                if name in self.dictionaries:
+                    self.doubt_for_hazard(self.dictionaries[name], hazard)
+                if hazard.effect == Effect.REBINDS:
+                    self.constants.pop(name, None)
+
+    def is_table_item(self, node):
+        match node:
+            case ast.Subscript(ast.Name(name)):
+                return name in self.dictionaries
+        return False
 
     def is_dictionary(self, node):
         match node:
@@ -102,7 +147,7 @@ class Reader:
             case ast.BinOp(op=ast.BitOr()):
                 return any(map(self.is_dictionary, union_operands(node)))
             case ast.Call(ast.Name("dict")) | ast.Call(ast.Attribute(ast.Name("dict"), "fromkeys")):
-                return True
+                return "dict" not in self.bound_names
         return False
 
     def evaluate(self, node):
@@ -127,8 +172,11 @@ class Reader:
             case ast.Call(ast.Attribute(original, "copy")):
                 self.merge(dictionary, original)
             case ast.Call(args=[ast.List(keys) | ast.Tuple(keys) | ast.Set(keys), value], keywords=[]):
+                text = self.text(value)
                 for key in keys:
-                    self.put(dictionary, key, self.text(key), self.text(value))
+                    self.put(dictionary, key, self.text(key), text)
+            case _:
+                self.merge_unknown(dictionary, node)
         return dictionary
 
     def evaluate_arguments(self, call):
@@ -149,9 +197,21 @@ class Reader:
         elif is_list_of_pairs(node):
             for key, value in (pair.elts for pair in node.elts):
                 self.put(dictionary, key, self.text(key), self.text(value))
+        else:
+            self.merge_unknown(dictionary, node)
+
+    def merge_unknown(self, dictionary, node):
+        self.skip(node)
+        self.doubt(dictionary, node.lineno, Reason.unknown_source)
 
     def text(self, node):
-        """Returns the string that an expression stands for, or None if that isn't known."""
+        """Returns the string that an expression stands for, or else skips it and returns None."""
+        text = self.known_text(node)
+        if text is None:
+            self.skip(node)
+        return text
+
+    def known_text(self, node):
         match node:
             case ast.Constant(str(text)) if is_unicode(text):
                 return text
@@ -164,6 +224,7 @@ class Reader:
 
     def put(self, dictionary, node, key, value, action=Action.put):
         if key is None or value is None:
+            self.doubt(dictionary, node.lineno, Reason.not_text)
             return
         self.entry_count += 1
         self.add_step(dictionary, action(Entry(self.entry_count, key, value, node.lineno)))
@@ -171,6 +232,15 @@ class Reader:
     def remove(self, dictionary, node):
         if (key := self.text(node)) is not None:
             self.add_step(dictionary, Action.remove(key, node.lineno))
+        else:
+            self.doubt(dictionary, node.lineno, Reason.not_text)
+
+    def doubt_for_hazard(self, dictionary, hazard):
+        is_only_exposed = hazard.effect == Effect.EXPOSES or hazard.name == EVERY_NAME
+        self.doubt(dictionary, hazard.line, Reason.exposed if is_only_exposed else Reason.changed)
+
+    def doubt(self, dictionary, line, reason):
+        self.add_step(dictionary, Action.doubt(Doubt(line, reason)))
 
     def add_step(self, dictionary, action):
         self.steps.append(Step(dictionary, action))

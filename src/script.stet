@@ -2,6 +2,16 @@
 // script.py answers the port.
 import ./dictionary { Entry }
 
+// Why the steps may not be all that happens to a dictionary.
+pub table Reason | message: Str {
+  not_text       | "a key or a value isn't a plain string"
+  unknown_source | "entries come from something that only running the script would show"
+  changed        | "code that can't be replayed changes or replaces the table"
+  exposed        | "other code is given the table, and could change it"
+}
+
+pub data Doubt { line: Int, reason: Reason }
+
 pub type Action =
   | put(Entry)
   | put_if_absent(Entry)
@@ -9,6 +19,7 @@ pub type Action =
   | remove(key: Text, line: Int)
   | clear(line: Int)
   | supersede(earlier: Size, line: Int)  // No later step mentions the earlier dictionary.
+  | doubt(Doubt)
 
 // Dictionaries are numbered from 0, since many have no name and some have several.
 pub data Step { dictionary: Size, action: Action }

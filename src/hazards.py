@@ -1,0 +1,116 @@
+"""Finds the ways in which code that isn't replayed could affect a top-level name."""
+import ast
+from enum import Enum, auto
+from typing import NamedTuple
+
+READING_METHODS = {"get", "items", "keys", "values", "copy", "__contains__", "__getitem__"}
+READING_BUILTINS = {"dict", "enumerate", "iter", "len", "list", "max", "min", "print", "repr", "set", "sorted", "str", "tuple"}
+READING_SYNTAX = (
+    ast.Assert, ast.BinOp, ast.Compare, ast.comprehension, ast.Expr, ast.For, ast.FormattedValue, ast.If,
+    ast.Starred, ast.UnaryOp, ast.While,
+)
+FUNCTIONS = ast.FunctionDef | ast.AsyncFunctionDef | ast.Lambda
+COMPREHENSIONS = ast.ListComp | ast.SetComp | ast.DictComp | ast.GeneratorExp
+
+EVERY_NAME = "*"
+
+
+class Effect(Enum):
+    REBINDS = auto()
+    MUTATES = auto()
+    EXPOSES = auto()  # Other code gets hold of the value, and there's no telling what it does.
+
+
+class Hazard(NamedTuple):
+    name: str
+    effect: Effect
+    line: int
+    is_deferred: bool  # It's in a function or a generator, so it could happen at any time.
+
+
+def find(root, shadowed_builtins=frozenset()):
+    unpacked = set()  # The A of each {**A}, which is only read.
+    for node, parent, local_names, is_deferred in walk_scopes(root):
+        if isinstance(node, ast.Dict):
+            unpacked.update(value for key, value in zip(node.keys, node.values) if key is None)
+        elif (name := bound_name(node)) is not None:
+            if name not in local_names:
+                yield Hazard(name, Effect.REBINDS, node.lineno, is_deferred)
+        elif reaches_names_by_text(node):
+            yield Hazard(EVERY_NAME, Effect.EXPOSES, node.lineno, True)
+        elif isinstance(node, ast.Name) and node.id not in local_names and node not in unpacked:
+            if effect := effect_of_use(node, parent, shadowed_builtins):
+                yield Hazard(node.id, effect, node.lineno, is_deferred)
+
+
+def effect_of_use(node, parent, shadowed_builtins):
+    """Returns None only for a use that's known to do nothing but read a dictionary."""
+    match parent:
+        case ast.Subscript(ctx=ast.Load()) | ast.keyword(arg=None):
+            return None
+        case ast.Subscript():
+            return Effect.MUTATES
+        case ast.Attribute(attr=method):
+            return None if method in READING_METHODS else Effect.MUTATES
+        case ast.Call(ast.Name(function)) if function in READING_BUILTINS and function not in shadowed_builtins:
+            return None
+    return None if isinstance(parent, READING_SYNTAX) else Effect.EXPOSES
+
+
+def bound_name(node):
+    match node:
+        case ast.Name(name, ast.Store() | ast.Del()):
+            return name
+        case ast.alias(module, alias):
+            return alias or module.partition(".")[0]  # This is EVERY_NAME for `import *`.
+        case ast.FunctionDef() | ast.AsyncFunctionDef() | ast.ClassDef() | ast.ExceptHandler():
+            return node.name
+        case ast.MatchAs(name=name) | ast.MatchStar(name=name) | ast.MatchMapping(rest=name):
+            return name
+
+
+def reaches_names_by_text(node):
+    match node:
+        case ast.Name("exec" | "eval" | "globals") | ast.Call(ast.Name("vars" | "locals"), []):
+            return True
+    return False
+
+
+def walk_scopes(root):
+    """Yields each node with its parent, the names that are surely local there, and whether it runs later."""
+    pending = [(root, None, frozenset(), False)]
+    while pending:
+        item = node, parent, local_names, is_deferred = pending.pop()
+        yield item
+
+        inside, inner_names = (), local_names
+        if isinstance(node, FUNCTIONS):
+            inside = set(node.body) if isinstance(node.body, list) else {node.body}
+            inner_names = local_names | function_locals(node, inside)
+        elif isinstance(node, COMPREHENSIONS):
+            inside = set(ast.iter_child_nodes(node))
+            inner_names = local_names | comprehension_locals(node)
+        runs_later = is_deferred or isinstance(node, FUNCTIONS | ast.GeneratorExp)
+
+        for child in ast.iter_child_nodes(node):
+            if child in inside:
+                pending.append((child, node, inner_names, runs_later))
+            else:
+                pending.append((child, node, local_names, is_deferred))
+
+
+def function_locals(function, body):
+    names = {node.arg for node in ast.iter_child_nodes(function.args) if isinstance(node, ast.arg)}
+    pending = list(body)
+    while pending:
+        node = pending.pop()
+        names.add(bound_name(node))
+        if not isinstance(node, FUNCTIONS | COMPREHENSIONS | ast.ClassDef):
+            pending.extend(ast.iter_child_nodes(node))
+    return names - {name for node in ast.walk(function) if isinstance(node, ast.Global) for name in node.names}
+
+
+def comprehension_locals(node):
+    """Leaves out the names in the first iterable, which is worked out in the enclosing scope."""
+    targets = {bound_name(part) for generator in node.generators for part in ast.walk(generator.target)}
+    return targets - {part.id for part in ast.walk(node.generators[0].iter) if isinstance(part, ast.Name)}
