@@ -30,3 +30,34 @@ test "a finding makes the exit code 1" with scenarios {
     expect outcome.stdout.contains(`"a": "2" (line 1) overrides "1" (line 1)`)
   })
 }
+
+test "every table is audited unless some are named, and what's left out is listed" with scenarios {
+  source = """
+    A = ALIAS = \{"a": "1"}
+    B = \{"b": "2"}
+    counts = \{}
+    def parish(): return \{"c": "3"}
+    """
+
+  with_script(source, () => {
+    expect run_command("census.py").stdout == """
+      A = ALIAS: 1 key, no problems
+
+      B: 1 key, no problems
+
+      Not audited (2)
+        counts has no entries of plain strings
+        the dictionary on line 4 isn't a top-level table
+
+      """
+    expect run_command("census.py -t ALIAS").stdout == "A = ALIAS: 1 key, no problems\n"
+    expect run_command("census.py -t C")
+      == refusal("the script has no top-level dictionary named C")
+  })
+}
+
+test "a script with no table isn't passed as clean" with scenarios {
+  with_script("counts = \{}", () => {
+    expect run_command("census.py") == refusal("the script has no top-level table of strings")
+  })
+}

@@ -7,6 +7,8 @@ pub data Table { names: Names, dictionary: Dictionary, doubts: List<Doubt> }
 
 pub fn Table.name(self) -> Str { @names[0] }
 
+pub fn Table.has_entries(self) -> Bool { not @dictionary.histories.is_empty() }
+
 data Draft { dictionary: Dictionary = Dictionary(), doubts: Set<Doubt> = Set() }
 
 fn Draft.merge(edit self, other: Draft) {
@@ -37,9 +39,14 @@ fn take_step(edit drafts: List<Draft>, step: Step) {
   }
 }
 
-pub fn read_tables(source: [u8]) -> List<Table> {
+pub data Outcome { tables: List<Table>, unread_lines: List<Int> }
+
+pub fn run(source: [u8]) -> Outcome {
   script = PythonReader.read(source)
   var drafts = List.filled(script.dictionary_count, Draft {})
   for step in script.steps { take_step(edit drafts, step) }
-  script.bindings.map(binding => drafts[binding.dictionary].finish(binding.names))
+  Outcome {
+    tables: script.bindings.map(binding => drafts[binding.dictionary].finish(binding.names)),
+    unread_lines: script.unread_lines,
+  }
 }

@@ -2,7 +2,7 @@ import ./script { NotPython }
 
 // Returns a line for each table, with each key's winner and then its losers, as in "T: a=2<1".
 // Its doubts come last, with their lines.
-fn replayed(source: Str) -> Text { read_tables(source).map(summary).join("\n") }
+fn replayed(source: Str) -> Text { run(source).tables.map(summary).join("\n") }
 
 fn summary(found: Table) -> Text {
   var line = "{found.names.join("=")}:"
@@ -21,13 +21,13 @@ test "a repeated key replaces the earlier one, however it's quoted" {
 
 test "a script's own encoding is used" {
   source = concat(["# coding: latin-1\nT = \{'caf", [0xe9], "': 'x'}"])
-  expect read_tables(source)[0].dictionary.histories.has("café")
+  expect run(source).tables[0].dictionary.histories.has("café")
 }
 
 test "a script that Python would refuse is refused" {
   source = each("T = \{", "T = dict(a='1', a='2')", "\u{0}", "# coding: nope", "(".repeat(9999))
-  expect read_tables(source) fails NotPython { .. }
-  expect read_tables([0xff]) fails NotPython { .. }
+  expect run(source) fails NotPython { .. }
+  expect run([0xff]) fails NotPython { .. }
 }
 
 test "each way of merging lets the later table win" {

@@ -2,10 +2,16 @@
 import ./dictionary { Entry }
 import ./literal { quoted }
 import ./overrides { Override }
-import ./replay { Table }
+import ./replay { Outcome, Table }
 
 // Each item is one thing for a volunteer to look at.
 data Section { title: Text, items: List<Text> }
+
+fn Section.text(self) -> Text {
+  var text = "{@title} ({@items.size.with_commas()})\n"
+  for item in @items { text.add("  {item}\n") }
+  text
+}
 
 pub type Report { heading: Text, findings: List<Section> }
 
@@ -28,12 +34,18 @@ pub fn Report.has_findings(self) -> Bool { @findings.any(section => not section.
 pub fn Report.text(self) -> Text {
   var text = if @has_findings() { "{@heading}\n" } else { "{@heading}, no problems\n" }
   for section in @findings {
-    if section.items.is_empty() { continue }
-    text.add("\n{section.title} ({section.items.size.with_commas()})\n")
-    for item in section.items { text.add("  {item}\n") }
+    if not section.items.is_empty() { text.add("\n{section.text()}") }
   }
 
   text
+}
+
+// Lists the dictionaries that an audit of the whole script passes over, if there are any.
+pub fn omissions(outcome: Outcome) -> Text? {
+  empty = outcome.tables.filter(found => not found.has_entries())
+  items = empty.map(found => "{found.name()} has no entries of plain strings")
+    + outcome.unread_lines.map(line => "the dictionary on line {line} isn't a top-level table")
+  if items.is_empty() { none } else { Section { title: "Not audited", items }.text() }
 }
 
 fn describe(entry: Entry) -> Text {

@@ -1,6 +1,6 @@
 import ./replay
 
-fn report_on(source: Str) -> Text { Report(replay.read_tables(source)[0]).text() }
+fn report_on(source: Str) -> Text { Report(replay.run(source).tables[0]).text() }
 
 test "every overridden entry is shown beside the one that won" {
   source = """

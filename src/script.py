@@ -32,6 +32,7 @@ def parse(source):
 class Reader:
     def __init__(self, module):
         self.steps = []
+        self.unread_lines = set()
         self.dictionary_count = 0
         self.entry_count = 0
         self.dictionaries = {}  # The number of the dictionary that each name has now.
@@ -49,7 +50,7 @@ class Reader:
         for name, dictionary in self.dictionaries.items():
             names.setdefault(dictionary, []).append(name)
         bindings = [Binding(names[dictionary], dictionary) for dictionary in names]
-        return Script(self.dictionary_count, self.steps, bindings)
+        return Script(self.dictionary_count, self.steps, bindings, sorted(self.unread_lines))
 
     def read_statement(self, statement):
         match statement:
@@ -122,6 +123,7 @@ class Reader:
 
     def skip(self, node):
         """Passes over code that isn't replayed, and casts doubt on whatever it could affect."""
+        self.unread_lines.update(part.lineno for part in ast.walk(node) if self.looks_like_table(part))
         for hazard in hazards.find(node, self.bound_names):
             if hazard.is_deferred:
                 continue  # These apply whenever a name is given its value.
@@ -131,6 +133,10 @@ class Reader:
                     self.doubt_for_hazard(self.dictionaries[name], hazard)
                 if hazard.effect == Effect.REBINDS:
                     self.constants.pop(name, None)
+
+    def looks_like_table(self, node):
+        pairs = zip(node.keys, node.values) if isinstance(node, ast.Dict) else []
+        return any(self.known_text(key) and self.known_text(value) for key, value in pairs)
 
     def is_table_item(self, node):
         match node:

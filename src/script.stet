@@ -28,7 +28,13 @@ pub data Step { dictionary: Size, action: Action }
 pub data Binding { names: Names, dictionary: Size }
 pub type Names = List<Text> where it.size > 0
 
-pub data Script { dictionary_count: Size, steps: List<Step>, bindings: List<Binding> }
+pub data Script {
+  dictionary_count: Size,
+  steps: List<Step>,
+  bindings: List<Binding>,
+  unread_lines: List<Int>,  // where a dictionary of strings is, that no step covers
+}
+
 pub data NotPython { message: Text }
 
 pub port PythonReader {
