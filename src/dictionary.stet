@@ -1,7 +1,14 @@
 // A Python dictionary that remembers the entries that Python would forget.
 
 // One `key: value` as the script wrote it. The number tells equal entries on one line apart.
-pub data Entry { number: Int, key: Text, value: Text, line: Int }
+pub data Entry {
+  number: Int,
+  key: Text,
+  value: Text,
+  line: Int,
+  above: List<Text> = [],  // Comments include their #.
+  beside: Text? = none,
+}
 
 // What has become of a key: one entry answers for it, or it was removed on some line.
 pub type Fate = won(Entry) | removed(line: Int)

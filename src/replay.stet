@@ -1,24 +1,30 @@
 // Replays a script's steps, to find what each of its tables holds when it ends.
 import ./dictionary { Dictionary }
-import ./script { Doubt, Names, PythonReader, Step }
+import ./script { Comment, Doubt, Names, PythonReader, Step }
 
 // A dictionary that has a name. Any further names are aliases, as after `B = A`.
-pub data Table { names: Names, dictionary: Dictionary, doubts: List<Doubt> }
+pub data Table { names: Names, dictionary: Dictionary, doubts: List<Doubt>, comments: List<Text> }
 
 pub fn Table.name(self) -> Str { @names[0] }
 
 pub fn Table.has_entries(self) -> Bool { not @dictionary.histories.is_empty() }
 
-data Draft { dictionary: Dictionary = Dictionary(), doubts: Set<Doubt> = Set() }
+data Draft {
+  dictionary: Dictionary = Dictionary(),
+  doubts: Set<Doubt> = Set(),
+  comments: Set<Comment> = Set(),
+}
 
 fn Draft.merge(edit self, other: Draft) {
   @dictionary.merge(other.dictionary)
   @doubts.add_all(other.doubts)
+  @comments.add_all(other.comments)
 }
 
 fn Draft.finish(self, names: Names) -> Table {
   doubts = @doubts.keys().sorted_by(doubt => (doubt.line, Int(doubt.reason)))
-  Table { names, dictionary: @dictionary, doubts }
+  comments = @comments.keys().sorted_by(comment => comment.line).map(comment => comment.text)
+  Table { names, dictionary: @dictionary, doubts, comments }
 }
 
 fn take_step(edit drafts: List<Draft>, step: Step) {
@@ -34,8 +40,10 @@ fn take_step(edit drafts: List<Draft>, step: Step) {
     :supersede(earlier, line) => {
       superseded = replace(edit drafts[earlier], Draft {})
       drafts[target].dictionary.supersede(superseded.dictionary, line)
+      drafts[target].comments.add_all(superseded.comments)
     }
     :doubt(doubt) => drafts[target].doubts.add(doubt)
+    :comment(comment) => drafts[target].comments.add(comment)
   }
 }
 

@@ -28,6 +28,7 @@ test "a script that Python would refuse is refused" {
   source = each("T = \{", "T = dict(a='1', a='2')", "\u{0}", "# coding: nope", "(".repeat(9999))
   expect run(source) fails NotPython { .. }
   expect run([0xff]) fails NotPython { .. }
+  expect run(concat(["\n\nT = 1  # caf", [0xe9]])) fails NotPython { .. }
 }
 
 test "each way of merging lets the later table win" {
@@ -152,4 +153,61 @@ test "a name whose string may have changed isn't used" {
 
 test "a script's own dict isn't taken for Python's" {
   expect replayed("from mine import dict; T = dict(b='2')") == ""
+}
+
+// Returns a line with the last table's own comments, and then one for each key.
+fn comments_in(source: Str) -> List<Text> {
+  found = run(source).tables.last() else panic("no table")
+  [found.comments.join(" ")] + found.dictionary.histories.filter_map((key, history) => {
+    winner = try history.winner()
+    "{winner.above.join(" ")}|{key}|{winner.beside else ""}"
+  })
+}
+
+test "a comment belongs to the entries below it or beside it, or else to the table" {
+  source = """
+    #!/usr/bin/python3
+    # heading
+    T = \{  # opening
+      # one
+
+      # two
+      "a": "# not a comment",  # three
+      "b": "2", "c": "3",  # both
+      "d":  # key
+        "4",  # value
+      "e": (
+        "5"
+      ),  # wrapped
+      # last
+    }  # closing
+    # unrelated
+
+    # above
+    T["f"] = "6"  # beside
+    T.update(
+      # group
+      dict.fromkeys([
+        "g",  # own
+        "h",
+      ], "7")
+    )
+    """
+
+  expect comments_in(source.replace("\n", each("\n", "\r\n", "\r"))) == [
+    "# heading # opening # last # closing",
+    "# one # two|a|# three",
+    "|b|# both",
+    "|c|# both",
+    "# key|d|# value",
+    "|e|# wrapped",
+    "# above|f|# beside",
+    "# group|g|# own",
+    "# group|h|",
+  ]
+}
+
+test "comments follow their entries through a merge" {
+  expect comments_in("# farm\nA = dict(a='1')  # why\n\n# all\nT = A | dict(b='2')")
+    == ["# farm # all", "|a|# why", "|b|"]
 }

@@ -1,15 +1,17 @@
 """Turns a script's top-level statements into steps on numbered dictionaries. Nothing is run."""
 import ast
+import tokenize
 import warnings
 
 import hazards
+from comments import Comments
 from hazards import EVERY_NAME, Effect
-from stet import Action, Binding, Doubt, Entry, NotPython, Reason, Script, Step
+from stet import Action, Binding, Comment, Doubt, Entry, NotPython, Reason, Script, Step
 
 
 def read(source):
-    module = parse(source)
-    reader = Reader(module)
+    module, comments = parse(source)
+    reader = Reader(module, comments)
     for statement in module.body:
         reader.read_statement(statement)
     return reader.script()
@@ -20,17 +22,18 @@ def parse(source):
         with warnings.catch_warnings(action="ignore"):
             # Compiling finds errors that parsing doesn't, such as a repeated keyword argument.
             compile(source, "script", "exec", dont_inherit=True)
-            return ast.parse(source)
+            return ast.parse(source), Comments(source)
     except SyntaxError as error:
         raise NotPython(f"line {error.lineno}: {error.msg}" if error.lineno else error.msg)
-    except ValueError as error:
+    except (ValueError, tokenize.TokenError) as error:
         raise NotPython(str(error))
     except (RecursionError, MemoryError):
         raise NotPython("it's nested too deeply")
 
 
 class Reader:
-    def __init__(self, module):
+    def __init__(self, module, comments):
+        self.comments = comments
         self.steps = []
         self.unread_lines = set()
         self.dictionary_count = 0
@@ -53,6 +56,16 @@ class Reader:
         return Script(self.dictionary_count, self.steps, bindings, sorted(self.unread_lines))
 
     def read_statement(self, statement):
+        target = first_target(statement)
+        is_naming = isinstance(statement, ast.Assign | ast.AnnAssign) and isinstance(target, ast.Name)
+        self.comments.begin(statement, keeps_heading=is_naming)
+        self.add_steps_for(statement)
+        match target:
+            case ast.Name(name) | ast.Subscript(ast.Name(name)) if name in self.dictionaries:
+                for line, text in self.comments.unattached():
+                    self.add_step(self.dictionaries[name], Action.comment(Comment(line, text)))
+
+    def add_steps_for(self, statement):
         match statement:
             case ast.Assign(targets, value):
                 self.read_assignment(statement, targets, value)
@@ -78,7 +91,7 @@ class Reader:
         elif all(map(self.is_table_item, targets)):
             text = self.text(value)
             for target in targets:
-                self.put(self.dictionaries[target.value.id], target.slice, self.text(target.slice), text)
+                self.put(self.dictionaries[target.value.id], self.text(target.slice), text, [(target, statement)])
         else:
             text = self.known_text(value)
             self.skip(statement)
@@ -100,7 +113,7 @@ class Reader:
             case "update", _, _:
                 self.add_step(dictionary, Action.merge(self.evaluate_arguments(call)))
             case "setdefault", [key, value], []:
-                self.put(dictionary, key, self.text(key), self.text(value), Action.put_if_absent)
+                self.put(dictionary, self.text(key), self.text(value), [(call, call)], Action.put_if_absent)
             case "pop", [key] | [key, ast.Constant()], []:
                 self.remove(dictionary, key)
             case "clear", [], []:
@@ -171,7 +184,7 @@ class Reader:
                     if key is None:
                         self.merge(dictionary, value)
                     else:
-                        self.put(dictionary, key, self.text(key), self.text(value))
+                        self.put(dictionary, self.text(key), self.text(value), [(key, value)])
             case ast.BinOp():
                 for operand in union_operands(node):
                     self.merge(dictionary, operand)
@@ -180,7 +193,7 @@ class Reader:
             case ast.Call(args=[ast.List(keys) | ast.Tuple(keys) | ast.Set(keys), value], keywords=[]):
                 text = self.text(value)
                 for key in keys:
-                    self.put(dictionary, key, self.text(key), text)
+                    self.put(dictionary, self.text(key), text, [(key, key), (node.func, node.func), (value, value)])
             case _:
                 self.merge_unknown(dictionary, node)
         return dictionary
@@ -194,15 +207,16 @@ class Reader:
             if keyword.arg is None:
                 self.merge(dictionary, keyword.value)
             else:
-                self.put(dictionary, keyword, keyword.arg, self.text(keyword.value))
+                self.put(dictionary, keyword.arg, self.text(keyword.value), [(keyword, keyword)])
         return dictionary
 
     def merge(self, dictionary, node):
         if self.is_dictionary(node):
             self.add_step(dictionary, Action.merge(self.evaluate(node)))
         elif is_list_of_pairs(node):
-            for key, value in (pair.elts for pair in node.elts):
-                self.put(dictionary, key, self.text(key), self.text(value))
+            for pair in node.elts:
+                key, value = pair.elts
+                self.put(dictionary, self.text(key), self.text(value), [(pair, pair)])
         else:
             self.merge_unknown(dictionary, node)
 
@@ -228,12 +242,15 @@ class Reader:
         self.dictionary_count += 1
         return self.dictionary_count - 1
 
-    def put(self, dictionary, node, key, value, action=Action.put):
+    def put(self, dictionary, key, value, spans, action=Action.put):
+        """The spans say where the entry is written, as for Comments.attach. The first gives its line."""
+        line = spans[0][0].lineno
         if key is None or value is None:
-            self.doubt(dictionary, node.lineno, Reason.not_text)
+            self.doubt(dictionary, line, Reason.not_text)
             return
         self.entry_count += 1
-        self.add_step(dictionary, action(Entry(self.entry_count, key, value, node.lineno)))
+        above, beside = self.comments.attach(spans)
+        self.add_step(dictionary, action(Entry(self.entry_count, key, value, line, above, beside)))
 
     def remove(self, dictionary, node):
         if (key := self.text(node)) is not None:
@@ -250,6 +267,15 @@ class Reader:
 
     def add_step(self, dictionary, action):
         self.steps.append(Step(dictionary, action))
+
+
+def first_target(statement):
+    """Returns the expression that a statement assigns to, deletes or calls a method of."""
+    match statement:
+        case ast.Assign([target, *_]) | ast.AnnAssign(target) | ast.AugAssign(target) | ast.Delete([target, *_]):
+            return target
+        case ast.Expr(ast.Call(ast.Attribute(target))):
+            return target
 
 
 def union_operands(node):

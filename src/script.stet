@@ -12,6 +12,9 @@ pub table Reason | message: Str {
 
 pub data Doubt { line: Int, reason: Reason }
 
+// A comment that's about a table, and not about one of its entries.
+pub data Comment { line: Int, text: Text }
+
 pub type Action =
   | put(Entry)
   | put_if_absent(Entry)
@@ -20,6 +23,7 @@ pub type Action =
   | clear(line: Int)
   | supersede(earlier: Size, line: Int)  // No later step mentions the earlier dictionary.
   | doubt(Doubt)
+  | comment(Comment)
 
 // Dictionaries are numbered from 0, since many have no name and some have several.
 pub data Step { dictionary: Size, action: Action }

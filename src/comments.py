@@ -1,0 +1,64 @@
+"""Finds a script's comments with tokenize, and decides which entry each one is about."""
+import importlib.util
+import io
+import re
+import tokenize
+
+LAYOUT = {tokenize.NL, tokenize.NEWLINE, tokenize.INDENT, tokenize.DEDENT, tokenize.ENDMARKER}
+FILE_HEADER = re.compile(r"#!|#.*coding[:=]")
+
+
+class Comments:
+    def __init__(self, source):
+        self.texts = {}  # by line
+        self.code = {}  # The tokens on each line that has any.
+        self.attached = set()  # The lines of the comments that belong to an entry.
+        self.statement = None
+        self.keeps_heading = False
+
+        lines = io.StringIO(importlib.util.decode_source(source))
+        for token in tokenize.generate_tokens(lines.readline):
+            line = token.start[0]
+            if token.type == tokenize.COMMENT:
+                if line > 2 or line in self.code or not FILE_HEADER.match(token.string):
+                    self.texts[line] = token.string.rstrip()
+            elif token.type not in LAYOUT:
+                for covered in range(line, token.end[0] + 1):
+                    self.code.setdefault(covered, []).append(token.string)
+
+    def begin(self, statement, keeps_heading):
+        """With keeps_heading, the comments above the statement don't go to the entries on its first line."""
+        self.statement = statement
+        self.keeps_heading = keeps_heading
+
+    def attach(self, spans):
+        """Returns the comments to put above an entry, and the one to put beside it, if any.
+
+        Each span is the first and last node of a part of the entry.
+        """
+        lines = set()
+        for first, last in spans:
+            if first.lineno > self.statement.lineno or not self.keeps_heading:
+                lines.update(self.lines_above(first.lineno))
+            end = last.end_lineno
+            if self.code.get(end + 1) == [")", ","] and "," not in self.code[end]:
+                end += 1  # The value is in parentheses.
+            lines.update(line for line in range(first.lineno, end + 1) if line in self.texts)
+
+        self.attached |= lines
+        texts = [self.texts[line] for line in sorted(lines)]
+        return (texts[:-1], texts[-1]) if lines and max(lines) in self.code else (texts, None)
+
+    def unattached(self):
+        """Returns the line and text of each of the statement's comments that no entry has."""
+        first, last = self.statement.lineno, self.statement.end_lineno
+        lines = [*self.lines_above(first), *range(first, last + 1)]
+        return [(line, self.texts[line]) for line in lines if line in self.texts and line not in self.attached]
+
+    def lines_above(self, line):
+        """Yields the comment lines up to the previous code. Outside the statement, a blank line also ends them."""
+        line -= 1
+        while line not in self.code and (line in self.texts or line > self.statement.lineno):
+            if line in self.texts:
+                yield line
+            line -= 1
