@@ -1,4 +1,5 @@
 // A Python dictionary that remembers the entries that Python would forget.
+import ./literal { quoted }
 
 // One `key: value` as the script wrote it. The number tells equal entries on one line apart.
 pub data Entry {
@@ -9,6 +10,8 @@ pub data Entry {
   above: List<Text> = [],  // Comments include their #.
   beside: Text? = none,
 }
+
+pub fn Entry.describe(self) -> Text { "{quoted(@key)}: {quoted(@value)} (line {@line})" }
 
 // What has become of a key: one entry answers for it, or it was removed on some line.
 pub type Fate = won(Entry) | removed(line: Int)

@@ -4,16 +4,22 @@
 import cli
 import io
 import system
+import ./clean { CleanTable }
+import ./output
 import ./replay { Outcome, Table }
 import ./report { Report }
 
 // Audits the spelling tables in a Python script, without running it.
 data Options {
   script: cli.File,
-  tables: List<Text>,  // audit only this table (may be repeated)
+  tables: List<Text>,      // audit only this table (may be repeated)
+  out: cli.File?,          // write the clean tables to this Python file
+  trust_other_code: Bool,  // vouch that code which is given a table only reads it
 }
 
-Options is cli.Cli { script as "SCRIPT", tables as "-t --table NAME" }
+Options is cli.Cli {
+  script as "SCRIPT", tables as "-t --table NAME", out as "-o --out FILE"
+}
 
 type Failure { message: Text }
 
@@ -43,7 +49,22 @@ fn choose(tables: [Table], names: [Text]) -> List<Table> {
   chosen
 }
 
+fn save_tables(out: Path, tables: [CleanTable], trusts_other_code: Bool) {
+  text = output.python_file(tables, trusts_other_code) catch refusal {
+    fail Failure { message: "no table was written: {refusal.explanation()}" }
+  }
+
+  io.save(out, text) catch e { fail Failure { message: "{e}" } }
+}
+
+fn refuse_to_overwrite(input: Path, out: Path) {
+  is_same = io.is_same_file(input, out) catch e { fail Failure { message: "{e}" } }
+  if is_same { fail Failure { message: "--out names one of the inputs" } }
+}
+
 fn run(options: Options) -> u8 {
+  if options.out is some(out) { refuse_to_overwrite(options.script.path(), out.path()) }
+
   outcome = replay_script(options.script.path())
   tables = choose(outcome.tables, options.tables)
   reports = tables.map(original => Report(original))
@@ -52,6 +73,10 @@ fn run(options: Options) -> u8 {
   if options.tables.is_empty() and report.omissions(outcome) is some(text) { parts.push(text) }
   io.write_stdout(parts.join("\n")) catch e {
     fail Failure { message: "the report is incomplete: {e}" }
+  }
+
+  if options.out is some(out) {
+    save_tables(out.path(), tables.map(original => CleanTable(original)), options.trust_other_code)
   }
 
   if reports.any(each => each.has_findings()) { 1 } else { 0 }

@@ -1,5 +1,5 @@
 // These tests run the real main on a simulated machine.
-import server/scenarios { CommandResult, run_command }
+import server/scenarios { CommandResult, check_all_or_nothing, read_file, run_command }
 
 fn with_script(source: Str, scene: fn()) {
   scenarios.run(main, autostart: false, files: [("census.py", source)], scene)
@@ -60,4 +60,28 @@ test "a script with no table isn't passed as clean" with scenarios {
   with_script("counts = \{}", () => {
     expect run_command("census.py") == refusal("the script has no top-level table of strings")
   })
+}
+
+test "the clean table is saved, but never over the script" with scenarios {
+  source = `T = {"a": "1", "a": "2"}`
+  with_script(source, () => {
+    expect run_command("census.py --out clean.py").exit_code == 1
+    expect read_file("clean.py") is some(text) and text.contains("    \"a\": \"2\",\n")
+    expect run_command("census.py --out ./census.py") == refusal("--out names one of the inputs")
+    expect read_file("census.py") == source
+  })
+}
+
+test "a table in doubt is reported and not saved" with scenarios {
+  with_script(`T = {"a": "1"}; use(T)`, () => {
+    outcome = run_command("census.py --out clean.py")
+    expect outcome.exit_code == 2 and outcome.stdout.contains("line 1: other code")
+    expect outcome.stderr.contains("--trust-other-code") and read_file("clean.py") is none
+    expect run_command("census.py --out clean.py --trust-other-code").exit_code == 1
+    expect read_file("clean.py") is not none
+  })
+}
+
+test "whatever fails, the clean table is whole or missing" with scenarios {
+  with_script(`T = {"a": "1"}`, () => check_all_or_nothing("census.py --out clean.py"))
 }

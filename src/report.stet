@@ -1,5 +1,4 @@
 // Puts what was found in one table into words.
-import ./dictionary { Entry }
 import ./literal { quoted }
 import ./overrides { Override }
 import ./replay { Outcome, Table }
@@ -48,15 +47,11 @@ pub fn omissions(outcome: Outcome) -> Text? {
   if items.is_empty() { none } else { Section { title: "Not audited", items }.text() }
 }
 
-fn describe(entry: Entry) -> Text {
-  "{quoted(entry.key)}: {quoted(entry.value)} (line {entry.line})"
-}
-
 fn describe_override(override: Override) -> Text {
   loser = override.loser
   match override.fate {
-    :won(winner) if winner.value == loser.value => "{describe(winner)} repeats line {loser.line}"
-    :won(winner) => "{describe(winner)} overrides {quoted(loser.value)} (line {loser.line})"
-    :removed(line) => "{describe(loser)} is removed by line {line}"
+    :won(winner) if winner.value == loser.value => "{winner.describe()} repeats line {loser.line}"
+    :won(winner) => "{winner.describe()} overrides {quoted(loser.value)} (line {loser.line})"
+    :removed(line) => "{loser.describe()} is removed by line {line}"
   }
 }

@@ -1,0 +1,74 @@
+// Writes clean tables as a Python file.
+import ./clean { CleanTable }
+import ./literal { quoted }
+import ./replay { Table }
+import ./script { Doubt }
+
+// This fills the first two lines, where Python could take a copied comment for an encoding.
+const header = """
+  # Written by spelling-audit.
+  # Line numbers in comments refer to the script that was audited.
+
+  """
+
+pub type Refusal = in_doubt(table_name: Text, Doubt) | reads_back_differently
+
+pub fn Refusal.explanation(self) -> Text {
+  match self {
+    :in_doubt(name, doubt) => {
+      advice = if doubt.reason is :exposed { ". If it doesn't, add --trust-other-code" } else { "" }
+      "{name}, line {doubt.line}: {doubt.reason.message}{advice}"
+    }
+    :reads_back_differently => "Python would read it differently, which is a bug in this program"
+  }
+}
+
+// With `trusts_other_code`, a volunteer vouches that code which is given a table only reads it.
+pub fn python_file(tables: [CleanTable], trusts_other_code: Bool) -> Text {
+  // A table that the script may have changed unseen is never written.
+  claim if succeeds {
+    every table in tables {
+      every doubt in table.original.doubts { trusts_other_code and doubt.reason == :exposed }
+    }
+  }
+
+  for table in tables {
+    for doubt in table.original.doubts {
+      is_waived = trusts_other_code and doubt.reason is :exposed
+      if not is_waived { fail Refusal.in_doubt(table.original.name(), doubt) }
+    }
+  }
+
+  text = header + tables.map(table => "\n{assignment(table)}").join("")
+  if not reads_back(text, tables) { fail Refusal.reads_back_differently }
+  text
+}
+
+fn assignment(table: CleanTable) -> Text {
+  var text = ""
+  for comment in table.comments() { text.add("{comment}\n") }
+  text.add("{table.original.names.join(" = ")} = \{\n")
+  for row in table.rows() {
+    for comment in row.above { text.add("    {comment}\n") }
+    text.add("    {quoted(row.key)}: {quoted(row.value)},")
+    if row.beside is some(comment) { text.add("  {comment}") }
+    text.add("\n")
+  }
+
+  text + "}\n"
+}
+
+// Has Python's parser read the text, so that a slip in quoting can't change an answer.
+fn reads_back(text: Str, tables: [CleanTable]) -> Bool {
+  read = (replay.run(text) catch _ { return false }).tables
+  read.size == tables.size and every i in 0..read.size { is_same(read[i], tables[i]) }
+}
+
+fn is_same(read: Table, table: CleanTable) -> Bool {
+  read.names == table.original.names
+    and read.doubts.is_empty()
+    and read.dictionary.size() == table.entries.size
+    and table.entries.all(
+      (key, entry) => read.dictionary.histories.get(key)?.winner()?.value == entry.value
+    )
+}

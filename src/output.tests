@@ -1,0 +1,68 @@
+fn clean_tables(source: Str) -> List<CleanTable> {
+  replay.run(source).tables.map(original => CleanTable(original))
+}
+
+fn cleaned(source: Str) -> Text { python_file(clean_tables(source), false) }
+
+const untidy = """
+  # Kent, 1881
+  T = ALIAS = \{
+    "smth": "Smith",  # page 4
+    # faint
+    "Carter": "Carrier",  # Ann's guess
+    "ag lab": "Labourer",
+    "gone": "x",  # a blot
+  }
+  T["Carter"] = "Carman"  # checked
+  del T["gone"]
+  """
+
+test "the table is sorted, with its comments and the entries that lost" {
+  expect cleaned(untidy) == header + """
+
+    # Kent, 1881
+    # removed: "gone": "x" (line 7)  # a blot
+    T = ALIAS = \{
+        "ag lab": "Labourer",
+        # overridden: "Carter": "Carrier" (line 5)  # faint  # Ann's guess
+        "Carter": "Carman",  # checked
+        "smth": "Smith",  # page 4
+    }
+
+    """
+}
+
+test "cleaning a clean table changes nothing" { expect cleaned(cleaned(untidy)) == cleaned(untidy) }
+
+test "any text is written so that Python reads it back" (pairs: List<(Text, Text)>) {
+  source = "T = \{{pairs.map(((key, value)) => "{quoted(key)}: {quoted(value)}").join(", ")}}"
+  read = clean_tables(cleaned(source))[0].entries
+  expect Map.of_pairs(read.map((key, entry) => (key, entry.value))) == Map.of_pairs(pairs)
+}
+
+test "a comment that names an encoding doesn't change how the file is read" {
+  expect cleaned("\n\n# coding: latin-1\nT = \{'é': 'é'}").contains(`"é": "é"`)
+}
+
+test "a table in doubt isn't written, and trust only covers code that's given the table" {
+  exposed = clean_tables("T = dict(a='1'); use(T)")
+  expect python_file(exposed, false) fails :in_doubt("T", Doubt { line: 1, reason: :exposed })
+  expect python_file(exposed, true).contains(`"a": "1"`)
+  expect python_file(clean_tables("T = dict(a='1'); T.popitem()"), true) fails :in_doubt(_, _)
+}
+
+test "the last check notices any difference" {
+  tables = clean_tables("T = dict(a='1')")
+  expect reads_back("T = \{'a': '1'}", tables)
+  wrong = each(
+    "",
+    "T = \{",
+    "T = \{}",
+    "U = dict(a='1')",
+    "T = dict(a='2')",
+    "T = dict(b='1')",
+    "T = dict(a='1', b='1')",
+    "T = dict(a='1', b=1)",
+  )
+  expect not reads_back(wrong, tables)
+}
