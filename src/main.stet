@@ -4,21 +4,29 @@
 import cli
 import io
 import system
+import ./audit { Audit }
 import ./clean { CleanTable }
 import ./output
 import ./replay { Outcome, Table }
 import ./report { Report }
+import ./rules { Rules }
 
 // Audits the spelling tables in a Python script, without running it.
 data Options {
   script: cli.File,
-  tables: List<Text>,      // audit only this table (may be repeated)
-  out: cli.File?,          // write the clean tables to this Python file
-  trust_other_code: Bool,  // vouch that code which is given a table only reads it
+  tables: List<Text>,                // audit only this table (may be repeated)
+  case: rules.Case = :lower,         // the case that keys should have
+  spacing: rules.Spacing = :single,  // the spacing that keys should have
+  out: cli.File?,                    // write the clean tables to this Python file
+  trust_other_code: Bool,            // vouch that code which is given a table only reads it
 }
 
 Options is cli.Cli {
-  script as "SCRIPT", tables as "-t --table NAME", out as "-o --out FILE"
+  script as "SCRIPT",
+  tables as "-t --table NAME",
+  case as "--case",
+  spacing as "--spacing",
+  out as "-o --out FILE"
 }
 
 type Failure { message: Text }
@@ -66,8 +74,9 @@ fn run(options: Options) -> u8 {
   if options.out is some(out) { refuse_to_overwrite(options.script.path(), out.path()) }
 
   outcome = replay_script(options.script.path())
-  tables = choose(outcome.tables, options.tables)
-  reports = tables.map(original => Report(original))
+  tables = choose(outcome.tables, options.tables).map(original => CleanTable(original))
+  project_rules = Rules { case: options.case, spacing: options.spacing }
+  reports = tables.map(table => Report(table, Audit(table.rows(), project_rules)))
 
   var parts = reports.map(each => each.text())
   if options.tables.is_empty() and report.omissions(outcome) is some(text) { parts.push(text) }
@@ -75,9 +84,7 @@ fn run(options: Options) -> u8 {
     fail Failure { message: "the report is incomplete: {e}" }
   }
 
-  if options.out is some(out) {
-    save_tables(out.path(), tables.map(original => CleanTable(original)), options.trust_other_code)
-  }
+  if options.out is some(out) { save_tables(out.path(), tables, options.trust_other_code) }
 
   if reports.any(each => each.has_findings()) { 1 } else { 0 }
 }

@@ -85,3 +85,11 @@ test "a table in doubt is reported and not saved" with scenarios {
 test "whatever fails, the clean table is whole or missing" with scenarios {
   with_script(`T = {"a": "1"}`, () => check_all_or_nothing("census.py --out clean.py"))
 }
+
+test "the rules are options" with scenarios {
+  with_script(`T = {"AG  LAB": "Farm Hand"}`, () => {
+    expect run_command("census.py").stdout.contains(`would be "ag lab"`)
+    expect run_command("census.py --case keep").stdout.contains(`would be "AG LAB"`)
+    expect run_command("census.py --case upper --spacing trim").exit_code == 0
+  })
+}

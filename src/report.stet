@@ -1,7 +1,9 @@
 // Puts what was found in one table into words.
+import ./audit { Audit }
+import ./clean { CleanTable }
 import ./literal { quoted }
 import ./overrides { Override }
-import ./replay { Outcome, Table }
+import ./replay { Outcome }
 
 // Each item is one thing for a volunteer to look at.
 data Section { title: Text, items: List<Text> }
@@ -14,16 +16,21 @@ fn Section.text(self) -> Text {
 
 pub type Report { heading: Text, findings: List<Section> }
 
-pub fn Report.new(original: Table) -> Report {
-  overridden = overrides.find(original.dictionary)
+pub fn Report.new(table: CleanTable, audit: Audit) -> Report {
+  original = table.original
   Report {
-    heading: "{original.names.join(" = ")}: {original.dictionary.size().with_noun("key")}",
+    heading: "{original.names.join(" = ")}: {table.entries.size.with_noun("key")}",
     findings: [
       Section {
         title: "Lines that put this report in doubt",
         items: original.doubts.map(doubt => "line {doubt.line}: {doubt.reason.message}"),
       },
-      Section { title: "Overridden entries", items: overridden.map(describe_override) },
+      Section {
+        title: "Overridden entries",
+        items: overrides.find(original.dictionary).map(describe_override),
+      },
+      Section { title: "Conflicts under the case and spacing rules", items: conflicts(audit) },
+      Section { title: "Keys that break the case and spacing rules", items: untidy_keys(audit) },
     ],
   }
 }
@@ -54,4 +61,22 @@ fn describe_override(override: Override) -> Text {
     :won(winner) => "{winner.describe()} overrides {quoted(loser.value)} (line {loser.line})"
     :removed(line) => "{loser.describe()} is removed by line {line}"
   }
+}
+
+fn conflicts(audit: Audit) -> List<Text> {
+  audit.spellings.filter_map((_, spelling) => {
+    if not spelling.is_conflict { return none }
+    spelling.positions.map(at => audit.rows[at].describe()).join(" against ")
+  })
+}
+
+fn untidy_keys(audit: Audit) -> List<Text> {
+  var items = List<Text>()
+  for at, row in audit.rows {
+    if audit.is_untidy(at) and not audit.is_in_conflict(at) {
+      items.push("{quoted(row.key)} (line {row.line}) would be {quoted(audit.tidy_keys[at])}")
+    }
+  }
+
+  items
 }

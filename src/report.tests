@@ -1,6 +1,10 @@
 import ./replay
+import ./rules { Rules }
 
-fn report_on(source: Str) -> Text { Report(replay.run(source).tables[0]).text() }
+fn report_on(source: Str) -> Text {
+  table = CleanTable(replay.run(source).tables[0])
+  Report(table, Audit(table.rows(), Rules {})).text()
+}
 
 test "every overridden entry is shown beside the one that won" {
   source = """
@@ -34,6 +38,28 @@ test "a table that can't be fully replayed isn't reported as clean" {
 
     Lines that put this report in doubt (1)
       line 2: code that can't be replayed changes or replaces the table
+
+    """
+}
+
+test "keys that are one spelling conflict only if their answers differ" {
+  source = """
+    T = \{
+      "ag lab": "Labourer",
+      "Ag  Lab": "Farm Hand",
+      "smth": "Smith",
+      "Smth\\u00a0": "Smith",
+    }
+    """
+
+  expect report_on(source) == """
+    T: 4 keys
+
+    Conflicts under the case and spacing rules (1)
+      "Ag  Lab": "Farm Hand" (line 3) against "ag lab": "Labourer" (line 2)
+
+    Keys that break the case and spacing rules (1)
+      "Smth\\u00a0" (line 5) would be "smth"
 
     """
 }
