@@ -1,4 +1,5 @@
 // What's still wrong with a table once each key has one entry.
+import ./chains { End }
 import ./dictionary { Entry }
 import ./rules { Rules }
 
@@ -9,11 +10,28 @@ pub type Audit {
   pub readonly rows: List<Entry>,
   pub readonly tidy_keys: List<Text>,           // for each row
   pub readonly spellings: Map<Text, Spelling>,  // by tidy key
+  pub readonly next: List<Size?>,               // for each row, the one that corrects its answer
+  pub readonly ends: List<End>,                 // for each row
 }
+  claim @ends.size == @rows.size
+  claim every at, end in @ends { chains.is_true_end(@next, at, end) }
 
 pub fn Audit.new(rows: [Entry], rules: Rules) -> Audit {
   tidy_keys = rows.map(row => rules.tidy(row.key))
-  Audit { rows, tidy_keys, spellings: group_spellings(rows, tidy_keys) }
+  spellings = group_spellings(rows, tidy_keys)
+  next = rows.map(row => correcting_row(row.value, rows, spellings.get(rules.tidy(row.value))))
+  Audit { rows, tidy_keys, spellings, ends: chains.follow(next), next }
+}
+
+// Finds the row that turns a word into another. A key that's written exactly as the word is comes
+// first, and a conflict among the others is left for a volunteer.
+fn correcting_row(word: Str, rows: [Entry], same_spelling: read Spelling?) -> Size? {
+  spelling = try same_spelling
+  exact = spelling.positions.first_where(at => rows[at].key == word)
+  if exact is none and spelling.is_conflict { return none }
+
+  at = exact else spelling.positions[0]
+  if rows[at].value == word { none } else { at }
 }
 
 fn group_spellings(rows: [Entry], tidy_keys: [Text]) -> Map<Text, Spelling> {

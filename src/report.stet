@@ -1,9 +1,14 @@
 // Puts what was found in one table into words.
 import ./audit { Audit }
+import ./chains
 import ./clean { CleanTable }
+import ./dictionary { Entry }
 import ./literal { quoted }
 import ./overrides { Override }
 import ./replay { Outcome }
+
+// A long chain is cut short, since each of its later links has a line of its own.
+const max_links_shown = 5
 
 // Each item is one thing for a volunteer to look at.
 data Section { title: Text, items: List<Text> }
@@ -18,6 +23,7 @@ pub type Report { heading: Text, findings: List<Section> }
 
 pub fn Report.new(table: CleanTable, audit: Audit) -> Report {
   original = table.original
+  circles = chains.find_circles(audit.next)
   Report {
     heading: "{original.names.join(" = ")}: {table.entries.size.with_noun("key")}",
     findings: [
@@ -30,6 +36,9 @@ pub fn Report.new(table: CleanTable, audit: Audit) -> Report {
         items: overrides.find(original.dictionary).map(describe_override),
       },
       Section { title: "Conflicts under the case and spacing rules", items: conflicts(audit) },
+      Section { title: "Circles", items: circles.map(circle => describe_circle(audit, circle)) },
+      Section { title: "Corrections that lead into a circle", items: ways_into(circles, audit) },
+      Section { title: "Chains", items: settled_chains(audit) },
       Section { title: "Keys that break the case and spacing rules", items: untidy_keys(audit) },
     ],
   }
@@ -80,3 +89,41 @@ fn untidy_keys(audit: Audit) -> List<Text> {
 
   items
 }
+
+fn describe_circle(audit: Audit, circle: [Size]) -> Text {
+  circle.map(at => link(audit.rows[at])).join("") + quoted(audit.rows[circle[0]].key)
+}
+
+fn ways_into(circles: [List<Size>], audit: Audit) -> List<Text> {
+  members = Set.of(circles.join([]))
+  var items = List<Text>()
+  for at, row in audit.rows {
+    if audit.ends[at] is :circles and not members.has(at) {
+      items.push(link(row) + quoted(row.value))
+    }
+  }
+
+  items
+}
+
+fn settled_chains(audit: Audit) -> List<Text> {
+  var items = List<Text>()
+  for start, end in audit.ends {
+    :settles(last, steps) = end else continue
+    if steps == 0 { continue }
+
+    var text = "", position: Size? = start
+    for _ in 0..max_links_shown {
+      at = position else break
+      text.add(link(audit.rows[at]))
+      position = audit.next[at]
+    }
+
+    if position is not none { text.add("... -> ") }
+    items.push(text + quoted(audit.rows[last].value))
+  }
+
+  items
+}
+
+fn link(row: Entry) -> Text { "{quoted(row.key)} (line {row.line}) -> " }

@@ -63,3 +63,44 @@ test "keys that are one spelling conflict only if their answers differ" {
 
     """
 }
+
+test "chains and circles are followed under the rules" {
+  source = """
+    T = \{
+      "lab": "Ag  Lab",
+      "ag lab": "Labourer",
+      "labourer": "Labourer",
+      "carter": "Carman",
+      "carman": "Carter",
+      "cartr": "carter",
+    }
+    """
+
+  expect report_on(source) == """
+    T: 6 keys
+
+    Circles (1)
+      "carman" (line 6) -> "carter" (line 5) -> "carman"
+
+    Corrections that lead into a circle (1)
+      "cartr" (line 7) -> "carter"
+
+    Chains (1)
+      "lab" (line 2) -> "ag lab" (line 3) -> "Labourer"
+
+    """
+}
+
+test "a word that's its own correction isn't a circle" {
+  expect report_on("T = dict(smith='smith', baker='Baker')") == "T: 2 keys, no problems\n"
+}
+
+test "a conflict is only followed through a key that matches exactly" {
+  expect not report_on("T = dict(a='Bb', bb='c', BB='d')").contains("Chains")
+  expect report_on("T = dict(a='BB', bb='c', BB='d')").contains(`"BB" (line 1) -> "d"`)
+}
+
+test "a long chain shows its start and its end" {
+  expect report_on("T = dict(a='b', b='c', c='d', d='e', e='f', f='g')")
+    .contains(`"e" (line 1) -> ... -> "g"`)
+}
