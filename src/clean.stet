@@ -1,15 +1,23 @@
 // A table with one entry for each key.
 import unicode
-import ./dictionary { Dictionary, Entry }
+import ./changes { Change }
+import ./dictionary { Dictionary, Entry, History }
 import ./overrides
 import ./replay { Table }
 
-pub type CleanTable { pub readonly original: Table, pub readonly entries: Map<Text, Entry> }
-  // Every key, in the table or not, has the same answer as in the original.
-  claim every key: Text { @entries.get(key)?.value == @original.dictionary.answer(key) }
+pub type CleanTable {
+  pub readonly original: Table,
+  pub readonly approved: List<Change>,
+  pub readonly entries: Map<Text, Entry>,
+}
+  // Every key, in the table or not, has the same answer as in the original, unless a volunteer
+  // approved the difference.
+  claim every key: Text {
+    changes.is_approved(key, @original.dictionary.answer(key), @entries.get(key)?.value, @approved)
+  }
 
-pub fn CleanTable.new(original: Table) -> CleanTable {
-  CleanTable { original, entries: winners(original.dictionary) }
+pub fn CleanTable.new(original: Table, approved: [Change] = []) -> CleanTable {
+  CleanTable { original, approved, entries: changes.apply(winners(original.dictionary), approved) }
 }
 
 // Returns the entries in alphabetical order, whatever their case.
@@ -19,29 +27,35 @@ pub fn CleanTable.rows(self) -> List<Entry> {
 
 // Returns the comments that go above the table. They include the entries that it no longer has.
 pub fn CleanTable.comments(self) -> List<Text> {
-  removed = overrides.find(@original.dictionary).filter(each => each.fate is :removed(_))
-  @original.comments + removed.map(each => as_comment("removed", each.loser))
+  var comments = copy @original.comments
+  for override in overrides.find(@original.dictionary) {
+    if override.fate is :removed(_) { comments.push(override.loser.as_comment("removed")) }
+  }
+
+  for change in @approved {
+    if change.to is none
+        and annotated_winner(@original.dictionary.histories[change.from.key]) is some(entry) {
+      comments.push(entry.as_comment("removed with approval"))
+    }
+  }
+
+  comments
 }
 
-// Each winner gets a comment for each entry that it overrode.
 fn winners(dictionary: Dictionary) -> Map<Text, Entry> {
   claim every key: Text { result.get(key)?.value == dictionary.answer(key) }
 
   var entries = Map<Text, Entry>()
   for key, history in dictionary.histories {
-    winner = history.winner() else continue
-    losers = history.losers().sorted_by(loser => loser.number)
-    notes = losers.map(loser => as_comment("overridden", loser))
-    entries[key] = Entry { ..winner, above: winner.above + notes }
+    if annotated_winner(history) is some(winner) { entries[key] = winner }
   }
 
   entries
 }
 
-// Puts an entry and its own comments on one line, so that they can't be taken for another's.
-fn as_comment(label: Str, entry: Entry) -> Text {
-  var comment = "# {label}: {entry.describe()}"
-  for text in entry.above { comment.add("  {text}") }
-  if entry.beside is some(text) { comment.add("  {text}") }
-  comment
+// Returns the winner with a comment for each entry that it overrode.
+fn annotated_winner(history: History) -> Entry? {
+  winner = try history.winner()
+  losers = history.losers().sorted_by(loser => loser.number)
+  Entry { ..winner, above: winner.above + losers.map(loser => loser.as_comment("overridden")) }
 }

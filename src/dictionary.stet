@@ -13,6 +13,14 @@ pub data Entry {
 
 pub fn Entry.describe(self) -> Text { "{quoted(@key)}: {quoted(@value)} (line {@line})" }
 
+// Puts an entry and its own comments on one line, so that they can't be taken for another's.
+pub fn Entry.as_comment(self, label: Str) -> Text {
+  var comment = "# {label}: {@describe()}"
+  for text in @above { comment.add("  {text}") }
+  if @beside is some(text) { comment.add("  {text}") }
+  comment
+}
+
 // What has become of a key: one entry answers for it, or it was removed on some line.
 pub type Fate = won(Entry) | removed(line: Int)
 

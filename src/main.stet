@@ -5,6 +5,7 @@ import cli
 import io
 import system
 import ./audit { Audit }
+import ./changes { Change }
 import ./clean { CleanTable }
 import ./output
 import ./replay { Outcome, Table }
@@ -57,6 +58,12 @@ fn choose(tables: [Table], names: [Text]) -> List<Table> {
   chosen
 }
 
+fn clean_table(original: Table, approved: [Change]) -> CleanTable {
+  CleanTable(original, approved) catch e {
+    fail Failure { message: "can't apply {original.name()} {e.change.text()}: {e.problem.message}" }
+  }
+}
+
 fn save_tables(out: Path, tables: [CleanTable], trusts_other_code: Bool) {
   text = output.python_file(tables, trusts_other_code) catch refusal {
     fail Failure { message: "no table was written: {refusal.explanation()}" }
@@ -74,7 +81,7 @@ fn run(options: Options) -> u8 {
   if options.out is some(out) { refuse_to_overwrite(options.script.path(), out.path()) }
 
   outcome = replay_script(options.script.path())
-  tables = choose(outcome.tables, options.tables).map(original => CleanTable(original))
+  tables = choose(outcome.tables, options.tables).map(original => clean_table(original, []))
   project_rules = Rules { case: options.case, spacing: options.spacing }
   reports = tables.map(table => Report(table, Audit(table.rows(), project_rules)))
 

@@ -1,3 +1,5 @@
+import ./changes { Change, Pair }
+
 fn clean_tables(source: Str) -> List<CleanTable> {
   replay.run(source).tables.map(original => CleanTable(original))
 }
@@ -65,4 +67,11 @@ test "the last check notices any difference" {
     "T = dict(a='1', b=1)",
   )
   expect not reads_back(wrong, tables)
+}
+
+test "an entry that a volunteer removed leaves its comments behind" {
+  removal = Change { from: Pair { key: "smth", value: "Smith" }, to: none }
+  text = python_file([CleanTable(replay.run(untidy).tables[0], [removal])], false)
+  expect text.contains("# removed with approval: \"smth\": \"Smith\" (line 3)  # page 4\nT = ")
+  expect not text.contains("    \"smth\"")
 }
