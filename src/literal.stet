@@ -1,4 +1,5 @@
 // Text as a Python string literal.
+import scan { Scanner }
 import unicode
 
 // Characters that can't be seen, such as a no-break space, are escaped, so a volunteer can tell two
@@ -18,6 +19,37 @@ pub fn quoted(text: Str) -> Text {
   }
 
   literal + "\""
+}
+
+// Reads what `quoted` writes.
+pub fn read_quoted(edit scanner: Scanner) -> Text? {
+  if not scanner.eat_token("\"") { return none }
+  var text = ""
+  loop {
+    match try scanner.next() {
+      '"' => return text
+      '\\' => text.push_char(try read_escape(edit scanner))
+      char => text.push_char(char)
+    }
+  }
+}
+
+fn read_escape(edit scanner: Scanner) -> Char? {
+  match try scanner.next() {
+    '"' => '"'
+    '\\' => '\\'
+    'n' => '\n'
+    't' => '\t'
+    'u' => read_code_point(edit scanner, 4)
+    'U' => read_code_point(edit scanner, 8)
+    else => none
+  }
+}
+
+fn read_code_point(edit scanner: Scanner, digits: Int) -> Char? {
+  var code = 0
+  for _ in 0..digits { code = code * 16 + try (try scanner.next()).to_digit(16) }
+  Char.of(u32(code))
 }
 
 expect quoted("mason's \"café\"") == `"mason's \"café\""`

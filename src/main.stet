@@ -4,8 +4,8 @@
 import cli
 import io
 import system
+import ./approvals { Approval }
 import ./audit { Audit }
-import ./changes { Change }
 import ./clean { CleanTable }
 import ./output
 import ./replay { Outcome, Table }
@@ -18,6 +18,7 @@ data Options {
   tables: List<Text>,                // audit only this table (may be repeated)
   case: rules.Case = :lower,         // the case that keys should have
   spacing: rules.Spacing = :single,  // the spacing that keys should have
+  approved: cli.File?,               // make the changes that this file marks with yes
   out: cli.File?,                    // write the clean tables to this Python file
   trust_other_code: Bool,            // vouch that code which is given a table only reads it
 }
@@ -25,6 +26,7 @@ data Options {
 Options is cli.Cli {
   script as "SCRIPT",
   tables as "-t --table NAME",
+  approved as "--approved FILE",
   case as "--case",
   spacing as "--spacing",
   out as "-o --out FILE"
@@ -58,7 +60,26 @@ fn choose(tables: [Table], names: [Text]) -> List<Table> {
   chosen
 }
 
-fn clean_table(original: Table, approved: [Change]) -> CleanTable {
+fn read_approvals(file: Path, tables: [Table]) -> List<Approval> {
+  text = io.read_text(file) catch e { fail Failure { message: "{e}" } }
+  approved = approvals.parse(text) catch e {
+    fail Failure { message: "line {e.line} of the approvals: expected {e.expected}" }
+  }
+
+  for approval in approved {
+    if not tables.any(table => table.names.has(approval.table_name)) {
+      fail Failure {
+        message: "an approval is for {approval.table_name}, which isn't being audited",
+      }
+    }
+  }
+
+  approved
+}
+
+fn clean_table(original: Table, all_approvals: [Approval]) -> CleanTable {
+  approved =
+    all_approvals.filter(each => original.names.has(each.table_name)).map(each => each.change)
   CleanTable(original, approved) catch e {
     fail Failure { message: "can't apply {original.name()} {e.change.text()}: {e.problem.message}" }
   }
@@ -78,10 +99,20 @@ fn refuse_to_overwrite(input: Path, out: Path) {
 }
 
 fn run(options: Options) -> u8 {
-  if options.out is some(out) { refuse_to_overwrite(options.script.path(), out.path()) }
+  if options.out is some(out) {
+    refuse_to_overwrite(options.script.path(), out.path())
+    if options.approved is some(file) { refuse_to_overwrite(file.path(), out.path()) }
+  }
 
   outcome = replay_script(options.script.path())
-  tables = choose(outcome.tables, options.tables).map(original => clean_table(original, []))
+  originals = choose(outcome.tables, options.tables)
+  approved = if options.approved is some(file) {
+    read_approvals(file.path(), originals)
+  } else {
+    []
+  }
+
+  tables = originals.map(original => clean_table(original, approved))
   project_rules = Rules { case: options.case, spacing: options.spacing }
   reports = tables.map(table => Report(table, Audit(table.rows(), project_rules)))
 

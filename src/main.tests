@@ -1,5 +1,5 @@
 // These tests run the real main on a simulated machine.
-import server/scenarios { CommandResult, check_all_or_nothing, read_file, run_command }
+import server/scenarios { CommandResult, check_all_or_nothing, read_file, run_command, write_file }
 
 fn with_script(source: Str, scene: fn()) {
   scenarios.run(main, autostart: false, files: [("census.py", source)], scene)
@@ -91,5 +91,45 @@ test "the rules are options" with scenarios {
     expect run_command("census.py").stdout.contains(`would be "ag lab"`)
     expect run_command("census.py --case keep").stdout.contains(`would be "AG LAB"`)
     expect run_command("census.py --case upper --spacing trim").exit_code == 0
+  })
+}
+
+test "a volunteer breaks a circle, in one table only" with scenarios {
+  with_script("T = dict(a='b', b='a')\nU = T.copy()", () => {
+    write_file("ok.txt", `yes T "b": "a" => remove`)
+    expect run_command("census.py --approved ok.txt -o clean.py").stdout == """
+      T: 1 key, no problems
+
+      Approved changes (1)
+        "b": "a" => remove
+
+      U: 2 keys
+
+      Circles (1)
+        "a" (line 1) -> "b" (line 1) -> "a"
+
+      """
+    expect read_file("clean.py") is some(text)
+      and text.ends_with(
+        "T = \{\n    \"a\": \"b\",\n}\n\nU = \{\n    \"a\": \"b\",\n    \"b\": \"a\",\n}\n"
+      )
+  })
+}
+
+test "nothing is saved if an approval can't be used" with scenarios {
+  (line, message) = each(
+    (
+      `yes T "a": "old" => remove`,
+      `can't apply T "a": "old" => remove: the table has no such entry`,
+    ),
+    (`yes U "a": "1" => remove`, "an approval is for U, which isn't being audited"),
+    ("maybe", "line 1 of the approvals: expected yes or no"),
+  )
+  with_script("T = dict(a='1')", () => {
+    write_file("ok.txt", line)
+    expect run_command("census.py --approved ok.txt -o clean.py") == refusal(message)
+    expect read_file("clean.py") is none
+    expect run_command("census.py --approved ok.txt -o ok.txt")
+      == refusal("--out names one of the inputs")
   })
 }

@@ -19,13 +19,14 @@ fn Section.text(self) -> Text {
   text
 }
 
-pub type Report { heading: Text, findings: List<Section> }
+pub type Report { heading: Text, approved: Section, findings: List<Section> }
 
 pub fn Report.new(table: CleanTable, audit: Audit) -> Report {
   original = table.original
   circles = chains.find_circles(audit.next)
   Report {
     heading: "{original.names.join(" = ")}: {table.entries.size.with_noun("key")}",
+    approved: Section { title: "Approved changes", items: table.approved.map(each => each.text()) },
     findings: [
       Section {
         title: "Lines that put this report in doubt",
@@ -48,7 +49,7 @@ pub fn Report.has_findings(self) -> Bool { @findings.any(section => not section.
 
 pub fn Report.text(self) -> Text {
   var text = if @has_findings() { "{@heading}\n" } else { "{@heading}, no problems\n" }
-  for section in @findings {
+  for section in [@approved] + @findings {
     if not section.items.is_empty() { text.add("\n{section.text()}") }
   }
 
