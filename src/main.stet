@@ -11,6 +11,7 @@ import ./output
 import ./replay { Outcome, Table }
 import ./report { Report }
 import ./rules { Rules }
+import ./suggestions
 
 // Audits the spelling tables in a Python script, without running it.
 data Options {
@@ -18,14 +19,18 @@ data Options {
   tables: List<Text>,                // audit only this table (may be repeated)
   case: rules.Case = :lower,         // the case that keys should have
   spacing: rules.Spacing = :single,  // the spacing that keys should have
+  suggest: cli.File?,                // write changes for volunteers to approve to this new file
   approved: cli.File?,               // make the changes that this file marks with yes
   out: cli.File?,                    // write the clean tables to this Python file
   trust_other_code: Bool,            // vouch that code which is given a table only reads it
 }
+  where suggest is none or approved is none,
+    "for a second round, use --suggest on the clean table, without --approved"
 
 Options is cli.Cli {
   script as "SCRIPT",
   tables as "-t --table NAME",
+  suggest as "--suggest FILE",
   approved as "--approved FILE",
   case as "--case",
   spacing as "--spacing",
@@ -93,6 +98,13 @@ fn save_tables(out: Path, tables: [CleanTable], trusts_other_code: Bool) {
   io.save(out, text) catch e { fail Failure { message: "{e}" } }
 }
 
+// A file that's already there may hold a volunteer's decisions, so it's never replaced.
+fn save_suggestions(file: Path, tables: [CleanTable], audits: [Audit]) {
+  var text: Text = suggestions.header
+  for at, table in tables { text.add(suggestions.draft(table, audits[at])) }
+  io.save_new(file, text) catch e { fail Failure { message: "{e}" } }
+}
+
 fn refuse_to_overwrite(input: Path, out: Path) {
   is_same = io.is_same_file(input, out) catch e { fail Failure { message: "{e}" } }
   if is_same { fail Failure { message: "--out names one of the inputs" } }
@@ -114,7 +126,8 @@ fn run(options: Options) -> u8 {
 
   tables = originals.map(original => clean_table(original, approved))
   project_rules = Rules { case: options.case, spacing: options.spacing }
-  reports = tables.map(table => Report(table, Audit(table.rows(), project_rules)))
+  audits = tables.map(table => Audit(table.rows(), project_rules))
+  reports = List.filled_by(tables.size, at => Report(tables[at], audits[at]))
 
   var parts = reports.map(each => each.text())
   if options.tables.is_empty() and report.omissions(outcome) is some(text) { parts.push(text) }
@@ -123,6 +136,8 @@ fn run(options: Options) -> u8 {
   }
 
   if options.out is some(out) { save_tables(out.path(), tables, options.trust_other_code) }
+
+  if options.suggest is some(file) { save_suggestions(file.path(), tables, audits) }
 
   if reports.any(each => each.has_findings()) { 1 } else { 0 }
 }

@@ -133,3 +133,21 @@ test "nothing is saved if an approval can't be used" with scenarios {
       == refusal("--out names one of the inputs")
   })
 }
+
+test "a suggestion changes nothing until it's approved" with scenarios {
+  with_script("T = dict(a='b', b='c')", () => {
+    expect run_command("census.py --suggest ok.txt").exit_code == 1
+    expect run_command("census.py --approved ok.txt -o clean.py").exit_code == 1
+    expect read_file("clean.py") is some(same) and same.contains("    \"a\": \"b\",")
+
+    approved = (read_file("ok.txt") else panic("not saved")).replace("\nno ", "\nyes ")
+    write_file("ok.txt", approved)
+    expect run_command("census.py --approved ok.txt -o clean.py").exit_code == 0
+    expect read_file("clean.py") is some(changed) and changed.contains("    \"a\": \"c\",")
+
+    expect run_command("census.py --suggest ok.txt").exit_code == 2
+    expect read_file("ok.txt") == approved
+    expect run_command("census.py --approved ok.txt --suggest more.txt").stderr
+      .contains("second round")
+  })
+}
