@@ -1,0 +1,109 @@
+#!/usr/bin/env python3
+"""Cleans random scripts with the built program, and compares its tables with what Python builds."""
+import os
+import random
+import re
+import subprocess
+from pathlib import Path
+
+NAMES = ["A", "B", "C"]
+KEYS = ["a", "A", "a ", "b", "", "it's", '"', "\\", "#", "\n", "\r", "\0", "é", "\u2028", "\U0001f600"]
+
+# Each field is filled in at random. Every value and every comment is new, so it can be looked for.
+EXPRESSIONS = [
+    "{{{key}: {value}, {key}: {value}, {key}: {value}}}",
+    "{{\n  {comment}\n  {key}: {value},  {comment}\n  **{table},\n  {key}: {value}\n  {comment}\n}}",
+    "{name}",
+    "{name}.copy()",
+    "({table} | {table})",
+    "dict({table}, a={value})",
+    "dict({table}, **{table})",
+    "dict([({key}, {value}), ({key}, {value})])",
+    "dict.fromkeys([{key}, {key}], {value})",
+]
+STATEMENTS = [
+    "{name} = {table}",
+    "{name} = {name} = {table}",
+    "{name} |= {table}",
+    "{name}.update({table})",
+    "{name}.update({table}, b={value})",
+    "{name}.update({table}, **{table})",
+    "{comment}\n{name}[{key}] = {value}  {comment}",
+    "WORD = {value}; {name}[{key}] = WORD",
+    "{name}.setdefault({key}, {value})",
+    "{name}.pop({key}, None)",
+    "{name}.clear()",
+    "size = len({name})",
+]
+# These change a table in ways that aren't replayed, so the program has to refuse.
+HIDDEN_CHANGES = [
+    "for word in 'xy': {name}[word] = {value}",
+    "if True: {name} = {table}",
+    "def add(): {name}['x'] = {value}\nadd()",
+    "def add(table): table['x'] = {value}\nadd({name})",
+    "[{name}][0].clear()",
+    "globals()['{name}'].clear()",
+    "{name}['x'.upper()] = {value}",
+]
+
+
+class Fields:
+    def __init__(self, seed):
+        self.random = random.Random(seed)
+        self.count = 0
+
+    def fill(self, templates):
+        return self.random.choice(templates).format_map(self)
+
+    def __getitem__(self, field):
+        self.count += 1
+        match field:
+            case "name":
+                return self.random.choice(NAMES)
+            case "key":
+                return repr(self.random.choice(KEYS))
+            case "value":
+                return f"'value{self.count}.'"
+            case "comment":
+                return f"# comment{self.count}."
+            case "table":
+                return self.fill(EXPRESSIONS if self.random.random() < 0.5 else [EXPRESSIONS[0], "{name}"])
+
+
+def tables_of(source):
+    variables = {}
+    exec(source, variables)
+    return {name: variables[name] for name in NAMES}
+
+
+def check(seed):
+    fields = Fields(seed)
+    statements = [fields.fill(STATEMENTS) for _ in range(fields.random.randrange(12))]
+    has_hidden_change = seed % 5 == 0
+    if has_hidden_change:
+        statements.append(fields.fill(HIDDEN_CHANGES))
+    source = "\n".join([f"{name} = {fields.fill(EXPRESSIONS[:1])}" for name in NAMES] + statements)
+    Path("script.py").write_text(source, encoding="utf-8")
+    Path("clean.py").unlink(missing_ok=True)
+
+    command = [os.environ["PROGRAM"], "script.py", "--out", "clean.py"]
+    run = subprocess.run(command, capture_output=True, encoding="utf-8")
+    if has_hidden_change:
+        assert run.returncode == 2 and "no table was written" in run.stderr, (source, run)
+        assert not Path("clean.py").exists(), source
+        return
+
+    assert run.returncode in (0, 1), (source, run)
+    clean = Path("clean.py").read_text(encoding="utf-8")
+    expected = tables_of(source)
+    assert tables_of(clean) == expected, (source, clean)
+
+    answers = {value for table in expected.values() for value in table.values()}
+    for value in re.findall(r"value\d+\.", source):
+        assert value in answers or value in run.stdout, (value, source, run.stdout)
+    for comment in re.findall(r"# comment\d+\.", source):
+        assert comment in clean, (comment, source, clean)
+
+
+for seed in range(200):
+    check(seed)
