@@ -13,10 +13,17 @@ import ./report { Report }
 import ./rules { Rules }
 import ./suggestions
 
+// The only file that's ever replaced holds tables that passed python_file's checks.
+claim before io.save(_, contents, _) {
+  any output.python_file(_, _) returned text { contents == text.bytes }
+}
+
+claim never uses files except [files.read, io.save, io.save_new]
+
 // Audits the spelling tables in a Python script, without running it.
 data Options {
   script: cli.File,
-  tables: List<Text>,                // audit only this table (may be repeated)
+  tables: List<Text>,                // audit only this table
   case: rules.Case = :lower,         // the case that keys should have
   spacing: rules.Spacing = :single,  // the spacing that keys should have
   suggest: cli.File?,                // write changes for volunteers to approve to this new file
@@ -136,7 +143,6 @@ fn run(options: Options) -> u8 {
   }
 
   if options.out is some(out) { save_tables(out.path(), tables, options.trust_other_code) }
-
   if options.suggest is some(file) { save_suggestions(file.path(), tables, audits) }
 
   if reports.any(each => each.has_findings()) { 1 } else { 0 }
