@@ -5,6 +5,8 @@
   chain, or respelling a key by the case and spacing rules, is a change that needs approval.
 - **What are the project's case and spacing rules?** SPEC.md doesn't say. They're options, and by
   default keys are lower case with single spaces between words.
+- **Can a table hold anything but strings?** It's assumed not. One with a `None` or a number is still
+  reported on, but no clean table is written for it.
 
 ## Rules that must always hold
 1. The cleaned table gives the same answer as the original for every key, unless a volunteer
@@ -15,3 +17,24 @@
 5. If the auditor can't tell what a table holds, it says so, and doesn't write a guess.
 6. A comment on an entry stays with that entry.
 7. My script is never run, and never changed.
+
+## Other rules
+- The script is assumed to run to its end. One that would stop with an error or an early exit is
+  replayed all the same.
+- A word is corrected by the key that's written exactly as it is, or else by a key that's the same
+  under the rules. If those keys conflict, the chain stops there.
+- A word that's corrected to itself, as in `"smith": "Smith"`, ends a chain and isn't a circle.
+- The rules respell only keys. A value keeps its capitals and spaces.
+- A repeat with the same value, and an entry that's removed, count as overridden entries. A table whose
+  name is deleted with `del` is audited only as part of the tables that it was merged into.
+- Each named table is audited and written in full, even if it's merged into another. An approval
+  changes only the table that it names.
+- A dictionary that isn't a table is listed under "Not audited", which doesn't affect the exit code.
+- Approvals take effect together. If one is unclear, out of date, repeated, for a table that isn't being
+  audited, or would give a key two answers, the run stops and nothing is written.
+- `--suggest` never replaces a file, and can't be used with `--approved`. For a second round, audit
+  the clean file.
+- A comment belongs to every entry on its line, or, if it's alone on its line, to those on the next.
+  Any other comment in a table's statements, or directly above them, goes above the clean table.
+- An entry that lost, or was changed or removed, stays in the clean file as a comment, with its own.
+- Keys are sorted by their lower-case form, in the order of Unicode's code points.

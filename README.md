@@ -1,3 +1,92 @@
 # Spelling Table Auditor
 
-Audits the spelling tables in a Python script, without running it.
+Finds silently overridden entries, conflicts, chains and circles in the dictionaries of a Python
+script, and writes the same tables again, sorted and with their comments. The script is never run.
+
+Build it with `stet release -o out/spelling-audit`, which needs Python 3.11 or later and a C compiler.
+Keep the folder out/ together, and put it on your PATH.
+
+## Audit a script
+With this in census.py:
+
+```python
+OCCUPATIONS = {
+    "ag lab": "Agricultural Labourer",
+    "Farm Lab": "ag lab",  # Kent, page 4
+    "carter": "Carman",
+    "carman": "Carter",
+    "smth": "Smyth",  # faint
+}
+OCCUPATIONS.update({"smth": "Smith"})
+```
+
+`spelling-audit census.py` prints:
+
+```text
+OCCUPATIONS: 5 keys
+
+Overridden entries (1)
+  "smth": "Smith" (line 8) overrides "Smyth" (line 6)
+
+Circles (1)
+  "carman" (line 5) -> "carter" (line 4) -> "carman"
+
+Chains (1)
+  "Farm Lab" (line 3) -> "ag lab" (line 2) -> "Agricultural Labourer"
+
+Keys that break the case and spacing rules (1)
+  "Farm Lab" (line 3) would be "farm lab"
+```
+
+It exits with 0 if it found nothing, 1 if it found something, and 2 if it couldn't do what was asked.
+
+| Option | |
+|-|-|
+| `--case lower`, `upper` or `keep` | The project's rule for the case of keys. The default is `lower`. |
+| `--spacing single`, `trim` or `keep` | `trim` takes spaces off a key's ends. `single`, the default, also leaves one between words. |
+| `--table NAME` | Audit only this table. It may be repeated. |
+
+## Write a clean table
+`spelling-audit census.py --out clean.py` writes just the tables, for you to import or paste in.
+Every key has the answer that it had, so chains and circles are still there. To change answers:
+
+1. Run `spelling-audit census.py --suggest changes.txt`. The new file has lines like these:
+   ```text
+   no OCCUPATIONS "carman": "Carter" => ?
+   no OCCUPATIONS "Farm Lab": "ag lab" => "farm lab": "Agricultural Labourer"
+   ```
+2. Turn `no` into `yes` for each change that you approve. After the arrow you may write any
+   `"key": "value"`, or `remove`. Circles and conflicts only get a `?`, for you to replace.
+3. Run `spelling-audit census.py --approved changes.txt --out clean.py`. The report lists the approved
+   changes, and the conflicts, chains and circles that are left.
+
+Sorting changes the order of the keys, which matters only to a script that loops over its table.
+
+## What it can read
+A table is a dictionary of strings with a top-level name. These are replayed: `{...}`, `**`, `|`,
+`|=`, `dict(...)`, `dict.fromkeys`, `copy`, `update`, `setdefault`, `T[key] = value`, `del`, `pop`,
+`clear`, a second name for a table, a second table for a name, and names that stand for strings.
+
+If anything else changes a table, such as a loop or a function, or an entry isn't a plain string,
+the report gives the line and `--out` writes nothing. Use `--table` to leave that table out. `--out`
+also refuses if a table is handed to other code, as in `column.map(OCCUPATIONS)`, unless you add
+`--trust-other-code` to say that such code only reads it.
+
+## What's proved, and what's tested
+Proved, given the entries and steps that were read from the script:
+- Each kind of step (set, set a default, merge, remove, clear, replace) leaves the answers that
+  Python's would, and forgets no entry. The list of overrides has every entry that lost, with its winner.
+- A cleaned table has the replayed table's answer for every key, unless approvals name both the old
+  answer and the new. If approvals are accepted, each matched an existing entry and was carried out.
+- An entry whose links form a circle, or lead into one, is never given a final answer or a proposed
+  change. Any answer that's proposed is the one at the end of the entry's own links.
+- A table with a doubt is never written, except one that `--trust-other-code` covers.
+
+Checked on every run: before the clean file is saved, it's parsed again, and has to give exactly the
+cleaned answers.
+
+Only tested: reading the script and its comments (the Python in src/), noticing code that could change
+a table, running the steps in order, the case and spacing rules, finding conflicts and the links
+between corrections, listing circles, reading approvals, the wording of the report and suggestions, and
+refusing to overwrite an input. The tests compare the built program with Python itself on 200 random
+scripts, and run it on 100,000 entries. It takes about a second for every 15,000, and twice that with `--out`.
