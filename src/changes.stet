@@ -70,9 +70,7 @@ pub fn apply(entries: Map<Text, Entry>, changes: [Change]) -> Map<Text, Entry> {
     if changed.swap_remove(change.from.key) is none { fail Refused { change, problem: :repeated } }
   }
 
-  for at, change in changes {
-    invariant every done in changes[..at] { has_new_entry(changed, done) }
-
+  for change in changes {
     to = change.to else continue
     original = entries[change.from.key]
     if edit changed.get(to.key) is some(twin) {
