@@ -151,3 +151,106 @@ test "a suggestion changes nothing until it's approved" with scenarios {
       .contains("second round")
   })
 }
+
+test "a table that begins as a comprehension is audited, in doubt" with scenarios {
+  start = """
+    RAW = \{"ag lab": "Labourer"}
+    OCC = \{k.lower(): v for k, v in RAW.items()}
+
+    """
+
+  with_script(start + "OCC['smth'] = 'Smyth'\nOCC['smth'] = 'Smith'\n", () => {
+    stdout = """
+      RAW: 1 key, no problems
+
+      OCC: 1 key
+
+      Lines that put this report in doubt (1)
+        line 2: entries come from something that only running the script would show
+
+      Overridden entries (1)
+        "smth": "Smith" (line 4) overrides "Smyth" (line 3)
+
+      """
+    expect run_command("census.py") == CommandResult { exit_code: 1, stdout }
+
+    write_file("start.py", start)
+    alone = """
+      OCC: 0 keys
+
+      Lines that put this report in doubt (1)
+        line 2: entries come from something that only running the script would show
+
+      """
+    expect run_command("start.py --table OCC") == CommandResult { exit_code: 1, stdout: alone }
+  })
+}
+
+test "a table that begins as a defaultdict isn't saved, even on trust" with scenarios {
+  source = """
+    from collections import defaultdict
+    OCC = defaultdict(str)
+    OCC["smth"] = "Smith"
+    """
+
+  with_script(source, () => {
+    doubt = "line 2: entries come from something that only running the script would show"
+    expect run_command("census.py --out clean.py --trust-other-code") == CommandResult {
+      ..refusal("no table was written: OCC, {doubt}"),
+      stdout: "OCC: 1 key\n\nLines that put this report in doubt (1)\n  {doubt}\n",
+    }
+
+    expect read_file("clean.py") is none
+  })
+}
+
+test "a dictionary that's filled by other code is listed as such" with scenarios {
+  source = """
+    RAW = \{"ag lab": "Labourer"}
+    OCC = \{k.lower(): v for k, v in RAW.items()}
+    import collections
+    OLD = collections.OrderedDict([("smth", "Smyth"), ("smth", "Smith")])
+    WIDTHS = \{"occ": 30}
+    TIDY = \{}
+    for k, v in RAW.items():
+        TIDY[k.strip()] = v
+    """
+
+  with_script(source, () => {
+    stdout = """
+      RAW: 1 key, no problems
+
+      Not audited (4)
+        OCC is filled by code that can't be replayed (line 2)
+        OLD is filled by code that can't be replayed (line 4)
+        WIDTHS has no entries of plain strings
+        TIDY is filled by code that can't be replayed (line 8)
+
+      """
+    expect run_command("census.py") == CommandResult { stdout }
+  })
+}
+
+test "an unknown name that's given entries is listed, and the rest is saved" with scenarios {
+  source = """
+    from kent import OCC
+    SEX = \{"m": "Male"}
+    OCC["smth"] = "Smyth"
+    OCC["smth"] = "Smith"
+    counts = \{}
+    """
+
+  with_script(source, () => {
+    stdout = """
+      SEX: 1 key, no problems
+
+      Not audited (2)
+        counts has no entries of plain strings
+        OCC is given entries, but isn't a known table (line 3)
+
+      """
+    expect run_command("census.py --out clean.py") == CommandResult { stdout }
+    expect read_file("clean.py") is some(text)
+      and text.ends_with("\nSEX = \{\n    \"m\": \"Male\",\n}\n")
+  })
+}
