@@ -17,6 +17,8 @@
 5. If the auditor can't tell what a table holds, it says so, and doesn't write a guess.
 6. A comment on an entry stays with that entry.
 7. My script is never run, and never changed.
+8. A dictionary that my script names at its top level, in any of the ways that README.md gives, is
+   either audited or listed as not audited.
 
 ## Other rules
 - The script is assumed to run to its end. One that would stop with an error or an early exit is
@@ -27,9 +29,12 @@
 - The rules respell only keys. A value keeps its capitals and spaces.
 - A repeat with the same value, and an entry that's removed, count as overridden entries. A table whose
   name is deleted with `del` is audited only as part of the tables that it was merged into.
+- A second dictionary for a name removes the first one's entries, even if its own are unknown and may
+  be made from them, as in `T = {k.lower(): v for k, v in T.items()}`.
 - Each named table is audited and written in full, even if it's merged into another. An approval
   changes only the table that it names.
-- A dictionary that isn't a table is listed under "Not audited", which doesn't affect the exit code.
+- A dictionary that isn't a table is listed under "Not audited", which affects neither the exit code
+  nor `--out`.
 - Approvals take effect together. If one is unclear, out of date, repeated, for a table that isn't being
   audited, or would give a key two answers, the run stops and nothing is written.
 - `--suggest` never replaces a file, and can't be used with `--approved`. For a second round, audit

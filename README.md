@@ -72,6 +72,13 @@ the report gives the line and `--out` writes nothing. Use `--table` to leave tha
 also refuses if a table is handed to other code, as in `column.map(OCCUPATIONS)`, unless you add
 `--trust-other-code` to say that such code only reads it.
 
+A dictionary comprehension, `OrderedDict(...)` or `defaultdict(...)`, with or without `collections.`,
+starts with entries that are unknown. Its later entries are replayed, but the report gives its line
+as a doubt, and `--out` writes nothing.
+
+A dictionary with no entry of plain strings is listed under "Not audited", with the first line on
+which code that can't be replayed fills it, if any does.
+
 ## What's proved, and what's tested
 Proved, given the entries and steps that were read from the script:
 - Each kind of step (set, set a default, merge, remove, clear, replace) leaves the answers that

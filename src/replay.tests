@@ -98,6 +98,18 @@ test "entries from an unknown source are a doubt, which a merge passes on" {
   expect replayed("A = dict(a='1')\n{code}\nT = A.copy(); del A") == "T: a=1 unknown_source@2"
 }
 
+test "a comprehension, an OrderedDict or a defaultdict starts with unknown entries" {
+  start = each(
+    "\{k: v for k, v in rows}",
+    "OrderedDict(b='0')",
+    "collections.OrderedDict()",
+    "defaultdict(str)",
+    "collections.defaultdict(['b'], '0')",
+  )
+  expect replayed("T = {start}\nT['a'] = '1'; T.update(a='2')") == "T: a=2<1 unknown_source@1"
+  expect replayed("T = dict(a='1')\nT = {start}") == "T: a=gone<1 unknown_source@2"
+}
+
 test "a change in code that isn't replayed is a doubt" {
   code = each(
     "for word in words: T[word] = 'x'",

@@ -5,7 +5,7 @@ import ./clean { CleanTable }
 import ./dictionary { Entry }
 import ./literal { quoted }
 import ./overrides { Override }
-import ./replay { Outcome }
+import ./replay { Outcome, Table }
 
 // A long chain is cut short, since each of its later links has a line of its own.
 const max_links_shown = 5
@@ -59,9 +59,17 @@ pub fn Report.text(self) -> Text {
 // Lists the dictionaries that an audit of the whole script passes over, if there are any.
 pub fn omissions(outcome: Outcome) -> Text? {
   empty = outcome.tables.filter(found => not found.has_entries())
-  items = empty.map(found => "{found.name()} has no entries of plain strings")
+  items = empty.map(describe_omitted)
     + outcome.unread_lines.map(line => "the dictionary on line {line} isn't a top-level table")
   if items.is_empty() { none } else { Section { title: "Not audited", items }.text() }
+}
+
+fn describe_omitted(found: Table) -> Text {
+  if found.doubts.first_where(doubt => doubt.reason is :unknown_source | :changed) is some(first) {
+    "{found.name()} is filled by code that can't be replayed (line {first.line})"
+  } else {
+    "{found.name()} has no entries of plain strings"
+  }
 }
 
 fn describe_override(override: Override) -> Text {

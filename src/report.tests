@@ -104,3 +104,15 @@ test "a long chain shows its start and its end" {
   expect report_on("T = dict(a='b', b='c', c='d', d='e', e='f', f='g')")
     .contains(`"e" (line 1) -> ... -> "g"`)
 }
+
+fn omitted(source: Str) -> List<Text> {
+  (omissions(replay.run(source)) else return []).lines()[1..].map(line => line.trim())
+}
+
+test "a dictionary is said to be filled from the first line that fills it" {
+  expect omitted("T = \{}\nuse(T)\nT[k] = v") == ["T has no entries of plain strings"]
+  expect omitted("T = \{}\nuse(T)\nT.popitem()\nT |= load()")
+    == ["T is filled by code that can't be replayed (line 3)"]
+  expect omitted("def add(k): T[k] = k\nT = defaultdict(str)")
+    == ["T is filled by code that can't be replayed (line 1)"]
+}

@@ -167,7 +167,7 @@ class Reader:
                 return any(map(self.is_dictionary, union_operands(node)))
             case ast.Call(ast.Name("dict")) | ast.Call(ast.Attribute(ast.Name("dict"), "fromkeys")):
                 return "dict" not in self.bound_names
-        return False
+        return is_opaque_dictionary(node)
 
     def evaluate(self, node):
         """Adds the steps for an expression that is_dictionary, and returns the dictionary's number."""
@@ -190,7 +190,7 @@ class Reader:
                     self.merge(dictionary, operand)
             case ast.Call(ast.Attribute(original, "copy")):
                 self.merge(dictionary, original)
-            case ast.Call(args=[ast.List(keys) | ast.Tuple(keys) | ast.Set(keys), value], keywords=[]):
+            case ast.Call(ast.Attribute(_, "fromkeys"), [ast.List(keys) | ast.Tuple(keys) | ast.Set(keys), value], []):
                 text = self.text(value)
                 for key in keys:
                     self.put(dictionary, self.text(key), text, [(key, key), (node.func, node.func), (value, value)])
@@ -276,6 +276,14 @@ def first_target(statement):
             return target
         case ast.Expr(ast.Call(ast.Attribute(target))):
             return target
+
+
+def is_opaque_dictionary(node):
+    """Is this a dictionary whose starting entries are unknown?"""
+    match node:
+        case ast.Call(ast.Name(maker) | ast.Attribute(ast.Name("collections"), maker)):
+            return maker in ("OrderedDict", "defaultdict")
+    return isinstance(node, ast.DictComp)
 
 
 def union_operands(node):
