@@ -79,6 +79,10 @@ as a doubt, and `--out` writes nothing.
 A dictionary with no entry of plain strings is listed under "Not audited", with the first line on
 which code that can't be replayed fills it, if any does.
 
+Nothing can tell whether any other name, such as an imported one, is a dictionary. It's listed under
+"Not audited" only if a top-level statement gives it plain strings, as in `NAME["key"] = "value"`.
+One that's only read, or is filled by `update` or a loop, isn't mentioned.
+
 ## What's proved, and what's tested
 Proved, given the entries and steps that were read from the script:
 - Each kind of step (set, set a default, merge, remove, clear, replace) leaves the answers that

@@ -1,6 +1,6 @@
 // Replays a script's steps, to find what each of its tables holds when it ends.
 import ./dictionary { Dictionary }
-import ./script { Comment, Doubt, Names, PythonReader, Step }
+import ./script { Comment, Doubt, Names, PythonReader, Step, UnknownName }
 
 // A dictionary that has a name. Any further names are aliases, as after `B = A`.
 pub data Table { names: Names, dictionary: Dictionary, doubts: List<Doubt>, comments: List<Text> }
@@ -47,7 +47,7 @@ fn take_step(edit drafts: List<Draft>, step: Step) {
   }
 }
 
-pub data Outcome { tables: List<Table>, unread_lines: List<Int> }
+pub data Outcome { tables: List<Table>, unknown_names: List<UnknownName>, unread_lines: List<Int> }
 
 pub fn run(source: [u8]) -> Outcome {
   script = PythonReader.read(source)
@@ -55,6 +55,7 @@ pub fn run(source: [u8]) -> Outcome {
   for step in script.steps { take_step(edit drafts, step) }
   Outcome {
     tables: script.bindings.map(binding => drafts[binding.dictionary].finish(binding.names)),
+    unknown_names: script.unknown_names,
     unread_lines: script.unread_lines,
   }
 }

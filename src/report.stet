@@ -60,6 +60,9 @@ pub fn Report.text(self) -> Text {
 pub fn omissions(outcome: Outcome) -> Text? {
   empty = outcome.tables.filter(found => not found.has_entries())
   items = empty.map(describe_omitted)
+    + outcome.unknown_names.map(
+      each => "{each.name} is given entries, but isn't a known table (line {each.line})"
+    )
     + outcome.unread_lines.map(line => "the dictionary on line {line} isn't a top-level table")
   if items.is_empty() { none } else { Section { title: "Not audited", items }.text() }
 }

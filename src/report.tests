@@ -116,3 +116,29 @@ test "a dictionary is said to be filled from the first line that fills it" {
   expect omitted("def add(k): T[k] = k\nT = defaultdict(str)")
     == ["T is filled by code that can't be replayed (line 1)"]
 }
+
+test "an unknown name is listed once, from its first entry of plain strings" {
+  entry = each("U['a'] = '1'", "U[WORD] = WORD", "x = U[''] = ''", "U['a']: str = '1'")
+  expect omitted("WORD = 'w'; U['n'] = 1\n{entry}\nU['b'] = '2'\nuse(\{'c': '3'})\nT = \{}") == [
+    "T has no entries of plain strings",
+    "U is given entries, but isn't a known table (line 2)",
+    "the dictionary on line 4 isn't a top-level table",
+  ]
+}
+
+test "nothing else makes an unknown name a dictionary" {
+  code = each(
+    "U[0] = '1'",
+    "U['a'] = f()",
+    "U.update(a='1')",
+    "os.environ['a'] = '1'",
+    "if strict: U['a'] = '1'",
+    "def add(): U['a'] = '1'",
+  )
+  expect omitted(code) == []
+}
+
+test "a name that only becomes a table later is still listed" {
+  expect omitted("U['a'] = '1'\nU = dict(b='2')")
+    == ["U is given entries, but isn't a known table (line 1)"]
+}

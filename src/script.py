@@ -6,7 +6,7 @@ import warnings
 import hazards
 from comments import Comments
 from hazards import EVERY_NAME, Effect
-from stet import Action, Binding, Comment, Doubt, Entry, NotPython, Reason, Script, Step
+from stet import Action, Binding, Comment, Doubt, Entry, NotPython, Reason, Script, Step, UnknownName
 
 
 def read(source):
@@ -36,6 +36,7 @@ class Reader:
         self.comments = comments
         self.steps = []
         self.unread_lines = set()
+        self.unknown_names = {}  # The first line on which each is given an entry.
         self.dictionary_count = 0
         self.entry_count = 0
         self.dictionaries = {}  # The number of the dictionary that each name has now.
@@ -53,7 +54,8 @@ class Reader:
         for name, dictionary in self.dictionaries.items():
             names.setdefault(dictionary, []).append(name)
         bindings = [Binding(names[dictionary], dictionary) for dictionary in names]
-        return Script(self.dictionary_count, self.steps, bindings, sorted(self.unread_lines))
+        unknown_names = [UnknownName(name, line) for name, line in self.unknown_names.items()]
+        return Script(self.dictionary_count, self.steps, bindings, unknown_names, sorted(self.unread_lines))
 
     def read_statement(self, statement):
         target = first_target(statement)
@@ -94,10 +96,20 @@ class Reader:
                 self.put(self.dictionaries[target.value.id], self.text(target.slice), text, [(target, statement)])
         else:
             text = self.known_text(value)
+            if text is not None:
+                self.note_unknown_names(targets)
             self.skip(statement)
             if only_names and text is not None:
                 for target in targets:
                     self.name_text(target.id, text)
+
+    def note_unknown_names(self, targets):
+        """The targets are given a plain string."""
+        for target in targets:
+            match target:
+                case ast.Subscript(ast.Name(name), key) if self.known_text(key) is not None:
+                    if name not in self.dictionaries:
+                        self.unknown_names.setdefault(name, target.lineno)
 
     def read_deletion(self, target):
         if isinstance(target, ast.Name):

@@ -32,10 +32,14 @@ pub data Step { dictionary: Size, action: Action }
 pub data Binding { names: Names, dictionary: Size }
 pub type Names = List<Text> where it.size > 0
 
+// A name that isn't known to be a dictionary, and the first line that gives it an entry of strings.
+pub data UnknownName { name: Text, line: Int }
+
 pub data Script {
   dictionary_count: Size,
   steps: List<Step>,
   bindings: List<Binding>,
+  unknown_names: List<UnknownName>,
   unread_lines: List<Int>,  // where a dictionary of strings is, that no step covers
 }
 
