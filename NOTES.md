@@ -34,7 +34,7 @@
 - Each named table is audited and written in full, even if it's merged into another. An approval
   changes only the table that it names.
 - A dictionary that isn't a table is listed under "Not audited", which affects neither the exit code
-  nor `--out`.
+  nor `--out`. If there's no table at all, the run stops with 2, and that list goes to standard error.
 - Approvals take effect together. If one is unclear, out of date, repeated, for a table that isn't being
   audited, or would give a key two answers, the run stops and nothing is written.
 - `--suggest` never replaces a file, and can't be used with `--approved`. For a second round, audit

@@ -61,15 +61,9 @@ fn choose(tables: [Table], names: [Text]) -> List<Table> {
     }
   }
 
-  chosen = tables.filter(found => {
+  tables.filter(found => {
     if names.is_empty() { found.has_entries() } else { found.names.any(name => names.has(name)) }
   })
-
-  if chosen.is_empty() {
-    fail Failure { message: "the script has no top-level table of strings" }
-  }
-
-  chosen
 }
 
 fn read_approvals(file: Path, tables: [Table]) -> List<Approval> {
@@ -125,6 +119,11 @@ fn run(options: Options) -> u8 {
 
   outcome = replay_script(options.script.path())
   originals = choose(outcome.tables, options.tables)
+  if originals.is_empty() {
+    if report.omissions(outcome) is some(text) { io.print_error(text) }
+    fail Failure { message: "the script has no top-level table of strings" }
+  }
+
   approved = if options.approved is some(file) {
     read_approvals(file.path(), originals)
   } else {

@@ -57,8 +57,17 @@ test "every table is audited unless some are named, and what's left out is liste
 }
 
 test "a script with no table isn't passed as clean" with scenarios {
-  with_script("counts = \{}", () => {
-    expect run_command("census.py") == refusal("the script has no top-level table of strings")
+  (source, listed) = each(
+    ("count = 0", ""),
+    ("counts = \{}", "Not audited (1)\n  counts has no entries of plain strings\n\n"),
+    (
+      "OCC = OrderedDict(rows)",
+      "Not audited (1)\n  OCC is filled by code that can't be replayed (line 1)\n\n",
+    ),
+  )
+  with_script(source, () => {
+    stderr = "{listed}spelling-audit: the script has no top-level table of strings\n"
+    expect run_command("census.py") == CommandResult { exit_code: 2, stderr }
   })
 }
 
