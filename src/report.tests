@@ -142,3 +142,25 @@ test "a name that only becomes a table later is still listed" {
   expect omitted("U['a'] = '1'\nU = dict(b='2')")
     == ["U is given entries, but isn't a known table (line 1)"]
 }
+
+test "a dictionary that's named in a statement which isn't replayed is listed by its line" {
+  value = each("\{k: v for k, v in rows}", "OrderedDict()", "\{'a': '1'}", "\{'a': ''}")
+  code = each(
+    "with open(path) as rows: T = {value}",
+    "if strict: T: dict = {value}",
+    "n, T = 0, {value}",
+    "T = settings.table = {value}",
+    "print(T := {value})",
+  )
+  expect omitted(code) == ["the dictionary on line 1 isn't a top-level table"]
+}
+
+test "a comprehension with no top-level name of its own isn't listed" {
+  code = each(
+    "def f(): U = \{k: v for k, v in rows}",
+    "print(\{k: v for k, v in rows})",
+    "settings.table = \{k: v for k, v in rows}",
+    "if strict: T = \{k: v for k, v in rows}",
+  )
+  expect omitted("T = dict(a='1')\n{code}") == []
+}
