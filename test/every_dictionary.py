@@ -12,20 +12,21 @@ PREAMBLE = [
     "from collections import OrderedDict, defaultdict",
     "ROWS = [('a', 'b')]",
 ]
-DICTIONARIES = [
-    "{}",
+EVIDENT_DICTIONARIES = [
     "{'a': 'b'}",
-    "{'a': 1}",
-    "dict(ROWS)",
+    "{'': ''}",
     "{k: v for k, v in ROWS}",
-    "{k: v for k, v in ROWS} | json.loads('{}')",
     "OrderedDict()",
     "OrderedDict(ROWS)",
     "collections.OrderedDict(a='b')",
     "defaultdict(str)",
     "collections.defaultdict(str, ROWS)",
 ]
+DICTIONARIES = EVIDENT_DICTIONARIES + ["{}", "{'a': 1}", "dict(ROWS)", "{k: v for k, v in ROWS} | json.loads('{}')"]
 NAMINGS = ["NAME = VALUE", "NAME: dict = VALUE", "NAME = ALIAS_NAME = VALUE", "NAME = VALUE; NAME = NAME.copy()"]
+
+# These aren't replayed, so the dictionary is listed by its line.
+UNREAD_NAMINGS = ["if ROWS: NAME = VALUE", "for row in ROWS: NAME: dict = VALUE", "n, NAME = 0, VALUE", "(NAME := VALUE)"]
 
 # Only an entry of plain strings shows that these are dictionaries.
 HIDDEN_NAMINGS = ["from kent import TABLE as NAME", "NAME = json.loads('{}')", "NAME = collections.Counter()"]
@@ -34,7 +35,10 @@ OTHER_CHANGES = ["NAME['n'] = None", "NAME.update(ROWS)", "for k, v in ROWS: NAM
 
 
 def statements_for(name, draw):
-    if draw.random() < 0.25:
+    kind = draw.random()
+    if kind < 0.2:
+        statements = [draw.choice(UNREAD_NAMINGS).replace("VALUE", draw.choice(EVIDENT_DICTIONARIES)) + "  # NAME"]
+    elif kind < 0.4:
         statements = [draw.choice(HIDDEN_NAMINGS), draw.choice(PLAIN_ENTRIES)]
     else:
         statements = [draw.choice(NAMINGS).replace("VALUE", draw.choice(DICTIONARIES))]
@@ -55,8 +59,10 @@ def check(seed):
     said = run.stdout + run.stderr
     audits, _, omissions = said.partition("Not audited")
     mentioned = re.findall(r"^(\w+)[ =\w]*: \d+ key", audits, re.M) + re.findall(r"^  (\w+) ", omissions, re.M)
+    listed_lines = [source.splitlines()[int(line) - 1] for line in re.findall(r"on line (\d+)", omissions)]
     for name in names:
-        assert mentioned.count(name) == 1, f"{name} isn't mentioned just once:\n{source}\n\n{said}"
+        is_listed_by_line = any(line.endswith(f"# {name}") for line in listed_lines)
+        assert mentioned.count(name) == 1 or is_listed_by_line, f"{name} isn't mentioned just once:\n{source}\n\n{said}"
 
 
 Path("kent.py").write_text("TABLE = {}")
