@@ -1,6 +1,9 @@
 # Notes
 
 ## Open questions
+- **Is a name that's assigned in a block, such as `with` or `if`, or by unpacking, "top-level"?** It's
+  assumed not. A comprehension, `OrderedDict` or `defaultdict` that's named there is only listed by its
+  line, as a `{...}` is, and its later entries aren't replayed.
 - **What is "the same answer"?** It's taken strictly, as Python's `table[key]`. So shortening a
   chain, or respelling a key by the case and spacing rules, is a change that needs approval.
 - **What are the project's case and spacing rules?** SPEC.md doesn't say. They're options, and by

@@ -77,7 +77,9 @@ starts with entries that are unknown. Its later entries are replayed, but the re
 as a doubt, and `--out` writes nothing.
 
 A dictionary with no entry of plain strings is listed under "Not audited", with the first line on
-which code that can't be replayed fills it, if any does.
+which code that can't be replayed fills it, if any does. A `{...}` of strings or one of those three
+isn't audited either if it's named inside a block such as `with` or `if`, or by unpacking, and is
+listed by its line.
 
 Nothing can tell whether any other name, such as an imported one, is a dictionary. It's listed under
 "Not audited" only if a top-level statement gives it plain strings, as in `NAME["key"] = "value"`.

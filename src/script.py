@@ -149,6 +149,9 @@ class Reader:
     def skip(self, node):
         """Passes over code that isn't replayed, and casts doubt on whatever it could affect."""
         self.unread_lines.update(part.lineno for part in ast.walk(node) if self.looks_like_table(part))
+        for name, value in namings(node):
+            if is_opaque_dictionary(value) and name not in self.dictionaries:
+                self.unread_lines.add(value.lineno)
         for hazard in hazards.find(node, self.bound_names):
             if hazard.is_deferred:
                 continue  # These apply whenever a name is given its value.
@@ -161,7 +164,7 @@ class Reader:
 
     def looks_like_table(self, node):
         pairs = zip(node.keys, node.values) if isinstance(node, ast.Dict) else []
-        return any(self.known_text(key) and self.known_text(value) for key, value in pairs)
+        return any(None not in (self.known_text(key), self.known_text(value)) for key, value in pairs)
 
     def is_table_item(self, node):
         match node:
@@ -288,6 +291,22 @@ def first_target(statement):
             return target
         case ast.Expr(ast.Call(ast.Attribute(target))):
             return target
+
+
+def namings(root):
+    """Yields each name that's assigned to outside a function, with the expression that it's given."""
+    for node, parent, _, is_deferred in hazards.walk_scopes(root):
+        if isinstance(parent, ast.Assign | ast.AnnAssign | ast.NamedExpr) and not is_deferred:
+            yield from unpack(node, parent.value)
+
+
+def unpack(target, value):
+    match target, value:
+        case ast.Name(name, ast.Store()), _:
+            yield name, value
+        case ast.Tuple(targets) | ast.List(targets), ast.Tuple(values) | ast.List(values):
+            for pair in zip(targets, values):
+                yield from unpack(*pair)
 
 
 def is_opaque_dictionary(node):

@@ -40,7 +40,7 @@ pub data Script {
   steps: List<Step>,
   bindings: List<Binding>,
   unknown_names: List<UnknownName>,
-  unread_lines: List<Int>,  // where a dictionary of strings is, that no step covers
+  unread_lines: List<Int>,  // where a dictionary is that may hold strings, and no step covers
 }
 
 pub data NotPython { message: Text }
