@@ -263,3 +263,67 @@ test "an unknown name that's given entries is listed, and the rest is saved" wit
       and text.ends_with("\nSEX = \{\n    \"m\": \"Male\",\n}\n")
   })
 }
+
+test "an entry that isn't a plain string wins, and ends a chain" with scenarios {
+  source = """
+    T = \{
+        "do": "Ditto",
+        "do": "Labourer",
+        "do": None,
+        "dto": "do",
+    }
+    """
+
+  with_script(source, () => {
+    stdout = """
+      T: 2 keys
+
+      Lines that put this report in doubt (1)
+        line 4: a key or a value isn't a plain string
+
+      Overridden entries (2)
+        "do": <not a plain string> (line 4) overrides "Ditto" (line 2)
+        "do": <not a plain string> (line 4) overrides "Labourer" (line 3)
+
+      """
+    expect run_command("census.py") == CommandResult { exit_code: 1, stdout }
+    expect run_command("census.py --suggest ok.txt").exit_code == 1
+    expect read_file("ok.txt") == suggestions.header
+  })
+}
+
+test "an entry that isn't a plain string is overridden, and outlasts a default" with scenarios {
+  source = """
+    T = \{
+        "do": None,
+        "Blank": None,
+    }
+    T["do"] = "Labourer"
+    T.setdefault("Blank", "Unknown")
+    T["dto"] = "do"
+    """
+
+  with_script(source, () => {
+    stdout = """
+      T: 3 keys
+
+      Lines that put this report in doubt (2)
+        line 2: a key or a value isn't a plain string
+        line 3: a key or a value isn't a plain string
+
+      Overridden entries (2)
+        "Blank": <not a plain string> (line 3) overrides "Unknown" (line 6)
+        "do": "Labourer" (line 5) overrides <not a plain string> (line 2)
+
+      Chains (1)
+        "dto" (line 7) -> "do" (line 5) -> "Labourer"
+
+      """
+    expect run_command("census.py --out clean.py") == CommandResult {
+      ..refusal("no table was written: T, line 2: a key or a value isn't a plain string"),
+      stdout,
+    }
+
+    expect read_file("clean.py") is none
+  })
+}
