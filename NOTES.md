@@ -22,12 +22,16 @@
 7. My script is never run, and never changed.
 8. A dictionary that my script names at its top level, in any of the ways that README.md gives, is
    either audited or listed as not audited.
+9. An entry that a later one is seen to replace is shown as overridden, and never as the winner or as
+   a link in a chain.
 
 ## Other rules
 - The script is assumed to run to its end. One that would stop with an error or an early exit is
   replayed all the same.
 - A word is corrected by the key that's written exactly as it is, or else by a key that's the same
   under the rules. If those keys conflict, the chain stops there.
+- A key whose value isn't a plain string is passed over in that search, so another spelling of it may
+  correct the word. It still has an answer, so an approval that respells another key to it is refused.
 - A word that's corrected to itself, as in `"smith": "Smith"`, ends a chain and isn't a circle.
 - The rules respell only keys. A value keeps its capitals and spaces.
 - A repeat with the same value, and an entry that's removed, count as overridden entries. A table whose

@@ -72,6 +72,10 @@ the report gives the line and `--out` writes nothing. Use `--table` to leave tha
 also refuses if a table is handed to other code, as in `column.map(OCCUPATIONS)`, unless you add
 `--trust-other-code` to say that such code only reads it.
 
+An entry whose key is a plain string and whose value isn't, such as `"do": None`, still counts, and
+overrides or is overridden like any other. It's shown as `<not a plain string>`. A key that it wins takes
+no part in conflicts, chains, circles, the case and spacing rules, or suggestions.
+
 A dictionary comprehension, `OrderedDict(...)` or `defaultdict(...)`, with or without `collections.`,
 starts with entries that are unknown. Its later entries are replayed, but the report gives its line
 as a doubt, and `--out` writes nothing.

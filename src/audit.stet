@@ -1,13 +1,13 @@
 // What's still wrong with a table once each key has one entry.
 import ./chains { End }
-import ./dictionary { Entry }
+import ./clean { Row }
 import ./rules { Rules }
 
 // The rows whose keys are one spelling under the rules.
 pub data Spelling { positions: List<Size> = [], is_conflict: Bool = false }
 
 pub type Audit {
-  pub readonly rows: List<Entry>,
+  pub readonly rows: List<Row>,
   pub readonly tidy_keys: List<Text>,           // for each row
   pub readonly spellings: Map<Text, Spelling>,  // by tidy key
   pub readonly next: List<Size?>,               // for each row, the one that corrects its answer
@@ -16,7 +16,7 @@ pub type Audit {
   claim @ends.size == @rows.size
   claim every at, end in @ends { chains.is_true_end(@next, at, end) }
 
-pub fn Audit.new(rows: [Entry], rules: Rules) -> Audit {
+pub fn Audit.new(rows: [Row], rules: Rules) -> Audit {
   tidy_keys = rows.map(row => rules.tidy(row.key))
   spellings = group_spellings(rows, tidy_keys)
   next = rows.map(row => correcting_row(row.value, rows, spellings.get(rules.tidy(row.value))))
@@ -25,7 +25,7 @@ pub fn Audit.new(rows: [Entry], rules: Rules) -> Audit {
 
 // Finds the row that turns a word into another. A key that's written exactly as the word is comes
 // first, and a conflict among the others is left for a volunteer.
-fn correcting_row(word: Str, rows: [Entry], same_spelling: read Spelling?) -> Size? {
+fn correcting_row(word: Str, rows: [Row], same_spelling: read Spelling?) -> Size? {
   spelling = try same_spelling
   exact = spelling.positions.first_where(at => rows[at].key == word)
   if exact is none and spelling.is_conflict { return none }
@@ -34,7 +34,7 @@ fn correcting_row(word: Str, rows: [Entry], same_spelling: read Spelling?) -> Si
   if rows[at].value == word { none } else { at }
 }
 
-fn group_spellings(rows: [Entry], tidy_keys: [Text]) -> Map<Text, Spelling> {
+fn group_spellings(rows: [Row], tidy_keys: [Text]) -> Map<Text, Spelling> {
   var spellings = Map<Text, Spelling>()
   for at, row in rows {
     edit spelling = spellings.get_or_insert(tidy_keys[at], Spelling {})

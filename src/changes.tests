@@ -1,7 +1,10 @@
 fn table_of(pairs: [(Str, Str)]) -> Map<Text, Entry> {
   Map.of(
     pairs,
-    ((key, value)) => (key, Entry { number: 1, key, value, line: 1, beside: "# {key}" }),
+    ((key, value)) => (
+      key,
+      Entry { number: 1, key, value: :plain(value), line: 1, beside: "# {key}" },
+    ),
   )
 }
 
@@ -14,7 +17,7 @@ fn change(from: (Str, Str), to: (Str, Str)?) -> Change {
 
 fn applied(changes: [Change]) -> List<Text> {
   entries = apply(table_of([("a", "1"), ("A", "1"), ("b", "2")]), changes)
-  entries.map((_, entry) => "{entry.key}={entry.value}").sorted()
+  entries.map((_, entry) => "{entry.key}={entry.value.describe().trim_chars("\"")}").sorted()
 }
 
 test "an entry can be changed, respelled, merged or removed" {

@@ -2,6 +2,7 @@
 import unicode
 import ./changes { Change }
 import ./dictionary { Dictionary, Entry, History }
+import ./literal { quoted }
 import ./overrides
 import ./replay { Table }
 
@@ -20,9 +21,19 @@ pub fn CleanTable.new(original: Table, approved: [Change] = []) -> CleanTable {
   CleanTable { original, approved, entries: changes.apply(winners(original.dictionary), approved) }
 }
 
-// Returns the entries in alphabetical order, whatever their case.
-pub fn CleanTable.rows(self) -> List<Entry> {
-  @entries.values().sorted_by(entry => (unicode.lower(entry.key), entry.key[..]))
+// An entry that answers for its key with a plain string. Only these are audited any further.
+pub data Row { key: Text, value: Text, line: Int, above: List<Text>, beside: Text? }
+
+pub fn Row.describe(self) -> Text { "{quoted(@key)}: {quoted(@value)} (line {@line})" }
+
+// Returns the rows in alphabetical order, whatever their case.
+pub fn CleanTable.rows(self) -> List<Row> {
+  rows = @entries.filter_map((key, entry) => {
+    :plain(value) = entry.value else return none
+    Row { key, value, line: entry.line, above: entry.above, beside: entry.beside }
+  })
+
+  rows.sorted_by(row => (unicode.lower(row.key), row.key[..]))
 }
 
 // Returns the comments that go above the table. They include the entries that it no longer has.

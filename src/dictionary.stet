@@ -1,17 +1,24 @@
 // A Python dictionary that remembers the entries that Python would forget.
 import ./literal { quoted }
 
+// Of a value such as None or f(), all that's known is that it's there. Two of those may differ.
+pub type Value = plain(Text) | not_plain
+
+pub fn Value.describe(self) -> Text {
+  if self is :plain(text) { quoted(text) } else { "<not a plain string>" }
+}
+
 // One `key: value` as the script wrote it. The number tells equal entries on one line apart.
 pub data Entry {
   number: Int,
   key: Text,
-  value: Text,
+  value: Value,
   line: Int,
   above: List<Text> = [],  // Comments include their #.
   beside: Text? = none,
 }
 
-pub fn Entry.describe(self) -> Text { "{quoted(@key)}: {quoted(@value)} (line {@line})" }
+pub fn Entry.describe(self) -> Text { "{quoted(@key)}: {@value.describe()} (line {@line})" }
 
 // Puts an entry and its own comments on one line, so that they can't be taken for another's.
 pub fn Entry.as_comment(self, label: Str) -> Text {
@@ -42,8 +49,8 @@ pub type Dictionary { pub readonly histories: Map<Text, History> }
 
 pub fn Dictionary.new() -> Dictionary { Dictionary { histories: Map() } }
 
-// What `table.get(key)` gives in Python.
-pub spec fn Dictionary.answer(self, key: Text) -> Text? {
+// What `table[key]` gives in Python, if the key is there.
+pub spec fn Dictionary.answer(self, key: Text) -> Value? {
   if @histories.get(key) is some(history) and history.fate is :won(entry) {
     entry.value
   } else {

@@ -1,4 +1,6 @@
-fn entry(number: Int, key: Str, value: Str) -> Entry { Entry { number, key, value, line: 1 } }
+fn entry(number: Int, key: Str, value: Str) -> Entry {
+  Entry { number, key, value: :plain(value), line: 1 }
+}
 
 test "the last entry for a key wins, and the others are kept in order" {
   var dictionary = Dictionary()

@@ -62,7 +62,11 @@ fn choose(tables: [Table], names: [Text]) -> List<Table> {
   }
 
   tables.filter(found => {
-    if names.is_empty() { found.has_entries() } else { found.names.any(name => names.has(name)) }
+    if names.is_empty() {
+      found.has_plain_entries()
+    } else {
+      found.names.any(name => names.has(name))
+    }
   })
 }
 

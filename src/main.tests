@@ -327,3 +327,15 @@ test "an entry that isn't a plain string is overridden, and outlasts a default" 
     expect read_file("clean.py") is none
   })
 }
+
+test "no approval reaches a key that isn't a plain string" with scenarios {
+  (change, problem) = each(
+    (`"b": "2" => remove`, "the table has no such entry"),
+    (`"a": "1" => "b": "1"`, "the new key already has another answer"),
+  )
+  with_script("T = dict(a='1', b='2'); T['b'] = None", () => {
+    write_file("ok.txt", "yes T {change}")
+    expect run_command("census.py --approved ok.txt")
+      == refusal("can't apply T {change}: {problem}")
+  })
+}

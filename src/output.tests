@@ -1,4 +1,5 @@
 import ./changes { Change, Pair }
+import ./dictionary { Value }
 
 fn clean_tables(source: Str) -> List<CleanTable> {
   replay.run(source).tables.map(original => CleanTable(original))
@@ -39,7 +40,8 @@ test "cleaning a clean table changes nothing" { expect cleaned(cleaned(untidy)) 
 test "any text is written so that Python reads it back" (pairs: List<(Text, Text)>) {
   source = "T = \{{pairs.map(((key, value)) => "{quoted(key)}: {quoted(value)}").join(", ")}}"
   read = clean_tables(cleaned(source))[0].entries
-  expect Map.of_pairs(read.map((key, entry) => (key, entry.value))) == Map.of_pairs(pairs)
+  expect Map.of_pairs(read.map((key, entry) => (key, entry.value)))
+    == Map.of(pairs, ((key, value)) => (key, Value.plain(value)))
 }
 
 test "a comment that names an encoding doesn't change how the file is read" {

@@ -7,7 +7,9 @@ pub data Table { names: Names, dictionary: Dictionary, doubts: List<Doubt>, comm
 
 pub fn Table.name(self) -> Str { @names[0] }
 
-pub fn Table.has_entries(self) -> Bool { not @dictionary.histories.is_empty() }
+pub fn Table.has_plain_entries(self) -> Bool {
+  @dictionary.histories.any((_, history) => history.entries.any(entry => entry.value is :plain(_)))
+}
 
 data Draft {
   dictionary: Dictionary = Dictionary(),

@@ -1,18 +1,23 @@
+import ./dictionary { Entry }
 import ./script { NotPython }
 
 // Returns a line for each table, with each key's winner and then its losers, as in "T: a=2<1".
-// Its doubts come last, with their lines.
+// A value that isn't a plain string is a ?. Its doubts come last, with their lines.
 fn replayed(source: Str) -> Text { run(source).tables.map(summary).join("\n") }
 
 fn summary(found: Table) -> Text {
   var line = "{found.names.join("=")}:"
   for key, history in found.dictionary.histories {
-    line.add(" {key}={history.winner()?.value else "gone"}")
-    for loser in history.losers() { line.add("<{loser.value}") }
+    line.add(" {key}={history.winner().map(value_of) else "gone"}")
+    for loser in history.losers() { line.add("<{value_of(loser)}") }
   }
 
   for doubt in found.doubts { line.add(" {doubt.reason.name}@{doubt.line}") }
   line
+}
+
+fn value_of(entry: Entry) -> Text {
+  if entry.value is :plain(text) { text } else { "?" }
 }
 
 test "a repeated key replaces the earlier one, however it's quoted" {
@@ -87,9 +92,16 @@ test "a second table with the same name overrides the whole of the first" {
   expect replayed("T = OLD = dict(a='1'); T = dict(a='2')") == "T: a=2\nOLD: a=1"
 }
 
-test "an entry that isn't plain text is a doubt" {
-  code = each("T['b'] = f()", "T[1] = 'x'", "T.update(b=None)", `T['\ud800'] = 'x'`, "del T[k]")
+test "a key that isn't plain text is a doubt" {
+  code = each("T[1] = 'x'", `T['\ud800'] = 'x'`, "del T[k]")
   expect replayed("T = dict(a='1')\n{code}") == "T: a=1 not_text@2"
+}
+
+test "a value that isn't plain text is a doubt, and an entry like any other" {
+  code = each("T['b'] = f()", "T.update(b=None)", `T['b'] = '\ud800'`)
+  expect replayed("T = dict(a='1')\n{code}") == "T: a=1 b=? not_text@2"
+  expect replayed("T = dict(b='1')\n{code}") == "T: b=?<1 not_text@2"
+  expect replayed("T = \{}\n{code}\ndel T['b']") == "T: b=gone<? not_text@2"
 }
 
 test "entries from an unknown source are a doubt, which a merge passes on" {
@@ -160,7 +172,7 @@ test "reading a table, or a local of the same name, casts no doubt" {
 
 test "a name whose string may have changed isn't used" {
   code = each("if old: V = '2'", "def f(): global V; V = '2'", "V += '2'", "from more import *")
-  expect replayed("V = '1'\n{code}\nT = dict(a=V)") == "T: not_text@3"
+  expect replayed("V = '1'\n{code}\nT = dict(a=V)") == "T: a=? not_text@3"
 }
 
 test "a script's own dict isn't taken for Python's" {

@@ -1,8 +1,7 @@
 // Puts what was found in one table into words.
 import ./audit { Audit }
 import ./chains
-import ./clean { CleanTable }
-import ./dictionary { Entry }
+import ./clean { CleanTable, Row }
 import ./literal { quoted }
 import ./overrides { Override }
 import ./replay { Outcome, Table }
@@ -58,7 +57,7 @@ pub fn Report.text(self) -> Text {
 
 // Lists the dictionaries that an audit of the whole script passes over, if there are any.
 pub fn omissions(outcome: Outcome) -> Text? {
-  empty = outcome.tables.filter(found => not found.has_entries())
+  empty = outcome.tables.filter(found => not found.has_plain_entries())
   items = empty.map(describe_omitted)
     + outcome.unknown_names.map(
       each => "{each.name} is given entries, but isn't a known table (line {each.line})"
@@ -78,8 +77,9 @@ fn describe_omitted(found: Table) -> Text {
 fn describe_override(override: Override) -> Text {
   loser = override.loser
   match override.fate {
-    :won(winner) if winner.value == loser.value => "{winner.describe()} repeats line {loser.line}"
-    :won(winner) => "{winner.describe()} overrides {quoted(loser.value)} (line {loser.line})"
+    :won(winner) if winner.value is :plain(_) and winner.value == loser.value =>
+      "{winner.describe()} repeats line {loser.line}"
+    :won(winner) => "{winner.describe()} overrides {loser.value.describe()} (line {loser.line})"
     :removed(line) => "{loser.describe()} is removed by line {line}"
   }
 }
@@ -138,4 +138,4 @@ fn settled_chains(audit: Audit) -> List<Text> {
   items
 }
 
-fn link(row: Entry) -> Text { "{quoted(row.key)} (line {row.line}) -> " }
+fn link(row: Row) -> Text { "{quoted(row.key)} (line {row.line}) -> " }

@@ -164,3 +164,23 @@ test "a comprehension with no top-level name of its own isn't listed" {
   )
   expect omitted("T = dict(a='1')\n{code}") == []
 }
+
+test "values that aren't plain strings are never said to repeat" {
+  report = report_on("T = dict(a=None, b=0)\nT['a'] = None\ndel T['b']")
+  expect report.ends_with("""
+    Overridden entries (2)
+      "a": <not a plain string> (line 2) overrides <not a plain string> (line 1)
+      "b": <not a plain string> (line 1) is removed by line 3
+
+    """)
+}
+
+test "a key without a plain string is in no conflict or circle, and breaks no rule" {
+  expect report_on("T = dict(a='B', B=None, C=0, c='1')") == """
+    T: 4 keys
+
+    Lines that put this report in doubt (1)
+      line 1: a key or a value isn't a plain string
+
+    """
+}

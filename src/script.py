@@ -6,7 +6,7 @@ import warnings
 import hazards
 from comments import Comments
 from hazards import EVERY_NAME, Effect
-from stet import Action, Binding, Comment, Doubt, Entry, NotPython, Reason, Script, Step, UnknownName
+from stet import Action, Binding, Comment, Doubt, Entry, NotPython, Reason, Script, Step, UnknownName, Value
 
 
 def read(source):
@@ -257,12 +257,14 @@ class Reader:
         self.dictionary_count += 1
         return self.dictionary_count - 1
 
-    def put(self, dictionary, key, value, spans, action=Action.put):
+    def put(self, dictionary, key, text, spans, action=Action.put):
         """The spans say where the entry is written, as for Comments.attach. The first gives its line."""
         line = spans[0][0].lineno
-        if key is None or value is None:
+        if key is None or text is None:
             self.doubt(dictionary, line, Reason.not_text)
+        if key is None:
             return
+        value = Value.not_plain if text is None else Value.plain(text)
         self.entry_count += 1
         above, beside = self.comments.attach(spans)
         self.add_step(dictionary, action(Entry(self.entry_count, key, value, line, above, beside)))

@@ -1,8 +1,7 @@
 // Drafts the file of changes for volunteers to approve. Every line in it starts out as no.
 import ./audit { Audit }
 import ./changes { Change, Pair }
-import ./clean { CleanTable }
-import ./dictionary { Entry }
+import ./clean { CleanTable, Row }
 
 pub const header = """
   # To approve a change, turn its "no" into "yes", and pass this file to --approved.
@@ -54,7 +53,7 @@ pub fn draft(table: CleanTable, audit: Audit) -> Text {
   text
 }
 
-fn pair_of(row: Entry) -> Pair { Pair { key: row.key, value: row.value } }
+fn pair_of(row: Row) -> Pair { Pair { key: row.key, value: row.value } }
 
 fn reason_for(from: Pair, to: Pair) -> Text {
   if from.key == to.key { return "go straight to the end of the chain" }
@@ -62,7 +61,7 @@ fn reason_for(from: Pair, to: Pair) -> Text {
   "respell the key by the rules, and go straight to the end of the chain"
 }
 
-fn overrode_another_answer(table: CleanTable, row: Entry) -> Bool {
+fn overrode_another_answer(table: CleanTable, row: Row) -> Bool {
   table.original.dictionary.histories.get(row.key) is some(history)
-    and history.entries.any(entry => entry.value != row.value)
+    and history.entries.any(entry => entry.value != :plain(row.value))
 }

@@ -54,7 +54,7 @@ table Word | text: Str {
   empty    | ""
 }
 
-fn circling_rows(table: CleanTable, rules: Rules) -> List<Entry> {
+fn circling_rows(table: CleanTable, rules: Rules) -> List<Row> {
   audit = Audit(table.rows(), rules)
   positions = List.filled_by(audit.rows.size, at => at)
   positions.filter(at => audit.ends[at] is :circles).map(at => audit.rows[at])
