@@ -104,6 +104,11 @@ test "a value that isn't plain text is a doubt, and an entry like any other" {
   expect replayed("T = \{}\n{code}\ndel T['b']") == "T: b=gone<? not_text@2"
 }
 
+test "setdefault and fromkeys give None if they have no value" {
+  expect replayed("T = dict(a='1')\nT |= dict.fromkeys(['a'])") == "T: a=?<1 not_text@2"
+  expect replayed("T = \{}\nT.setdefault('a')\nT.setdefault('a', '1')") == "T: a=?<1 not_text@2"
+}
+
 test "entries from an unknown source are a doubt, which a merge passes on" {
   code =
     each("A |= load()", "A.update(**rest)", "A.update(*rest)", "A |= dict.fromkeys(words, 'x')")

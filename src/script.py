@@ -124,6 +124,8 @@ class Reader:
         match method, call.args, call.keywords:
             case "update", _, _:
                 self.add_step(dictionary, Action.merge(self.evaluate_arguments(call)))
+            case "setdefault", [key], []:
+                self.put(dictionary, self.text(key), None, [(call, call)], Action.put_if_absent)
             case "setdefault", [key, value], []:
                 self.put(dictionary, self.text(key), self.text(value), [(call, call)], Action.put_if_absent)
             case "pop", [key] | [key, ast.Constant()], []:
@@ -205,6 +207,9 @@ class Reader:
                     self.merge(dictionary, operand)
             case ast.Call(ast.Attribute(original, "copy")):
                 self.merge(dictionary, original)
+            case ast.Call(ast.Attribute(_, "fromkeys"), [ast.List(keys) | ast.Tuple(keys) | ast.Set(keys)], []):
+                for key in keys:
+                    self.put(dictionary, self.text(key), None, [(key, key), (node.func, node.func)])
             case ast.Call(ast.Attribute(_, "fromkeys"), [ast.List(keys) | ast.Tuple(keys) | ast.Set(keys), value], []):
                 text = self.text(value)
                 for key in keys:
