@@ -4,12 +4,6 @@
 - **Is a name that's assigned in a block, such as `with` or `if`, or by unpacking, "top-level"?** It's
   assumed not. A comprehension, `OrderedDict` or `defaultdict` that's named there is only listed by its
   line, as a `{...}` is, and its later entries aren't replayed.
-- **What is "the same answer"?** It's taken strictly, as Python's `table[key]`. So shortening a
-  chain, or respelling a key by the case and spacing rules, is a change that needs approval.
-- **What are the project's case and spacing rules?** SPEC.md doesn't say. They're options, and by
-  default keys are lower case with single spaces between words.
-- **Can a table hold anything but strings?** It's assumed not. One with a `None` or a number is still
-  reported on, but no clean table is written for it.
 
 ## Rules that must always hold
 1. The cleaned table gives the same answer as the original for every key, unless a volunteer
@@ -26,6 +20,8 @@
    a link in a chain.
 
 ## Other rules
+- "The same answer" is the exact lookup, `table[key]`. So shortening a chain, or respelling a key by
+  the case and spacing rules, is a change that needs approval.
 - The script is assumed to run to its end. One that would stop with an error or an early exit is
   replayed all the same.
 - A word is corrected by the key that's written exactly as it is, or else by a key that's the same
@@ -42,6 +38,7 @@
   changes only the table that it names.
 - A dictionary that isn't a table is listed under "Not audited", which affects neither the exit code
   nor `--out`. If there's no table at all, the run stops with 2, and that list goes to standard error.
+- A name that's given an entry before it's a known dictionary is listed for that, whatever it becomes later.
 - Approvals take effect together. If one is unclear, out of date, repeated, for a table that isn't being
   audited, or would give a key two answers, the run stops and nothing is written.
 - `--suggest` never replaces a file, and can't be used with `--approved`. For a second round, audit

@@ -80,19 +80,20 @@ A dictionary comprehension, `OrderedDict(...)` or `defaultdict(...)`, with or wi
 starts with entries that are unknown. Its later entries are replayed, but the report gives its line
 as a doubt, and `--out` writes nothing.
 
-A dictionary with no entry of plain strings is listed under "Not audited", with the first line on
-which code that can't be replayed fills it, if any does. A `{...}` of strings or one of those three
-isn't audited either if it's named inside a block such as `with` or `if`, or by unpacking, and is
-listed by its line.
-
-Nothing can tell whether any other name, such as an imported one, is a dictionary. It's listed under
-"Not audited" only if a top-level statement gives it plain strings, as in `NAME["key"] = "value"`.
-One that's only read, or is filled by `update` or a loop, isn't mentioned.
+Unless you use `--table`, the report ends by listing these under "Not audited":
+- A dictionary with no entry of plain strings, with the first line on which code that can't be
+  replayed fills it, if any does.
+- Any other name that a top-level statement gives plain strings, as in `NAME["key"] = "value"`.
+  Nothing can tell whether such a name is a dictionary, so one that's imported and then only read, or
+  filled by `update` or a loop, isn't mentioned.
+- By its line, any other `{...}` of strings, and a comprehension, `OrderedDict` or `defaultdict` that's
+  named inside a block such as `with` or `if`, or by unpacking.
 
 ## What's proved, and what's tested
 Proved, given the entries and steps that were read from the script:
 - Each kind of step (set, set a default, merge, remove, clear, replace) leaves the answers that
-  Python's would, and forgets no entry. The list of overrides has every entry that lost, with its winner.
+  Python's would, taking all values that aren't plain strings as alike, and forgets no entry. The list
+  of overrides has every entry that lost, with its winner.
 - A cleaned table has the replayed table's answer for every key, unless approvals name both the old
   answer and the new. If approvals are accepted, each matched an existing entry and was carried out.
 - An entry whose links form a circle, or lead into one, is never given a final answer or a proposed
@@ -103,7 +104,10 @@ Checked on every run: before the clean file is saved, it's parsed again, and has
 cleaned answers.
 
 Only tested: reading the script and its comments (the Python in src/), noticing code that could change
-a table, running the steps in order, the case and spacing rules, finding conflicts and the links
-between corrections, listing circles, reading approvals, the wording of the report and suggestions, and
-refusing to overwrite an input. The tests compare the built program with Python itself on 200 random
-scripts, and run it on 100,000 entries. It takes about a second for every 15,000, and twice that with `--out`.
+a table, listing what isn't audited, running the steps in order, picking out the plain strings that
+won, the case and spacing rules, finding conflicts and the links between corrections, listing circles,
+reading approvals, the wording of the report and suggestions, and refusing to overwrite an input.
+
+The tests compare the built program with Python itself on 450 random scripts, for the clean tables, the
+dictionaries that are mentioned and the winners that are shown. They also run it on 100,000 entries. It
+takes about a second for every 15,000, and twice that with `--out`.
