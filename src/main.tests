@@ -339,3 +339,177 @@ test "no approval reaches a key that isn't a plain string" with scenarios {
       == refusal("can't apply T {change}: {problem}")
   })
 }
+
+test "a table that's rebuilt under its own name is still audited" with scenarios {
+  source = """
+    OCC = \{
+        "smth": "Smyth",
+        "smth": "Smith",
+        "carter": "Carman",
+        "carman": "Carter",
+    }
+    OCC = \{k.lower(): v for k, v in OCC.items()}
+    """
+
+  with_script(source, () => {
+    stdout = """
+      OCC: 3 keys
+
+      Lines that put this report in doubt (1)
+        line 7: entries come from something that only running the script would show
+
+      Overridden entries (1)
+        "smth": "Smith" (line 3) overrides "Smyth" (line 2)
+
+      Circles (1)
+        "carman" (line 5) -> "carter" (line 4) -> "carman"
+
+      """
+    expect run_command("census.py") == CommandResult { exit_code: 1, stdout }
+  })
+}
+
+test "an entry that carries on can be overridden, removed or chained to" with scenarios {
+  source = """
+    OCC = \{"ag lab": "Labourer", "smth": "Smyth", "do": "Ditto"}
+    OCC = dict(sorted(OCC.items()))
+    OCC["smth"] = "Smith"
+    OCC["farm lab"] = "ag lab"
+    del OCC["do"]
+    """
+
+  with_script(source, () => {
+    stdout = """
+      OCC: 3 keys
+
+      Lines that put this report in doubt (1)
+        line 2: entries come from something that only running the script would show
+
+      Overridden entries (2)
+        "do": "Ditto" (line 1) is removed by line 5
+        "smth": "Smith" (line 3) overrides "Smyth" (line 1)
+
+      Chains (1)
+        "farm lab" (line 4) -> "ag lab" (line 1) -> "Labourer"
+
+      """
+    expect run_command("census.py") == CommandResult { exit_code: 1, stdout }
+  })
+}
+
+test "an entry that's assumed to carry on isn't saved, even on trust" with scenarios {
+  source = """
+    from collections import defaultdict
+    OCC = \{"smth": "Smith"}
+    OCC = defaultdict(str, OCC)
+    """
+
+  with_script(source, () => {
+    doubt = "line 3: entries come from something that only running the script would show"
+    stdout = """
+      OCC: 1 key
+
+      Lines that put this report in doubt (2)
+        {doubt}
+        line 3: other code is given the table, and could change it
+
+      """
+    expect run_command("census.py --out clean.py --trust-other-code")
+      == CommandResult { ..refusal("no table was written: OCC, {doubt}"), stdout }
+    expect read_file("clean.py") is none
+  })
+}
+
+test "a table carries on in a dictionary that a loop filled" with scenarios {
+  source = """
+    OCC = \{"smth": "Smyth", "smth": "Smith"}
+    TIDY = \{}
+    for k, v in OCC.items():
+        TIDY[k.strip()] = v
+    OCC = TIDY
+    """
+
+  with_script(source, () => {
+    stdout = """
+      OCC = TIDY: 1 key
+
+      Lines that put this report in doubt (1)
+        line 4: code that can't be replayed changes or replaces the table
+
+      Overridden entries (1)
+        "smth": "Smith" (line 1) overrides "Smyth" (line 1)
+
+      """
+    expect run_command("census.py") == CommandResult { exit_code: 1, stdout }
+  })
+}
+
+test "a rebuilt table has the doubts of both, and the second's entries win" with scenarios {
+  source = """
+    from kent import load
+    OCC = \{"do": None, "smth": "Smyth", "ag lab": "Labourer"}
+    OCC = \{**load(), "smth": "Smith"}
+    """
+
+  with_script(source, () => {
+    stdout = """
+      OCC: 3 keys
+
+      Lines that put this report in doubt (2)
+        line 2: a key or a value isn't a plain string
+        line 3: entries come from something that only running the script would show
+
+      Overridden entries (1)
+        "smth": "Smith" (line 3) overrides "Smyth" (line 2)
+
+      """
+    expect run_command("census.py") == CommandResult { exit_code: 1, stdout }
+  })
+}
+
+test "a key that the second dictionary removed doesn't carry on" with scenarios {
+  source = """
+    from kent import load
+    OCC = \{"do": "Ditto", "smth": "Smith"}
+    NEW = OCC.copy()
+    del NEW["do"]
+    NEW.update(load())
+    OCC["ag lab"] = "Labourer"
+    OCC = NEW
+    """
+
+  with_script(source, () => {
+    stdout = """
+      OCC = NEW: 2 keys
+
+      Lines that put this report in doubt (1)
+        line 5: entries come from something that only running the script would show
+
+      Overridden entries (1)
+        "do": "Ditto" (line 2) is removed by line 4
+
+      """
+    expect run_command("census.py") == CommandResult { exit_code: 1, stdout }
+  })
+}
+
+test "a known dictionary removes a rebuilt table's entries and doubts" with scenarios {
+  source = """
+    OCC = \{"ag lab": "Labourer", "smth": "Smyth"}
+    OCC = \{k.lower(): v for k, v in OCC.items()}
+    OCC = \{"smth": "Smith"}
+    """
+
+  with_script(source, () => {
+    stdout = """
+      OCC: 1 key
+
+      Overridden entries (2)
+        "ag lab": "Labourer" (line 1) is removed by line 3
+        "smth": "Smith" (line 3) overrides "Smyth" (line 1)
+
+      """
+    expect run_command("census.py --out clean.py") == CommandResult { exit_code: 1, stdout }
+    expect run_command("clean.py") == CommandResult { stdout: "OCC: 1 key, no problems\n" }
+  })
+}
