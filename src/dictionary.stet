@@ -31,8 +31,18 @@ pub fn Entry.as_comment(self, label: Str) -> Text {
 // What has become of a key: one entry answers for it, or it was removed on some line.
 pub type Fate = won(Entry) | removed(line: Int)
 
-// Every entry that a key has had.
-pub data History { entries: Set<Entry>, fate: Fate }
+// Every entry that a key has had, in this dictionary or in one that it merged or replaced.
+pub data History { entries: Set<Entry>, fate: Fate, was_removed_here: Bool = false }
+
+// Has this dictionary itself ever had an answer for the key?
+fn History.was_held(self) -> Bool { @fate is :won(_) or @was_removed_here }
+
+fn History.remove(edit self, line: Int) {
+  if @fate is :won(_) {
+    @fate = :removed(line)
+    @was_removed_here = true
+  }
+}
 
 pub fn History.winner(self) -> Entry? {
   if @fate is :won(entry) { entry } else { none }
@@ -46,6 +56,11 @@ pub fn History.losers(self) -> List<Entry> {
 }
 
 pub type Dictionary { pub readonly histories: Map<Text, History> }
+  claim every method {
+    every key: Text {
+      @has_held(key) == ((old self).has_held(key) or @answer(key) is not none)
+    }
+  }
 
 pub fn Dictionary.new() -> Dictionary { Dictionary { histories: Map() } }
 
@@ -56,6 +71,14 @@ pub spec fn Dictionary.answer(self, key: Text) -> Value? {
   } else {
     none
   }
+}
+
+pub spec fn Dictionary.has_held(self, key: Text) -> Bool {
+  @histories.get(key) is some(history) and history.was_held()
+}
+
+pub spec fn Dictionary.is_removed(self, key: Text, line: Int) -> Bool {
+  @histories.get(key) is some(history) and history.fate == :removed(line)
 }
 
 pub fn Dictionary.size(self) -> Int { @histories.count((_, history) => history.fate is :won(_)) }
@@ -120,7 +143,7 @@ pub fn Dictionary.merge(edit self, other: Dictionary) {
       if other.remembers(done, entry) and not _rest.has(done) { @remembers(done, entry) }
     }
 
-    edit history = @histories.get_or_insert(key, theirs)
+    edit history = @histories.get_or_insert(key, History { ..theirs, was_removed_here: false })
     history.entries.add_all(theirs.entries)
     if theirs.fate is :won(_) { history.fate = theirs.fate }
   }
@@ -135,7 +158,7 @@ pub fn Dictionary.remove(edit self, key: Text, line: Int) {
   claim @remembers_all_of(old self)
 
   edit history = @histories.get(key) else return
-  if history.fate is :won(_) { history.fate = :removed(line) }
+  history.remove(line)
 }
 
 // `table.clear()`
@@ -143,9 +166,7 @@ pub fn Dictionary.clear(edit self, line: Int) {
   claim every key: Text { @answer(key) is none }
   claim @remembers_all_of(old self)
 
-  for _, edit history in @histories {
-    if history.fate is :won(_) { history.fate = :removed(line) }
-  }
+  for _, edit history in @histories { history.remove(line) }
 }
 
 // This dictionary has taken an earlier one's only name, which overrides all of that one's entries.

@@ -17,10 +17,47 @@ data Draft {
   comments: Set<Comment> = Set(),
 }
 
+spec fn Draft.has_unknown_entries(self) -> Bool {
+  any doubt in @doubts { doubt.reason == :unknown_source or doubt.reason == :changed }
+}
+
 fn Draft.merge(edit self, other: Draft) {
+  claim @doubts.has_all(old @doubts), @doubts.has_all(other.doubts)
+
   @dictionary.merge(other.dictionary)
   @doubts.add_all(other.doubts)
   @comments.add_all(other.comments)
+}
+
+// This dictionary has taken an earlier one's only name.
+fn Draft.supersede(edit self, take earlier: Draft, line: Int) {
+  // If it has unknown entries, each key that it never held carries on. No other answer changes.
+  claim every key: Text {
+    @dictionary.answer(key)
+      == if (old self).has_unknown_entries() and not (old @dictionary).has_held(key) {
+        (old earlier).dictionary.answer(key)
+      } else {
+        (old @dictionary).answer(key)
+      }
+  }
+
+  // With unknown entries, it removes nothing: any removal was already in one of the two.
+  claim if (old self).has_unknown_entries() {
+    every key: Text, at: Int {
+      if @dictionary.is_removed(key, at) {
+        (old @dictionary).is_removed(key, at) or (old earlier).dictionary.is_removed(key, at)
+      }
+    }
+  }
+
+  // An answer that's only assumed comes with a doubt that no trust waives.
+  claim every key: Text {
+    @dictionary.answer(key) == (old @dictionary).answer(key)
+      or any doubt in @doubts { doubt.reason != :exposed }
+  }
+
+  @dictionary.supersede(take earlier.dictionary, line)
+  @comments.add_all(earlier.comments)
 }
 
 fn Draft.finish(self, names: Names) -> Table {
@@ -41,8 +78,7 @@ fn take_step(edit drafts: List<Draft>, step: Step) {
     :clear(line) => drafts[target].dictionary.clear(line)
     :supersede(earlier, line) => {
       superseded = replace(edit drafts[earlier], Draft {})
-      drafts[target].dictionary.supersede(superseded.dictionary, line)
-      drafts[target].comments.add_all(superseded.comments)
+      drafts[target].supersede(superseded, line)
     }
     :doubt(doubt) => drafts[target].doubts.add(doubt)
     :comment(comment) => drafts[target].comments.add(comment)
