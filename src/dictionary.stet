@@ -77,8 +77,10 @@ pub spec fn Dictionary.has_held(self, key: Text) -> Bool {
   @histories.get(key) is some(history) and history.was_held()
 }
 
+spec fn Dictionary.fate(self, key: Text) -> Fate? { @histories.get(key)?.fate }
+
 pub spec fn Dictionary.is_removed(self, key: Text, line: Int) -> Bool {
-  @histories.get(key) is some(history) and history.fate == :removed(line)
+  @fate(key) is some(:removed(at)) and at == line
 }
 
 pub fn Dictionary.size(self) -> Int { @histories.count((_, history) => history.fate is :won(_)) }
@@ -169,11 +171,36 @@ pub fn Dictionary.clear(edit self, line: Int) {
   for _, edit history in @histories { history.remove(line) }
 }
 
-// This dictionary has taken an earlier one's only name, which overrides all of that one's entries.
+// Replaces an earlier dictionary, and overrides or removes all of its entries.
 pub fn Dictionary.supersede(edit self, take earlier: Dictionary, line: Int) {
   claim every key: Text { @answer(key) == (old self).answer(key) }
   claim @remembers_all_of(old earlier), @remembers_all_of(old self)
 
   earlier.clear(line)
   @merge(earlier)
+}
+
+// Replaces an earlier dictionary, but each key that this one has never held stays as it was there.
+pub fn Dictionary.carry_on_from(edit self, earlier: Dictionary) {
+  claim every key: Text {
+    @fate(key)
+      == if (old self).has_held(key) {
+        (old self).fate(key)
+      } else {
+        earlier.fate(key) else (old self).fate(key)
+      }
+  }
+
+  claim @remembers_all_of(earlier), @remembers_all_of(old self)
+
+  for key, theirs in earlier.histories {
+    invariant @remembers_all_of(old self)
+    invariant every done: Text, entry: Entry {
+      if earlier.remembers(done, entry) and not _rest.has(done) { @remembers(done, entry) }
+    }
+
+    edit history = @histories.get_or_insert(key, History { entries: Set(), fate: theirs.fate })
+    history.entries.add_all(theirs.entries)
+    if not history.was_held() { history.fate = theirs.fate }
+  }
 }

@@ -55,6 +55,12 @@ test "a table in doubt isn't written, and trust only covers code that's given th
   expect python_file(clean_tables("T = dict(a='1'); T.popitem()"), true) fails :in_doubt(_, _)
 }
 
+test "an entry that's assumed to carry on isn't written in any table that it reaches" {
+  use = each("U = T", "U = T.copy()", "U = \{}; U |= T", "U = \{}; U = T", "T = \{**T}; U = T")
+  tables = clean_tables("T = dict(a='1')\nT = dict(load())\n{use}; del T")
+  expect python_file(tables, true) fails :in_doubt("U", Doubt { line: 2, reason: :unknown_source })
+}
+
 test "the last check notices any difference" {
   tables = clean_tables("T = dict(a='1')")
   expect reads_back("T = \{'a': '1'}", tables)

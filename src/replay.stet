@@ -56,7 +56,20 @@ fn Draft.supersede(edit self, take earlier: Draft, line: Int) {
       or any doubt in @doubts { doubt.reason != :exposed }
   }
 
-  @dictionary.supersede(take earlier.dictionary, line)
+  // It keeps its own doubts, and gets the earlier one's only if it has unknown entries.
+  claim every doubt: Doubt {
+    @doubts.has(doubt)
+      == ((old @doubts).has(doubt)
+        or ((old self).has_unknown_entries() and (old earlier).doubts.has(doubt)))
+  }
+
+  if @doubts.any(doubt => doubt.hides_entries()) {
+    @dictionary.carry_on_from(earlier.dictionary)
+    @doubts.add_all(earlier.doubts)
+  } else {
+    @dictionary.supersede(take earlier.dictionary, line)
+  }
+
   @comments.add_all(earlier.comments)
 }
 

@@ -92,6 +92,37 @@ test "a second table with the same name overrides the whole of the first" {
   expect replayed("T = OLD = dict(a='1'); T = dict(a='2')") == "T: a=2\nOLD: a=1"
 }
 
+test "a key that only another dictionary lost carries on in a rebuilt table" {
+  second = each(
+    "A = dict(a='2'); del A['a']; U = A | load(); del A",
+    "U = dict(a='2'); U = \{}; U |= load()",
+    "U = dict(a='2'); U.clear(); U = dict(load())",
+  )
+  expect replayed("T = dict(a='1')\n{second}\nT = U") == "T=U: a=1<2 unknown_source@2"
+}
+
+test "removing a key that wasn't known to be there doesn't stop it from carrying on" {
+  removal = each("del U['a']", "U.pop('a')", "U.clear()")
+  expect replayed("T = dict(a='1')\nU = dict(load()); {removal}; T = U")
+    == "T=U: a=1 unknown_source@2"
+}
+
+test "a key that was removed before a table is rebuilt stays removed by that line" {
+  found = run("T = dict(a='1')\ndel T['a']\nT = dict(load())").tables[0]
+  expect found.dictionary.histories["a"].fate == :removed(2)
+}
+
+test "nothing carries on for another doubt, for a later one, or if the table has another name" {
+  (second, expected) = each(
+    ("T = \{1: 'x'}", "T: a=gone<1 not_text@2"),
+    ("U = \{}; use(U); T = U", "T=U: a=gone<1 exposed@2"),
+    ("T = \{}; T |= load()", "T: a=gone<1 unknown_source@2"),
+    ("def add(): T['b'] = '2'\nT = \{}", "T: a=gone<1 changed@2"),
+    ("OLD = T; T = dict(load())", "T: unknown_source@2\nOLD: a=1"),
+  )
+  expect replayed("T = dict(a='1')\n{second}") == expected
+}
+
 test "a key that isn't plain text is a doubt" {
   code = each("T[1] = 'x'", `T['\ud800'] = 'x'`, "del T[k]")
   expect replayed("T = dict(a='1')\n{code}") == "T: a=1 not_text@2"
@@ -124,7 +155,7 @@ test "a comprehension, an OrderedDict or a defaultdict starts with unknown entri
     "collections.defaultdict(['b'], '0')",
   )
   expect replayed("T = {start}\nT['a'] = '1'; T.update(a='2')") == "T: a=2<1 unknown_source@1"
-  expect replayed("T = dict(a='1')\nT = {start}") == "T: a=gone<1 unknown_source@2"
+  expect replayed("T = dict(a='1')\nT = {start}") == "T: a=1 unknown_source@2"
 }
 
 test "a change in code that isn't replayed is a doubt" {
@@ -239,4 +270,9 @@ test "a comment belongs to the entries below it or beside it, or else to the tab
 test "comments follow their entries through a merge" {
   expect comments_in("# farm\nA = dict(a='1')  # why\n\n# all\nT = A | dict(b='2')")
     == ["# farm # all", "|a|# why", "|b|"]
+}
+
+test "comments carry on in a rebuilt table" {
+  expect comments_in("# farm\nT = dict(a='1')  # why\n\n# sort\nT = dict(sorted(T.items()))")
+    == ["# farm # sort", "|a|# why"]
 }

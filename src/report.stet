@@ -67,7 +67,7 @@ pub fn omissions(outcome: Outcome) -> Text? {
 }
 
 fn describe_omitted(found: Table) -> Text {
-  if found.doubts.first_where(doubt => doubt.reason is :unknown_source | :changed) is some(first) {
+  if found.doubts.first_where(doubt => doubt.hides_entries()) is some(first) {
     "{found.name()} is filled by code that can't be replayed (line {first.line})"
   } else {
     "{found.name()} has no entries of plain strings"

@@ -12,6 +12,9 @@ pub table Reason | message: Str {
 
 pub data Doubt { line: Int, reason: Reason }
 
+// Does the dictionary get entries from code that can't be replayed?
+pub fn Doubt.hides_entries(self) -> Bool { @reason is :unknown_source | :changed }
+
 // A comment that's about a table, and not about one of its entries.
 pub data Comment { line: Int, text: Text }
 

@@ -42,3 +42,9 @@ audit("--out", "clean.py", "--approved", "changes.txt")
 assert table_in("clean.py") == {
     key.lower(): f"chain {COUNT}" if key.startswith("chain") else value for key, value in original.items()
 }
+
+# Rebuilding the table adds a doubt, and changes no other finding.
+Path("census.py").write_text("\n".join(lines + ["T = dict(sorted(T.items()))"]))
+heading, doubts, *findings = audit().split("\n\n")
+assert doubts.startswith("Lines that put this report in doubt (1)")
+assert [heading, *findings] == report.split("\n\n")
