@@ -1,9 +1,8 @@
 # Notes
 
 ## Open questions
-- **Is a name that's assigned in a block, such as `with` or `if`, or by unpacking, "top-level"?** It's
-  assumed not. A comprehension, `OrderedDict` or `defaultdict` that's named there is only listed by its
-  line, as a `{...}` is, and its later entries aren't replayed.
+- **Is an entry that carried on a "known entry" if its dictionary then takes another table's name?**
+  It's assumed so. After `NEW = dict(sorted(NEW.items()))` and `OCC = NEW`, NEW's entries override OCC's.
 
 ## Rules that must always hold
 1. The cleaned table gives the same answer as the original for every key, unless a volunteer
@@ -18,6 +17,9 @@
    either audited or listed as not audited.
 9. An entry that a later one is seen to replace is shown as overridden, and never as the winner or as
    a link in a chain.
+10. A dictionary that has entries from an unknown source, or is changed by code that can't be replayed,
+    never makes an entry count as removed merely by taking its table's name.
+11. An entry that's only assumed to survive is never written to a clean table.
 
 ## Other rules
 - "The same answer" is the exact lookup, `table[key]`. So shortening a chain, or respelling a key by
@@ -32,8 +34,8 @@
 - The rules respell only keys. A value keeps its capitals and spaces.
 - A repeat with the same value, and an entry that's removed, count as overridden entries. A table whose
   name is deleted with `del` is audited only as part of the tables that it was merged into.
-- A second dictionary for a name removes the first one's entries, even if its own are unknown and may
-  be made from them, as in `T = {k.lower(): v for k, v in T.items()}`.
+- A dictionary "has had" only the keys that it held itself. After `del A["do"]`, OCC's own "do" carries
+  on through `OCC = {**A, **load()}`, and is shown as overriding A's.
 - Each named table is audited and written in full, even if it's merged into another. An approval
   changes only the table that it names.
 - A dictionary that isn't a table is listed under "Not audited", which affects neither the exit code

@@ -65,7 +65,8 @@ Sorting changes the order of the keys, which matters only to a script that loops
 ## What it can read
 A table is a dictionary of strings with a top-level name. These are replayed: `{...}`, `**`, `|`,
 `|=`, `dict(...)`, `dict.fromkeys`, `copy`, `update`, `setdefault`, `T[key] = value`, `del`, `pop`,
-`clear`, a second name for a table, a second table for a name, and names that stand for strings.
+`clear`, a second name for a table, a second table for a name, and names that stand for strings. A name
+that's assigned inside a block, or by unpacking, isn't top-level.
 
 If anything else changes a table, such as a loop or a function, or an entry isn't a plain string,
 the report gives the line and `--out` writes nothing. Use `--table` to leave that table out. `--out`
@@ -79,6 +80,21 @@ no part in conflicts, chains, circles, the case and spacing rules, or suggestion
 A dictionary comprehension, `OrderedDict(...)` or `defaultdict(...)`, with or without `collections.`,
 starts with entries that are unknown. Its later entries are replayed, but the report gives its line
 as a doubt, and `--out` writes nothing.
+
+A table may be rebuilt under its own name, as in `OCC = dict(sorted(OCC.items()))`, or `OCC = TIDY` after
+a loop fills TIDY. Nothing can tell which entries survive that, so one simple rule is used. It applies
+when a table's only name is given a second dictionary that already has either of these doubts:
+- "entries come from something that only running the script would show"
+- "code that can't be replayed changes or replaces the table"
+
+Each key for which the second dictionary has never had a known entry then carries on as it was in the
+first, with its line and comments, and is audited as usual. For other keys, what the second set or
+removed stands. The table has the doubts of both, and `--out` refuses it, even with `--trust-other-code`.
+Any other second dictionary removes the first one's entries and doubts.
+
+**The rule's limit** is that it only assumes that entries survive. If the script drops, respells or
+changes them as it rebuilds the table, or loads an unrelated one, the report still counts and shows the
+old entries. So it may have findings that the final table doesn't, and miss some that it does.
 
 Unless you use `--table`, the report ends by listing these under "Not audited":
 - A dictionary with no entry of plain strings, with the first line on which code that can't be
@@ -94,6 +110,9 @@ Proved, given the entries and steps that were read from the script:
 - Each kind of step (set, set a default, merge, remove, clear, replace) leaves the answers that
   Python's would, taking all values that aren't plain strings as alike, and forgets no entry. The list
   of overrides has every entry that lost, with its winner.
+- The exception is the step that rebuilds a table, which leaves the answers and doubts that the rule
+  above gives. It removes and forgets no entry, and leaves a doubt that `--trust-other-code` doesn't
+  cover. A merge passes every doubt on.
 - A cleaned table has the replayed table's answer for every key, unless approvals name both the old
   answer and the new. If approvals are accepted, each matched an existing entry and was carried out.
 - An entry whose links form a circle, or lead into one, is never given a final answer or a proposed
@@ -104,10 +123,12 @@ Checked on every run: before the clean file is saved, it's parsed again, and has
 cleaned answers.
 
 Only tested: reading the script and its comments (the Python in src/), noticing code that could change
-a table, listing what isn't audited, running the steps in order, picking out the plain strings that
-won, the case and spacing rules, finding conflicts and the links between corrections, listing circles,
-reading approvals, the wording of the report and suggestions, and refusing to overwrite an input.
+a table, listing what isn't audited, running the steps in order, handing their doubts to the finished
+table, picking out the plain strings that won, the case and spacing rules, finding conflicts and the
+links between corrections, listing circles, reading approvals, the wording of the report and
+suggestions, and refusing to overwrite an input.
 
 The tests compare the built program with Python itself on 450 random scripts, for the clean tables, the
-dictionaries that are mentioned and the winners that are shown. They also run it on 100,000 entries. It
-takes about a second for every 15,000, and twice that with `--out`.
+dictionaries that are mentioned and the winners that are shown. On 200 more, they compare it with a plain
+model of the rule for rebuilt tables. They also run it on 100,000 entries. It takes about a second for
+every 15,000, and twice that with `--out`.
