@@ -56,6 +56,15 @@ pub fn History.losers(self) -> List<Entry> {
 }
 
 pub type Dictionary { pub readonly histories: Map<Text, History> }
+  // An entry is only kept under its own key, and the winner is one of that key's entries.
+  claim every key: Text, entry: Entry {
+    if @remembers(key, entry) { entry.key == key }
+  }
+
+  claim every key: Text {
+    if @winner(key) is some(entry) { @remembers(key, entry) }
+  }
+
   claim every method {
     every key: Text {
       @has_held(key) == ((old self).has_held(key) or @answer(key) is not none)
@@ -64,20 +73,19 @@ pub type Dictionary { pub readonly histories: Map<Text, History> }
 
 pub fn Dictionary.new() -> Dictionary { Dictionary { histories: Map() } }
 
-// What `table[key]` gives in Python, if the key is there.
-pub spec fn Dictionary.answer(self, key: Text) -> Value? {
-  if @histories.get(key) is some(history) and history.fate is :won(entry) {
-    entry.value
-  } else {
-    none
-  }
+// The entry that answers for a key, with its line and comments.
+pub spec fn Dictionary.winner(self, key: Text) -> Entry? {
+  if @fate(key) is some(:won(entry)) { entry } else { none }
 }
+
+// What `table[key]` gives in Python, if the key is there.
+pub spec fn Dictionary.answer(self, key: Text) -> Value? { @winner(key)?.value }
 
 pub spec fn Dictionary.has_held(self, key: Text) -> Bool {
   @histories.get(key) is some(history) and history.was_held()
 }
 
-spec fn Dictionary.fate(self, key: Text) -> Fate? { @histories.get(key)?.fate }
+pub spec fn Dictionary.fate(self, key: Text) -> Fate? { @histories.get(key)?.fate }
 
 pub spec fn Dictionary.is_removed(self, key: Text, line: Int) -> Bool {
   @fate(key) is some(:removed(at)) and at == line
@@ -89,19 +97,27 @@ pub spec fn Dictionary.remembers(self, key: Text, entry: Entry) -> Bool {
   @histories.get(key) is some(history) and history.entries.has(entry)
 }
 
-spec fn Dictionary.remembers_all_of(self, other: Dictionary) -> Bool {
+// It has forgotten no entry of these two, and has made none up.
+pub spec fn Dictionary.remembers_just(self, first: Dictionary, second: Dictionary) -> Bool {
   every key: Text, entry: Entry {
-    if other.remembers(key, entry) { @remembers(key, entry) }
+    @remembers(key, entry) == (first.remembers(key, entry) or second.remembers(key, entry))
+  }
+}
+
+spec fn Dictionary.remembers_same_as(self, before: Dictionary, added: Entry?) -> Bool {
+  every key: Text, entry: Entry {
+    @remembers(key, entry)
+      == (before.remembers(key, entry) or (added == entry and key == entry.key))
   }
 }
 
 // `table[key] = value`
 pub fn Dictionary.put(edit self, entry: Entry) {
   claim every key: Text {
-    @answer(key) == if key == entry.key { some(entry.value) } else { (old self).answer(key) }
+    @winner(key) == if key == entry.key { some(entry) } else { (old self).winner(key) }
   }
 
-  claim @remembers(entry.key, entry), @remembers_all_of(old self)
+  claim @remembers_same_as(old self, added: entry)
 
   edit history = @histories.get_or_insert(entry.key, History { entries: Set(), fate: :won(entry) })
   history.entries.add(entry)
@@ -111,11 +127,10 @@ pub fn Dictionary.put(edit self, entry: Entry) {
 // `table.setdefault(key, value)`, in which the earlier entry wins.
 pub fn Dictionary.put_if_absent(edit self, entry: Entry) {
   claim every key: Text {
-    @answer(key)
-      == ((old self).answer(key) else if key == entry.key { some(entry.value) } else { none })
+    @winner(key) == ((old self).winner(key) else if key == entry.key { some(entry) } else { none })
   }
 
-  claim @remembers(entry.key, entry), @remembers_all_of(old self)
+  claim @remembers_same_as(old self, added: entry)
 
   edit history = @histories.get_or_insert(entry.key, History { entries: Set(), fate: :won(entry) })
   history.entries.add(entry)
@@ -125,24 +140,25 @@ pub fn Dictionary.put_if_absent(edit self, entry: Entry) {
 // `table.update(other)`
 pub fn Dictionary.merge(edit self, other: Dictionary) {
   claim every key: Text {
-    @answer(key) == (other.answer(key) else (old self).answer(key))
+    @winner(key) == (other.winner(key) else (old self).winner(key))
   }
 
-  claim @remembers_all_of(other), @remembers_all_of(old self)
+  claim @remembers_just(old self, other)
 
   for key, theirs in other.histories {
-    invariant @remembers_all_of(old self)
     invariant every each: Text {
-      @answer(each)
+      @winner(each)
         == if _rest.has(each) {
-          (old self).answer(each)
+          (old self).winner(each)
         } else {
-          other.answer(each) else (old self).answer(each)
+          other.winner(each) else (old self).winner(each)
         }
     }
 
-    invariant every done: Text, entry: Entry {
-      if other.remembers(done, entry) and not _rest.has(done) { @remembers(done, entry) }
+    invariant every each: Text, entry: Entry {
+      @remembers(each, entry)
+        == ((old self).remembers(each, entry)
+          or (other.remembers(each, entry) and not _rest.has(each)))
     }
 
     edit history = @histories.get_or_insert(key, History { ..theirs, was_removed_here: false })
@@ -154,10 +170,11 @@ pub fn Dictionary.merge(edit self, other: Dictionary) {
 // `del table[key]`
 pub fn Dictionary.remove(edit self, key: Text, line: Int) {
   claim every other: Text {
-    @answer(other) == if other == key { none } else { (old self).answer(other) }
+    @winner(other) == if other == key { none } else { (old self).winner(other) }
   }
 
-  claim @remembers_all_of(old self)
+  claim if (old self).winner(key) is not none { @is_removed(key, line) }
+  claim @remembers_same_as(old self, added: none)
 
   edit history = @histories.get(key) else return
   history.remove(line)
@@ -165,16 +182,20 @@ pub fn Dictionary.remove(edit self, key: Text, line: Int) {
 
 // `table.clear()`
 pub fn Dictionary.clear(edit self, line: Int) {
-  claim every key: Text { @answer(key) is none }
-  claim @remembers_all_of(old self)
+  claim every key: Text { @winner(key) is none }
+  claim every key: Text {
+    if (old self).winner(key) is not none { @is_removed(key, line) }
+  }
+
+  claim @remembers_same_as(old self, added: none)
 
   for _, edit history in @histories { history.remove(line) }
 }
 
 // Replaces an earlier dictionary, and overrides or removes all of its entries.
 pub fn Dictionary.supersede(edit self, take earlier: Dictionary, line: Int) {
-  claim every key: Text { @answer(key) == (old self).answer(key) }
-  claim @remembers_all_of(old earlier), @remembers_all_of(old self)
+  claim every key: Text { @winner(key) == (old self).winner(key) }
+  claim @remembers_just(old self, old earlier)
 
   earlier.clear(line)
   @merge(earlier)
@@ -191,12 +212,26 @@ pub fn Dictionary.carry_on_from(edit self, earlier: Dictionary) {
       }
   }
 
-  claim @remembers_all_of(earlier), @remembers_all_of(old self)
+  claim @remembers_just(old self, earlier)
 
   for key, theirs in earlier.histories {
-    invariant @remembers_all_of(old self)
-    invariant every done: Text, entry: Entry {
-      if earlier.remembers(done, entry) and not _rest.has(done) { @remembers(done, entry) }
+    invariant every each: Text {
+      if _rest.has(each) { identical(@histories.get(each), (old @histories).get(each)) }
+    }
+
+    invariant every each: Text {
+      @fate(each)
+        == if _rest.has(each) or (old self).has_held(each) {
+          (old self).fate(each)
+        } else {
+          earlier.fate(each) else (old self).fate(each)
+        }
+    }
+
+    invariant every each: Text, entry: Entry {
+      @remembers(each, entry)
+        == ((old self).remembers(each, entry)
+          or (earlier.remembers(each, entry) and not _rest.has(each)))
     }
 
     edit history = @histories.get_or_insert(key, History { entries: Set(), fate: theirs.fate })
