@@ -51,6 +51,7 @@ pub fn History.winner(self) -> Entry? {
 pub fn History.losers(self) -> List<Entry> {
   claim every entry in @entries { @fate == :won(entry) or result.has(entry) }
   claim every entry in result { @fate != :won(entry) and @entries.has(entry) }
+  claim result.all_distinct(entry => entry)
 
   @entries.keys().filter(entry => @fate != :won(entry))
 }
