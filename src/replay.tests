@@ -1,3 +1,5 @@
+import sim
+import tasks
 import ./dictionary { Entry }
 import ./script { NotPython }
 
@@ -90,6 +92,26 @@ test "a second table with the same name overrides the whole of the first" {
   expect replayed("T = dict(a='1', b='2'); T = dict(a='3')") == "T: a=3<1 b=gone<2"
   expect replayed("T = dict(a='1'); T = T | dict(b='2'); T = T") == "T: a=1 b=2"
   expect replayed("T = OLD = dict(a='1'); T = dict(a='2')") == "T: a=2\nOLD: a=1"
+}
+
+test "if the reader used a dictionary after it was replaced, the run would stop" {
+  replaced = Step { dictionary: 1, action: :supersede(0, 1) }
+  (later, named): (List<Step>, Size) = each(
+    ([], 0),
+    ([Step { dictionary: 0, action: :clear(2) }], 1),
+    ([Step { dictionary: 1, action: :merge(0) }], 1),
+    ([replaced], 1),
+  )
+  script = Script {
+    dictionary_count: 2,
+    steps: [replaced] + later,
+    bindings: [Binding { names: ["T"], dictionary: named }],
+    unknown_names: [],
+    unread_lines: [],
+  }
+
+  sim.allow_panics(1)
+  expect tasks.isolated(() => tables_of(script).size) fails tasks.StopReport { .. }
 }
 
 test "a key that only another dictionary lost carries on in a rebuilt table" {

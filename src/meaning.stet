@@ -1,0 +1,119 @@
+// What a script's steps mean, one key or one doubt at a time. replay.stet is proved to agree with
+// this, so none of it may call the code there or in dictionary.stet.
+//
+// Each function is about one dictionary after the first `done` steps.
+import ./dictionary { Entry }
+import ./script { Comment, Doubt, Step }
+
+// The entry that Python would answer with, if these steps were all that the script did.
+pub spec fn python_winner(steps: [Step], done: Int, dictionary: Int, key: Text) -> Entry? {
+  step = steps.get(done - 1) else return none
+  before = python_winner(steps, done - 1, dictionary, key)
+  if step.dictionary != dictionary { return before }
+
+  match step.action {
+    :put(entry) if entry.key == key => some(entry)
+    :put_if_absent(entry) if entry.key == key => before else some(entry)
+    :merge(source) => python_winner(steps, done - 1, source, key) else before
+    :remove(removed, _) if removed == key => none
+    :clear(_) => none
+    else => before
+  }
+}
+
+pub spec data KeyState { winner: Entry?, was_held: Bool }
+
+// The same, but with README.md's rule for a table that's rebuilt under its own name.
+pub spec fn key_state(steps: [Step], done: Int, dictionary: Int, key: Text) -> KeyState {
+  step = steps.get(done - 1) else return KeyState { winner: none, was_held: false }
+  before = key_state(steps, done - 1, dictionary, key)
+  if step.dictionary != dictionary { return before }
+
+  winner = match step.action {
+    :put(entry) if entry.key == key => some(entry)
+    :put_if_absent(entry) if entry.key == key => before.winner else some(entry)
+    :merge(source) => key_state(steps, done - 1, source, key).winner else before.winner
+    :remove(removed, _) if removed == key => none
+    :clear(_) => none
+    :supersede(earlier, _)
+      if has_unknown_entries(steps, done - 1, dictionary) and not before.was_held =>
+        key_state(steps, done - 1, earlier, key).winner
+    else => before.winner
+  }
+
+  KeyState { winner, was_held: before.was_held or winner is not none }
+}
+
+pub spec fn has_unknown_entries(steps: [Step], done: Int, dictionary: Int) -> Bool {
+  step = steps.get(done - 1) else return false
+  if has_unknown_entries(steps, done - 1, dictionary) { return true }
+
+  step.dictionary == dictionary and match step.action {
+    :doubt(doubt) => doubt.reason == :unknown_source or doubt.reason == :changed
+    :merge(source) => has_unknown_entries(steps, done - 1, source)
+    else => false
+  }
+}
+
+pub spec fn has_doubt(steps: [Step], done: Int, dictionary: Int, doubt: Doubt) -> Bool {
+  step = steps.get(done - 1) else return false
+  if has_doubt(steps, done - 1, dictionary, doubt) { return true }
+
+  step.dictionary == dictionary and match step.action {
+    :doubt(raised) => raised == doubt
+    :merge(source) => has_doubt(steps, done - 1, source, doubt)
+    :supersede(earlier, _) => has_unknown_entries(steps, done - 1, dictionary)
+      and has_doubt(steps, done - 1, earlier, doubt)
+    else => false
+  }
+}
+
+// Was the entry written for this dictionary, or for one that it merged or replaced?
+pub spec fn was_given(steps: [Step], done: Int, dictionary: Int, entry: Entry) -> Bool {
+  step = steps.get(done - 1) else return false
+  if was_given(steps, done - 1, dictionary, entry) { return true }
+
+  step.dictionary == dictionary and match step.action {
+    :put(given) | :put_if_absent(given) => given == entry
+    :merge(other) | :supersede(other, _) => was_given(steps, done - 1, other, entry)
+    else => false
+  }
+}
+
+pub spec fn has_comment(steps: [Step], done: Int, dictionary: Int, comment: Comment) -> Bool {
+  step = steps.get(done - 1) else return false
+  if has_comment(steps, done - 1, dictionary, comment) { return true }
+
+  step.dictionary == dictionary and match step.action {
+    :comment(written) => written == comment
+    :merge(other) | :supersede(other, _) => has_comment(steps, done - 1, other, comment)
+    else => false
+  }
+}
+
+// Nothing is assumed of a dictionary that has no unknown entries.
+pub proof fn known_entries_are_pythons(steps: [Step], done: Int, dictionary: Int, key: Text) {
+  require not has_unknown_entries(steps, done, dictionary)
+  claim key_state(steps, done, dictionary, key).winner
+    == python_winner(steps, done, dictionary, key)
+
+  if steps.get(done - 1) is some(step) {
+    known_entries_are_pythons(steps, done - 1, dictionary, key)
+    if step.dictionary == dictionary and step.action is :merge(source) {
+      known_entries_are_pythons(steps, done - 1, source, key)
+    }
+  }
+}
+
+pub proof fn unknown_entries_leave_a_doubt(steps: [Step], done: Int, dictionary: Int) {
+  claim if has_unknown_entries(steps, done, dictionary) {
+    any doubt: Doubt {
+      has_doubt(steps, done, dictionary, doubt) and doubt.reason != :exposed
+    }
+  }
+
+  if steps.get(done - 1) is some(step) {
+    unknown_entries_leave_a_doubt(steps, done - 1, dictionary)
+    if step.action is :merge(source) { unknown_entries_leave_a_doubt(steps, done - 1, source) }
+  }
+}
