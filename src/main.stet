@@ -6,6 +6,7 @@ import io
 import system
 import ./approvals { Approval }
 import ./audit { Audit }
+import ./changes { Change }
 import ./clean { CleanTable }
 import ./output
 import ./replay { Outcome, Table }
@@ -16,6 +17,31 @@ import ./suggestions
 // The only file that's ever replaced holds tables that passed python_file's checks.
 claim before io.save(_, contents, _) {
   any output.python_file(_, _) returned text { contents == text.bytes }
+}
+
+// Those tables are the ones that were replayed, so none of their doubts is lost on the way.
+claim before output.python_file(tables, _) {
+  any replay.run(_) returned outcome {
+    every table in tables {
+      any found in outcome.tables { identical(table.original, found) }
+    }
+  }
+}
+
+// Other code is trusted, and answers are changed, only if the command line asks for that.
+claim before output.python_file(tables, trusts_other_code) {
+  any cli.read<Options>(_, _, _, _, _) returned options {
+    trusts_other_code == options.trust_other_code
+      and every table in tables { options.approved is not none or table.approved.is_empty() }
+  }
+}
+
+// The file that's replaced has been found not to be the script or the approvals.
+claim before io.save(out, _, _) {
+  any cli.read<Options>(_, _, _, _, _) returned options {
+    io.is_same_file(options.script.path(), out) returned false
+      and if options.approved is some(file) { io.is_same_file(file.path(), out) returned false }
+  }
 }
 
 claim never uses files except [files.read, io.save, io.save_new]
@@ -88,6 +114,17 @@ fn read_approvals(file: Path, tables: [Table]) -> List<Approval> {
 }
 
 fn clean_table(original: Table, all_approvals: [Approval]) -> CleanTable {
+  claim if succeeds { identical(result.original, original) }
+
+  // A table gets all of the approvals that name it, and no others.
+  claim if succeeds {
+    every change: Change {
+      result.approved.has(change) == any each in all_approvals {
+        each.change == change and original.names.has(each.table_name)
+      }
+    }
+  }
+
   approved =
     all_approvals.filter(each => original.names.has(each.table_name)).map(each => each.change)
   CleanTable(original, approved) catch e {
