@@ -1,5 +1,6 @@
 // Follows corrections that lead to further corrections. Rows are known by their positions, and
 // `next[at]` is the row that corrects that row's answer, if one does.
+part proofs/chains
 
 pub type End = settles(last: Size, steps: Int) | circles
 
@@ -10,10 +11,44 @@ pub spec fn reached(next: [Size?], at: Int, steps: Int) -> Int? {
   reached(next, to, steps - 1)
 }
 
+// A number of steps, with no limit.
+pub spec data Steps { count: Int }
+
+pub spec fn never_stops(next: [Size?], at: Int) -> Bool {
+  every steps: Steps { reached(next, at, steps.count) is not none }
+}
+
+pub spec fn stops_at(next: [Size?], at: Int, last: Int, steps: Int) -> Bool {
+  steps >= 0 and reached(next, at, steps) == last and 0 <= last < next.size and next[last] is none
+}
+
 pub spec fn is_true_end(next: [Size?], at: Int, end: End) -> Bool {
-  if end is :settles(last, steps) {
-    steps >= 0 and reached(next, at, steps) == last and last < next.size and next[last] is none
+  match end {
+    :settles(last, steps) => stops_at(next, at, last, steps)
+    :circles => never_stops(next, at)
   }
+}
+
+// Each row but the last leads to the one after it.
+pub spec fn is_path(next: [Size?], rows: [Size]) -> Bool {
+  (every at in rows { at < next.size }) and every i in 1..rows.size { next[rows[i - 1]] == rows[i] }
+}
+
+// No link leads from a marked row to an unmarked one.
+spec fn is_closed(next: [Size?], marks: [Bool]) -> Bool {
+  marks.size == next.size and every at in 0..next.size {
+    if marks[at] and next[at] is some(to) { to < next.size and marks[to] }
+  }
+}
+
+spec fn settled_ends_are_true(next: [Size?], ends: [End]) -> Bool {
+  every at, end in ends {
+    if end is :settles(last, steps) { stops_at(next, at, last, steps) }
+  }
+}
+
+spec fn leads_to_circling(next: [Size?], ends: [End], at: Int) -> Bool {
+  next.get(at) is some(some(to)) and ends.get(to) is some(:circles)
 }
 
 // Finds where every row's corrections end, visiting each row once.
@@ -24,11 +59,45 @@ pub fn follow(next: [Size?]) -> List<End> {
   // A row counts as circling until it's shown to settle, so a walk that meets itself needs no case.
   var ends = List.filled(next.size, End.circles), is_seen = List.filled(next.size, false)
   for start in 0..next.size {
+    invariant every at in 0..start { is_seen[at] }
+    invariant is_closed(next, is_seen)
+    invariant every at in 0..next.size {
+      (ends[at] is :circles) == (not is_seen[at] or leads_to_circling(next, ends, at))
+    }
+
     path = walk(next, start, edit is_seen)
-    for at in reverse path { ends[at] = end_from(next, ends, at) }
+    settle(next, path, edit ends)
+  }
+
+  prove every at in 0..next.size, steps: Steps {
+    if ends[at] is :circles { reached(next, at, steps.count) is not none }
+  } by {
+    circling_goes_on(next, ends, at, steps.count)
   }
 
   ends
+}
+
+// Works out the ends of a walk's rows, from its last to its first.
+fn settle(next: [Size?], path: [Size], edit ends: [End]) {
+  proved require ends.size == next.size, is_path(next, path)
+  proved require settled_ends_are_true(next, ends), every at in path { ends[at] is :circles }
+  claim settled_ends_are_true(next, ends)
+  claim every at in path { (ends[at] is :circles) == leads_to_circling(next, ends, at) }
+  claim every at in 0..next.size { path.has(at) or ends[at] == (old ends)[at] }
+
+  spec circles = path.size > 0 and leads_to_circling(next, ends, path[path.size - 1])
+  for i, at in reverse path {
+    invariant if circles or i == path.size {
+      every row in 0..next.size { ends[row] == (old ends)[row] }
+    }
+
+    invariant if not circles {
+      every j in i..path.size { ends[path[j]] is not :circles }
+    }
+
+    ends[at] = end_from(next, ends, at)
+  }
 }
 
 fn end_from(next: [Size?], ends: [End], at: Size) -> End {
@@ -55,8 +124,19 @@ pub fn find_circles(next: [Size?]) -> List<List<Size>> {
 // Returns the rows from `start` to the end, or up to one that has been seen, and marks them as
 // seen.
 fn walk(next: [Size?], start: Size, edit is_seen: [Bool]) -> List<Size> {
+  proved require is_seen.size == next.size
+  claim is_path(next, result), result.all_distinct(at => at)
+  claim every at in result { not (old is_seen)[at] }
+  claim every at in 0..next.size { is_seen[at] == ((old is_seen)[at] or result.has(at)) }
+  claim start < next.size and is_seen[start]
+  claim if is_closed(next, old is_seen) { is_closed(next, is_seen) }
+
   var path = List<Size>(), position: Size? = start
   while position is some(at) and not is_seen[at] {
+    invariant position == if path.is_empty() { some(start) } else { next[path[path.size - 1]] }
+    invariant path.is_empty() or path[0] == start
+    invariant every row in 0..next.size { is_seen[row] == ((old is_seen)[row] or path.has(row)) }
+
     is_seen[at] = true
     path.push(at)
     position = next[at]
@@ -84,24 +164,4 @@ pub proof fn circles_never_settle(
     steps_add_up(next, at, lead, steps + 1)
     steps_add_up(next, at, steps, lead + 1)
   }
-}
-
-proof fn goes_on(next: [Size?], member: Int, length: Int, steps: Int) {
-  require length > 0, steps >= 0, reached(next, member, length) == member
-  claim reached(next, member, steps) is not none
-
-  if steps <= length {
-    steps_add_up(next, member, steps, length - steps)
-  } else {
-    steps_add_up(next, member, length, steps - length)
-    goes_on(next, member, length, steps - length)
-  }
-}
-
-proof fn steps_add_up(next: [Size?], at: Int, first: Int, second: Int) {
-  require first >= 0, second >= 0
-  claim reached(next, at, first + second)
-    == if reached(next, at, first) is some(middle) { reached(next, middle, second) } else { none }
-
-  if first > 0 and next.get(at) is some(some(to)) { steps_add_up(next, to, first - 1, second) }
 }
