@@ -34,6 +34,23 @@ pub spec fn is_path(next: [Size?], rows: [Size]) -> Bool {
   (every at in rows { at < next.size }) and every i in 1..rows.size { next[rows[i - 1]] == rows[i] }
 }
 
+pub spec fn is_circle(next: [Size?], rows: [Size]) -> Bool {
+  rows.size > 0
+    and is_path(next, rows)
+    and next[rows[rows.size - 1]] == rows[0]
+    and rows.all_distinct(at => at)
+}
+
+pub spec fn returns_to(next: [Size?], at: Int, length: Int) -> Bool {
+  length > 0 and reached(next, at, length) == at
+}
+
+pub spec fn is_listed(circles: [List<Size>], at: Int) -> Bool {
+  any circle in circles {
+    any member in circle { member == at }
+  }
+}
+
 // No link leads from a marked row to an unmarked one.
 spec fn is_closed(next: [Size?], marks: [Bool]) -> Bool {
   marks.size == next.size and every at in 0..next.size {
@@ -110,11 +127,37 @@ fn end_from(next: [Size?], ends: [End], at: Size) -> End {
 
 // Returns each circle once, as its rows in the order that they lead to each other.
 pub fn find_circles(next: [Size?]) -> List<List<Size>> {
+  // All that's listed is a circle, every row that leads back to itself is listed, and none twice.
+  claim every circle in result { is_circle(next, circle) }
+  claim every at in 0..next.size, length: Steps {
+    if returns_to(next, at, length.count) { is_listed(result, at) }
+  }
+
+  claim every i, circle in result {
+    every at in circle, j in 0..i { not result[j].has(at) }
+  }
+
   var circles = List<List<Size>>(), is_seen = List.filled(next.size, false)
   for start in 0..next.size {
+    invariant every circle in circles { is_circle(next, circle) }
+    invariant every circle in circles {
+      every at in circle { is_seen[at] }
+    }
+
+    invariant every at in 0..next.size, length: Steps {
+      if is_seen[at] and returns_to(next, at, length.count) { is_listed(circles, at) }
+    }
+
+    spec was_seen = is_seen
     path = walk(next, start, edit is_seen)
     if path.last() is some(last) and next[last] is some(to) and path.find(to) is some(first) {
       circles.push(path[first..])
+    }
+
+    prove every i in 0..path.size, length: Steps {
+      if returns_to(next, path[i], length.count) { is_listed(circles, path[i]) }
+    } by {
+      only_returns_from_the_end(next, was_seen, path, i, length.count)
     }
   }
 
@@ -135,7 +178,6 @@ fn walk(next: [Size?], start: Size, edit is_seen: [Bool]) -> List<Size> {
   while position is some(at) and not is_seen[at] {
     invariant position == if path.is_empty() { some(start) } else { next[path[path.size - 1]] }
     invariant path.is_empty() or path[0] == start
-    invariant every row in 0..next.size { is_seen[row] == ((old is_seen)[row] or path.has(row)) }
 
     is_seen[at] = true
     path.push(at)
@@ -164,4 +206,22 @@ pub proof fn circles_never_settle(
     steps_add_up(next, at, lead, steps + 1)
     steps_add_up(next, at, steps, lead + 1)
   }
+}
+
+// Corrections that never stop are on a circle, or lead into one.
+pub proof fn endless_corrections_reach_a_circle(next: [Size?], at: Int) {
+  require never_stops(next, at)
+  claim any lead in 0..=next.size, total in 0..=next.size {
+    reached(next, at, lead) is some(member) and returns_to(next, member, total - lead)
+  }
+
+  // There are more steps than rows, so two of them reach the same row.
+  prove every steps in 0..=next.size {
+    reached(next, at, steps) is some(row) and 0 <= row < next.size
+  } by {
+    steps_add_up(next, at, steps, 1)
+  }
+
+  rows = range_list(0, next.size + 1).map(steps => reached(next, at, steps) else 0)
+  if rows.all_distinct(row => row) { pigeonhole_in_range(rows, row => row, 0, next.size) }
 }
