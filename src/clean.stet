@@ -26,8 +26,30 @@ pub data Row { key: Text, value: Text, line: Int, above: List<Text>, beside: Tex
 
 pub fn Row.describe(self) -> Text { "{quoted(@key)}: {quoted(@value)} (line {@line})" }
 
+pub spec fn Row.shows(self, entry: Entry) -> Bool {
+  entry.value is :plain(value)
+    and value == @value
+    and entry.line == @line
+    and entry.above == @above
+    and entry.beside == @beside
+}
+
 // Returns the rows in alphabetical order, whatever their case.
 pub fn CleanTable.rows(self) -> List<Row> {
+  // They're exactly the entries that answer with a plain string, each once.
+  claim every row in result { @entries.get(row.key) is some(entry) and row.shows(entry) }
+  claim every key, entry in @entries {
+    if entry.value is :plain(_) {
+      any row in result { row.key == key }
+    }
+  }
+
+  claim result.all_distinct(row => row.key)
+  claim every at in 1..result.size {
+    (unicode.lower(result[at - 1].key), result[at - 1].key[..])
+      <= (unicode.lower(result[at].key), result[at].key[..])
+  }
+
   rows = @entries.filter_map((key, entry) => {
     :plain(value) = entry.value else return none
     Row { key, value, line: entry.line, above: entry.above, beside: entry.beside }
