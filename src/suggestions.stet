@@ -15,7 +15,7 @@ type Advice = leave | propose(Pair) | ask(reason: Text)
 
 fn advise(audit: Audit, at: Size) -> Advice {
   // No way out of a circle is ever proposed, and no side of a conflict is taken.
-  claim (result is :ask(_)) == (audit.ends[at] is :circles or audit.is_in_conflict(at))
+  claim (result is :ask(_)) == (audit.ends[at] is :circles or audit.has_rival(at))
 
   // A proposed answer is the one that the entry's own corrections end in.
   claim if result is :propose(pair) {
