@@ -6,7 +6,11 @@ pub data Pair { key: Text, value: Text }
 
 pub fn Pair.text(self) -> Text { "{quoted(@key)}: {quoted(@value)}" }
 
-fn Pair.answer(self) -> Value { :plain(@value) }
+fn Pair.answer(self) -> Value {
+  claim result is :plain(text) and text == @value
+
+  :plain(@value)
+}
 
 // Replaces one entry with another, or with nothing. It names the old answer too, so that it can't
 // apply to an entry that has been edited since the volunteer looked at it.
@@ -37,9 +41,31 @@ spec fn has_new_entry(entries: Map<Text, Entry>, change: Change) -> Bool {
   if change.to is some(to) { entries.get(to.key)?.value == to.answer() }
 }
 
+pub spec fn is_changed(key: Text, changes: [Change]) -> Bool {
+  any change in changes { change.from.key == key }
+}
+
+// None is out of date or repeated, and no key would have two answers.
+pub spec fn can_all_apply(entries: Map<Text, Entry>, changes: [Change]) -> Bool {
+  changes.all_distinct(change => change.from.key)
+    and (every change in changes { entries.get(change.from.key)?.value == change.from.answer() })
+    and every change in changes {
+      if change.to is some(to) { is_only_answer(to, entries, changes) }
+    }
+}
+
+spec fn is_only_answer(to: Pair, entries: Map<Text, Entry>, changes: [Change]) -> Bool {
+  (if entries.get(to.key) is some(entry) {
+    entry.value == to.answer() or is_changed(to.key, changes)
+  })
+    and every change in changes {
+      if change.to is some(other) and other.key == to.key { other.value == to.value }
+    }
+}
+
 // The changes happen together, so their order doesn't matter, and two keys can swap.
 pub fn apply(entries: Map<Text, Entry>, changes: [Change]) -> Map<Text, Entry> {
-  claim if changes.is_empty() { succeeds }
+  claim succeeds == can_all_apply(entries, changes)
   claim if succeeds {
     every key: Text {
       is_approved(key, entries.get(key)?.value, result.get(key)?.value, changes)
@@ -63,8 +89,20 @@ pub fn apply(entries: Map<Text, Entry>, changes: [Change]) -> Map<Text, Entry> {
     }
   }
 
+  // An entry that no change names keeps its line and comments.
+  claim if succeeds {
+    every key, entry in entries {
+      is_changed(key, changes) or (result.get(key) is some(kept) and kept.keeps_notes_of(entry))
+    }
+  }
+
   var changed = copy entries
-  for change in changes {
+  for at, change in changes {
+    invariant changes[..at].all_distinct(done => done.from.key)
+    invariant every key: Text {
+      changed.get(key) == if is_changed(key, changes[..at]) { none } else { entries.get(key) }
+    }
+
     if entries.get(change.from.key)?.value != change.from.answer() {
       fail Refused { change, problem: :stale }
     }
@@ -72,7 +110,21 @@ pub fn apply(entries: Map<Text, Entry>, changes: [Change]) -> Map<Text, Entry> {
     if changed.swap_remove(change.from.key) is none { fail Refused { change, problem: :repeated } }
   }
 
-  for change in changes {
+  for at, change in changes {
+    invariant every done in changes[..at] { has_new_entry(changed, done) }
+    invariant every key, entry in entries {
+      is_changed(key, changes)
+        or (changed.get(key) is some(kept)
+          and kept.value == entry.value
+          and kept.keeps_notes_of(entry))
+    }
+
+    invariant every key, entry in changed {
+      (entries.has(key) and not is_changed(key, changes)) or any done in changes {
+        done.to is some(pair) and pair.key == key and entry.value == pair.answer()
+      }
+    }
+
     to = change.to else continue
     original = entries[change.from.key]
     if edit changed.get(to.key) is some(twin) {

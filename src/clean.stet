@@ -17,6 +17,13 @@ pub type CleanTable {
     changes.is_approved(key, @original.dictionary.answer(key), @entries.get(key)?.value, @approved)
   }
 
+  // An entry that won, and that no approval changes, keeps its line and its own comments.
+  claim every key: Text {
+    if @original.dictionary.winner(key) is some(winner) and not changes.is_changed(key, @approved) {
+      @entries.get(key) is some(entry) and entry.keeps_notes_of(winner)
+    }
+  }
+
 pub fn CleanTable.new(original: Table, approved: [Change] = []) -> CleanTable {
   CleanTable { original, approved, entries: changes.apply(winners(original.dictionary), approved) }
 }
@@ -77,6 +84,9 @@ pub fn CleanTable.comments(self) -> List<Text> {
 
 fn winners(dictionary: Dictionary) -> Map<Text, Entry> {
   claim every key: Text { result.get(key)?.value == dictionary.answer(key) }
+  claim every key, entry in result {
+    dictionary.winner(key) is some(winner) and entry.keeps_notes_of(winner)
+  }
 
   var entries = Map<Text, Entry>()
   for key, history in dictionary.histories {

@@ -20,6 +20,11 @@ pub data Entry {
 
 pub fn Entry.describe(self) -> Text { "{quoted(@key)}: {@value.describe()} (line {@line})" }
 
+// It has the other entry's line and comments, and perhaps more comments after those above it.
+pub spec fn Entry.keeps_notes_of(self, other: Entry) -> Bool {
+  @line == other.line and @beside == other.beside and other.above.is_prefix_of(@above)
+}
+
 // Puts an entry and its own comments on one line, so that they can't be taken for another's.
 pub fn Entry.as_comment(self, label: Str) -> Text {
   var comment = "# {label}: {@describe()}"
