@@ -8,6 +8,8 @@ from pathlib import Path
 
 NAMES = ["A", "B", "C"]
 KEYS = ["a", "A", "a ", "b", "", "it's", '"', "\\", "#", "\n", "\r", "\0", "é", "\u2028", "\U0001f600"]
+VALUE = re.compile(r"value\d+\.")
+COMMENT = re.compile(r"# comment\d+\.")
 
 # Each field is filled in at random. Every value and every comment is new, so it can be looked for.
 EXPRESSIONS = [
@@ -31,6 +33,8 @@ STATEMENTS = [
     "{comment}\n{name}[{key}] = {value}  {comment}",
     "WORD = {value}; {name}[{key}] = WORD",
     "{name}.setdefault({key}, {value})",
+    "{comment}\n{name}.setdefault({key}, {value})  {comment}",
+    "{comment}\n{name}.update({table})  {comment}",
     "{name}.pop({key}, None)",
     "{name}.clear()",
     "size = len({name})",
@@ -76,6 +80,30 @@ def tables_of(source):
     return {name: variables[name] for name in NAMES}
 
 
+def entries_in_script(source):
+    """Yields each entry's value and own comments, which are on its line, or alone on the lines above."""
+    comments = []
+    for line in source.split("\n"):
+        comments += COMMENT.findall(line)
+        if not line.lstrip().startswith("#"):
+            yield from ((value, comments) for value in VALUE.findall(line))
+            comments = []
+
+
+def entries_in_clean_file(clean):
+    """Yields each entry's value and comments. An entry that lost has one line, with all of its own."""
+    above = []
+    for line in clean.split("\n"):
+        value, comments = VALUE.search(line), COMMENT.findall(line)
+        if line.startswith('    "'):
+            yield value[0], above + comments
+            above = []
+        elif value:
+            yield value[0], comments
+        elif line.startswith("    #"):
+            above += comments
+
+
 def check(seed):
     fields = Fields(seed)
     statements = [fields.fill(STATEMENTS) for _ in range(fields.random.randrange(12))]
@@ -99,10 +127,15 @@ def check(seed):
     assert tables_of(clean) == expected, (source, clean)
 
     answers = {value for table in expected.values() for value in table.values()}
-    for value in re.findall(r"value\d+\.", source):
+    for value in VALUE.findall(source):
         assert value in answers or value in run.stdout, (value, source, run.stdout)
-    for comment in re.findall(r"# comment\d+\.", source):
+    for comment in COMMENT.findall(source):
         assert comment in clean, (comment, source, clean)
+
+    own_comments, written = dict(entries_in_script(source)), list(entries_in_clean_file(clean))
+    assert {value for value, _ in written} == own_comments.keys(), (source, clean)
+    for value, comments in written:
+        assert comments == own_comments[value], (value, source, clean)
 
 
 for seed in range(200):
