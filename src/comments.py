@@ -5,7 +5,7 @@ import re
 import tokenize
 
 LAYOUT = {tokenize.NL, tokenize.NEWLINE, tokenize.INDENT, tokenize.DEDENT, tokenize.ENDMARKER}
-FILE_HEADER = re.compile(r"#!|#.*coding[:=]")
+ENCODING = re.compile(r"#.*coding[:=][ \t]*[-\w.]", re.ASCII)
 
 
 class Comments:
@@ -15,16 +15,26 @@ class Comments:
         self.attached = set()  # The lines of the comments that belong to an entry.
         self.statement = None
         self.keeps_heading = False
+        self.has_encoding = False
 
         lines = io.StringIO(importlib.util.decode_source(source))
         for token in tokenize.generate_tokens(lines.readline):
             line = token.start[0]
             if token.type == tokenize.COMMENT:
-                if line > 2 or line in self.code or not FILE_HEADER.match(token.string):
-                    self.texts[line] = token.string.rstrip()
+                self.add(line, token.string)
             elif token.type not in LAYOUT:
                 for covered in range(line, token.end[0] + 1):
                     self.code.setdefault(covered, []).append(token.string)
+
+    def add(self, line, text):
+        """Leaves out the two comments that are about the file, which can only come before any code."""
+        if line <= 2 and not self.code:
+            if not self.has_encoding and ENCODING.match(text):
+                self.has_encoding = True
+                return
+            if line == 1 and text.startswith("#!"):
+                return
+        self.texts[line] = text.rstrip()
 
     def begin(self, statement, keeps_heading):
         """With keeps_heading, the comments above the statement don't go to the entries on its first line."""

@@ -289,6 +289,13 @@ test "a comment belongs to the entries below it or beside it, or else to the tab
   ]
 }
 
+test "only a real first line or encoding declaration is left out of the comments" {
+  comment = each("# occupation coding: Booth", "#! check this")
+  expect comments_in("T = \{\n{comment}\n'a': '1'}") == ["", "{comment}|a|"]
+  expect comments_in("# coding: utf-8\n{comment}\nT = dict(a='1')") == [comment, "|a|"]
+  expect comments_in("#!/bin/python\n# -*- coding: utf-8 -*-\nT = dict(a='1')") == ["", "|a|"]
+}
+
 test "comments follow their entries through a merge" {
   expect comments_in("# farm\nA = dict(a='1')  # why\n\n# all\nT = A | dict(b='2')")
     == ["# farm # all", "|a|# why", "|b|"]
