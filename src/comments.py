@@ -3,9 +3,18 @@ import importlib.util
 import io
 import re
 import tokenize
+from typing import NamedTuple
 
 LAYOUT = {tokenize.NL, tokenize.NEWLINE, tokenize.INDENT, tokenize.DEDENT, tokenize.ENDMARKER}
 ENCODING = re.compile(r"#.*coding[:=][ \t]*[-\w.]", re.ASCII)
+NOTHING_BEFORE = re.compile(rb"[\s(]*")
+NOTHING_AFTER = re.compile(rb"[\s)]*(#|$)")
+
+
+class Lines(NamedTuple):
+    """Stands in for a node, since parentheses don't have one."""
+    lineno: int
+    end_lineno: int
 
 
 class Comments:
@@ -17,8 +26,9 @@ class Comments:
         self.keeps_heading = False
         self.has_encoding = False
 
-        lines = io.StringIO(importlib.util.decode_source(source))
-        for token in tokenize.generate_tokens(lines.readline):
+        text = importlib.util.decode_source(source)
+        self.source_lines = text.encode().split(b"\n")  # A node's columns count bytes.
+        for token in tokenize.generate_tokens(io.StringIO(text).readline):
             line = token.start[0]
             if token.type == tokenize.COMMENT:
                 self.add(line, token.string)
@@ -50,14 +60,32 @@ class Comments:
         for first, last in spans:
             if first.lineno > self.statement.lineno or not self.keeps_heading:
                 lines.update(self.lines_above(first.lineno))
-            end = last.end_lineno
-            if self.code.get(end + 1) == [")", ","] and "," not in self.code[end]:
-                end += 1  # The value is in parentheses.
-            lines.update(line for line in range(first.lineno, end + 1) if line in self.texts)
+            lines.update(line for line in range(first.lineno, last.end_lineno + 1) if line in self.texts)
 
         self.attached |= lines
         texts = [self.texts[line] for line in sorted(lines)]
         return (texts[:-1], texts[-1]) if lines and max(lines) in self.code else (texts, None)
+
+    def parentheses_around(self, key, value):
+        """Yields the span of a `key: value` in braces, if parentheses take it onto further lines."""
+        first, last = key.lineno, value.end_lineno
+        if NOTHING_BEFORE.fullmatch(self.source_lines[first - 1], 0, key.col_offset):
+            first = self.outermost_line(first, "(")
+        if NOTHING_AFTER.match(self.source_lines[last - 1], value.end_col_offset):
+            last = self.outermost_line(last, ")")
+        if (first, last) != (key.lineno, value.end_lineno):
+            yield Lines(first, first), Lines(last, last)
+
+    def outermost_line(self, line, parenthesis):
+        """Follows a run of parentheses outward from a line, and returns the last line that has one."""
+        is_opening = parenthesis == "("
+        for other in range(line - 1, 0, -1) if is_opening else range(line + 1, len(self.source_lines) + 1):
+            tokens = self.code.get(other, [])
+            if tokens and tokens[-1 if is_opening else 0] == parenthesis:
+                line = other
+            if tokens.count(parenthesis) < len(tokens):
+                break
+        return line
 
     def unattached(self):
         """Returns the line and text of each of the statement's comments that no entry has."""

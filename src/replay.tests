@@ -289,6 +289,30 @@ test "a comment belongs to the entries below it or beside it, or else to the tab
   ]
 }
 
+test "an entry's lines include its own parentheses, and no others" {
+  source = """
+    T = \{
+      "é": ("1"
+        # inside
+      ),  # wrapped
+      # above
+      (  # opening
+        "b"
+      ): "2",
+      **dict(
+        c="3"
+      ),  # group
+      "d": ((
+        "4"
+      )
+      )  # last
+    }  # closing
+    """
+
+  expect comments_in(source)
+    == ["# group # closing", "# inside|é|# wrapped", "# above|b|# opening", "|c|", "|d|# last"]
+}
+
 test "only a real first line or encoding declaration is left out of the comments" {
   comment = each("# occupation coding: Booth", "#! check this")
   expect comments_in("T = \{\n{comment}\n'a': '1'}") == ["", "{comment}|a|"]

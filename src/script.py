@@ -201,7 +201,8 @@ class Reader:
                     if key is None:
                         self.merge(dictionary, value)
                     else:
-                        self.put(dictionary, self.text(key), self.text(value), [(key, value)])
+                        spans = [(key, value), *self.comments.parentheses_around(key, value)]
+                        self.put(dictionary, self.text(key), self.text(value), spans)
             case ast.BinOp():
                 for operand in union_operands(node):
                     self.merge(dictionary, operand)
