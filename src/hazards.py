@@ -52,6 +52,8 @@ def effect_of_use(node, parent, shadowed_builtins):
             return Effect.MUTATES
         case ast.Attribute(attr=method):
             return None if method in READING_METHODS else Effect.MUTATES
+        case ast.Call(ast.Name("max" | "min"), [_, _, *_]):
+            return Effect.EXPOSES  # These return one of their arguments, and not one of its keys.
         case ast.Call(ast.Name(function)) if function in READING_BUILTINS and function not in shadowed_builtins:
             return None
     return None if isinstance(parent, READING_SYNTAX) else Effect.EXPOSES
@@ -73,6 +75,12 @@ def reaches_names_by_text(node):
     match node:
         case ast.Name("exec" | "eval" | "globals") | ast.Call(ast.Name("vars" | "locals"), []):
             return True
+        case ast.Attribute(attr="__globals__" | "f_globals") | ast.ImportFrom("__main__"):
+            return True
+        case ast.Subscript(ast.Attribute(attr="modules"), ast.Name("__name__") | ast.Constant("__main__")):
+            return True
+        case ast.Import(modules):
+            return any(module.name == "__main__" for module in modules)
     return False
 
 

@@ -195,6 +195,8 @@ test "a change in code that isn't replayed is a doubt" {
     "print(T := 1)",
     "def reset(): global T; T = \{}",
     "def f(T=T.clear()): pass",
+    "size: T.clear()",
+    "size: T.clear() = 0",
   )
   expect replayed("T = dict(a='1')\n{code}") == "T: a=1 changed@2"
 }
@@ -212,6 +214,14 @@ test "a table that other code gets hold of is exposed" {
     "exec(code)",
     "from more import *",
     "len = steal; len(T)",
+    "largest = max(T, other, key=len)",
+    "min(other, T, key=len)['b'] = '2'",
+    "setattr(sys.modules[__name__], name, value)",
+    "sys.modules['__main__'].T.clear()",
+    "import __main__ as me",
+    "from __main__ import T as U",
+    "fix.__globals__['T'].clear()",
+    "inspect.currentframe().f_globals.clear()",
   )
   expect replayed("T = dict(a='1')\n{code}") == "T: a=1 exposed@2"
 }
@@ -224,6 +234,8 @@ test "reading a table, or a local of the same name, casts no doubt" {
     "def add(T): T['b'] = '2'",
     "[T.clear() for T in others]",
     "T: dict",
+    "longest = max(T, key=len)",
+    "sys.modules['csv'].reader(file)",
   )
   expect replayed("T = dict(a='1')\n{code}") == "T: a=1"
 }

@@ -71,9 +71,10 @@ class Reader:
         match statement:
             case ast.Assign(targets, value):
                 self.read_assignment(statement, targets, value)
-            case ast.AnnAssign(target, _, value):
+            case ast.AnnAssign(target, annotation, value):
                 if value is not None:
                     self.read_assignment(statement, [target], value)
+                self.skip(annotation)
             case ast.AugAssign(ast.Name(name), ast.BitOr(), value) if name in self.dictionaries:
                 self.merge(self.dictionaries[name], value)
             case ast.Expr(ast.Call(ast.Attribute(ast.Name(name), method)) as call) if name in self.dictionaries:

@@ -46,6 +46,7 @@ HIDDEN_CHANGES = [
     "def add(): {name}['x'] = {value}\nadd()",
     "def add(table): table['x'] = {value}\nadd({name})",
     "[{name}][0].clear()",
+    "max({name}, {name}, key=len)['x'] = {value}",
     "globals()['{name}'].clear()",
     "{name}['x'.upper()] = {value}",
 ]
