@@ -41,6 +41,15 @@ spec fn has_new_entry(entries: Map<Text, Entry>, change: Change) -> Bool {
   if change.to is some(to) { entries.get(to.key)?.value == to.answer() }
 }
 
+spec fn has_moved_notes(before: Map<Text, Entry>, after: Map<Text, Entry>, change: Change) -> Bool {
+  if change.to is some(to) and before.get(change.from.key) is some(original) {
+    after.get(to.key) is some(entry)
+      and (entry.keeps_notes_of(original) or entry.above.has(merged_note(original)))
+  }
+}
+
+fn merged_note(entry: Entry) -> Text { entry.as_comment("merged with approval") }
+
 pub spec fn is_changed(key: Text, changes: [Change]) -> Bool {
   any change in changes { change.from.key == key }
 }
@@ -96,9 +105,18 @@ pub fn apply(entries: Map<Text, Entry>, changes: [Change]) -> Map<Text, Entry> {
     }
   }
 
+  // One that's changed takes them along, and one that's merged leaves them above its twin.
+  claim if succeeds {
+    every change in changes { has_moved_notes(entries, result, change) }
+  }
+
   var changed = copy entries
   for at, change in changes {
     invariant changes[..at].all_distinct(done => done.from.key)
+    invariant every done in changes[..at] {
+      entries.get(done.from.key)?.value == done.from.answer()
+    }
+
     invariant every key: Text {
       changed.get(key) == if is_changed(key, changes[..at]) { none } else { entries.get(key) }
     }
@@ -112,6 +130,7 @@ pub fn apply(entries: Map<Text, Entry>, changes: [Change]) -> Map<Text, Entry> {
 
   for at, change in changes {
     invariant every done in changes[..at] { has_new_entry(changed, done) }
+    invariant every done in changes[..at] { has_moved_notes(entries, changed, done) }
     invariant every key, entry in entries {
       is_changed(key, changes)
         or (changed.get(key) is some(kept)
@@ -129,7 +148,7 @@ pub fn apply(entries: Map<Text, Entry>, changes: [Change]) -> Map<Text, Entry> {
     original = entries[change.from.key]
     if edit changed.get(to.key) is some(twin) {
       if twin.value != to.answer() { fail Refused { change, problem: :clash } }
-      twin.above.push(original.as_comment("merged with approval"))
+      twin.above.push(merged_note(original))
     } else {
       above = original.above + ["# changed with approval: {original.describe()}"]
       changed[to.key] = Entry { ..original, key: to.key, value: to.answer(), above }
