@@ -32,6 +32,13 @@ pub fn python_file(tables: [CleanTable], trusts_other_code: Bool) -> Text {
     }
   }
 
+  // No test can make this check fail, so only a claim would notice if it were skipped.
+  claim if succeeds {
+    any reads_back(checked, against) returned true {
+      checked == result and identical(against, tables)
+    }
+  }
+
   for table in tables {
     for doubt in table.original.doubts {
       is_waived = trusts_other_code and doubt.reason is :exposed
