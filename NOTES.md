@@ -26,8 +26,8 @@
   the case and spacing rules, is a change that needs approval.
 - The script is assumed to run to its end. One that would stop with an error or an early exit is
   replayed all the same.
-- A word is corrected by the key that's written exactly as it is, or else by a key that's the same
-  under the rules. If those keys conflict, the chain stops there.
+- A word is corrected by the key that's written exactly as it is, or else by the first key in sorted
+  order that's the same under the rules. If those keys conflict, the chain stops there.
 - A key whose value isn't a plain string is passed over in that search, so another spelling of it may
   correct the word. It still has an answer, so an approval that respells another key to it is refused.
 - A word that's corrected to itself, as in `"smith": "Smith"`, ends a chain and isn't a circle.
@@ -46,6 +46,8 @@
 - `--suggest` never replaces a file, and can't be used with `--approved`. For a second round, audit
   the clean file.
 - A comment belongs to every entry on its line, or, if it's alone on its line, to those on the next.
-  Any other comment in a table's statements, or directly above them, goes above the clean table.
+  An entry's lines include any parentheses around its key or value. A comment directly above the
+  statement that names a table goes above the clean table, as does any other in or above its statements.
+- A `#!` on line 1 and an encoding declaration aren't copied, since they're about the file.
 - An entry that lost, or was changed or removed, stays in the clean file as a comment, with its own.
 - Keys are sorted by their lower-case form, in the order of Unicode's code points.

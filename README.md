@@ -71,7 +71,9 @@ that's assigned inside a block, or by unpacking, isn't top-level.
 If anything else changes a table, such as a loop or a function, or an entry isn't a plain string,
 the report gives the line and `--out` writes nothing. Use `--table` to leave that table out. `--out`
 also refuses if a table is handed to other code, as in `column.map(OCCUPATIONS)`, unless you add
-`--trust-other-code` to say that such code only reads it.
+`--trust-other-code` to say that such code only reads it. The same goes for a script that can reach its
+own names indirectly, as with `globals()`, `exec` or `sys.modules[__name__]`. Only the usual ways to do
+that are noticed, and imported modules aren't read.
 
 An entry whose key is a plain string and whose value isn't, such as `"do": None`, still counts, and
 overrides or is overridden like any other. It's shown as `<not a plain string>`. A key that it wins takes
@@ -106,29 +108,40 @@ Unless you use `--table`, the report ends by listing these under "Not audited":
   named inside a block such as `with` or `if`, or by unpacking.
 
 ## What's proved, and what's tested
-Proved, given the entries and steps that were read from the script:
-- Each kind of step (set, set a default, merge, remove, clear, replace) leaves the answers that
-  Python's would, taking all values that aren't plain strings as alike, and forgets no entry. The list
-  of overrides has every entry that lost, with its winner.
-- The exception is the step that rebuilds a table, which leaves the answers and doubts that the rule
-  above gives. It removes and forgets no entry, and leaves a doubt that `--trust-other-code` doesn't
-  cover. A merge passes every doubt on.
-- A cleaned table has the replayed table's answer for every key, unless approvals name both the old
-  answer and the new. If approvals are accepted, each matched an existing entry and was carried out.
-- An entry whose links form a circle, or lead into one, is never given a final answer or a proposed
-  change. Any answer that's proposed is the one at the end of the entry's own links.
-- A table with a doubt is never written, except one that `--trust-other-code` covers.
+**Proved,** given the entries, comments, doubts and steps that were read from the script:
+- **The replay.** Each key of a finished table is won by the very entry, with its line and comments,
+  that Python would pick from those steps, or that the rule above picks in a rebuilt table. The table
+  has just the entries and doubts that its steps gave it. src/meaning.stet says what the steps mean.
+  That Python agrees with it is only tested.
+- **Overrides.** The list has every entry that lost, once, and no other, each with its key's winner if
+  there is one. The line that's given for a removal is only tested.
+- **The clean table** has the replayed table's answer for every key, unless approvals name both the old
+  answer and the new. An entry that won keeps its line and comments, and takes them along if an approval
+  changes it. Its rows are exactly the keys with plain strings, each once, in order. Copying the comments
+  of an entry that lost, or was merged or removed, is only tested.
+- **Approvals.** A table gets just those that name it. They're accepted exactly if none is out of date or
+  repeated and no key would have two answers, and then each is carried out.
+- **Conflicts, chains and circles.** A key is in conflict exactly if another with the same spelling has
+  a different answer, and each answer is linked to the key that corrects it by the rule in NOTES.md.
+  Every circle of links is found, once, and nothing else is called one. An entry is given a final answer
+  exactly if it's neither on a circle nor leads into one, and that answer is at the end of its own links.
+  No other answer is proposed, and no change is proposed for a circle or a conflict. Applying the case
+  and spacing rules to a word is only tested.
+- **`--out`** only saves tables that were replayed, with no approvals unless there's `--approved`. They
+  have no doubt, except those that `--trust-other-code` covers if it was given, and so no entry that's
+  only assumed to survive. The file was first found not to be the script or the approvals.
 
-Checked on every run: before the clean file is saved, it's parsed again, and has to give exactly the
-cleaned answers.
+**Checked on every run:** before the clean file is saved, it's parsed again, and has to give exactly the
+cleaned answers. It's proved that this check is made, and only tested that it notices a difference. The
+replay also checks that the reader never uses a dictionary after another has replaced it.
 
-Only tested: reading the script and its comments (the Python in src/), noticing code that could change
-a table, listing what isn't audited, running the steps in order, handing their doubts to the finished
-table, picking out the plain strings that won, the case and spacing rules, finding conflicts and the
-links between corrections, listing circles, reading approvals, the wording of the report and
-suggestions, and refusing to overwrite an input.
+**Only tested,** besides the above: reading the script and deciding whose each comment is (the Python in
+src/), noticing code that could change a table, choosing the tables and listing what isn't audited,
+reading approvals, the exit code, and turning what was found into the text of the report, the suggestions
+and the clean file.
 
 The tests compare the built program with Python itself on 450 random scripts, for the clean tables, the
-dictionaries that are mentioned and the winners that are shown. On 200 more, they compare it with a plain
-model of the rule for rebuilt tables. They also run it on 100,000 entries. It takes about a second for
-every 15,000, and twice that with `--out`.
+dictionaries that are mentioned and the winners that are shown. In those clean tables, each entry has to
+have exactly its own comments. Plain models check the rule for rebuilt tables on 200 more, and the
+findings and suggestions on another 150. The tests also run it on 100,000 entries. It takes about a second
+for every 15,000, and twice that with `--out`.
