@@ -226,6 +226,34 @@ test "a table that other code gets hold of is exposed" {
   expect replayed("T = dict(a='1')\n{code}") == "T: a=1 exposed@2"
 }
 
+test "a table that can be reached indirectly is exposed" {
+  code = each(
+    "g = locals; g()['T'].clear()",
+    "import builtins; builtins.exec(code)",
+    "sys._getframe().f_locals['T'].clear()",
+    "sys.modules.get(__name__).T.clear()",
+    "importlib.import_module(__name__).T.clear()",
+    "T.get.__self__.clear()",
+    "assert is_ready, T",
+    "fixer[T]",
+    "use(T).size: int",
+  )
+  expect replayed("T = dict(a='1')\n{code}") == "T: a=1 exposed@2"
+}
+
+test "reaching another module's or object's names casts no doubt" {
+  code = each(
+    "print(vars(options))",
+    "vars = modules = ['age', 'sex']; use(vars, modules)",
+    "def select(vars): return vars",
+    "is_hosted = 'google.colab' in sys.modules",
+    "from importlib import import_module; import_module('csv')",
+    "from builtins import str",
+    "frame.eval('age + 1')",
+  )
+  expect replayed("T = dict(a='1')\n{code}") == "T: a=1"
+}
+
 test "reading a table, or a local of the same name, casts no doubt" {
   code = each(
     "def fix(word): global T; return T[word] if word in T else T.get(word.lower())",
