@@ -6,9 +6,16 @@ from typing import NamedTuple
 READING_METHODS = {"get", "items", "keys", "values", "copy", "__contains__", "__getitem__"}
 READING_BUILTINS = {"dict", "enumerate", "iter", "len", "list", "max", "min", "print", "repr", "set", "sorted", "str", "tuple"}
 READING_SYNTAX = (
-    ast.Assert, ast.BinOp, ast.Compare, ast.comprehension, ast.Expr, ast.For, ast.FormattedValue, ast.If,
-    ast.Starred, ast.UnaryOp, ast.While,
+    ast.BinOp, ast.Compare, ast.comprehension, ast.Expr, ast.For, ast.FormattedValue, ast.If, ast.Starred,
+    ast.UnaryOp, ast.While,
 )
+
+# These can get hold of a table without naming it.
+REACHING_BUILTINS = {"eval", "exec", "globals", "locals", "vars", "__builtins__"}
+REACHING_ATTRIBUTES = {"f_globals", "f_locals", "__globals__", "__self__"}
+REACHING_MODULES = {"builtins", "__main__"}
+MODULE_FINDERS = {"getmodule", "import_module", "__import__"}
+
 FUNCTIONS = ast.FunctionDef | ast.AsyncFunctionDef | ast.Lambda
 COMPREHENSIONS = ast.ListComp | ast.SetComp | ast.DictComp | ast.GeneratorExp
 
@@ -29,6 +36,9 @@ class Hazard(NamedTuple):
 
 
 def find(root, shadowed_builtins=frozenset()):
+    def is_shadowed(name):
+        return name in shadowed_builtins or name in local_names
+
     unpacked = set()  # The A of each {**A}, which is only read.
     for node, parent, local_names, is_deferred in walk_scopes(root):
         if isinstance(node, ast.Dict):
@@ -36,7 +46,7 @@ def find(root, shadowed_builtins=frozenset()):
         elif (name := bound_name(node)) is not None:
             if name not in local_names:
                 yield Hazard(name, Effect.REBINDS, node.lineno, is_deferred)
-        elif reaches_names_by_text(node):
+        elif reaches_any_name(node, parent, is_shadowed):
             yield Hazard(EVERY_NAME, Effect.EXPOSES, node.lineno, True)
         elif isinstance(node, ast.Name) and node.id not in local_names and node not in unpacked:
             if effect := effect_of_use(node, parent, shadowed_builtins):
@@ -46,8 +56,10 @@ def find(root, shadowed_builtins=frozenset()):
 def effect_of_use(node, parent, shadowed_builtins):
     """Returns None only for a use that's known to do nothing but read a dictionary."""
     match parent:
-        case ast.Subscript(ctx=ast.Load()) | ast.keyword(arg=None):
+        case ast.keyword(arg=None):
             return None
+        case ast.Subscript(read, ctx=ast.Load()) | ast.Assert(read):
+            return None if node is read else Effect.EXPOSES
         case ast.Subscript():
             return Effect.MUTATES
         case ast.Attribute(attr=method):
@@ -71,17 +83,41 @@ def bound_name(node):
             return name
 
 
-def reaches_names_by_text(node):
-    match node:
-        case ast.Name("exec" | "eval" | "globals") | ast.Call(ast.Name("vars" | "locals"), []):
-            return True
-        case ast.Attribute(attr="__globals__" | "f_globals") | ast.ImportFrom("__main__"):
-            return True
-        case ast.Subscript(ast.Attribute(attr="modules"), ast.Name("__name__") | ast.Constant("__main__")):
-            return True
-        case ast.Import(modules):
-            return any(module.name == "__main__" for module in modules)
+def reaches_any_name(node, parent, is_shadowed):
+    """Any mention of a way to the script's names counts, unless it's plain that it leads elsewhere."""
+    match node, parent:
+        case ast.Name("vars"), ast.Call(function, [_]) if function is node:
+            return False
+        case ast.Name("vars" | "locals" as name), _ if is_shadowed(name):
+            return isinstance(parent, ast.Call) and parent.func is node  # Or else it's just a variable.
+        case ast.Name(name) | ast.Attribute(attr=name), _ if name in MODULE_FINDERS:
+            return not is_about_another_module(parent)
+        case ast.Attribute(attr="modules"), _:
+            return not is_about_another_module(parent)
+        case ast.Name(name), _:
+            return name in REACHING_BUILTINS
+        case ast.Attribute(attr=name), _:
+            return name in REACHING_ATTRIBUTES
+        case ast.Import(aliases), _:
+            return any(alias.name in REACHING_MODULES for alias in aliases)
+        case ast.ImportFrom(module, aliases), _:
+            return any(imports_a_way_in(module, alias) for alias in aliases)
     return False
+
+
+def is_about_another_module(use):
+    match use:
+        case ast.Subscript(_, ast.Constant(module)) | ast.Call(_, [ast.Constant(module)]):
+            return module not in REACHING_MODULES
+    return isinstance(use, ast.Compare)
+
+
+def imports_a_way_in(module, alias):
+    if alias.name in MODULE_FINDERS:
+        return alias.asname is not None  # Under its own name, each use is looked at.
+    if module == "builtins":
+        return alias.name in REACHING_BUILTINS
+    return module == "__main__" or (module, alias.name) == ("sys", "modules")
 
 
 def walk_scopes(root):

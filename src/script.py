@@ -1,5 +1,6 @@
 """Turns a script's top-level statements into steps on numbered dictionaries. Nothing is run."""
 import ast
+import copy
 import tokenize
 import warnings
 
@@ -74,6 +75,8 @@ class Reader:
             case ast.AnnAssign(target, annotation, value):
                 if value is not None:
                     self.read_assignment(statement, [target], value)
+                elif not isinstance(target, ast.Name):
+                    self.skip(as_read(target))  # Python works out its parts, and assigns nothing.
                 self.skip(annotation)
             case ast.AugAssign(ast.Name(name), ast.BitOr(), value) if name in self.dictionaries:
                 self.merge(self.dictionaries[name], value)
@@ -300,6 +303,12 @@ def first_target(statement):
             return target
         case ast.Expr(ast.Call(ast.Attribute(target))):
             return target
+
+
+def as_read(target):
+    node = copy.copy(target)
+    node.ctx = ast.Load()
+    return node
 
 
 def namings(root):
