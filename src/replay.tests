@@ -268,6 +268,23 @@ test "reading a table, or a local of the same name, casts no doubt" {
   expect replayed("T = dict(a='1')\n{code}") == "T: a=1"
 }
 
+test "a class's own names aren't the script's" {
+  member = each("T = 3", "V = 3", "def dict(self): pass", "def print(self): pass")
+  expect replayed("V = '1'; T = \{}\nclass Column:\n  {member}\nT |= dict(a=V); print(T)")
+    == "T: a=1"
+}
+
+test "a name is looked up where Python would look" {
+  (code, doubt) = each(
+    ("def fix(print): print(T)", "exposed@2"),
+    ("def fix(): (T): dict; T.clear()", "changed@2"),
+    ("def fix(T):\n  class C: T = None if T.clear() else 0", "changed@3"),
+    ("class C: T |= more", "changed@2"),
+    ("class C: global T; T = 3", "changed@2"),
+  )
+  expect replayed("T = dict(a='1')\n{code}") == "T: a=1 {doubt}"
+}
+
 test "a name whose string may have changed isn't used" {
   code = each("if old: V = '2'", "def f(): global V; V = '2'", "V += '2'", "from more import *")
   expect replayed("V = '1'\n{code}\nT = dict(a=V)") == "T: a=? not_text@3"
