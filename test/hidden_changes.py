@@ -1,10 +1,13 @@
 #!/usr/bin/env python3
 """Has Python run scripts that may change a table out of sight, and checks the built program's doubts."""
+import itertools
 import os
+import re
 import subprocess
 import sys
 import types
 from pathlib import Path
+from textwrap import indent
 from unittest import mock
 
 START = {"a": "b"}
@@ -33,6 +36,11 @@ SPELLINGS = [
 ]
 BUILTIN_SPELLINGS = [("", "THING"), ("other = THING", "other")]
 
+# Scopes are nested, each with a statement that may bind a name. The innermost may then use the table.
+SCOPES = ["def scope():\nBODY\nscope()", "class Scope:\nBODY"]
+BINDINGS = ["pass", "TABLE = {}", "TABLE: int", "(TABLE): int", "global TABLE; TABLE = {}", "len = dict.clear"]
+USES = ["pass", "TABLE.clear()", "TABLE |= {'c': 'd'}", "len(TABLE)", "[TABLE.clear() for _ in 'x']"]
+
 
 def variables_after(source):
     script = types.ModuleType("__main__")
@@ -57,4 +65,30 @@ def check_ways_in():
             assert "in doubt" in report_on(source), f"a change isn't noticed:\n{source}"
 
 
+def nestings(body):
+    for scope, binding in itertools.product(SCOPES, BINDINGS):
+        yield scope.replace("BODY", indent(f"{binding}\n{body}", "  "))
+
+
+def check_scopes(use):
+    """One script has all of the cases, each with a table of its own."""
+    shallow = list(nestings(use))
+    codes = shallow + [code for inner in shallow for code in nestings(inner)]
+    cases = {f"T{number}": code for number, code in enumerate(codes)}
+    source = "".join(
+        f"TABLE = {START}\ntry:\n{indent(code, '  ')}\nexcept NameError: pass\n".replace("TABLE", name)
+        for name, code in cases.items()
+    )
+
+    variables = variables_after(source)
+    undoubted = set(re.findall(r"^(\w+): 1 key, no problems", report_on(source), re.M))
+    for name, code in cases.items():
+        if variables[name] != START:
+            assert name not in undoubted, f"a change isn't noticed:\n{code}"
+        elif use == "pass" and "global" not in code:
+            assert name in undoubted, f"a table that nothing uses is doubted:\n{code}"
+
+
 check_ways_in()
+for use in USES:
+    check_scopes(use)
