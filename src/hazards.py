@@ -35,25 +35,38 @@ class Hazard(NamedTuple):
     is_deferred: bool  # It's in a function or a generator, so it could happen at any time.
 
 
+class Scope(NamedTuple):
+    local_names: frozenset = frozenset()  # These surely aren't the top-level names.
+    class_names: frozenset = frozenset()  # A class binds its own, but may still read the top-level ones.
+    runs_later: bool = False
+
+    def binds(self, name):
+        return name in self.local_names or name in self.class_names
+
+
 def find(root, shadowed_builtins=frozenset()):
     def is_shadowed(name):
-        return name in shadowed_builtins or name in local_names
+        return name in shadowed_builtins or scope.binds(name)
 
-    unpacked = set()  # The A of each {**A}, which is only read.
-    for node, parent, local_names, is_deferred in walk_scopes(root):
+    harmless = set()  # The A of each {**A}, which is only read, and of each bare `A: type`.
+    for node, parent, scope in walk_scopes(root):
         if isinstance(node, ast.Dict):
-            unpacked.update(value for key, value in zip(node.keys, node.values) if key is None)
+            harmless.update(value for key, value in zip(node.keys, node.values) if key is None)
+        elif isinstance(node, ast.AnnAssign) and node.value is None:
+            harmless.add(node.target)
         elif (name := bound_name(node)) is not None:
-            if name not in local_names:
-                yield Hazard(name, Effect.REBINDS, node.lineno, is_deferred)
+            if name in scope.class_names and isinstance(parent, ast.AugAssign):
+                yield Hazard(name, Effect.MUTATES, node.lineno, scope.runs_later)
+            elif not scope.binds(name) and node not in harmless:
+                yield Hazard(name, Effect.REBINDS, node.lineno, scope.runs_later)
         elif reaches_any_name(node, parent, is_shadowed):
             yield Hazard(EVERY_NAME, Effect.EXPOSES, node.lineno, True)
-        elif isinstance(node, ast.Name) and node.id not in local_names and node not in unpacked:
-            if effect := effect_of_use(node, parent, shadowed_builtins):
-                yield Hazard(node.id, effect, node.lineno, is_deferred)
+        elif isinstance(node, ast.Name) and node.id not in scope.local_names and node not in harmless:
+            if effect := effect_of_use(node, parent, is_shadowed):
+                yield Hazard(node.id, effect, node.lineno, scope.runs_later)
 
 
-def effect_of_use(node, parent, shadowed_builtins):
+def effect_of_use(node, parent, is_shadowed):
     """Returns None only for a use that's known to do nothing but read a dictionary."""
     match parent:
         case ast.keyword(arg=None):
@@ -66,7 +79,7 @@ def effect_of_use(node, parent, shadowed_builtins):
             return None if method in READING_METHODS else Effect.MUTATES
         case ast.Call(ast.Name("max" | "min"), [_, _, *_]):
             return Effect.EXPOSES  # These return one of their arguments, and not one of its keys.
-        case ast.Call(ast.Name(function)) if function in READING_BUILTINS and function not in shadowed_builtins:
+        case ast.Call(ast.Name(function)) if function in READING_BUILTINS and not is_shadowed(function):
             return None
     return None if isinstance(parent, READING_SYNTAX) else Effect.EXPOSES
 
@@ -121,37 +134,50 @@ def imports_a_way_in(module, alias):
 
 
 def walk_scopes(root):
-    """Yields each node with its parent, the names that are surely local there, and whether it runs later."""
-    pending = [(root, None, frozenset(), False)]
+    """Yields each node with its parent and its scope."""
+    pending = [(root, None, Scope())]
     while pending:
-        item = node, parent, local_names, is_deferred = pending.pop()
+        item = node, _, scope = pending.pop()
         yield item
 
-        inside, inner_names = (), local_names
-        if isinstance(node, FUNCTIONS):
-            inside = set(node.body) if isinstance(node.body, list) else {node.body}
-            inner_names = local_names | function_locals(node, inside)
-        elif isinstance(node, COMPREHENSIONS):
-            inside = set(ast.iter_child_nodes(node))
-            inner_names = local_names | comprehension_locals(node)
-        runs_later = is_deferred or isinstance(node, FUNCTIONS | ast.GeneratorExp)
-
+        inside, inner_scope = enter(node, scope)
         for child in ast.iter_child_nodes(node):
-            if child in inside:
-                pending.append((child, node, inner_names, runs_later))
-            else:
-                pending.append((child, node, local_names, is_deferred))
+            pending.append((child, node, inner_scope if child in inside else scope))
 
 
-def function_locals(function, body):
-    names = {node.arg for node in ast.iter_child_nodes(function.args) if isinstance(node, ast.arg)}
+def enter(node, scope):
+    """Returns the node's children that are in a scope of its own, and that scope."""
+    if isinstance(node, FUNCTIONS):
+        body = set(node.body) if isinstance(node.body, list) else {node.body}
+        parameters = {part.arg for part in ast.iter_child_nodes(node.args) if isinstance(part, ast.arg)}
+        bound, declared_global = names_in(body)
+        return body, Scope((scope.local_names | parameters | bound) - declared_global, runs_later=True)
+    if isinstance(node, ast.ClassDef):
+        bound, declared_global = names_in(node.body)
+        local_names = scope.local_names - bound - declared_global
+        return set(node.body), Scope(local_names, bound - declared_global, scope.runs_later)
+    if isinstance(node, COMPREHENSIONS):
+        runs_later = scope.runs_later or isinstance(node, ast.GeneratorExp)
+        local_names = scope.local_names | comprehension_locals(node)
+        return set(ast.iter_child_nodes(node)), Scope(local_names, scope.class_names, runs_later)
+    return (), scope
+
+
+def names_in(body):
+    """Returns the names that a function's or a class's own statements bind, and those that they declare global."""
+    bound, declared_global = set(), set()
     pending = list(body)
     while pending:
         node = pending.pop()
-        names.add(bound_name(node))
-        if not isinstance(node, FUNCTIONS | COMPREHENSIONS | ast.ClassDef):
-            pending.extend(ast.iter_child_nodes(node))
-    return names - {name for node in ast.walk(function) if isinstance(node, ast.Global) for name in node.names}
+        bound.add(bound_name(node))
+        match node:
+            case ast.Global(names):
+                declared_global.update(names)
+            case ast.AnnAssign(value=None, simple=0):
+                pass  # `(name): type` doesn't make the name local.
+            case _ if not isinstance(node, FUNCTIONS | COMPREHENSIONS | ast.ClassDef):
+                pending.extend(ast.iter_child_nodes(node))
+    return bound, declared_global
 
 
 def comprehension_locals(node):

@@ -313,8 +313,8 @@ def as_read(target):
 
 def namings(root):
     """Yields each name that's assigned to outside a function, with the expression that it's given."""
-    for node, parent, _, is_deferred in hazards.walk_scopes(root):
-        if isinstance(parent, ast.Assign | ast.AnnAssign | ast.NamedExpr) and not is_deferred:
+    for node, parent, scope in hazards.walk_scopes(root):
+        if isinstance(parent, ast.Assign | ast.AnnAssign | ast.NamedExpr) and not scope.runs_later:
             yield from unpack(node, parent.value)
 
 
