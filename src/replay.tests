@@ -294,6 +294,18 @@ test "a script's own dict isn't taken for Python's" {
   expect replayed("from mine import dict; T = dict(b='2')") == ""
 }
 
+test "dict is Python's until the script gives that name to something else" {
+  code = each("for dict in tables: pass", "import dict", "dict = 'text'")
+  expect replayed("T = dict(a='1')\n{code}\nU = dict(b='2')") == "T: a=1"
+  expect replayed("dict = dict(a='1')\nU = dict(b='2')") == "dict: a=1"
+  expect replayed("T = dict(a='1')\ndef hide(): global dict; dict = 0") == ""
+}
+
+test "any dictionary can be copied, with or without a name" {
+  original = each("dict(a='1')", "\{'a': '1'}", "(\{} | dict(a='1'))", "dict(a='1').copy()")
+  expect replayed("T = {original}.copy()") == "T: a=1"
+}
+
 // Returns a line with the last table's own comments, and then one for each key.
 fn comments_in(source: Str) -> List<Text> {
   found = run(source).tables.last() else panic("no table")

@@ -155,6 +155,11 @@ test "a dictionary that's named in a statement which isn't replayed is listed by
   expect omitted(code) == ["the dictionary on line 1 isn't a top-level table"]
 }
 
+test "a top-level dict(...) that can't be replayed is listed by its line" {
+  code = each("from builtins import dict; T = dict(a='1')", "T = settings.table = dict(a='1')")
+  expect omitted(code) == ["the dictionary on line 1 isn't a top-level table"]
+}
+
 test "a comprehension with no top-level name of its own isn't listed" {
   code = each(
     "def f(): U = \{k: v for k, v in rows}",
