@@ -23,7 +23,17 @@ EVIDENT_DICTIONARIES = [
     "collections.defaultdict(str, ROWS)",
 ]
 DICTIONARIES = EVIDENT_DICTIONARIES + ["{}", "{'a': 1}", "dict(ROWS)", "{k: v for k, v in ROWS} | json.loads('{}')"]
-NAMINGS = ["NAME = VALUE", "NAME: dict = VALUE", "NAME = ALIAS_NAME = VALUE", "NAME = VALUE; NAME = NAME.copy()"]
+WRAPPERS = ["(VALUE).copy()", "dict(VALUE)", "{**VALUE}", "VALUE | dict.fromkeys(['a'], 'b')"]
+NAMINGS = [
+    "NAME = VALUE",
+    "NAME: dict = VALUE",
+    "NAME = ALIAS_NAME = VALUE",
+    "NAME = json.table = VALUE",
+    "NAME = VALUE; NAME = NAME.copy()",
+]
+
+# One of these goes anywhere in the script. They leave dict(...) working.
+OTHER_USES_OF_DICT = ["", "", "for dict in [dict]: pass", "from builtins import dict", "class Row: dict = 0"]
 
 # These aren't replayed, so the dictionary is listed by its line.
 UNREAD_NAMINGS = ["if ROWS: NAME = VALUE", "for row in ROWS: NAME: dict = VALUE", "n, NAME = 0, VALUE", "(NAME := VALUE)"]
@@ -34,14 +44,20 @@ PLAIN_ENTRIES = ["NAME['k'] = 'v'", "NAME[''] = ''", "NAME['k']: str = 'v'", "NA
 OTHER_CHANGES = ["NAME['n'] = None", "NAME.update(ROWS)", "for k, v in ROWS: NAME[k] = v"]
 
 
-def statements_for(name, draw):
+def statements_for(name, draw, is_dict_hidden):
+    """A line ends with `# name` if it's enough for the report to list that line."""
     kind = draw.random()
     if kind < 0.2:
         statements = [draw.choice(UNREAD_NAMINGS).replace("VALUE", draw.choice(EVIDENT_DICTIONARIES)) + "  # NAME"]
     elif kind < 0.4:
         statements = [draw.choice(HIDDEN_NAMINGS), draw.choice(PLAIN_ENTRIES)]
     else:
-        statements = [draw.choice(NAMINGS).replace("VALUE", draw.choice(DICTIONARIES))]
+        value = draw.choice(DICTIONARIES)
+        for wrapper in draw.choices(WRAPPERS, k=draw.randrange(3)):
+            value = wrapper.replace("VALUE", value)
+        statements = [draw.choice(NAMINGS).replace("VALUE", value)]
+        if (is_dict_hidden and re.search(r"\bdict\b", value)) or "json.table" in statements[0]:
+            statements[0] += "  # NAME"
     statements += draw.choices(PLAIN_ENTRIES + OTHER_CHANGES, k=draw.randrange(3))
     return [statement.replace("NAME", name) for statement in statements]
 
@@ -49,7 +65,10 @@ def statements_for(name, draw):
 def check(seed):
     draw = random.Random(seed)
     names = ["A", "B", "C", "D"][: draw.randint(1, 4)]
-    source = "\n".join(PREAMBLE + [statement for name in names for statement in statements_for(name, draw)])
+    other_use = draw.choice(OTHER_USES_OF_DICT)
+    statements = [statement for name in names for statement in statements_for(name, draw, other_use != "")]
+    statements.insert(draw.randint(0, len(statements)), other_use)
+    source = "\n".join(PREAMBLE + statements)
     variables = {}
     exec(source, variables)
     assert all(isinstance(variables[name], dict) for name in names), source
@@ -67,5 +86,5 @@ def check(seed):
 
 Path("kent.py").write_text("TABLE = {}")
 sys.path.insert(0, ".")
-for seed in range(100):
+for seed in range(150):
     check(seed)
