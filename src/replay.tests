@@ -297,7 +297,7 @@ test "a script's own dict isn't taken for Python's" {
 test "dict is Python's until the script gives that name to something else" {
   code = each("for dict in tables: pass", "import dict", "dict = 'text'")
   expect replayed("T = dict(a='1')\n{code}\nU = dict(b='2')") == "T: a=1"
-  expect replayed("dict = dict(a='1')\nU = dict(b='2')") == "dict: a=1"
+  expect replayed("dict = dict(a='1')\nU = dict(b='2')") == "dict: a=1 exposed@2"
   expect replayed("T = dict(a='1')\ndef hide(): global dict; dict = 0") == ""
 }
 

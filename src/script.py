@@ -49,6 +49,7 @@ class Reader:
         for hazard in hazards.find(module, self.bound_names):
             if hazard.is_deferred:
                 self.deferred_hazards.setdefault(hazard.name, []).append(hazard)
+        self.is_dict_builtin = not self.can_be_rebound_any_time("dict")
 
     def script(self):
         names = {}
@@ -102,6 +103,8 @@ class Reader:
             text = self.known_text(value)
             if text is not None:
                 self.note_unknown_names(targets)
+            if self.is_dictionary(value, trusts_dict=True) and any(map(self.is_new_name, targets)):
+                self.unread_lines.add(value.lineno)
             self.skip(statement)
             if only_names and text is not None:
                 for target in targets:
@@ -140,7 +143,7 @@ class Reader:
                 self.skip(call)
 
     def name_dictionary(self, name, dictionary, line):
-        self.constants.pop(name, None)
+        self.forget(name)
         earlier = self.dictionaries.get(name)
         self.dictionaries[name] = dictionary
         if earlier is not None and earlier not in self.dictionaries.values():
@@ -149,8 +152,17 @@ class Reader:
             self.doubt_for_hazard(dictionary, hazard)
 
     def name_text(self, name, text):
-        if all(hazard.effect != Effect.REBINDS for hazard in self.deferred_hazards.get(name, [])):
+        if not self.can_be_rebound_any_time(name):
             self.constants[name] = text
+
+    def forget(self, name):
+        """The name may no longer stand for the string or the builtin that it did."""
+        self.constants.pop(name, None)
+        if name == "dict":
+            self.is_dict_builtin = False
+
+    def can_be_rebound_any_time(self, name):
+        return any(hazard.effect == Effect.REBINDS for hazard in self.deferred_hazards.get(name, []))
 
     def skip(self, node):
         """Passes over code that isn't replayed, and casts doubt on whatever it could affect."""
@@ -166,7 +178,7 @@ class Reader:
                 if name in self.dictionaries:
                     self.doubt_for_hazard(self.dictionaries[name], hazard)
                 if hazard.effect == Effect.REBINDS:
-                    self.constants.pop(name, None)
+                    self.forget(name)
 
     def looks_like_table(self, node):
         pairs = zip(node.keys, node.values) if isinstance(node, ast.Dict) else []
@@ -178,16 +190,21 @@ class Reader:
                 return name in self.dictionaries
         return False
 
-    def is_dictionary(self, node):
+    def is_new_name(self, node):
+        return isinstance(node, ast.Name) and node.id not in self.dictionaries
+
+    def is_dictionary(self, node, trusts_dict=False):
+        """With trusts_dict, dict(...) counts even if the script may have a dict of its own."""
+        node = without_copies(node)
         match node:
             case ast.Dict():
                 return True
-            case ast.Name(name) | ast.Call(ast.Attribute(ast.Name(name), "copy"), [], []):
+            case ast.Name(name):
                 return name in self.dictionaries
             case ast.BinOp(op=ast.BitOr()):
-                return any(map(self.is_dictionary, union_operands(node)))
+                return any(self.is_dictionary(operand, trusts_dict) for operand in union_operands(node))
             case ast.Call(ast.Name("dict")) | ast.Call(ast.Attribute(ast.Name("dict"), "fromkeys")):
-                return "dict" not in self.bound_names
+                return trusts_dict or self.is_dict_builtin
         return is_opaque_dictionary(node)
 
     def evaluate(self, node):
@@ -211,7 +228,7 @@ class Reader:
                 for operand in union_operands(node):
                     self.merge(dictionary, operand)
             case ast.Call(ast.Attribute(original, "copy")):
-                self.merge(dictionary, original)
+                self.merge(dictionary, without_copies(original))
             case ast.Call(ast.Attribute(_, "fromkeys"), [ast.List(keys) | ast.Tuple(keys) | ast.Set(keys)], []):
                 for key in keys:
                     self.put(dictionary, self.text(key), None, [(key, key), (node.func, node.func)])
@@ -333,6 +350,16 @@ def is_opaque_dictionary(node):
         case ast.Call(ast.Name(maker) | ast.Attribute(ast.Name("collections"), maker)):
             return maker in ("OrderedDict", "defaultdict")
     return isinstance(node, ast.DictComp)
+
+
+def without_copies(node):
+    """Returns a for a.copy().copy()."""
+    while True:
+        match node:
+            case ast.Call(ast.Attribute(original, "copy"), [], []):
+                node = original
+            case _:
+                return node
 
 
 def union_operands(node):
