@@ -168,6 +168,11 @@ test "entries from an unknown source are a doubt, which a merge passes on" {
   expect replayed("A = dict(a='1')\n{code}\nT = A.copy(); del A") == "T: a=1 unknown_source@2"
 }
 
+test "a list with unknown items is an unknown source, and its known ones are replayed" {
+  second = each("dict.fromkeys([*T, 'b'], '3')", "dict([*T.items(), ('b', '3')])")
+  expect replayed("T = dict(a='1', b='2')\nT = {second}") == "T: b=3<2 a=1 unknown_source@2"
+}
+
 test "a comprehension, an OrderedDict or a defaultdict starts with unknown entries" {
   start = each(
     "\{k: v for k, v in rows}",
