@@ -17,6 +17,15 @@ CHANGED = "code that can't be replayed changes or replaces the table"
 NOT_TEXT = "a key or a value isn't a plain string"
 EXPOSED = "other code is given the table, and could change it"
 
+# The other ways to write {**load(), KEY: VALUE}.
+PARTLY_KNOWN = [
+    "dict(load(), **{KEY: VALUE})",
+    "dict([*load().items(), (KEY, VALUE)])",
+    "dict((load().popitem(), [KEY, VALUE]))",
+    "dict.fromkeys([*load(), KEY], VALUE)",
+    "dict.fromkeys({KEY, *load()}, VALUE)",
+]
+
 
 class Model:
     def __init__(self, lines=(), doubts=()):
@@ -43,6 +52,7 @@ def draw_naming(draw, models, line):
         (f"{other}.copy()", Model(source.lines, source.doubts)),
         (f"{{'{key}': '{line}'}}", Model({key: line})),
         (f"{{**load(), '{key}': '{line}'}}", Model({key: line}, unknown)),
+        (draw.choice(PARTLY_KNOWN).replace("KEY", repr(key)).replace("VALUE", f"'{line}'"), Model({key: line}, unknown)),
         (f"{other} | load()", Model(source.lines, source.doubts | unknown)),
         (f"{{k.lower(): v for k, v in {other}.items()}}", Model({}, unknown)),
         (f"dict(sorted({other}.items()))", Model({}, unknown)),
