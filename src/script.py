@@ -9,6 +9,8 @@ from comments import Comments
 from hazards import EVERY_NAME, Effect
 from stet import Action, Binding, Comment, Doubt, Entry, NotPython, Reason, Script, Step, UnknownName, Value
 
+SEQUENCES = ast.List | ast.Tuple
+
 
 def read(source):
     module, comments = parse(source)
@@ -230,15 +232,19 @@ class Reader:
             case ast.Call(ast.Attribute(original, "copy")):
                 self.merge(dictionary, without_copies(original))
             case ast.Call(ast.Attribute(_, "fromkeys"), [ast.List(keys) | ast.Tuple(keys) | ast.Set(keys)], []):
-                for key in keys:
-                    self.put(dictionary, self.text(key), None, [(key, key), (node.func, node.func)])
+                self.put_each(dictionary, keys, None, [(node.func, node.func)])
             case ast.Call(ast.Attribute(_, "fromkeys"), [ast.List(keys) | ast.Tuple(keys) | ast.Set(keys), value], []):
-                text = self.text(value)
-                for key in keys:
-                    self.put(dictionary, self.text(key), text, [(key, key), (node.func, node.func), (value, value)])
+                self.put_each(dictionary, keys, self.text(value), [(node.func, node.func), (value, value)])
             case _:
                 self.merge_unknown(dictionary, node)
         return dictionary
+
+    def put_each(self, dictionary, keys, text, shared_spans):
+        for key in keys:
+            if isinstance(key, ast.Starred):
+                self.merge_unknown(dictionary, key)
+            else:
+                self.put(dictionary, self.text(key), text, [(key, key), *shared_spans])
 
     def evaluate_arguments(self, call):
         """Returns the dictionary that the arguments of dict(...) or update(...) describe."""
@@ -255,10 +261,13 @@ class Reader:
     def merge(self, dictionary, node):
         if self.is_dictionary(node):
             self.add_step(dictionary, Action.merge(self.evaluate(node)))
-        elif is_list_of_pairs(node):
-            for pair in node.elts:
-                key, value = pair.elts
-                self.put(dictionary, self.text(key), self.text(value), [(pair, pair)])
+        elif isinstance(node, SEQUENCES) and (not node.elts or any(map(is_pair, node.elts))):
+            for item in node.elts:
+                if is_pair(item):
+                    key, value = item.elts
+                    self.put(dictionary, self.text(key), self.text(value), [(item, item)])
+                else:
+                    self.merge_unknown(dictionary, item)
         else:
             self.merge_unknown(dictionary, node)
 
@@ -371,9 +380,8 @@ def union_operands(node):
     return [node, *reversed(operands)]
 
 
-def is_list_of_pairs(node):
-    sequence = ast.List | ast.Tuple
-    return isinstance(node, sequence) and all(isinstance(item, sequence) and len(item.elts) == 2 for item in node.elts)
+def is_pair(node):
+    return isinstance(node, SEQUENCES) and len(node.elts) == 2
 
 
 def is_unicode(text):
