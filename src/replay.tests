@@ -387,6 +387,10 @@ test "an entry's lines include its own parentheses, and no others" {
     == ["# group # closing", "# inside|é|# wrapped", "# above|b|# opening", "|c|", "|d|# last"]
 }
 
+test "a comment after fromkeys' wrapped value belongs to its entries" {
+  expect comments_in("T = dict.fromkeys(['a'], (\n  '1'\n))  # why") == ["", "|a|# why"]
+}
+
 test "only a real first line or encoding declaration is left out of the comments" {
   comment = each("# occupation coding: Booth", "#! check this")
   expect comments_in("T = \{\n{comment}\n'a': '1'}") == ["", "{comment}|a|"]
