@@ -391,6 +391,23 @@ test "a comment after fromkeys' wrapped value belongs to its entries" {
   expect comments_in("T = dict.fromkeys(['a'], (\n  '1'\n))  # why") == ["", "|a|# why"]
 }
 
+test "however an entry is written, it has the comments in its own parentheses, and no others" {
+  (opening, entry, closing) = each(
+    ("T |= \{", "KEY: VALUE", "}"),
+    ("T.update((", "(KEY, VALUE),", "))"),
+    ("T.update((", "[KEY, VALUE],", "))"),
+    ("T.update(", "dict.fromkeys([KEY], VALUE", "))"),
+    ("T.update(", "dict.fromkeys((KEY,), VALUE", "))"),
+  )
+  depth = each(1, 2)
+  wrapped = "{"(".repeat(depth)}  # 1\n('é')  # 2\n{")".repeat(depth)}"
+  (key, value): (Text, Text) = each((wrapped, "'é'"), ("'é'", wrapped))
+  written = entry.replace("KEY", key).replace("VALUE", value)
+
+  expect comments_in("T = \{}\n{opening}  # opening\n{written}  # 3\n{closing}  # closing")
+    == ["# opening # closing", "# 1 # 2|é|# 3"]
+}
+
 test "only a real first line or encoding declaration is left out of the comments" {
   comment = each("# occupation coding: Booth", "#! check this")
   expect comments_in("T = \{\n{comment}\n'a': '1'}") == ["", "{comment}|a|"]
