@@ -1,14 +1,13 @@
 """Finds a script's comments with tokenize, and decides which entry each one is about."""
 import importlib.util
 import io
+import itertools
 import re
 import tokenize
 from typing import NamedTuple
 
 LAYOUT = {tokenize.NL, tokenize.NEWLINE, tokenize.INDENT, tokenize.DEDENT, tokenize.ENDMARKER}
 ENCODING = re.compile(r"#.*coding[:=][ \t]*[-\w.]", re.ASCII)
-NOTHING_BEFORE = re.compile(rb"[\s(]*")
-NOTHING_AFTER = re.compile(rb"[\s)]*(#|$)")
 
 
 class Lines(NamedTuple):
@@ -20,21 +19,25 @@ class Lines(NamedTuple):
 class Comments:
     def __init__(self, source):
         self.texts = {}  # by line
-        self.code = {}  # The tokens on each line that has any.
+        self.code = set()  # The lines that have any.
         self.attached = set()  # The lines of the comments that belong to an entry.
         self.statement = None
         self.keeps_heading = False
         self.has_encoding = False
 
         text = importlib.util.decode_source(source)
-        self.source_lines = text.encode().split(b"\n")  # A node's columns count bytes.
-        for token in tokenize.generate_tokens(io.StringIO(text).readline):
+        tokens = self.read_code(tokenize.generate_tokens(io.StringIO(text).readline))
+        self.wrapped = find_wrapped(tokens, text.split("\n"))
+
+    def read_code(self, tokens):
+        """Yields the tokens of code, and notes where they and the comments are."""
+        for token in tokens:
             line = token.start[0]
             if token.type == tokenize.COMMENT:
                 self.add(line, token.string)
             elif token.type not in LAYOUT:
-                for covered in range(line, token.end[0] + 1):
-                    self.code.setdefault(covered, []).append(token.string)
+                self.code.update(range(line, token.end[0] + 1))
+                yield token
 
     def add(self, line, text):
         """Leaves out the two comments that are about the file, which can only come before any code."""
@@ -66,26 +69,9 @@ class Comments:
         texts = [self.texts[line] for line in sorted(lines)]
         return (texts[:-1], texts[-1]) if lines and max(lines) in self.code else (texts, None)
 
-    def parentheses_around(self, key, value):
-        """Yields the span of a `key: value` in braces, if parentheses take it onto further lines."""
-        first, last = key.lineno, value.end_lineno
-        if NOTHING_BEFORE.fullmatch(self.source_lines[first - 1], 0, key.col_offset):
-            first = self.outermost_line(first, "(")
-        if NOTHING_AFTER.match(self.source_lines[last - 1], value.end_col_offset):
-            last = self.outermost_line(last, ")")
-        if (first, last) != (key.lineno, value.end_lineno):
-            yield Lines(first, first), Lines(last, last)
-
-    def outermost_line(self, line, parenthesis):
-        """Follows a run of parentheses outward from a line, and returns the last line that has one."""
-        is_opening = parenthesis == "("
-        for other in range(line - 1, 0, -1) if is_opening else range(line + 1, len(self.source_lines) + 1):
-            tokens = self.code.get(other, [])
-            if tokens and tokens[-1 if is_opening else 0] == parenthesis:
-                line = other
-            if tokens.count(parenthesis) < len(tokens):
-                break
-        return line
+    def with_parentheses(self, first, last):
+        """Returns the span from one node to another, with their own parentheses."""
+        return self.wrapped.get(place_of(first), first), self.wrapped.get(place_of(last), last)
 
     def unattached(self):
         """Returns the line and text of each of the statement's comments that no entry has."""
@@ -100,3 +86,28 @@ class Comments:
             if line in self.texts:
                 yield line
             line -= 1
+
+
+def place_of(node):
+    return node.lineno, node.col_offset, node.end_lineno, node.end_col_offset
+
+
+def find_wrapped(tokens, source_lines):
+    """Returns the outermost parentheses around each expression, by its place, if they take several lines."""
+    def in_bytes(line, column):  # A node's columns count bytes, and a token's count characters.
+        return line, len(source_lines[line - 1][:column].encode())
+
+    wrapped = {}
+    unclosed = []  # Each opening parenthesis, and the token after it.
+    just_closed = None  # The latest pair of parentheses.
+    for previous, token in itertools.pairwise(tokens):
+        if previous.exact_type == tokenize.LPAR:
+            unclosed.append((previous, token))
+        if token.exact_type == tokenize.RPAR:
+            opening, first = unclosed.pop()
+            if (first, previous) != just_closed:  # Or else it's a further pair around the same expression.
+                start, end = first.start, previous.end
+            just_closed = opening, token
+            if opening.start[0] != token.start[0]:
+                wrapped[in_bytes(*start) + in_bytes(*end)] = Lines(opening.start[0], token.start[0])
+    return wrapped

@@ -224,8 +224,7 @@ class Reader:
                     if key is None:
                         self.merge(dictionary, value)
                     else:
-                        spans = [(key, value), *self.comments.parentheses_around(key, value)]
-                        self.put(dictionary, self.text(key), self.text(value), spans)
+                        self.put(dictionary, self.text(key), self.text(value), self.spans(key, value))
             case ast.BinOp():
                 for operand in union_operands(node):
                     self.merge(dictionary, operand)
@@ -234,7 +233,7 @@ class Reader:
             case ast.Call(ast.Attribute(_, "fromkeys"), [ast.List(keys) | ast.Tuple(keys) | ast.Set(keys)], []):
                 self.put_each(dictionary, keys, None, [(node.func, node.func)])
             case ast.Call(ast.Attribute(_, "fromkeys"), [ast.List(keys) | ast.Tuple(keys) | ast.Set(keys), value], []):
-                self.put_each(dictionary, keys, self.text(value), [(node.func, node.func), (value, value)])
+                self.put_each(dictionary, keys, self.text(value), [(node.func, node.func), *self.spans(value, value)])
             case _:
                 self.merge_unknown(dictionary, node)
         return dictionary
@@ -244,7 +243,7 @@ class Reader:
             if isinstance(key, ast.Starred):
                 self.merge_unknown(dictionary, key)
             else:
-                self.put(dictionary, self.text(key), text, [(key, key), *shared_spans])
+                self.put(dictionary, self.text(key), text, self.spans(key, key) + shared_spans)
 
     def evaluate_arguments(self, call):
         """Returns the dictionary that the arguments of dict(...) or update(...) describe."""
@@ -304,6 +303,10 @@ class Reader:
         self.entry_count += 1
         above, beside = self.comments.attach(spans)
         self.add_step(dictionary, action(Entry(self.entry_count, key, value, line, above, beside)))
+
+    def spans(self, first, last):
+        """An entry's line is its key's own, though parentheses may begin above that."""
+        return [(first, last), self.comments.with_parentheses(first, last)]
 
     def remove(self, dictionary, node):
         if (key := self.text(node)) is not None:
