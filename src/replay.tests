@@ -38,6 +38,13 @@ test "a script that Python would refuse is refused" {
   expect run(concat(["\n\nT = 1  # caf", [0xe9]])) fails NotPython { .. }
 }
 
+test "merges can be nested as deeply as Python allows" {
+  (opening, closing) = each(("dict(A | ", ")"), ("dict(A | ", ").copy()"), ("\{**A | ", "}.copy()"))
+  expect replayed("A = dict(a='1')\nT = {opening.repeat(200)}A{closing.repeat(200)}")
+    == "A: a=1\nT: a=1"
+  expect replayed("T = dict(a='1'){".copy()".repeat(1000)}{" | \{}".repeat(500)}") == "T: a=1"
+}
+
 test "each way of merging lets the later table win" {
   merge = each(
     "T = \{**A, **B}",
