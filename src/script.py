@@ -1,6 +1,7 @@
 """Turns a script's top-level statements into steps on numbered dictionaries. Nothing is run."""
 import ast
 import copy
+import sys
 import tokenize
 import warnings
 
@@ -10,13 +11,19 @@ from hazards import EVERY_NAME, Effect
 from stet import Action, Binding, Comment, Doubt, Entry, NotPython, Reason, Script, Step, UnknownName, Value
 
 SEQUENCES = ast.List | ast.Tuple
+CALLS_FOR_NESTING = 200 * 10  # Python allows 200 levels of brackets, and each takes fewer than 10 calls to read.
 
 
 def read(source):
     module, comments = parse(source)
     reader = Reader(module, comments)
-    for statement in module.body:
-        reader.read_statement(statement)
+    usual_limit = sys.getrecursionlimit()
+    sys.setrecursionlimit(usual_limit + CALLS_FOR_NESTING)
+    try:
+        for statement in module.body:
+            reader.read_statement(statement)
+    finally:
+        sys.setrecursionlimit(usual_limit)  # It also keeps the parser from overflowing its stack.
     return reader.script()
 
 
