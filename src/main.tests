@@ -161,6 +161,16 @@ test "a suggestion changes nothing until it's approved" with scenarios {
   })
 }
 
+test "a volunteer's decisions aren't replaced if --out names them too" with scenarios {
+  with_script("T = dict(a='b', b='c')", () => {
+    decisions = `yes T "a": "b" => remove`
+    write_file("ok.txt", decisions)
+    outcome = run_command("census.py --suggest ok.txt --out ./ok.txt")
+    expect read_file("ok.txt") == decisions
+    expect outcome == refusal("--out and --suggest name the same file")
+  })
+}
+
 test "a table that begins as a comprehension is audited, in doubt" with scenarios {
   start = """
     RAW = \{"ag lab": "Labourer"}
