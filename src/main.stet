@@ -36,11 +36,12 @@ claim before output.python_file(tables, trusts_other_code) {
   }
 }
 
-// The file that's replaced has been found not to be the script or the approvals.
+// The file that's replaced has been found not to be any other that the command line names.
 claim before io.save(out, _, _) {
   any cli.read<Options>(_, _, _, _, _) returned options {
     io.is_same_file(options.script.path(), out) returned false
       and if options.approved is some(file) { io.is_same_file(file.path(), out) returned false }
+      and if options.suggest is some(file) { io.is_same_file(file.path(), out) returned false }
   }
 }
 
