@@ -148,15 +148,18 @@ fn save_suggestions(file: Path, tables: [CleanTable], audits: [Audit]) {
   io.save_new(file, text) catch e { fail Failure { message: "{e}" } }
 }
 
-fn refuse_to_overwrite(input: Path, out: Path) {
-  is_same = io.is_same_file(input, out) catch e { fail Failure { message: "{e}" } }
-  if is_same { fail Failure { message: "--out names one of the inputs" } }
+fn refuse_to_overwrite(kept: Path, out: Path, message: Str = "--out names one of the inputs") {
+  is_same = io.is_same_file(kept, out) catch e { fail Failure { message: "{e}" } }
+  if is_same { fail Failure { message } }
 }
 
 fn run(options: Options) -> u8 {
   if options.out is some(out) {
     refuse_to_overwrite(options.script.path(), out.path())
     if options.approved is some(file) { refuse_to_overwrite(file.path(), out.path()) }
+    if options.suggest is some(file) {
+      refuse_to_overwrite(file.path(), out.path(), "--out and --suggest name the same file")
+    }
   }
 
   outcome = replay_script(options.script.path())
