@@ -32,6 +32,24 @@ test "an entry that nothing replaced is shown with the line that removed it" {
     == "T: 1 key\n\nOverridden entries (1)\n  \"a\": \"1\" (line 1) is removed by line 2\n"
 }
 
+test "entries that were removed before a merge each keep the line that removed them" {
+  source = """
+    A = dict(do='1')
+    del A['do']
+    B = dict(do='2')
+    del B['do']
+    T = A | B
+    del A, B
+    """
+
+  expect report_on(source).ends_with("""
+    Overridden entries (2)
+      "do": "1" (line 1) is removed by line 2
+      "do": "2" (line 3) is removed by line 4
+
+    """)
+}
+
 test "a table that can't be fully replayed isn't reported as clean" {
   expect report_on("T = dict(a='1')\nfor word in words: T[word] = '2'") == """
     T: 1 key
