@@ -1,0 +1,49 @@
+#!/usr/bin/env python3
+"""Has Python run random scripts a line at a time, and checks each line that's said to remove an entry.
+
+That line has to take the entry's key out of a table which the entry had reached by then.
+"""
+import os
+import random
+import re
+import subprocess
+from pathlib import Path
+
+NAMES = ["A", "B", "C"]
+KEYS = ["a", "b"]
+STATEMENTS = [
+    "NAME[KEY] = 'x'",
+    "NAME = {KEY: 'x'}",
+    "NAME.pop(KEY, None)",
+    "NAME.clear()",
+    "NAME |= OTHER",
+    "NAME = OTHER.copy()",
+    "NAME = dict(sorted(NAME.items())) | OTHER",
+]
+
+
+def check(seed):
+    draw = random.Random(seed)
+    lines = [f"{name} = {{'a': 'x'}}" for name in NAMES]
+    reached = {name: {line} for line, name in enumerate(NAMES, 1)}  # Entries are known by their lines.
+    tables, removals = {}, set()
+    exec("\n".join(lines), tables)
+    for template in draw.choices(STATEMENTS, k=draw.randint(4, 16)):
+        name, other = draw.sample(NAMES, 2)
+        lines.append(template.replace("NAME", name).replace("OTHER", other).replace("KEY", repr(draw.choice(KEYS))))
+        keys = set(tables[name])
+        exec(lines[-1], tables)
+        removals |= {(key, entry, len(lines)) for key in keys - tables[name].keys() for entry in reached[name]}
+        reached[name] |= reached[other] if "OTHER" in template else {len(lines)}
+
+    source = "\n".join(lines)
+    Path("script.py").write_text(source)
+    run = subprocess.run([os.environ["PROGRAM"], "script.py"], capture_output=True, text=True)
+    assert run.returncode in (0, 1), (source, run)
+    reported = re.findall(r'"(\w)": "x" \(line (\d+)\) is removed by line (\d+)', run.stdout)
+    for key, entry, line in reported:
+        assert (key, int(entry), int(line)) in removals, f"line {line} doesn't remove line {entry}:\n{source}"
+    return len(reported)
+
+
+assert sum(map(check, range(150))) > 0
