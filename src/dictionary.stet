@@ -37,7 +37,33 @@ pub fn Entry.as_comment(self, label: Str) -> Text {
 pub type Fate = won(Entry) | removed(line: Int)
 
 // Every entry that a key has had, in this dictionary or in one that it merged or replaced.
-pub data History { entries: Set<Entry>, fate: Fate, was_removed_here: Bool = false }
+pub data History {
+  entries: Set<Entry>,
+  fate: Fate,
+  was_removed_here: Bool = false,
+  removed_elsewhere: Map<Entry, Int> = Map(),  // the lines for entries that arrived already removed
+}
+
+// This is the key's fate, but an entry that another dictionary had removed keeps that line.
+pub fn History.fate_of(self, entry: Entry) -> Fate {
+  if @fate is :removed(_) and @removed_elsewhere.get(entry) is some(line) {
+    :removed(line)
+  } else {
+    @fate
+  }
+}
+
+fn History.add_entries_of(edit self, other: History) {
+  if @fate is :removed(_) {
+    for entry in other.entries {
+      if other.fate_of(entry) is :removed(line) and not @entries.has(entry) {
+        @removed_elsewhere[entry] = line
+      }
+    }
+  }
+
+  @entries.add_all(other.entries)
+}
 
 // Has this dictionary itself ever had an answer for the key?
 fn History.was_held(self) -> Bool { @fate is :won(_) or @was_removed_here }
@@ -46,6 +72,7 @@ fn History.remove(edit self, line: Int) {
   if @fate is :won(_) {
     @fate = :removed(line)
     @was_removed_here = true
+    @removed_elsewhere = Map()
   }
 }
 
@@ -168,7 +195,7 @@ pub fn Dictionary.merge(edit self, other: Dictionary) {
     }
 
     edit history = @histories.get_or_insert(key, History { ..theirs, was_removed_here: false })
-    history.entries.add_all(theirs.entries)
+    history.add_entries_of(theirs)
     if theirs.fate is :won(_) { history.fate = theirs.fate }
   }
 }
@@ -241,7 +268,11 @@ pub fn Dictionary.carry_on_from(edit self, earlier: Dictionary) {
     }
 
     edit history = @histories.get_or_insert(key, History { entries: Set(), fate: theirs.fate })
-    history.entries.add_all(theirs.entries)
-    if not history.was_held() { history.fate = theirs.fate }
+    if history.was_held() {
+      history.add_entries_of(theirs)
+    } else {
+      ours = replace(edit history, History { ..theirs, was_removed_here: false })
+      history.add_entries_of(ours)
+    }
   }
 }

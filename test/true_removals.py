@@ -26,14 +26,21 @@ def check(seed):
     draw = random.Random(seed)
     lines = [f"{name} = {{'a': 'x'}}" for name in NAMES]
     reached = {name: {line} for line, name in enumerate(NAMES, 1)}  # Entries are known by their lines.
-    tables, removals = {}, set()
+    tables, removals, in_doubt = {}, set(), set()
     exec("\n".join(lines), tables)
     for template in draw.choices(STATEMENTS, k=draw.randint(4, 16)):
         name, other = draw.sample(NAMES, 2)
         lines.append(template.replace("NAME", name).replace("OTHER", other).replace("KEY", repr(draw.choice(KEYS))))
-        keys = set(tables[name])
+        before = dict(tables[name])
         exec(lines[-1], tables)
-        removals |= {(key, entry, len(lines)) for key in keys - tables[name].keys() for entry in reached[name]}
+        if "sorted" in template or ("OTHER" in template and other in in_doubt):
+            in_doubt.add(name)
+            tables[name] = before | tables[name]  # README.md's rule assumes that these survive.
+        elif template.startswith("NAME = "):
+            in_doubt.discard(name)
+
+        lost_keys = before.keys() - tables[name].keys()
+        removals |= {(key, entry, len(lines)) for key in lost_keys for entry in reached[name]}
         reached[name] |= reached[other] if "OTHER" in template else {len(lines)}
 
     source = "\n".join(lines)
