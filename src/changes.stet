@@ -37,11 +37,15 @@ pub spec fn is_approved(key: Text, before: Value?, after: Value?, changes: [Chan
   }
 }
 
-spec fn has_new_entry(entries: Map<Text, Entry>, change: Change) -> Bool {
+pub spec fn has_new_entry(entries: Map<Text, Entry>, change: Change) -> Bool {
   if change.to is some(to) { entries.get(to.key)?.value == to.answer() }
 }
 
-spec fn has_moved_notes(before: Map<Text, Entry>, after: Map<Text, Entry>, change: Change) -> Bool {
+pub spec fn has_moved_notes(
+  before: Map<Text, Entry>,
+  after: Map<Text, Entry>,
+  change: Change,
+) -> Bool {
   if change.to is some(to) and before.get(change.from.key) is some(original) {
     after.get(to.key) is some(entry)
       and (entry.keeps_notes_of(original) or entry.above.has(merged_note(original)))

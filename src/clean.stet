@@ -24,7 +24,18 @@ pub type CleanTable {
     }
   }
 
+  // Each approval has been carried out, and has taken the entry's line and comments along.
+  claim every change in @approved {
+    changes.has_new_entry(@entries, change)
+      and changes.has_moved_notes(winners(@original.dictionary), @entries, change)
+      and if @entries.has(change.from.key) {
+        any other in @approved { other.to?.key == change.from.key }
+      }
+  }
+
 pub fn CleanTable.new(original: Table, approved: [Change] = []) -> CleanTable {
+  claim succeeds == changes.can_all_apply(winners(original.dictionary), approved)
+
   CleanTable { original, approved, entries: changes.apply(winners(original.dictionary), approved) }
 }
 

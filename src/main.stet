@@ -36,6 +36,15 @@ claim before output.python_file(tables, trusts_other_code) {
   }
 }
 
+// With --approved, each table has just the approvals that were read for it.
+claim before output.python_file(tables, _) {
+  any cli.read<Options>(_, _, _, _, _) returned options {
+    options.approved is none or any approvals.parse(_) returned all_approvals {
+      every table in tables { has_own_approvals(table, all_approvals) }
+    }
+  }
+}
+
 // The file that's replaced has been found not to be any other that the command line names.
 claim before io.save(out, _, _) {
   any cli.read<Options>(_, _, _, _, _) returned options {
@@ -114,17 +123,18 @@ fn read_approvals(file: Path, tables: [Table]) -> List<Approval> {
   approved
 }
 
-fn clean_table(original: Table, all_approvals: [Approval]) -> CleanTable {
-  claim if succeeds { identical(result.original, original) }
-
-  // A table gets all of the approvals that name it, and no others.
-  claim if succeeds {
-    every change: Change {
-      result.approved.has(change) == any each in all_approvals {
-        each.change == change and original.names.has(each.table_name)
-      }
+// It has all of the approvals that name it, and no others.
+spec fn has_own_approvals(table: CleanTable, all_approvals: [Approval]) -> Bool {
+  every change: Change {
+    table.approved.has(change) == any each in all_approvals {
+      each.change == change and table.original.names.has(each.table_name)
     }
   }
+}
+
+fn clean_table(original: Table, all_approvals: [Approval]) -> CleanTable {
+  claim if succeeds { identical(result.original, original) }
+  claim if succeeds { has_own_approvals(result, all_approvals) }
 
   approved =
     all_approvals.filter(each => original.names.has(each.table_name)).map(each => each.change)

@@ -22,6 +22,9 @@ fn advise(audit: Audit, at: Size) -> Advice {
     audit.ends[at] is :settles(last, _) and pair.value == audit.rows[last].value
   }
 
+  // A proposed key is the entry's own, respelled by the rules.
+  claim if result is :propose(pair) { pair.key == audit.rules.tidy(audit.rows[at].key) }
+
   :settles(last, _) = audit.ends[at] else return :ask("these corrections go round in a circle")
   if audit.is_in_conflict(at) {
     return :ask("another spelling of this key has a different answer")
