@@ -3,6 +3,17 @@
 ## Open questions
 - **Is an entry that carried on a "known entry" if its dictionary then takes another table's name?**
   It's assumed so. After `NEW = dict(sorted(NEW.items()))` and `OCC = NEW`, NEW's entries override OCC's.
+- **Whose is a comment that runs on from beside an entry to the line below?** It's assumed to be the next
+  entry's, so sorting parts it from its first half. It could stay with the first if their `#`s line up.
+- **Should a comment between statements be kept if a blank line follows it,** such as a heading `# Kent`
+  over a run of `T[key] = value`? It's assumed not. It could go above the clean table.
+- **Should `U = dict(a="b")` or `U = A | B` be listed if it's inside a block, or unpacked?** It's assumed
+  not, though `{"a": "b"}` is. Listing them would also list each `row = dict(...)` in a loop.
+- **Should `--trust-other-code` cover a table that the script itself gives another name out of sight?** It's
+  assumed so. After `for t in (A, B): t["x"] = "y"`, the line is reported, but with that option A and B are
+  written without "x". Refusing would also refuse such a loop that only reads.
+- **May an operator be taken only to read a table?** It's assumed so, though a class could make `T | other`
+  change T. Doubting that would put each `T == other` behind `--trust-other-code` too.
 
 ## Rules that must always hold
 1. The cleaned table gives the same answer as the original for every key, unless a volunteer
@@ -34,6 +45,10 @@
 - The rules respell only keys. A value keeps its capitals and spaces.
 - A repeat with the same value, and an entry that's removed, count as overridden entries. A table whose
   name is deleted with `del` is audited only as part of the tables that it was merged into.
+- If a key ends with no answer, its entries are shown with the last line that removed it from that table.
+  One that arrived after that, already removed from another dictionary, has that dictionary's line.
+- In a list of keys or pairs, a starred item, or one that should be a pair and isn't, is an unknown source.
+  The other items are replayed.
 - A dictionary "has had" only the keys that it held itself. After `del A["do"]`, OCC's own "do" carries
   on through `OCC = {**A, **load()}`, and is shown as overriding A's.
 - Each named table is audited and written in full, even if it's merged into another. An approval

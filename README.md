@@ -72,8 +72,9 @@ If anything else changes a table, such as a loop or a function, or an entry isn'
 the report gives the line and `--out` writes nothing. Use `--table` to leave that table out. `--out`
 also refuses if a table is handed to other code, as in `column.map(OCCUPATIONS)`, unless you add
 `--trust-other-code` to say that such code only reads it. The same goes for a script that can reach its
-own names indirectly, as with `globals()`, `exec` or `sys.modules[__name__]`. Only the usual ways to do
-that are noticed, and imported modules aren't read.
+own names indirectly, as with `globals`, `locals`, `exec`, `sys.modules` or `import_module`. These are
+noticed by name, so one that's disguised, as in `getattr(sys, "modules")`, gets past. Imported modules
+aren't read, and operators such as `|` and `==` are taken only to read a table, whatever a class makes them do.
 
 An entry whose key is a plain string and whose value isn't, such as `"do": None`, still counts, and
 overrides or is overridden like any other. It's shown as `<not a plain string>`. A key that it wins takes
@@ -105,7 +106,8 @@ Unless you use `--table`, the report ends by listing these under "Not audited":
   Nothing can tell whether such a name is a dictionary, so one that's imported and then only read, or
   filled by `update` or a loop, isn't mentioned.
 - By its line, any other `{...}` of strings, and a comprehension, `OrderedDict` or `defaultdict` that's
-  named inside a block such as `with` or `if`, or by unpacking.
+  named inside a block such as `with` or `if`, or by unpacking. So is a top-level dictionary that can't
+  be replayed, as in `T = settings.table = dict(...)`, or `dict(...)` once the script has reused that name.
 
 ## What's proved, and what's tested
 **Proved,** given the entries, comments, doubts and steps that were read from the script:
@@ -129,7 +131,7 @@ Unless you use `--table`, the report ends by listing these under "Not audited":
   and spacing rules to a word is only tested.
 - **`--out`** only saves tables that were replayed, with no approvals unless there's `--approved`. They
   have no doubt, except those that `--trust-other-code` covers if it was given, and so no entry that's
-  only assumed to survive. The file was first found not to be the script or the approvals.
+  only assumed to survive. The file was first found not to be the script, the approvals or the suggestions.
 
 **Checked on every run:** before the clean file is saved, it's parsed again, and has to give exactly the
 cleaned answers. It's proved that this check is made, and only tested that it notices a difference. The
@@ -140,8 +142,9 @@ src/), noticing code that could change a table, choosing the tables and listing 
 reading approvals, the exit code, and turning what was found into the text of the report, the suggestions
 and the clean file.
 
-The tests compare the built program with Python itself on 450 random scripts, for the clean tables, the
-dictionaries that are mentioned and the winners that are shown. In those clean tables, each entry has to
-have exactly its own comments. Plain models check the rule for rebuilt tables on 200 more, and the
-findings and suggestions on another 150. The tests also run it on 100,000 entries. It takes about a second
-for every 15,000, and twice that with `--out`.
+The tests compare the built program with Python itself on 650 random scripts, for the clean tables, the
+dictionaries that are mentioned, and the winners and removals that are shown. In those clean tables, each
+entry has to have exactly its own comments. Python also judges the doubts in over 800 cases of nested scopes
+and indirect changes. Plain models check the rule for rebuilt tables on 200 more scripts, and the findings
+and suggestions on another 150. The tests also run it on 100,000 entries. It takes about a second for
+every 15,000, and twice that with `--out`.
