@@ -523,3 +523,54 @@ test "a known dictionary removes a rebuilt table's entries and doubts" with scen
     expect run_command("clean.py") == CommandResult { stdout: "OCC: 1 key, no problems\n" }
   })
 }
+
+// The report on OCC, if each of its keys has capitals and nothing else is wrong.
+fn capitals_on(lines: [(Str, Int)]) -> CommandResult {
+  var stdout = "OCC: {lines.size} keys\n\n"
+  stdout.add("Keys that break the case and spacing rules ({lines.size})\n")
+  for (key, line) in lines {
+    stdout.add("  \"{key}\" (line {line}) would be \"{key.lower_ascii()}\"\n")
+  }
+
+  CommandResult { exit_code: 1, stdout }
+}
+
+// Returns clean.py without its header.
+fn saved_tables() -> Text? {
+  text = try read_file("clean.py")
+  try text.cut_text("\n\n").1
+}
+
+test "a continued comment is written whole above its own entry" with scenarios {
+  source = """
+    OCC = \{
+        "Smth": "Smith",  # faint on the page,
+                          # checked against 1861
+        "Ag Lab": "Labourer",
+        # Kent only
+        "Hop Pkr": "Hop Picker",  # in pencil,
+                                  # by a later hand,
+                                  # and struck out
+    }
+    """
+
+  with_script(source, () => {
+    expect run_command("census.py --out clean.py")
+      == capitals_on([("Ag Lab", 4), ("Hop Pkr", 6), ("Smth", 2)])
+    expect saved_tables() == """
+      OCC = \{
+          "Ag Lab": "Labourer",
+          # Kent only
+          # in pencil,
+          # by a later hand,
+          # and struck out
+          "Hop Pkr": "Hop Picker",
+          # faint on the page,
+          # checked against 1861
+          "Smth": "Smith",
+      }
+
+      """
+    expect run_command("clean.py") == capitals_on([("Ag Lab", 5), ("Hop Pkr", 10), ("Smth", 13)])
+  })
+}
