@@ -3,8 +3,6 @@
 ## Open questions
 - **Is an entry that carried on a "known entry" if its dictionary then takes another table's name?**
   It's assumed so. After `NEW = dict(sorted(NEW.items()))` and `OCC = NEW`, NEW's entries override OCC's.
-- **Whose is a comment that runs on from beside an entry to the line below?** It's assumed to be the next
-  entry's, so sorting parts it from its first half. It could stay with the first if their `#`s line up.
 - **Should a comment between statements be kept if a blank line follows it,** such as a heading `# Kent`
   over a run of `T[key] = value`? It's assumed not. It could go above the clean table.
 - **Should `U = dict(a="b")` or `U = A | B` be listed if it's inside a block, or unpacked?** It's assumed
@@ -22,7 +20,7 @@
 3. Every overridden entry is shown beside the one that won.
 4. Corrections that form a circle are reported, and never resolved automatically.
 5. If the auditor can't tell what a table holds, it says so, and doesn't write a guess.
-6. A comment on an entry stays with that entry.
+6. Every line of a comment on an entry, with its continuations, stays with that entry, and goes to no other.
 7. My script is never run, and never changed.
 8. A dictionary that my script names at its top level, in any of the ways that README.md gives, is
    either audited or listed as not audited.
@@ -60,9 +58,10 @@
   audited, or would give a key two answers, the run stops and nothing is written.
 - `--suggest` never replaces a file, and can't be used with `--approved`. For a second round, audit
   the clean file.
-- A comment belongs to every entry on its line, or, if it's alone on its line, to those on the next.
-  An entry's lines include any parentheses around its key or value. A comment directly above the
-  statement that names a table goes above the clean table, as does any other in or above its statements.
+- A comment belongs to every entry on its line, or, if it's alone on its line and isn't a continuation, to
+  those on the next. An entry's lines include any parentheses around its key or value. A comment directly above
+  the statement that names a table goes above the clean table, as does any other in or above its statements.
 - A `#!` on line 1 and an encoding declaration aren't copied, since they're about the file.
-- An entry that lost, or was changed or removed, stays in the clean file as a comment, with its own.
+- An entry that lost, or was changed or removed, stays in the clean file as a comment, with its own
+  and their continuations on the same line.
 - Keys are sorted by their lower-case form, in the order of Unicode's code points.

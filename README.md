@@ -62,6 +62,12 @@ Every key has the answer that it had, so chains and circles are still there. To 
 
 Sorting changes the order of the keys, which matters only to a script that loops over its table.
 
+A comment that's alone on its line continues the one on the line directly above, if that one is beside
+code or is itself a continuation, and as many characters come before each `#`. A continuation belongs
+wherever its first line does. A continued comment is written whole above its entry, line for line, after
+any comments that were above that entry. **The limit** is that a comment that doesn't line up is still
+the next entry's. A tab counts as one character.
+
 ## What it can read
 A table is a dictionary of strings with a top-level name. These are replayed: `{...}`, `**`, `|`,
 `|=`, `dict(...)`, `dict.fromkeys`, `copy`, `update`, `setdefault`, `T[key] = value`, `del`, `pop`,

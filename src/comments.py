@@ -18,7 +18,8 @@ class Lines(NamedTuple):
 
 class Comments:
     def __init__(self, source):
-        self.texts = {}  # by line
+        self.texts = {}  # By line. A continuation isn't here, since it goes wherever its first line does.
+        self.continuations = {}  # The further lines of each comment that has any, by its first line.
         self.code = set()  # The lines that have any.
         self.attached = set()  # The lines of the comments that belong to an entry.
         self.statement = None
@@ -31,10 +32,19 @@ class Comments:
 
     def read_code(self, tokens):
         """Yields the tokens of code, and notes where they and the comments are."""
+        first_line = next_start = None  # Where the latest comment beside code began, and where it could go on.
         for token in tokens:
-            line = token.start[0]
+            line, column = token.start
             if token.type == tokenize.COMMENT:
-                self.add(line, token.string)
+                text = token.string.rstrip()
+                if line in self.code:
+                    self.add(line, text)
+                    first_line, next_start = line, (line + 1, column)
+                elif token.start == next_start:
+                    self.continuations.setdefault(first_line, []).append(text)
+                    next_start = line + 1, column
+                else:
+                    self.add(line, text)
             elif token.type not in LAYOUT:
                 self.code.update(range(line, token.end[0] + 1))
                 yield token
@@ -47,7 +57,7 @@ class Comments:
                 return
             if line == 1 and text.startswith("#!"):
                 return
-        self.texts[line] = text.rstrip()
+        self.texts[line] = text
 
     def begin(self, statement, keeps_heading):
         """With keeps_heading, the comments above the statement don't go to the entries on its first line."""
@@ -57,7 +67,7 @@ class Comments:
     def attach(self, spans):
         """Returns the comments to put above an entry, and the one to put beside it, if any.
 
-        Each span is the first and last node of a part of the entry.
+        Each span is the first and last node of a part of the entry. The first gives its line.
         """
         lines = set()
         for first, last in spans:
@@ -66,8 +76,20 @@ class Comments:
             lines.update(line for line in range(first.lineno, last.end_lineno + 1) if line in self.texts)
 
         self.attached |= lines
-        texts = [self.texts[line] for line in sorted(lines)]
-        return (texts[:-1], texts[-1]) if lines and max(lines) in self.code else (texts, None)
+        return self.arrange(sorted(lines), entry_line=spans[0][0].lineno) if lines else ([], None)
+
+    def arrange(self, lines, entry_line):
+        """A continued comment goes above its entry, after those that were above it."""
+        fits_beside = lines[-1] in self.code and lines[-1] not in self.continuations
+        beside = self.texts[lines.pop()] if fits_beside else None
+        lines.sort(key=lambda line: line >= entry_line or line in self.continuations)
+        return [text for _, text in self.in_full(lines)], beside
+
+    def in_full(self, first_lines):
+        """Yields the number and text of each line of these comments."""
+        for line in first_lines:
+            yield line, self.texts[line]
+            yield from enumerate(self.continuations.get(line, ()), line + 1)
 
     def with_parentheses(self, first, last):
         """Returns the span from one node to another, with their own parentheses."""
@@ -77,7 +99,7 @@ class Comments:
         """Returns the line and text of each of the statement's comments that no entry has."""
         first, last = self.statement.lineno, self.statement.end_lineno
         lines = [*self.lines_above(first), *range(first, last + 1)]
-        return [(line, self.texts[line]) for line in lines if line in self.texts and line not in self.attached]
+        return self.in_full(line for line in lines if line in self.texts and line not in self.attached)
 
     def lines_above(self, line):
         """Yields the comment lines up to the previous code. Outside the statement, a blank line also ends them."""

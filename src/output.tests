@@ -35,6 +35,33 @@ test "the table is sorted, with its comments and the entries that lost" {
     """
 }
 
+test "an entry that lost or was removed takes all of a continued comment with it" {
+  source = """
+    T = \{
+      "a": "1",  # faint,
+                 # and torn
+      "b": "2",  # a blot,
+                 # or a stain
+    }
+    T["a"] = "3"  # checked,
+                  # twice
+    del T["b"]
+    """
+
+  expect cleaned(source) == header + """
+
+    # removed: "b": "2" (line 4)  # a blot,  # or a stain
+    T = \{
+        # checked,
+        # twice
+        # overridden: "a": "1" (line 2)  # faint,  # and torn
+        "a": "3",
+    }
+
+    """
+  expect cleaned(cleaned(source)) == cleaned(source)
+}
+
 test "cleaning a clean table changes nothing" { expect cleaned(cleaned(untidy)) == cleaned(untidy) }
 
 test "any text is written so that Python reads it back" (pairs: List<(Text, Text)>) {

@@ -415,6 +415,27 @@ test "however an entry is written, it has the comments in its own parentheses, a
     == ["# opening # closing", "# 1 # 2|é|# 3"]
 }
 
+test "a continued comment comes after those above its entry, wherever in the entry it begins" {
+  source = """
+    T = dict.fromkeys([  # shared,
+                         # continued
+      # above
+      "a",  # beside
+    ], "1")
+    T["b"] = (  # key,
+                # continued
+      # inside
+      "2")  # value,
+            # continued
+    """
+
+  expect comments_in(source) == [
+    "",
+    "# above # shared, # continued|a|# beside",
+    "# key, # continued # inside # value, # continued|b|",
+  ]
+}
+
 test "only a real first line or encoding declaration is left out of the comments" {
   comment = each("# occupation coding: Booth", "#! check this")
   expect comments_in("T = \{\n{comment}\n'a': '1'}") == ["", "{comment}|a|"]
