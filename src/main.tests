@@ -574,3 +574,41 @@ test "a continued comment is written whole above its own entry" with scenarios {
     expect run_command("clean.py") == capitals_on([("Ag Lab", 5), ("Hop Pkr", 10), ("Smth", 13)])
   })
 }
+
+test "a heading between statements goes above the clean table" with scenarios {
+  source = """
+    # Census tables
+
+    OCC = \{"Smth": "Smith"}
+    OCC["Wtr"] = "Café Waiter"  # one,
+                                # two
+    OCC["Bkr"] = "Baker"  # three
+    # four
+    OCC["Ag Lab"] = "Labourer"
+
+    # Kent, from the 1871 returns
+
+    OCC["Crtr"] = "Carter"
+    """
+
+  with_script(source, () => {
+    expect run_command("census.py --out clean.py")
+      == capitals_on([("Ag Lab", 8), ("Bkr", 6), ("Crtr", 12), ("Smth", 3), ("Wtr", 4)])
+    expect saved_tables() == """
+      # Kent, from the 1871 returns
+      OCC = \{
+          # four
+          "Ag Lab": "Labourer",
+          "Bkr": "Baker",  # three
+          "Crtr": "Carter",
+          "Smth": "Smith",
+          # one,
+          # two
+          "Wtr": "Café Waiter",
+      }
+
+      """
+    expect run_command("clean.py")
+      == capitals_on([("Ag Lab", 7), ("Bkr", 8), ("Crtr", 9), ("Smth", 10), ("Wtr", 13)])
+  })
+}
