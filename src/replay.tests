@@ -436,6 +436,27 @@ test "a continued comment comes after those above its entry, wherever in the ent
   ]
 }
 
+test "a heading goes to just the tables that the next statement names or changes" {
+  (statement, expected) = each(
+    ("C = \{}", "C"),
+    ("C = A.copy()", "C"),
+    ("C = A", "A"),
+    ("A |= B", "A"),
+    ("A.clear()", "A"),
+    ("A['k'] = B['k'] = 'v'", "A B"),
+    ("del other, B['b']", "B"),
+    ("for key in keys: B[key] = 'v'\nB = \{}", "B"),
+    ("A.get('a')", ""),
+    ("A: dict", ""),
+    ("use(A)", ""),
+    ("size = len(A)\nA['k'] = 'v'", ""),
+  )
+  tables = run("A = dict(a='1'); B = dict(b='2')\n# heading\n\n{statement}").tables
+  headed = tables.filter(found => not found.comments.is_empty())
+  expect headed.map(found => found.names[0]).join(" ") == expected
+  expect headed.all(found => found.comments == ["# heading"])
+}
+
 test "only a real first line or encoding declaration is left out of the comments" {
   comment = each("# occupation coding: Booth", "#! check this")
   expect comments_in("T = \{\n{comment}\n'a': '1'}") == ["", "{comment}|a|"]

@@ -62,6 +62,7 @@ class Script:
         return comments
 
     def add_statement(self, template, name):
+        is_first_statement = not self.lines
         for at, code in enumerate(template.replace("NAME", name).split("\n")):
             keys = [f"{self.draw.choice('xyz')}{next(self.numbers)}" for _ in range(code.count("KEY"))]
             for key in keys:
@@ -72,7 +73,9 @@ class Script:
                 continue
             if at > 0:
                 above = parted + above
-            elif template in NAMINGS:
+            elif not is_first_statement:
+                self.headings[name] += parted
+            if at == 0 and template in NAMINGS:
                 self.headings[name] += above
                 above = []
             for key in keys:
