@@ -3,8 +3,6 @@
 ## Open questions
 - **Is an entry that carried on a "known entry" if its dictionary then takes another table's name?**
   It's assumed so. After `NEW = dict(sorted(NEW.items()))` and `OCC = NEW`, NEW's entries override OCC's.
-- **Should a comment between statements be kept if a blank line follows it,** such as a heading `# Kent`
-  over a run of `T[key] = value`? It's assumed not. It could go above the clean table.
 - **Should `U = dict(a="b")` or `U = A | B` be listed if it's inside a block, or unpacked?** It's assumed
   not, though `{"a": "b"}` is. Listing them would also list each `row = dict(...)` in a loop.
 - **Should `--trust-other-code` cover a table that the script itself gives another name out of sight?** It's
@@ -61,6 +59,8 @@
 - A comment belongs to every entry on its line, or, if it's alone on its line and isn't a continuation, to
   those on the next. An entry's lines include any parentheses around its key or value. A comment directly above
   the statement that names a table goes above the clean table, as does any other in or above its statements.
+- A statement "names" a table if it gives it a name. So a heading over `print(T)`, with a blank line between,
+  isn't copied. If several statements share a line, such a heading is the first one's.
 - A `#!` on line 1 and an encoding declaration aren't copied, since they're about the file.
 - An entry that lost, or was changed or removed, stays in the clean file as a comment, with its own
   and their continuations on the same line.

@@ -68,6 +68,10 @@ wherever its first line does. A continued comment is written whole above its ent
 any comments that were above that entry. **The limit** is that a comment that doesn't line up is still
 the next entry's. A tab counts as one character.
 
+Other comments that stand between two top-level statements, and are parted from the second by a blank
+line, go above each clean table that the second names or changes, in the script's order among its other
+comments. Before the script's first statement, only those directly above it are copied.
+
 ## What it can read
 A table is a dictionary of strings with a top-level name. These are replayed: `{...}`, `**`, `|`,
 `|=`, `dict(...)`, `dict.fromkeys`, `copy`, `update`, `setdefault`, `T[key] = value`, `del`, `pop`,

@@ -22,6 +22,7 @@ class Comments:
         self.continuations = {}  # The further lines of each comment that has any, by its first line.
         self.code = set()  # The lines that have any.
         self.attached = set()  # The lines of the comments that belong to an entry.
+        self.previous_statement = None
         self.statement = None
         self.keeps_heading = False
         self.has_encoding = False
@@ -61,7 +62,7 @@ class Comments:
 
     def begin(self, statement, keeps_heading):
         """With keeps_heading, the comments above the statement don't go to the entries on its first line."""
-        self.statement = statement
+        self.previous_statement, self.statement = self.statement, statement
         self.keeps_heading = keeps_heading
 
     def attach(self, spans):
@@ -100,6 +101,14 @@ class Comments:
         first, last = self.statement.lineno, self.statement.end_lineno
         lines = [*self.lines_above(first), *range(first, last + 1)]
         return self.in_full(line for line in lines if line in self.texts and line not in self.attached)
+
+    def parted(self):
+        """Returns the line and text of each comment since the previous statement that a blank line parts from this."""
+        if self.previous_statement is None:
+            return []
+        top = min(self.lines_above(self.statement.lineno), default=self.statement.lineno)
+        lines = range(self.previous_statement.end_lineno + 1, top)
+        return [(line, self.texts[line]) for line in lines if line in self.texts]
 
     def lines_above(self, line):
         """Yields the comment lines up to the previous code. Outside the statement, a blank line also ends them."""

@@ -344,7 +344,7 @@ test "a comment belongs to the entries below it or beside it, or else to the tab
       ),  # wrapped
       # last
     }  # closing
-    # unrelated
+    # parted
 
     # above
     T["f"] = "6"  # beside
@@ -358,7 +358,7 @@ test "a comment belongs to the entries below it or beside it, or else to the tab
     """
 
   expect comments_in(source.replace("\n", each("\n", "\r\n", "\r"))) == [
-    "# heading # opening # last # closing",
+    "# heading # opening # last # closing # parted",
     "# one # two|a|# three",
     "|b|# both",
     "|c|# both",

@@ -75,8 +75,18 @@ class Reader:
         self.add_steps_for(statement)
         match target:
             case ast.Name(name) | ast.Subscript(ast.Name(name)) if name in self.dictionaries:
-                for line, text in self.comments.unattached():
-                    self.add_step(self.dictionaries[name], Action.comment(Comment(line, text)))
+                self.add_comments(self.dictionaries[name], self.comments.unattached())
+        if parted := self.comments.parted():
+            for dictionary in self.named_or_changed_by(statement):
+                self.add_comments(dictionary, parted)
+
+    def named_or_changed_by(self, statement):
+        names = {hazard.name for hazard in hazards.find(statement) if hazard.effect != Effect.EXPOSES}
+        return {self.dictionaries[name] for name in names if name in self.dictionaries}
+
+    def add_comments(self, dictionary, comments):
+        for line, text in comments:
+            self.add_step(dictionary, Action.comment(Comment(line, text)))
 
     def add_steps_for(self, statement):
         match statement:
