@@ -612,3 +612,34 @@ test "a heading between statements goes above the clean table" with scenarios {
       == capitals_on([("Ag Lab", 7), ("Bkr", 8), ("Crtr", 9), ("Smth", 10), ("Wtr", 13)])
   })
 }
+
+test "tables that a loop changes aren't saved, even on trust" with scenarios {
+  source = """
+    KENT = \{"ag lab": "Labourer"}
+    ESSEX = \{"smth": "Smith"}
+    for t in (KENT, ESSEX):
+        t["do"] = "Ditto"
+    column.map(KENT)
+    """
+
+  with_script(source, () => {
+    doubt = "line 3: code that can't be replayed changes or replaces the table"
+    stdout = """
+      KENT: 1 key
+
+      Lines that put this report in doubt (2)
+        {doubt}
+        line 5: other code is given the table, and could change it
+
+      ESSEX: 1 key
+
+      Lines that put this report in doubt (1)
+        {doubt}
+
+      """
+    expect run_command("census.py --out clean.py --trust-other-code")
+      == CommandResult { ..refusal("no table was written: KENT, {doubt}"), stdout }
+    expect run_command("census.py --out clean.py --trust-other-code --table ESSEX").exit_code == 2
+    expect read_file("clean.py") is none
+  })
+}
