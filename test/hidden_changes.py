@@ -41,6 +41,34 @@ SCOPES = ["def scope():\nBODY\nscope()", "class Scope:\nBODY"]
 BINDINGS = ["pass", "TABLE = {}", "TABLE: int", "(TABLE): int", "global TABLE; TABLE = {}", "len = dict.clear"]
 USES = ["pass", "TABLE.clear()", "TABLE |= {'c': 'd'}", "len(TABLE)", "[TABLE.clear() for _ in 'x']"]
 
+# A loop is put in each place, with each use of its variable in each place in its body.
+LOOPS = ["for t in (TABLE,):\nBODY", "for t in {}, TABLE:\nBODY", "for t in [\n  *[],\n  TABLE,\n]:\nBODY"]
+PLACES = ["if True:\nBODY", *SCOPES]
+CHANGING_USES = [
+    "t['c'] = 'd'",
+    "if t: t['a'] += 'c'",
+    "t |= {'c': 'd'}",
+    "t.update(c='d')",
+    "if t: del t['a']",
+    "empty = t.clear; empty()",
+    "[t.pop(key) for key in list(t)]",
+    "t.clear(); t = None",
+    "for u in [t]: u.clear()",
+    "nonlocal t; t |= {'c': 'd'}",
+]
+OTHER_USES = [
+    "t.get('a'), len(t), t | {}, *t.items()",
+    "dict.clear(t)",
+    "u = t; u.clear()",
+    "t = t | {'c': 'd'}",
+    "del t",
+    "(lambda t: t.clear())({})",
+    "[t.clear() for t in [{}]]",
+    "for u in [t]: len(u)",
+]
+CHANGED = "code that can't be replayed changes or replaces the table"
+EXPOSED = "other code is given the table, and could change it"
+
 
 def variables_after(source):
     script = types.ModuleType("__main__")
@@ -70,15 +98,19 @@ def nestings(body):
         yield scope.replace("BODY", indent(f"{binding}\n{body}", "  "))
 
 
-def check_scopes(use):
+def script_for(codes):
     """One script has all of the cases, each with a table of its own."""
-    shallow = list(nestings(use))
-    codes = shallow + [code for inner in shallow for code in nestings(inner)]
     cases = {f"T{number}": code for number, code in enumerate(codes)}
     source = "".join(
         f"TABLE = {START}\ntry:\n{indent(code, '  ')}\nexcept NameError: pass\n".replace("TABLE", name)
         for name, code in cases.items()
     )
+    return cases, source
+
+
+def check_scopes(use):
+    shallow = list(nestings(use))
+    cases, source = script_for(shallow + [code for inner in shallow for code in nestings(inner)])
 
     variables = variables_after(source)
     undoubted = set(re.findall(r"^(\w+): 1 key, no problems", report_on(source), re.M))
@@ -89,6 +121,34 @@ def check_scopes(use):
             assert name in undoubted, f"a table that nothing uses is doubted:\n{code}"
 
 
+def loops_with(use):
+    for outer, loop, inner in itertools.product(PLACES, LOOPS, PLACES):
+        if "nonlocal" not in use or (outer.startswith("def") and inner in SCOPES):
+            code = use
+            for template in inner, loop, outer:
+                code = template.replace("BODY", indent(code, "  "))
+            yield code
+
+
+def check_loops(use):
+    """Each table has one doubt, on the line that lists it. No trust covers it if the loop itself changes the table."""
+    cases, source = script_for(loops_with(use))
+    variables = variables_after(source)
+    changed = {name for name in cases if variables[name] != START}
+    assert changed or use in OTHER_USES, use
+
+    found = re.findall(r"^(\w+): 1 key\n\n.* in doubt \(1\)\n  line (\d+): (.*)", report_on(source), re.M)
+    assert [name for name, _, _ in found] == list(cases), use
+    for name, line, doubt in found:
+        assert name in source.split("\n")[int(line) - 1], f"a doubt is on the wrong line:\n{cases[name]}"
+        if use in OTHER_USES:
+            assert doubt == EXPOSED, f"this loop can't be trusted:\n{cases[name]}"
+        elif name in changed:
+            assert doubt == CHANGED, f"a table that a loop changes could be written:\n{cases[name]}"
+
+
 check_ways_in()
 for use in USES:
     check_scopes(use)
+for use in CHANGING_USES + OTHER_USES:
+    check_loops(use)
