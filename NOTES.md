@@ -5,9 +5,6 @@
   It's assumed so. After `NEW = dict(sorted(NEW.items()))` and `OCC = NEW`, NEW's entries override OCC's.
 - **Should `U = dict(a="b")` or `U = A | B` be listed if it's inside a block, or unpacked?** It's assumed
   not, though `{"a": "b"}` is. Listing them would also list each `row = dict(...)` in a loop.
-- **Should `--trust-other-code` cover a table that the script itself gives another name out of sight?** It's
-  assumed so. After `for t in (A, B): t["x"] = "y"`, the line is reported, but with that option A and B are
-  written without "x". Refusing would also refuse such a loop that only reads.
 - **May an operator be taken only to read a table?** It's assumed so, though a class could make `T | other`
   change T. Doubting that would put each `T == other` behind `--trust-other-code` too.
 
@@ -27,6 +24,8 @@
 10. A dictionary that has entries from an unknown source, or is changed by code that can't be replayed,
     never makes an entry count as removed merely by taking its table's name.
 11. An entry that's only assumed to survive is never written to a clean table.
+12. A table that a loop over a written-out tuple or list changes, by README.md's rule, is never written,
+    whatever the options.
 
 ## Other rules
 - "The same answer" is the exact lookup, `table[key]`. So shortening a chain, or respelling a key by
@@ -45,6 +44,8 @@
   One that arrived after that, already removed from another dictionary, has that dictionary's line.
 - In a list of keys or pairs, a starred item, or one that should be a pair and isn't, is an unknown source.
   The other items are replayed.
+- In `for t in (A, B)`, `t |= more` changes the tables, and `del t` doesn't. A change counts even if `t` was
+  assigned first. The loop's `else` isn't part of its body.
 - A dictionary "has had" only the keys that it held itself. After `del A["do"]`, OCC's own "do" carries
   on through `OCC = {**A, **load()}`, and is shown as overriding A's.
 - Each named table is audited and written in full, even if it's merged into another. An approval

@@ -86,6 +86,13 @@ own names indirectly, as with `globals`, `locals`, `exec`, `sys.modules` or `imp
 noticed by name, so one that's disguised, as in `getattr(sys, "modules")`, gets past. Imported modules
 aren't read, and operators such as `|` and `==` are taken only to read a table, whatever a class makes them do.
 
+A `for` statement with one variable, over a written-out tuple or list, changes each table that's an item of
+the list if its body does to that variable what would count as changing a table, as in
+`for t in (KENT, ESSEX): t["do"] = "Ditto"`. Merely assigning the variable doesn't count. `--out` refuses
+those tables, even with `--trust-other-code`. **The limit** is that this option still covers other second
+names that can't be replayed, as in `for t in TABLES` or `for name, t in [("Kent", KENT)]`. A change that's
+made through one of those is then missing from the clean table.
+
 An entry whose key is a plain string and whose value isn't, such as `"do": None`, still counts, and
 overrides or is overridden like any other. It's shown as `<not a plain string>`. A key that it wins takes
 no part in conflicts, chains, circles, the case and spacing rules, or suggestions.

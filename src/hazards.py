@@ -1,5 +1,6 @@
 """Finds the ways in which code that isn't replayed could affect a top-level name."""
 import ast
+import functools
 from enum import Enum, auto
 from typing import NamedTuple
 
@@ -49,21 +50,35 @@ def find(root, shadowed_builtins=frozenset()):
         return name in shadowed_builtins or scope.binds(name)
 
     harmless = set()  # The A of each {**A}, which is only read, and of each bare `A: type`.
+    changed_lists = set()  # The (A, B) of each loop that changes its items.
     for node, parent, scope in walk_scopes(root):
         if isinstance(node, ast.Dict):
             harmless.update(value for key, value in zip(node.keys, node.values) if key is None)
         elif isinstance(node, ast.AnnAssign) and node.value is None:
             harmless.add(node.target)
+        elif isinstance(node, ast.For) and changes_its_items(node):
+            changed_lists.add(node.iter)
         elif (name := bound_name(node)) is not None:
-            if name in scope.class_names and isinstance(parent, ast.AugAssign):
+            if name not in scope.local_names and isinstance(parent, ast.AugAssign):
                 yield Hazard(name, Effect.MUTATES, node.lineno, scope.runs_later)
-            elif not scope.binds(name) and node not in harmless:
+            if not scope.binds(name) and node not in harmless:
                 yield Hazard(name, Effect.REBINDS, node.lineno, scope.runs_later)
         elif reaches_any_name(node, parent, is_shadowed):
             yield Hazard(EVERY_NAME, Effect.EXPOSES, node.lineno, True)
         elif isinstance(node, ast.Name) and node.id not in scope.local_names and node not in harmless:
-            if effect := effect_of_use(node, parent, is_shadowed):
+            effect = Effect.MUTATES if parent in changed_lists else effect_of_use(node, parent, is_shadowed)
+            if effect:
                 yield Hazard(node.id, effect, node.lineno, scope.runs_later)
+
+
+@functools.cache  # Or else each level of nested loops would double the work.
+def changes_its_items(loop):
+    """Is the loop over a written-out tuple or list, with one variable whose value its body changes?"""
+    match loop:
+        case ast.For(ast.Name(variable), ast.Tuple() | ast.List(), body):
+            found = (hazard for statement in body for hazard in find(statement, shadowed_builtins={variable}))
+            return any(hazard.name == variable and hazard.effect == Effect.MUTATES for hazard in found)
+    return False
 
 
 def effect_of_use(node, parent, is_shadowed):
@@ -164,8 +179,8 @@ def enter(node, scope):
 
 
 def names_in(body):
-    """Returns the names that a function's or a class's own statements bind, and those that they declare global."""
-    bound, declared_global = set(), set()
+    """Returns the names that a function or a class makes its own, and those that it declares global."""
+    bound, declared_global, declared_nonlocal = set(), set(), set()
     pending = list(body)
     while pending:
         node = pending.pop()
@@ -173,11 +188,13 @@ def names_in(body):
         match node:
             case ast.Global(names):
                 declared_global.update(names)
+            case ast.Nonlocal(names):
+                declared_nonlocal.update(names)
             case ast.AnnAssign(value=None, simple=0):
                 pass  # `(name): type` doesn't make the name local.
             case _ if not isinstance(node, FUNCTIONS | COMPREHENSIONS | ast.ClassDef):
                 pending.extend(ast.iter_child_nodes(node))
-    return bound, declared_global
+    return bound - declared_nonlocal, declared_global
 
 
 def comprehension_locals(node):

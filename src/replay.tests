@@ -218,6 +218,37 @@ test "a function can change a table that's made after it" {
   expect replayed("{code}\nT = dict(a='1')") == "T: a=1 changed@1"
 }
 
+test "a loop changes only the items of a written-out list, and only by its one variable" {
+  (code, doubts) = each(
+    ("for vars in [T]: vars.clear()", " changed@2"),
+    ("for t in [T]: t = \{}; t.clear()", " changed@2"),
+    ("for n, t in [(1, T)]: t.clear()", " exposed@2"),
+    ("for t in reversed([T]): t.clear()", " exposed@2"),
+    ("for t in [[T]]: t.clear()", " exposed@2"),
+    ("for t in [T]: other.clear()", " exposed@2"),
+    ("for t in [T]: pass\nelse: t.clear()", " exposed@2"),
+    ("for t in [*T, T.copy()]: t.clear()", ""),
+    ("def fix(T):\n  for t in [T]: t.clear()", ""),
+  )
+  expect replayed("T = dict(a='1')\n{code}") == "T: a=1{doubts}"
+}
+
+test "loops over a table can be nested as deeply as Python allows" {
+  var source = "T = dict(a='1')\n", variable = "T"
+  for depth in 0..99 {
+    source.add(" ".repeat(depth))
+    if depth % 20 == 19 {
+      source.add("def inner():\n")
+    } else {
+      source.add("for t{depth} in [{variable}]:\n")
+      variable = "t{depth}"
+    }
+  }
+
+  (method, doubt) = each(("clear", "changed@2"), ("copy", "exposed@2"))
+  expect replayed("{source}{" ".repeat(99)}{variable}.{method}()") == "T: a=1 {doubt}"
+}
+
 test "a table that other code gets hold of is exposed" {
   code = each(
     "column.map(T)",

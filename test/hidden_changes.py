@@ -127,7 +127,7 @@ def loops_with(use):
             code = use
             for template in inner, loop, outer:
                 code = template.replace("BODY", indent(code, "  "))
-            yield code
+            yield re.sub(r"\bt\b", "t_TABLE", code)  # No case may see another's variable.
 
 
 def check_loops(use):
@@ -140,7 +140,7 @@ def check_loops(use):
     found = re.findall(r"^(\w+): 1 key\n\n.* in doubt \(1\)\n  line (\d+): (.*)", report_on(source), re.M)
     assert [name for name, _, _ in found] == list(cases), use
     for name, line, doubt in found:
-        assert name in source.split("\n")[int(line) - 1], f"a doubt is on the wrong line:\n{cases[name]}"
+        assert name in re.findall(r"\w+", source.split("\n")[int(line) - 1]), f"the wrong line is given:\n{cases[name]}"
         if use in OTHER_USES:
             assert doubt == EXPOSED, f"this loop can't be trusted:\n{cases[name]}"
         elif name in changed:
