@@ -643,3 +643,46 @@ test "tables that a loop changes aren't saved, even on trust" with scenarios {
     expect read_file("clean.py") is none
   })
 }
+
+test "the clean file is left alone if the suggestions file exists" with scenarios {
+  with_script(`OCC = {"bkr": "Baker", "Smth": "Smith"}`, () => {
+    decisions = `yes OCC "Smth": "Smith" => "smth": "Smith"`
+    approved = `OCC = {"bkr": "Baker", "smth": "Smith"}`
+    write_file("changes.txt", decisions)
+    write_file("clean.py", approved)
+
+    stdout = """
+      OCC: 2 keys
+
+      Keys that break the case and spacing rules (1)
+        "Smth" (line 1) would be "smth"
+
+      """
+    expect run_command("census.py --suggest changes.txt --out clean.py")
+      == CommandResult { ..refusal(`"changes.txt": it already exists`), stdout }
+    expect read_file("clean.py") == approved
+    expect read_file("changes.txt") == decisions
+    expect run_command("clean.py") == CommandResult { stdout: "OCC: 2 keys, no problems\n" }
+  })
+}
+
+test "a table's doubt is the reason given, even if the suggestions file exists" with scenarios {
+  with_script("T = dict(a='1'); T.popitem()", () => {
+    decisions: Text? = each(none, some(""))
+    if decisions is some(text) { write_file("ok.txt", text) }
+    expect run_command("census.py --suggest ok.txt --out clean.py").stderr
+      .contains("no table was written")
+    expect read_file("clean.py") is none and read_file("ok.txt") == decisions
+  })
+}
+
+test "--out doesn't make the very file that --suggest is then refused for" with scenarios {
+  with_script("T = dict(a='1')", () => {
+    outcome = run_command("census.py --suggest new.txt --out {each("new.txt", "./new.txt")}")
+    expect read_file("new.txt") is none
+    expect outcome == CommandResult {
+      ..refusal("--out and --suggest name the same file"),
+      stdout: "T: 1 key, no problems\n",
+    }
+  })
+}
