@@ -54,6 +54,17 @@ claim before io.save(out, _, _) {
   }
 }
 
+// It's only saved once the suggestions' path has been found to be free, and not to be its own.
+claim before io.save(out, _, _) {
+  any cli.read<Options>(_, _, _, _, _) returned options {
+    if options.suggest is some(file) {
+      io.exists(file.path()) returned false
+        and (io.is_within(file.path(), out) returned false
+          or io.is_within(out, file.path()) returned false)
+    }
+  }
+}
+
 claim never uses files except [files.read, io.save, io.save_new]
 
 // Audits the spelling tables in a Python script, without running it.
