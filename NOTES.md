@@ -26,6 +26,7 @@
 11. An entry that's only assumed to survive is never written to a clean table.
 12. A table that a loop over a written-out tuple or list changes, by README.md's rule, is never written,
     whatever the options.
+13. A run that's refused because the suggestions file exists changes no file.
 
 ## Other rules
 - "The same answer" is the exact lookup, `table[key]`. So shortening a chain, or respelling a key by
@@ -56,7 +57,7 @@
 - Approvals take effect together. If one is unclear, out of date, repeated, for a table that isn't being
   audited, or would give a key two answers, the run stops and nothing is written.
 - `--suggest` never replaces a file, and can't be used with `--approved`. For a second round, audit
-  the clean file.
+  the clean file. If it and `--out` name the same file, even a new one, nothing is written.
 - A comment belongs to every entry on its line, or, if it's alone on its line and isn't a continuation, to
   those on the next. An entry's lines include any parentheses around its key or value. A comment directly above
   the statement that names a table goes above the clean table, as does any other in or above its statements.

@@ -60,6 +60,8 @@ Every key has the answer that it had, so chains and circles are still there. To 
 3. Run `spelling-audit census.py --approved changes.txt --out clean.py`. The report lists the approved
    changes, and the conflicts, chains and circles that are left.
 
+If the file that `--suggest` names already exists, nothing is written, not even by `--out`.
+
 Sorting changes the order of the keys, which matters only to a script that loops over its table.
 
 A comment that's alone on its line continues the one on the line directly above, if that one is beside

@@ -93,6 +93,8 @@ Options is cli.Cli {
 
 type Failure { message: Text }
 
+const same_outputs = "--out and --suggest name the same file"
+
 fn replay_script(script: Path) -> Outcome {
   source = io.read(script) catch e { fail Failure { message: "{e}" } }
   replay.run(source) catch e {
@@ -154,12 +156,22 @@ fn clean_table(original: Table, all_approvals: [Approval]) -> CleanTable {
   }
 }
 
-fn save_tables(out: Path, tables: [CleanTable], trusts_other_code: Bool) {
-  text = output.python_file(tables, trusts_other_code) catch refusal {
+fn save_tables(out: Path, tables: [CleanTable], options: Options) {
+  text = output.python_file(tables, options.trust_other_code) catch refusal {
     fail Failure { message: "no table was written: {refusal.explanation()}" }
   }
 
+  if options.suggest is some(file) {
+    refuse_if_taken(file.path(), out) catch io.Error(e) { fail Failure { message: "{e}" } }
+  }
+
   io.save(out, text) catch e { fail Failure { message: "{e}" } }
+}
+
+// Fails if the suggestions' file exists, or would once `out` had been saved.
+fn refuse_if_taken(file: Path, out: Path) {
+  if io.exists(file) { fail io.error(file, :exists) }
+  if io.is_within(file, out) and io.is_within(out, file) { fail Failure { message: same_outputs } }
 }
 
 // A file that's already there may hold a volunteer's decisions, so it's never replaced.
@@ -178,9 +190,7 @@ fn run(options: Options) -> u8 {
   if options.out is some(out) {
     refuse_to_overwrite(options.script.path(), out.path())
     if options.approved is some(file) { refuse_to_overwrite(file.path(), out.path()) }
-    if options.suggest is some(file) {
-      refuse_to_overwrite(file.path(), out.path(), "--out and --suggest name the same file")
-    }
+    if options.suggest is some(file) { refuse_to_overwrite(file.path(), out.path(), same_outputs) }
   }
 
   outcome = replay_script(options.script.path())
@@ -207,7 +217,7 @@ fn run(options: Options) -> u8 {
     fail Failure { message: "the report is incomplete: {e}" }
   }
 
-  if options.out is some(out) { save_tables(out.path(), tables, options.trust_other_code) }
+  if options.out is some(out) { save_tables(out.path(), tables, options) }
   if options.suggest is some(file) { save_suggestions(file.path(), tables, audits) }
 
   if reports.any(each => each.has_findings()) { 1 } else { 0 }
