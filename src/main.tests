@@ -686,3 +686,30 @@ test "--out doesn't make the very file that --suggest is then refused for" with 
     }
   })
 }
+
+test "a dict(...) of strings inside a block is listed" with scenarios {
+  source = """
+    KENT = \{"ag lab": "Labourer"}
+    for t in [KENT]:
+        print(t.get("do"), len(t))
+    if essex:
+        U = dict(smth="Smith")
+        V = KENT | U
+        row = dict(age=3)
+    """
+
+  with_script(source, () => {
+    stdout = """
+      KENT: 1 key
+
+      Lines that put this report in doubt (1)
+        line 2: other code is given the table, and could change it
+
+      Not audited (1)
+        the dictionary on line 5 isn't a top-level table
+
+      """
+    expect run_command("census.py --out clean.py --trust-other-code")
+      == CommandResult { exit_code: 1, stdout }
+  })
+}
