@@ -349,6 +349,38 @@ test "any dictionary can be copied, with or without a name" {
   expect replayed("T = {original}.copy()") == "T: a=1"
 }
 
+test "keywords of dict are listed just as the same entries in braces are" {
+  place = each(
+    "U = VALUE",
+    "T.update(VALUE)",
+    "T['k'] = VALUE",
+    "if essex: U = VALUE",
+    "if essex: U = T | VALUE",
+    "n, U = 0, VALUE",
+    "U = settings.table = VALUE",
+    "def parish(): return VALUE",
+    "class Parish: U = VALUE",
+    "use([VALUE], mode='r')",
+    "from mine import dict\nif essex: U = VALUE",
+  )
+  (keywords, entries) = each(
+    ("", ""),
+    ("a='1'", "'a': '1'"),
+    ("a=''", "'a': ''"),
+    ("a=3", "'a': 3"),
+    ("a=WORD", "'a': WORD"),
+    ("a=unknown", "'a': unknown"),
+    ("\na=3,\nb='1'", "\n'a': 3,\n'b': '1'"),
+    ("T, a='1'", "**T, 'a': '1'"),
+    ("**T", "**T"),
+    ("**WORD", "**WORD"),
+    ("a=\ndict(b='1')", "'a':\n\{'b': '1'}"),
+  )
+  source = "WORD = '1'; T = dict(t='1')\n{place}"
+  expect run(source.replace("VALUE", "dict({keywords})")).unread_lines
+    == run(source.replace("VALUE", "\{{entries}}")).unread_lines
+}
+
 // Returns a line with the last table's own comments, and then one for each key.
 fn comments_in(source: Str) -> List<Text> {
   found = run(source).tables.last() else panic("no table")

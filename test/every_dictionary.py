@@ -15,6 +15,7 @@ PREAMBLE = [
 EVIDENT_DICTIONARIES = [
     "{'a': 'b'}",
     "{'': ''}",
+    "dict(a='b')",
     "{k: v for k, v in ROWS}",
     "OrderedDict()",
     "OrderedDict(ROWS)",
