@@ -3,8 +3,6 @@
 ## Open questions
 - **Is an entry that carried on a "known entry" if its dictionary then takes another table's name?**
   It's assumed so. After `NEW = dict(sorted(NEW.items()))` and `OCC = NEW`, NEW's entries override OCC's.
-- **Should `U = dict(a="b")` or `U = A | B` be listed if it's inside a block, or unpacked?** It's assumed
-  not, though `{"a": "b"}` is. Listing them would also list each `row = dict(...)` in a loop.
 - **May an operator be taken only to read a table?** It's assumed so, though a class could make `T | other`
   change T. Doubting that would put each `T == other` behind `--trust-other-code` too.
 

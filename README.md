@@ -124,9 +124,10 @@ Unless you use `--table`, the report ends by listing these under "Not audited":
 - Any other name that a top-level statement gives plain strings, as in `NAME["key"] = "value"`.
   Nothing can tell whether such a name is a dictionary, so one that's imported and then only read, or
   filled by `update` or a loop, isn't mentioned.
-- By its line, any other `{...}` of strings, and a comprehension, `OrderedDict` or `defaultdict` that's
-  named inside a block such as `with` or `if`, or by unpacking. So is a top-level dictionary that can't
-  be replayed, as in `T = settings.table = dict(...)`, or `dict(...)` once the script has reused that name.
+- By its line, any other `{...}` or `dict(key="value")` of strings, and a comprehension, `OrderedDict` or
+  `defaultdict` that's named inside a block such as `with` or `if`, or by unpacking. So is a top-level
+  dictionary that can't be replayed, as in `T = settings.table = dict(...)`, or `dict(...)` once the script
+  has reused that name. `U = A | B` inside a block isn't listed.
 
 ## What's proved, and what's tested
 **Proved,** given the entries, comments, doubts and steps that were read from the script:

@@ -200,8 +200,13 @@ class Reader:
                     self.forget(name)
 
     def looks_like_table(self, node):
-        pairs = zip(node.keys, node.values) if isinstance(node, ast.Dict) else []
-        return any(None not in (self.known_text(key), self.known_text(value)) for key, value in pairs)
+        match node:
+            case ast.Dict(keys, values):
+                pairs = zip(keys, values)
+                return any(None not in (self.known_text(key), self.known_text(value)) for key, value in pairs)
+            case ast.Call(ast.Name("dict"), _, keywords):
+                return any(None not in (keyword.arg, self.known_text(keyword.value)) for keyword in keywords)
+        return False
 
     def is_table_item(self, node):
         match node:
