@@ -1,10 +1,10 @@
 # Notes
 
 ## Open questions
-- **Is an entry that carried on a "known entry" if its dictionary then takes another table's name?**
-  It's assumed so. After `NEW = dict(sorted(NEW.items()))` and `OCC = NEW`, NEW's entries override OCC's.
-- **May an operator be taken only to read a table?** It's assumed so, though a class could make `T | other`
-  change T. Doubting that would put each `T == other` behind `--trust-other-code` too.
+- **Should a continued comment be written line for line if its entry lost or was removed?** It's assumed not.
+  Such an entry has one line in the clean file, with all of its comments, so they can't be taken for another's.
+- **May `--suggest` be saved before `--out`?** It's assumed not, since a failed `--out` would then leave
+  suggestions behind. So rule 13 rests on a look just before the clean file is saved, with README.md's limit.
 
 ## Rules that must always hold
 1. The cleaned table gives the same answer as the original for every key, unless a volunteer
@@ -47,6 +47,8 @@
   assigned first. The loop's `else` isn't part of its body.
 - A dictionary "has had" only the keys that it held itself. After `del A["do"]`, OCC's own "do" carries
   on through `OCC = {**A, **load()}`, and is shown as overriding A's.
+- An entry that carried on is a "known entry". After `NEW = dict(sorted(NEW.items()))` and `OCC = NEW`,
+  NEW's entries override OCC's.
 - Each named table is audited and written in full, even if it's merged into another. An approval
   changes only the table that it names.
 - A dictionary that isn't a table is listed under "Not audited", which affects neither the exit code

@@ -60,7 +60,9 @@ Every key has the answer that it had, so chains and circles are still there. To 
 3. Run `spelling-audit census.py --approved changes.txt --out clean.py`. The report lists the approved
    changes, and the conflicts, chains and circles that are left.
 
-If the file that `--suggest` names already exists, nothing is written, not even by `--out`.
+If the file that `--suggest` names already exists, nothing is written, not even by `--out`. It's looked
+for just before the clean file is saved. So the clean file is still written if another run makes the
+suggestions file at that moment, or if `--out` is a broken link to the very name that `--suggest` gives.
 
 Sorting changes the order of the keys, which matters only to a script that loops over its table.
 
@@ -152,6 +154,7 @@ Unless you use `--table`, the report ends by listing these under "Not audited":
 - **`--out`** only saves tables that were replayed, with no approvals unless there's `--approved`. They
   have no doubt, except those that `--trust-other-code` covers if it was given, and so no entry that's
   only assumed to survive. The file was first found not to be the script, the approvals or the suggestions.
+  With `--suggest`, it's only saved once that file has been found not to exist.
 
 **Checked on every run:** before the clean file is saved, it's parsed again, and has to give exactly the
 cleaned answers. It's proved that this check is made, and only tested that it notices a difference. The
@@ -164,7 +167,7 @@ and the clean file.
 
 The tests compare the built program with Python itself on 650 random scripts, for the clean tables, the
 dictionaries that are mentioned, and the winners and removals that are shown. In those clean tables, each
-entry has to have exactly its own comments. Python also judges the doubts in over 800 cases of nested scopes
-and indirect changes. Plain models check the rule for rebuilt tables on 200 more scripts, and the findings
-and suggestions on another 150. The tests also run it on 100,000 entries. It takes about a second for
-every 15,000, and twice that with `--out`.
+entry has to have exactly its own comments. Python also judges the doubts in over 1,000 cases of nested scopes,
+loops and indirect changes. Plain models check the rule for rebuilt tables on 200 more scripts, the findings
+and suggestions on another 150, and where continuations and headings go on 100. The tests also run it on
+100,000 entries. It takes about a second for every 15,000, and twice that with `--out`.
