@@ -1,10 +1,10 @@
 # Notes
 
 ## Open questions
-- **Should a continued comment be written line for line if its entry lost or was removed?** It's assumed not.
-  Such an entry has one line in the clean file, with all of its comments, so they can't be taken for another's.
-- **May `--suggest` be saved before `--out`?** It's assumed not, since a failed `--out` would then leave
-  suggestions behind. So rule 13 rests on a look just before the clean file is saved, with README.md's limit.
+- **Should `--rewrite` take out `del NEW`, if NEW was a table's second name?** It's assumed not, since that
+  neither names nor changes the table. It would then fail in the copy, so the run is refused, with its line.
+- **Should `--rewrite` write out a merge if its source is given a second name further down?** It's assumed
+  not. The merge is kept, and its source would come too late for it, so the run is refused, with both lines.
 
 ## Rules that must always hold
 1. The cleaned table gives the same answer as the original for every key, unless a volunteer
@@ -25,6 +25,9 @@
 12. A table that a loop over a written-out tuple or list changes, by README.md's rule, is never written,
     whatever the options.
 13. A run that's refused because the suggestions file exists changes no file.
+14. In the copy that `--rewrite` writes, each audited table gives exactly the answers that `--out` would
+    write, and every other table that can be replayed gives those that it had.
+15. The rest of my script is copied byte for byte, and no comment is lost.
 
 ## Other rules
 - "The same answer" is the exact lookup, `table[key]`. So shortening a chain, or respelling a key by
@@ -57,7 +60,9 @@
 - Approvals take effect together. If one is unclear, out of date, repeated, for a table that isn't being
   audited, or would give a key two answers, the run stops and nothing is written.
 - `--suggest` never replaces a file, and can't be used with `--approved`. For a second round, audit
-  the clean file. If it and `--out` name the same file, even a new one, nothing is written.
+  the clean file. If it and `--out` or `--rewrite` name the same file, even a new one, nothing is written.
+- The suggestions are saved last, so that a failed `--out` or `--rewrite` leaves none behind. So rule 13 rests
+  on a look just before that file is saved, with README.md's limit.
 - A comment belongs to every entry on its line, or, if it's alone on its line and isn't a continuation, to
   those on the next. An entry's lines include any parentheses around its key or value. A comment directly above
   the statement that names a table goes above the clean table, as does any other in or above its statements.
@@ -65,5 +70,22 @@
   isn't copied. If several statements share a line, such a heading is the first one's.
 - A `#!` on line 1 and an encoding declaration aren't copied, since they're about the file.
 - An entry that lost, or was changed or removed, stays in the clean file as a comment, with its own
-  and their continuations on the same line.
+  and their continuations on the same line, so that they can't be taken for another's.
 - Keys are sorted by their lower-case form, in the order of Unicode's code points.
+
+## Other rules of `--rewrite`
+- Tables whose last statements share a line are written in those statements' order, or else in the report's.
+- A comment's continuations count as part of its statement, so blank lines after the last one's stay.
+- A statement goes whole, with any annotation, and with any call that only filled a dictionary that was
+  replaced. If it also binds or deletes another name, or changes a dictionary that isn't audited, that's refused.
+- A name is "mentioned" if it's read, assigned or deleted. A function's own variable, an attribute or a
+  string that's spelled the same doesn't count. The line that's given is the top-level statement's.
+- A lambda that's assigned to a name, alone or in a written-out collection, is that name's function. Any other
+  is mentioned where it's written. So are a function's decorators and defaults, and a class's other code.
+- A merge outlives `OCC = {**OCC, ...}`, which doesn't wipe it out. A dictionary that's merged twice has two lines.
+- Any later statement that could change a merge's source counts, even if it happens to change nothing. So does
+  handing the source to other code, unless there's `--trust-other-code`.
+- An entry that an approval respells or merges counts as an entry of its new key.
+- The note of an entry that's removed with approval isn't written if all of its key's entries came through
+  kept merges. A comment or an entry from the table's own statements is always written.
+- A table that `--table` left out has to be replayed to the same answers even if it's in doubt.
