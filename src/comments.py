@@ -1,4 +1,5 @@
 """Finds a script's comments with tokenize, and decides which entry each one is about."""
+import bisect
 import importlib.util
 import io
 import itertools
@@ -21,6 +22,7 @@ class Comments:
         self.texts = {}  # By line. A continuation isn't here, since it goes wherever its first line does.
         self.continuations = {}  # The further lines of each comment that has any, by its first line.
         self.code = set()  # The lines that have any.
+        self.line_ends = [0]  # In order, the lines that no backslash or string joins to the next.
         self.attached = set()  # The lines of the comments that belong to an entry.
         self.previous_statement = None
         self.statement = None
@@ -49,6 +51,8 @@ class Comments:
             elif token.type not in LAYOUT:
                 self.code.update(range(line, token.end[0] + 1))
                 yield token
+            elif token.type in (tokenize.NL, tokenize.NEWLINE):
+                self.line_ends.append(line)
 
     def add(self, line, text):
         """Leaves out the two comments that are about the file, which can only come before any code."""
@@ -109,6 +113,16 @@ class Comments:
         top = min(self.lines_above(self.statement.lineno), default=self.statement.lineno)
         lines = range(self.previous_statement.end_lineno + 1, top)
         return [(line, self.texts[line]) for line in lines if line in self.texts]
+
+    def heading_lines(self):
+        """Returns the lines of the comments above the statement that it can give to a table or an entry."""
+        return [line for line, _ in self.parted()] + sorted(self.lines_above(self.statement.lineno))
+
+    def joined_lines(self):
+        """Returns the statement's first and last lines, counting those that a backslash joins to it."""
+        before = bisect.bisect_left(self.line_ends, self.statement.lineno) - 1
+        last = bisect.bisect_left(self.line_ends, self.statement.end_lineno)
+        return self.line_ends[before] + 1, self.line_ends[last]
 
     def lines_above(self, line):
         """Yields the comment lines up to the previous code. Outside the statement, a blank line also ends them."""

@@ -8,15 +8,25 @@ import warnings
 import hazards
 from comments import Comments
 from hazards import EVERY_NAME, Effect
-from stet import Action, Binding, Comment, Doubt, Entry, NotPython, Reason, Script, Step, UnknownName, Value
+from stet import (
+    Action, Binding, Comment, Doubt, Entry, NotPython, Outline, Reason, Script, Statement, Step, UnknownName, Value,
+)
 
 SEQUENCES = ast.List | ast.Tuple
 CALLS_FOR_NESTING = 200 * 10  # Python allows 200 levels of brackets, and each takes fewer than 10 calls to read.
 
 
 def read(source):
+    return read_with(Reader, source).script()
+
+
+def outline(source):
+    return read_with(OutlineReader, source).outline()
+
+
+def read_with(kind_of_reader, source):
     module, comments = parse(source)
-    reader = Reader(module, comments)
+    reader = kind_of_reader(module, comments)
     usual_limit = sys.getrecursionlimit()
     sys.setrecursionlimit(usual_limit + CALLS_FOR_NESTING)
     try:
@@ -24,7 +34,7 @@ def read(source):
             reader.read_statement(statement)
     finally:
         sys.setrecursionlimit(usual_limit)  # It also keeps the parser from overflowing its stack.
-    return reader.script()
+    return reader
 
 
 def parse(source):
@@ -345,6 +355,36 @@ class Reader:
 
     def add_step(self, dictionary, action):
         self.steps.append(Step(dictionary, action))
+
+
+class OutlineReader(Reader):
+    """Keeps each statement's steps apart, and notes where the statement is."""
+
+    def __init__(self, module, comments):
+        super().__init__(module, comments)
+        self.statements = []
+        self.names_given = []
+
+    def outline(self):
+        return Outline(self.dictionary_count, self.statements)
+
+    def read_statement(self, statement):
+        self.steps, self.names_given = [], []
+        super().read_statement(statement)
+        first_line, last_line = self.comments.joined_lines()
+        self.statements.append(Statement(
+            line=statement.lineno,
+            first_line=first_line,
+            last_line=last_line,
+            heading_lines=self.comments.heading_lines(),
+            continuation_count=len(self.comments.continuations.get(last_line, ())),
+            steps=self.steps,
+            binding=Binding(self.names_given, self.dictionaries[self.names_given[0]]) if self.names_given else None,
+        ))
+
+    def name_dictionary(self, name, dictionary, line):
+        self.names_given.append(name)
+        super().name_dictionary(name, dictionary, line)
 
 
 def first_target(statement):

@@ -46,8 +46,23 @@ pub data Script {
   unread_lines: List<Int>,  // where a dictionary is that may hold strings, and no step covers
 }
 
+// A top-level statement. Its lines include any that a backslash joins to it.
+pub data Statement {
+  line: Int,  // the one to show in a message
+  first_line: Int,
+  last_line: Int,
+  heading_lines: List<Int>,  // the comments above it that would go to a table that it changed
+  continuation_count: Size,  // how many lines below it continue the comment on its last
+  steps: List<Step>,
+  binding: Binding?,  // the names that it gives to a dictionary
+}
+
+// A script, statement by statement. Only a rewrite needs to know this much.
+pub data Outline { dictionary_count: Size, statements: List<Statement> }
+
 pub data NotPython { message: Text }
 
 pub port PythonReader {
   read(source: [u8]) readonly -> Script fails NotPython
+  outline(source: [u8]) readonly -> Outline fails NotPython
 }

@@ -1,0 +1,79 @@
+// Which of a script's statements belong to the tables that are being rewritten, and so go.
+//
+// A table is given by its position among those tables, and a statement by its position in the
+// script.
+import ./script { Names, Outline, Statement, Step }
+
+pub type Placement {
+  pub readonly statements: List<Statement>,
+  pub readonly owners: List<Size?>,  // for each dictionary, the table that it is or was replaced by
+  pub readonly tables_of: List<List<Size>>,  // for each statement, those that it names or changes
+  pub readonly places: List<Size>,  // for each table, its last statement
+}
+
+pub fn Placement.new(take outline: Outline, tables: [Names]) -> Placement {
+  owners = find_owners(outline, tables)
+  var tables_of = List<List<Size>>(), places = List.filled(tables.size, Size(0))
+  for at, statement in outline.statements {
+    own = Set.of(named_or_changed_by(statement).filter_map(dictionary => owners[dictionary])).keys()
+    for table in own { places[table] = at }
+    tables_of.push(own)
+  }
+
+  Placement { statements: outline.statements, owners, tables_of, places }
+}
+
+pub fn Placement.stays(self, statement: Size) -> Bool { @tables_of[statement].is_empty() }
+
+// Returns the lines of the statements that go, and of their comments.
+pub fn Placement.lines_that_go(self) -> Set<Int> {
+  var lines = Set<Int>()
+  for at, statement in @statements {
+    if @stays(at) { continue }
+    lines.extend(statement.heading_lines)
+    for line in statement.first_line..=end_of(statement) { lines.add(line) }
+  }
+
+  lines
+}
+
+// Returns the last line of those that a table takes the place of.
+pub fn Placement.line_for(self, table: Size) -> Int { end_of(@statements[@places[table]]) }
+
+fn end_of(statement: Statement) -> Int { statement.last_line + statement.continuation_count }
+
+fn find_owners(outline: Outline, tables: [Names]) -> List<Size?> {
+  var latest = Map<Text, Size>()
+  for statement in outline.statements {
+    binding = statement.binding else continue
+    for name in binding.names { latest[name] = binding.dictionary }
+  }
+
+  var owners: List<Size?> = List.filled(outline.dictionary_count, none)
+  for table, names in tables { owners[latest[names[0]]] = table }
+  for statement in reverse outline.statements {
+    for step in reverse statement.steps {
+      if step.action is :supersede(earlier, _) { owners[earlier] = owners[step.dictionary] }
+    }
+  }
+
+  owners
+}
+
+fn named_or_changed_by(statement: Statement) -> List<Size> {
+  var dictionaries = statement.steps.filter_map(step => {
+    if is_replayed_change(step) { step.dictionary } else { none }
+  })
+
+  if statement.binding is some(binding) { dictionaries.push(binding.dictionary) }
+  dictionaries
+}
+
+// A replayed statement such as `T[f()] = "x"` leaves nothing but a doubt.
+fn is_replayed_change(step: Step) -> Bool {
+  match step.action {
+    :put(_) | :put_if_absent(_) | :merge(_) | :remove(_, _) | :clear(_) => true
+    :doubt(doubt) => doubt.reason is :not_text | :unknown_source
+    :supersede(_, _) | :comment(_) => false
+  }
+}
