@@ -5,6 +5,7 @@ import sys
 import tokenize
 import warnings
 
+import charset
 import hazards
 from comments import Comments
 from hazards import EVERY_NAME, Effect
@@ -21,7 +22,12 @@ def read(source):
 
 
 def outline(source):
-    return read_with(OutlineReader, source).outline()
+    reader = read_with(OutlineReader, source)
+    return Outline(charset.encoding_of(source), reader.dictionary_count, reader.statements)
+
+
+def encode(text, encoding):
+    return charset.encode(text, encoding)
 
 
 def read_with(kind_of_reader, source):
@@ -364,9 +370,6 @@ class OutlineReader(Reader):
         super().__init__(module, comments)
         self.statements = []
         self.names_given = []
-
-    def outline(self):
-        return Outline(self.dictionary_count, self.statements)
 
     def read_statement(self, statement):
         self.steps, self.names_given = [], []

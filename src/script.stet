@@ -58,11 +58,14 @@ pub data Statement {
 }
 
 // A script, statement by statement. Only a rewrite needs to know this much.
-pub data Outline { dictionary_count: Size, statements: List<Statement> }
+pub data Outline { encoding: Text, dictionary_count: Size, statements: List<Statement> }
 
 pub data NotPython { message: Text }
 
 pub port PythonReader {
   read(source: [u8]) readonly -> Script fails NotPython
   outline(source: [u8]) readonly -> Outline fails NotPython
+
+  // A character that the encoding lacks is written as it would be escaped in a string.
+  encode(text: Str, encoding: Str) readonly -> List<u8>
 }
