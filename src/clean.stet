@@ -1,7 +1,7 @@
 // A table with one entry for each key.
 import unicode
 import ./changes { Change }
-import ./dictionary { Dictionary, Entry, History }
+import ./dictionary { Dictionary, Entry, History, Value }
 import ./literal { quoted }
 import ./overrides
 import ./replay { Table }
@@ -37,6 +37,14 @@ pub fn CleanTable.new(original: Table, approved: [Change] = []) -> CleanTable {
   claim succeeds == changes.can_all_apply(winners(original.dictionary), approved)
 
   CleanTable { original, approved, entries: changes.apply(winners(original.dictionary), approved) }
+}
+
+pub fn CleanTable.answers(self) -> Map<Text, Value> {
+  claim every key: Text { result.get(key) == @entries.get(key)?.value }
+
+  var answers = Map<Text, Value>()
+  for key, entry in @entries { answers[key] = entry.value }
+  answers
 }
 
 // An entry that answers for its key with a plain string. Only these are audited any further.

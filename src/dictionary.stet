@@ -126,6 +126,17 @@ pub spec fn Dictionary.is_removed(self, key: Text, line: Int) -> Bool {
 
 pub fn Dictionary.size(self) -> Int { @histories.count((_, history) => history.fate is :won(_)) }
 
+pub fn Dictionary.answers(self) -> Map<Text, Value> {
+  claim every key: Text { result.get(key) == @answer(key) }
+
+  var answers = Map<Text, Value>()
+  for key, history in @histories {
+    if history.fate is :won(entry) { answers[key] = entry.value }
+  }
+
+  answers
+}
+
 pub spec fn Dictionary.remembers(self, key: Text, entry: Entry) -> Bool {
   @histories.get(key) is some(history) and history.entries.has(entry)
 }

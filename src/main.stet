@@ -11,6 +11,7 @@ import ./clean { CleanTable }
 import ./output
 import ./replay { Outcome, Table }
 import ./report { Report }
+import ./rewrite
 import ./rules { Rules }
 import ./suggestions
 
@@ -76,10 +77,12 @@ data Options {
   suggest: cli.File?,                // write changes for volunteers to approve to this new file
   approved: cli.File?,               // make the changes that this file marks with yes
   out: cli.File?,                    // write the clean tables to this Python file
+  rewrite: cli.File?,                // write a copy of the script, with clean tables, to this file
   trust_other_code: Bool,            // vouch that code which is given a table only reads it
 }
   where suggest is none or approved is none,
-    "for a second round, use --suggest on the clean table, without --approved"
+    "for a second round, use --suggest on the clean table, without --approved",
+    out is none or rewrite is none, "give --out or --rewrite, and not both"
 
 Options is cli.Cli {
   script as "SCRIPT",
@@ -88,15 +91,20 @@ Options is cli.Cli {
   approved as "--approved FILE",
   case as "--case",
   spacing as "--spacing",
-  out as "-o --out FILE"
+  out as "-o --out FILE",
+  rewrite as "--rewrite FILE"
 }
 
 type Failure { message: Text }
 
-const same_outputs = "--out and --suggest name the same file"
+// The option that names the file to replace.
+fn Options.output_flag(self) -> Str {
+  if @rewrite is none { "--out" } else { "--rewrite" }
+}
 
-fn replay_script(script: Path) -> Outcome {
-  source = io.read(script) catch e { fail Failure { message: "{e}" } }
+fn Options.same_outputs(self) -> Text { "{@output_flag()} and --suggest name the same file" }
+
+fn replay_script(source: [u8]) -> Outcome {
   replay.run(source) catch e {
     fail Failure { message: "the script isn't valid Python: {e.message}" }
   }
@@ -158,20 +166,38 @@ fn clean_table(original: Table, all_approvals: [Approval]) -> CleanTable {
 
 fn save_tables(out: Path, tables: [CleanTable], options: Options) {
   text = output.python_file(tables, options.trust_other_code) catch refusal {
-    fail Failure { message: "no table was written: {refusal.explanation()}" }
+    fail not_written(refusal.explanation())
   }
 
+  save_output(out, text, options)
+}
+
+fn save_copy(out: Path, source: [u8], outcome: Outcome, tables: [CleanTable], options: Options) {
+  written = rewrite.script_copy(
+    source, outcome.tables, tables, options.trust_other_code,
+  ) catch refusal {
+    fail not_written(refusal.explanation())
+  }
+
+  save_output(out, written, options)
+}
+
+fn not_written(reason: Str) -> Failure { Failure { message: "no table was written: {reason}" } }
+
+fn save_output(out: Path, contents: [u8], options: Options) {
   if options.suggest is some(file) {
-    refuse_if_taken(file.path(), out) catch io.Error(e) { fail Failure { message: "{e}" } }
+    refuse_if_taken(file.path(), out, options) catch io.Error(e) { fail Failure { message: "{e}" } }
   }
 
-  io.save(out, text) catch e { fail Failure { message: "{e}" } }
+  io.save(out, contents) catch e { fail Failure { message: "{e}" } }
 }
 
 // Fails if the suggestions' file exists, or would once `out` had been saved.
-fn refuse_if_taken(file: Path, out: Path) {
+fn refuse_if_taken(file: Path, out: Path, options: Options) {
   if io.exists(file) { fail io.error(file, :exists) }
-  if io.is_within(file, out) and io.is_within(out, file) { fail Failure { message: same_outputs } }
+  if io.is_within(file, out) and io.is_within(out, file) {
+    fail Failure { message: options.same_outputs() }
+  }
 }
 
 // A file that's already there may hold a volunteer's decisions, so it's never replaced.
@@ -181,19 +207,26 @@ fn save_suggestions(file: Path, tables: [CleanTable], audits: [Audit]) {
   io.save_new(file, text) catch e { fail Failure { message: "{e}" } }
 }
 
-fn refuse_to_overwrite(kept: Path, out: Path, message: Str = "--out names one of the inputs") {
+fn refuse_to_overwrite(kept: Path, out: Path, message: Str) {
   is_same = io.is_same_file(kept, out) catch e { fail Failure { message: "{e}" } }
   if is_same { fail Failure { message } }
 }
 
-fn run(options: Options) -> u8 {
-  if options.out is some(out) {
-    refuse_to_overwrite(options.script.path(), out.path())
-    if options.approved is some(file) { refuse_to_overwrite(file.path(), out.path()) }
-    if options.suggest is some(file) { refuse_to_overwrite(file.path(), out.path(), same_outputs) }
+fn refuse_other_files(out: Path, options: Options) {
+  is_input = "{options.output_flag()} names one of the inputs"
+  refuse_to_overwrite(options.script.path(), out, is_input)
+  if options.approved is some(file) { refuse_to_overwrite(file.path(), out, is_input) }
+  if options.suggest is some(file) {
+    refuse_to_overwrite(file.path(), out, options.same_outputs())
   }
+}
 
-  outcome = replay_script(options.script.path())
+fn run(options: Options) -> u8 {
+  if options.out is some(out) { refuse_other_files(out.path(), options) }
+  if options.rewrite is some(out) { refuse_other_files(out.path(), options) }
+
+  source = io.read(options.script.path()) catch e { fail Failure { message: "{e}" } }
+  outcome = replay_script(source)
   originals = choose(outcome.tables, options.tables)
   if originals.is_empty() {
     if report.omissions(outcome) is some(text) { io.print_error(text) }
@@ -218,6 +251,7 @@ fn run(options: Options) -> u8 {
   }
 
   if options.out is some(out) { save_tables(out.path(), tables, options) }
+  if options.rewrite is some(out) { save_copy(out.path(), source, outcome, tables, options) }
   if options.suggest is some(file) { save_suggestions(file.path(), tables, audits) }
 
   if reports.any(each => each.has_findings()) { 1 } else { 0 }

@@ -713,3 +713,132 @@ test "a dict(...) of strings inside a block is listed" with scenarios {
       == CommandResult { exit_code: 1, stdout }
   })
 }
+
+test "the whole script is written again, with its tables cleaned" with scenarios {
+  source = """
+    \"\"\"Standardises one word.\"\"\"
+    import sys
+
+    OCC = \{
+        "smth": "Smyth",  # faint
+        "Farm Lab": "ag lab",
+        "ag lab": "Labourer",
+    }
+
+    def fix(word):
+        return OCC.get(word, word)
+
+    # The 1881 batch
+
+    OCC.update(\{"smth": "Smith", "Bkr": "Baker"})
+
+    SEX = \{"M": "Male"}
+    print(fix(sys.argv[1]))
+
+    """
+
+  with_script(source, () => {
+    write_file("changes.txt", `yes OCC "Farm Lab": "ag lab" => "farm lab": "Labourer"`)
+    stdout = """
+      OCC: 4 keys
+
+      Approved changes (1)
+        "Farm Lab": "ag lab" => "farm lab": "Labourer"
+
+      Overridden entries (1)
+        "smth": "Smith" (line 15) overrides "Smyth" (line 5)
+
+      Keys that break the case and spacing rules (1)
+        "Bkr" (line 15) would be "bkr"
+
+      SEX: 1 key
+
+      Keys that break the case and spacing rules (1)
+        "M" (line 17) would be "m"
+
+      """
+    expect run_command("census.py --approved changes.txt --rewrite new.py")
+      == CommandResult { exit_code: 1, stdout }
+    expect read_file("census.py") == source
+
+    again = """
+      OCC: 4 keys
+
+      Keys that break the case and spacing rules (1)
+        "Bkr" (line 10) would be "bkr"
+
+      SEX: 1 key
+
+      Keys that break the case and spacing rules (1)
+        "M" (line 18) would be "m"
+
+      """
+    expect run_command("new.py") == CommandResult { exit_code: 1, stdout: again }
+  })
+}
+
+test "the copy never replaces an input, and can't be had with --out" with scenarios {
+  source = `OCC = {"smth": "Smith"}`
+  with_script(source, () => {
+    write_file("ok.txt", "# none yet")
+    expect run_command("census.py --approved ok.txt --rewrite {each("./census.py", "ok.txt")}")
+      == refusal("--rewrite names one of the inputs")
+    both = run_command("census.py --out clean.py --rewrite new.py")
+    expect both.exit_code == 2 and both.stdout.is_empty() and both.stderr.contains("not both")
+    expect read_file("census.py") == source and read_file("ok.txt") == "# none yet"
+    expect read_file("clean.py") is none and read_file("new.py") is none
+  })
+}
+
+test "the copy is only saved if the suggestions can be" with scenarios {
+  with_script("T = dict(a='1')", () => {
+    stdout = "T: 1 key, no problems\n"
+    expect run_command("census.py --suggest new.py --rewrite new.py")
+      == CommandResult { ..refusal("--rewrite and --suggest name the same file"), stdout }
+    expect run_command("census.py --suggest ok.txt --rewrite first.py") == CommandResult { stdout }
+    expect run_command("census.py --suggest ok.txt --rewrite new.py")
+      == CommandResult { ..refusal(`"ok.txt": it already exists`), stdout }
+    expect read_file("first.py") is not none and read_file("new.py") is none
+  })
+}
+
+test "whatever fails, the copy is whole or missing" with scenarios {
+  with_script(`T = {"a": "1"}`, () => check_all_or_nothing("census.py --rewrite new.py"))
+}
+
+test "a script with a table in doubt isn't rewritten" with scenarios {
+  source = """
+    OCC = \{"smth": "Smith"}
+    for word in ("do", "dto"):
+        OCC[word] = "Ditto"
+    """
+
+  with_script(source, () => {
+    doubt = "line 3: code that can't be replayed changes or replaces the table"
+    expect run_command("census.py --rewrite new.py") == CommandResult {
+      ..refusal("no table was written: OCC, {doubt}"),
+      stdout: "OCC: 1 key\n\nLines that put this report in doubt (1)\n  {doubt}\n",
+    }
+
+    write_file("census.py", "T = dict(a='1')\nuse(T)")
+    expect run_command("census.py --rewrite new.py").stderr.contains("--trust-other-code")
+    expect read_file("new.py") is none
+    expect run_command("census.py --rewrite new.py --trust-other-code").exit_code == 1
+    expect read_file("new.py") is not none
+  })
+}
+
+test "an approval doesn't reach a table that's left out" with scenarios {
+  with_script("KENT = \{'smth': 'Smyth'}\nOCC = KENT | \{'bkr': 'Baker'}\n", () => {
+    change = `"smth": "Smyth" => "smth": "Smith"`
+    write_file("changes.txt", "yes KENT {change}\n")
+    reason = "OCC isn't being audited, and would have other answers in the copy"
+    expect run_command("census.py --table KENT --approved changes.txt --rewrite new.py")
+      == CommandResult {
+        ..refusal("no table was written: {reason}"),
+        stdout: "KENT: 1 key, no problems\n\nApproved changes (1)\n  {change}\n",
+      }
+
+    expect read_file("new.py") is none
+  })
+}

@@ -11,7 +11,10 @@ const header = """
 
   """
 
-pub type Refusal = in_doubt(table_name: Text, Doubt) | reads_back_differently
+pub type Refusal =
+  | in_doubt(table_name: Text, Doubt)
+  | changes_left_out(table_name: Text)
+  | reads_back_differently
 
 pub fn Refusal.explanation(self) -> Text {
   match self {
@@ -19,6 +22,8 @@ pub fn Refusal.explanation(self) -> Text {
       advice = if doubt.reason is :exposed { ". If it doesn't, add --trust-other-code" } else { "" }
       "{name}, line {doubt.line}: {doubt.reason.message}{advice}"
     }
+    :changes_left_out(name) =>
+      "{name} isn't being audited, and would have other answers in the copy"
     :reads_back_differently => "Python would read it differently, which is a bug in this program"
   }
 }
@@ -39,19 +44,26 @@ pub fn python_file(tables: [CleanTable], trusts_other_code: Bool) -> Text {
     }
   }
 
-  for table in tables {
-    for doubt in table.original.doubts {
-      is_waived = trusts_other_code and doubt.reason is :exposed
-      if not is_waived { fail Refusal.in_doubt(table.original.name(), doubt) }
-    }
-  }
-
+  refuse_doubts(tables, trusts_other_code)
   text = header + tables.map(table => "\n{assignment(table)}").join("")
   if not reads_back(text, tables) { fail Refusal.reads_back_differently }
   text
 }
 
-fn assignment(table: CleanTable) -> Text {
+pub fn refuse_doubts(tables: [CleanTable], trusts_other_code: Bool) {
+  for table in tables {
+    if first_doubt(table.original, trusts_other_code) is some(doubt) {
+      fail Refusal.in_doubt(table.original.name(), doubt)
+    }
+  }
+}
+
+// Returns the first doubt that isn't waived.
+pub fn first_doubt(table: Table, trusts_other_code: Bool) -> Doubt? {
+  table.doubts.first_where(doubt => not (trusts_other_code and doubt.reason is :exposed))
+}
+
+pub fn assignment(table: CleanTable) -> Text {
   var text = ""
   for comment in table.comments() { text.add("{comment}\n") }
   text.add("{table.original.names.join(" = ")} = \{\n")

@@ -37,6 +37,11 @@ pub fn Placement.lines_that_go(self) -> Set<Int> {
   lines
 }
 
+// Returns the tables in the order of their last statements.
+pub fn Placement.tables_in_order(self) -> List<Size> {
+  List.filled_by(@places.size, table => Size(table)).sorted_by(table => @places[table])
+}
+
 // Returns the last line of those that a table takes the place of.
 pub fn Placement.line_for(self, table: Size) -> Int { end_of(@statements[@places[table]]) }
 

@@ -1,0 +1,66 @@
+// Writes a copy of a whole script, with its clean tables in place of their statements.
+import ./clean { CleanTable }
+import ./dictionary { Value }
+import ./output { Refusal }
+import ./placement { Placement }
+import ./replay { Table }
+import ./script { PythonReader }
+import ./splice
+
+// `replayed` is all of the script's tables, and `tables` is those that are audited.
+pub fn script_copy(
+  source: [u8],
+  replayed: [Table],
+  tables: [CleanTable],
+  trusts_other_code: Bool,
+) -> List<u8> {
+  output.refuse_doubts(tables, trusts_other_code)
+  outline = PythonReader.outline(source) catch _ { panic("the script has been read once already") }
+  encoding = copy outline.encoding
+  placement = Placement(outline, tables.map(table => table.original.names))
+
+  var texts = Map<Int, Text>()
+  for table in placement.tables_in_order() {
+    texts.get_or_insert(placement.line_for(table), "").add(output.assignment(tables[table]))
+  }
+
+  written = splice.copy_of(source, encoding, placement.lines_that_go(), texts)
+  check_answers(written, replayed, tables, trusts_other_code)
+  written
+}
+
+// What the replay says of one name.
+data Reading { answers: Map<Text, Value>, is_in_doubt: Bool }
+
+fn readings(tables: [Table], trusts_other_code: Bool) -> Map<Text, Reading> {
+  var by_name = Map<Text, Reading>()
+  for table in tables {
+    reading = Reading {
+      answers: table.dictionary.answers(),
+      is_in_doubt: output.first_doubt(table, trusts_other_code) is not none,
+    }
+
+    for name in table.names { by_name[name] = reading }
+  }
+
+  by_name
+}
+
+// Replays the copy, in which each audited table has to have its clean answers, and others their
+// own.
+fn check_answers(written: [u8], replayed: [Table], tables: [CleanTable], trusts_other_code: Bool) {
+  outcome = replay.run(written) catch _ { fail Refusal.reads_back_differently }
+  found = readings(outcome.tables, trusts_other_code)
+  audited = Set.of(tables.flat_map(table => table.original.names))
+  left_out = replayed.filter(table => not audited.has(table.name()))
+  for name, reading in readings(left_out, trusts_other_code) {
+    if found.get(name) != reading { fail Refusal.changes_left_out(name) }
+  }
+
+  for table in tables {
+    clean = Reading { answers: table.answers(), is_in_doubt: false }
+    for name in table.original.names {
+      if found.get(name) != clean { fail Refusal.reads_back_differently }
+    }
+  }
+}
