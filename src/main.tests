@@ -842,3 +842,30 @@ test "an approval doesn't reach a table that's left out" with scenarios {
     expect read_file("new.py") is none
   })
 }
+
+test "code that could see an unfinished table stops a rewrite, even on trust" with scenarios {
+  source = """
+    OCC = \{"smth": "Smyth"}
+    def fix(word):
+        return OCC.get(word, word)
+    def fix_all(words):
+        return [fix(word) for word in words]
+    print("loading")
+    FIRST = fix_all(["smth"])
+    OCC["smth"] = "Smith"
+    """
+
+  with_script(source, () => {
+    stdout = """
+      OCC: 1 key
+
+      Overridden entries (1)
+        "smth": "Smith" (line 8) overrides "Smyth" (line 1)
+
+      """
+    reason = "line 7 could see OCC unfinished, since it mentions fix_all before that table's last statement"
+    expect run_command("census.py --rewrite new.py --trust-other-code")
+      == CommandResult { ..refusal("no table was written: {reason}"), stdout }
+    expect read_file("new.py") is none
+  })
+}

@@ -1,4 +1,5 @@
 // Writes clean tables as a Python file.
+import ./breakage { Breakage }
 import ./clean { CleanTable }
 import ./literal { quoted }
 import ./replay { Table }
@@ -13,6 +14,7 @@ const header = """
 
 pub type Refusal =
   | in_doubt(table_name: Text, Doubt)
+  | breaks_script(Breakage)
   | changes_left_out(table_name: Text)
   | reads_back_differently
 
@@ -22,6 +24,7 @@ pub fn Refusal.explanation(self) -> Text {
       advice = if doubt.reason is :exposed { ". If it doesn't, add --trust-other-code" } else { "" }
       "{name}, line {doubt.line}: {doubt.reason.message}{advice}"
     }
+    :breaks_script(breakage) => breakage.explanation()
     :changes_left_out(name) =>
       "{name} isn't being audited, and would have other answers in the copy"
     :reads_back_differently => "Python would read it differently, which is a bug in this program"

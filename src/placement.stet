@@ -4,7 +4,11 @@
 // script.
 import ./script { Names, Outline, Statement, Step }
 
+// A stretch of the script in which a name stands for one dictionary.
+pub data Naming { name: Text, dictionary: Size, given_at: Size, lost_at: Size? = none }
+
 pub type Placement {
+  pub readonly namings: List<Naming>,
   pub readonly statements: List<Statement>,
   pub readonly owners: List<Size?>,  // for each dictionary, the table that it is or was replaced by
   pub readonly tables_of: List<List<Size>>,  // for each statement, those that it names or changes
@@ -12,7 +16,8 @@ pub type Placement {
 }
 
 pub fn Placement.new(take outline: Outline, tables: [Names]) -> Placement {
-  owners = find_owners(outline, tables)
+  namings = find_namings(outline.statements)
+  owners = find_owners(outline, namings, tables)
   var tables_of = List<List<Size>>(), places = List.filled(tables.size, Size(0))
   for at, statement in outline.statements {
     own = Set.of(named_or_changed_by(statement).filter_map(dictionary => owners[dictionary])).keys()
@@ -20,7 +25,7 @@ pub fn Placement.new(take outline: Outline, tables: [Names]) -> Placement {
     tables_of.push(own)
   }
 
-  Placement { statements: outline.statements, owners, tables_of, places }
+  Placement { namings, statements: outline.statements, owners, tables_of, places }
 }
 
 pub fn Placement.stays(self, statement: Size) -> Bool { @tables_of[statement].is_empty() }
@@ -47,13 +52,31 @@ pub fn Placement.line_for(self, table: Size) -> Int { end_of(@statements[@places
 
 fn end_of(statement: Statement) -> Int { statement.last_line + statement.continuation_count }
 
-fn find_owners(outline: Outline, tables: [Names]) -> List<Size?> {
-  var latest = Map<Text, Size>()
-  for statement in outline.statements {
+// Returns them in the order in which they're given.
+fn find_namings(statements: [Statement]) -> List<Naming> {
+  var namings = List<Naming>(), current = Map<Text, Size>()
+  for at, statement in statements {
+    for name in statement.deleted_names {
+      if current.swap_remove(name) is some(earlier) { namings[earlier].lost_at = at }
+    }
+
     binding = statement.binding else continue
-    for name in binding.names { latest[name] = binding.dictionary }
+    for name in binding.names {
+      if current.get(name) is some(earlier) {
+        if namings[earlier].dictionary == binding.dictionary { continue }
+        namings[earlier].lost_at = at
+      }
+
+      current[name] = namings.size
+      namings.push(Naming { name, dictionary: binding.dictionary, given_at: at })
+    }
   }
 
+  namings
+}
+
+fn find_owners(outline: Outline, namings: [Naming], tables: [Names]) -> List<Size?> {
+  latest = Map.of(namings, naming => (naming.name, naming.dictionary))
   var owners: List<Size?> = List.filled(outline.dictionary_count, none)
   for table, names in tables { owners[latest[names[0]]] = table }
   for statement in reverse outline.statements {

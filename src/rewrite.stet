@@ -1,4 +1,5 @@
 // Writes a copy of a whole script, with its clean tables in place of their statements.
+import ./breakage
 import ./clean { CleanTable }
 import ./dictionary { Value }
 import ./output { Refusal }
@@ -17,7 +18,9 @@ pub fn script_copy(
   output.refuse_doubts(tables, trusts_other_code)
   outline = PythonReader.outline(source) catch _ { panic("the script has been read once already") }
   encoding = copy outline.encoding
-  placement = Placement(outline, tables.map(table => table.original.names))
+  names = tables.map(table => table.original.names)
+  placement = Placement(outline, names)
+  breakage.check(placement, names) catch found { fail Refusal.breaks_script(found) }
 
   var texts = Map<Int, Text>()
   for table in placement.tables_in_order() {

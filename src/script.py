@@ -7,6 +7,7 @@ import warnings
 
 import charset
 import hazards
+import mentions
 from comments import Comments
 from hazards import EVERY_NAME, Effect
 from stet import (
@@ -370,9 +371,10 @@ class OutlineReader(Reader):
         super().__init__(module, comments)
         self.statements = []
         self.names_given = []
+        self.deleted_names = []
 
     def read_statement(self, statement):
-        self.steps, self.names_given = [], []
+        self.steps, self.names_given, self.deleted_names = [], [], []
         super().read_statement(statement)
         first_line, last_line = self.comments.joined_lines()
         self.statements.append(Statement(
@@ -383,7 +385,14 @@ class OutlineReader(Reader):
             continuation_count=len(self.comments.continuations.get(last_line, ())),
             steps=self.steps,
             binding=Binding(self.names_given, self.dictionaries[self.names_given[0]]) if self.names_given else None,
+            deleted_names=self.deleted_names,
+            mentions=mentions.find(statement),
         ))
+
+    def read_deletion(self, target):
+        if isinstance(target, ast.Name):
+            self.deleted_names.append(target.id)
+        super().read_deletion(target)
 
     def name_dictionary(self, name, dictionary, line):
         self.names_given.append(name)

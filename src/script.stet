@@ -46,6 +46,16 @@ pub data Script {
   unread_lines: List<Int>,  // where a dictionary is that may hold strings, and no step covers
 }
 
+// The top-level names in a statement. Those in a named function's body are kept apart.
+pub data Mentions {
+  uses: List<Text>,   // read or deleted
+  binds: List<Text>,  // assigned or deleted
+  functions: List<Function>,
+}
+
+// A name, and what's mentioned by the bodies of the functions or methods that it's given.
+pub data Function { name: Text, mentions: List<Text> }
+
 // A top-level statement. Its lines include any that a backslash joins to it.
 pub data Statement {
   line: Int,  // the one to show in a message
@@ -55,6 +65,8 @@ pub data Statement {
   continuation_count: Size,  // how many lines below it continue the comment on its last
   steps: List<Step>,
   binding: Binding?,  // the names that it gives to a dictionary
+  deleted_names: List<Text>,
+  mentions: Mentions,
 }
 
 // A script, statement by statement. Only a rewrite needs to know this much.

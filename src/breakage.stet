@@ -1,0 +1,84 @@
+// The ways in which moving a script's tables would break it.
+import ./placement { Placement }
+import ./script { Names }
+
+pub type Breakage = sees_unfinished(Mention) | needs_former_name(Mention)
+
+// A statement mentions a name that is, or leads to, a name that a table has had.
+pub data Mention { line: Int, name: Text, table_name: Text }
+
+pub fn Breakage.explanation(self) -> Text {
+  match self {
+    :sees_unfinished(Mention { line, name, table_name }) => "line {line} could see {table_name} unfinished, since it mentions {name} before that table's last statement"
+    :needs_former_name(Mention { line, name, table_name }) =>
+      "line {line} mentions {name}, and so needs a name that {table_name} wouldn't have in the copy"
+  }
+}
+
+// Fails if the statements that stay can't do without those that go.
+pub fn check(placement: Placement, tables: [Names]) {
+  var unfinished = List<Ban>(), former = List<Ban>()
+  for naming in placement.namings {
+    table = placement.owners[naming.dictionary] else continue
+    ban = Ban { name: naming.name, table_name: tables[table][0], until: placement.places[table] }
+    unfinished.push(ban)
+    if naming.lost_at is some(at) { former.push(Ban { ..ban, until: at }) }
+  }
+
+  if first_mention(placement, unfinished, counts_binding: true) is some(mention) {
+    fail Breakage.sees_unfinished(mention)
+  }
+
+  if first_mention(placement, former, counts_binding: false) is some(mention) {
+    fail Breakage.needs_former_name(mention)
+  }
+}
+
+// A name that no statement may mention, up to and including one.
+data Ban { name: Text, table_name: Text, until: Size }
+
+fn first_mention(placement: Placement, bans: [Ban], counts_binding: Bool) -> Mention? {
+  direct = longest_bans(bans, Map())
+  indirect = longest_bans(bans, mentioned_by(placement))
+  for at, statement in placement.statements {
+    if not placement.stays(at) { continue }
+    var broken = statement.mentions.uses.filter_map(name => copy indirect.get(name))
+    if counts_binding {
+      broken.append(statement.mentions.binds.filter_map(name => copy direct.get(name)))
+    }
+
+    if broken.first_where(ban => at <= ban.until) is some(ban) {
+      return Mention { line: statement.line, name: ban.name, table_name: ban.table_name }
+    }
+  }
+
+  none
+}
+
+// Returns the ban that lasts longest on each name. A name has those of all that its functions
+// mention.
+fn longest_bans(bans: [Ban], functions_with: Map<Text, List<Text>>) -> Map<Text, Ban> {
+  var longest = Map<Text, Ban>()
+  for ban in bans.sorted_by(each => -each.until) {
+    var pending: List<Text> = [ban.name]
+    while pending.pop() is some(name) {
+      if longest.has(name) { continue }
+      longest[name] = Ban { ..ban, name }
+      if functions_with.get(name) is some(functions) { pending.extend(functions) }
+    }
+  }
+
+  longest
+}
+
+// Returns, for each name, those whose functions mention it.
+fn mentioned_by(placement: Placement) -> Map<Text, List<Text>> {
+  var functions_with = Map<Text, List<Text>>()
+  for statement in placement.statements {
+    for function in statement.mentions.functions {
+      for name in function.mentions { functions_with.get_or_insert(name, []).push(function.name) }
+    }
+  }
+
+  functions_with
+}
