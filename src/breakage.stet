@@ -2,7 +2,12 @@
 import ./placement { Placement }
 import ./script { Names }
 
-pub type Breakage = sees_unfinished(Mention) | needs_former_name(Mention)
+pub type Breakage =
+  | sees_unfinished(Mention)
+  | needs_former_name(Mention)
+  | shares_line(line: Int)
+  | does_more(line: Int)
+  | changes_other(line: Int, dictionary_name: Text)
 
 // A statement mentions a name that is, or leads to, a name that a table has had.
 pub data Mention { line: Int, name: Text, table_name: Text }
@@ -12,6 +17,11 @@ pub fn Breakage.explanation(self) -> Text {
     :sees_unfinished(Mention { line, name, table_name }) => "line {line} could see {table_name} unfinished, since it mentions {name} before that table's last statement"
     :needs_former_name(Mention { line, name, table_name }) =>
       "line {line} mentions {name}, and so needs a name that {table_name} wouldn't have in the copy"
+    :shares_line(line) => "line {line} has both a table's statement and one that has to stay"
+    :does_more(line) =>
+      "line {line} is a table's statement, but also assigns or deletes something else"
+    :changes_other(line, name) =>
+      "line {line} is a table's statement, but also changes {name}, which isn't being audited"
   }
 }
 
@@ -29,8 +39,34 @@ pub fn check(placement: Placement, tables: [Names]) {
     fail Breakage.sees_unfinished(mention)
   }
 
+  check_each_goes_alone(placement)
   if first_mention(placement, former, counts_binding: false) is some(mention) {
     fail Breakage.needs_former_name(mention)
+  }
+}
+
+// Fails if a statement that goes would take anything else with it.
+fn check_each_goes_alone(placement: Placement) {
+  going = placement.lines_that_go()
+  names = Map.of(placement.namings, naming => (naming.dictionary, naming.name))
+  for at, statement in placement.statements {
+    if placement.stays(at) {
+      for line in statement.first_line..=statement.last_line {
+        if going.has(line) { fail Breakage.shares_line(line) }
+      }
+
+      continue
+    }
+
+    if statement.does_more { fail Breakage.does_more(statement.line) }
+    for step in statement.steps {
+      // A dictionary that never has a name is only a part of the statement.
+      if step.could_change(trusts_other_code: true)
+          and placement.owners[step.dictionary] is none
+          and names.get(step.dictionary) is some(name) {
+        fail Breakage.changes_other(statement.line, name)
+      }
+    }
   }
 }
 

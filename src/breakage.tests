@@ -90,3 +90,27 @@ test "a statement can't use a name that the table has lost by the end" {
   expect rewrite_t("{start}{rest}") fails :needs_former_name(Mention { line: 4, .. })
   rewrite_t("{start}OLD = \{}\nf()")
 }
+
+test "a table's statement can't share a line with one that stays" {
+  (code, line) = each(
+    ("W = '2'; T['b'] = W", 2),
+    ("T['b'] = '2'; print(1)", 2),
+    ("T.update(\n  b='2',\n); print(1)", 4),
+    ("print(\n); T['b'] = '2'", 3),
+    ("x = 1; \\\nT['b'] = '2'", 2),
+    ("x = 1 \\\n# heading\nT['b'] = '2'", 3),
+  )
+  expect breakage_in("T = dict(a='1')\n{code}") == :shares_line(line)
+  rewrite_t("T = dict(a='1'); T['b'] = '2';\nx = 1; y = 2")
+}
+
+test "nor can it do anything else that would be missed" {
+  code = each("del T['a'], x", "del rows[0], T['a']", "T['b'] = (x := f())", "T = dict(x := f())")
+  expect breakage_in("T = dict(a='1')\n{code}\nT = dict(a='2')") == :does_more(2)
+}
+
+test "nor change a dictionary that isn't being audited" {
+  code = each("T['a'] = U['a'] = '2'", "del U['a'], T['a']", "T['a'] = U.pop('a')")
+  expect breakage_in("U = dict(a='1')\nT = dict(U)\n{code}\nT = dict(a='2')")
+    == :changes_other(3, "U")
+}

@@ -372,10 +372,13 @@ class OutlineReader(Reader):
         self.statements = []
         self.names_given = []
         self.deleted_names = []
+        self.deletes_more = False
 
     def read_statement(self, statement):
         self.steps, self.names_given, self.deleted_names = [], [], []
+        self.deletes_more = False
         super().read_statement(statement)
+        mentioned = mentions.find(statement)
         first_line, last_line = self.comments.joined_lines()
         self.statements.append(Statement(
             line=statement.lineno,
@@ -386,12 +389,14 @@ class OutlineReader(Reader):
             steps=self.steps,
             binding=Binding(self.names_given, self.dictionaries[self.names_given[0]]) if self.names_given else None,
             deleted_names=self.deleted_names,
-            mentions=mentions.find(statement),
+            mentions=mentioned,
+            does_more=self.deletes_more or any(name not in self.names_given for name in mentioned.binds),
         ))
 
     def read_deletion(self, target):
         if isinstance(target, ast.Name):
             self.deleted_names.append(target.id)
+        self.deletes_more |= not self.is_table_item(target)
         super().read_deletion(target)
 
     def name_dictionary(self, name, dictionary, line):

@@ -31,6 +31,16 @@ pub type Action =
 // Dictionaries are numbered from 0, since many have no name and some have several.
 pub data Step { dictionary: Size, action: Action }
 
+// Could its dictionary have other answers afterwards?
+pub fn Step.could_change(self, trusts_other_code: Bool) -> Bool {
+  match @action {
+    :put(_) | :put_if_absent(_) | :merge(_) | :remove(_, _) | :clear(_) => true
+    :doubt(doubt) => not (trusts_other_code and doubt.reason is :exposed)
+    // The earlier one's entries only carry on after a doubt.
+    :supersede(_, _) | :comment(_) => false
+  }
+}
+
 // The names that a dictionary has when the script ends.
 pub data Binding { names: Names, dictionary: Size }
 pub type Names = List<Text> where it.size > 0
@@ -67,6 +77,8 @@ pub data Statement {
   binding: Binding?,  // the names that it gives to a dictionary
   deleted_names: List<Text>,
   mentions: Mentions,
+  // It binds a name that isn't in `binding`, or deletes something that's no entry.
+  does_more: Bool,
 }
 
 // A script, statement by statement. Only a rewrite needs to know this much.
