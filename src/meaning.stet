@@ -14,7 +14,7 @@ pub spec fn python_winner(steps: [Step], done: Int, dictionary: Int, key: Text) 
   match step.action {
     :put(entry) if entry.key == key => some(entry)
     :put_if_absent(entry) if entry.key == key => before else some(entry)
-    :merge(source) => python_winner(steps, done - 1, source, key) else before
+    :merge(source, _) => python_winner(steps, done - 1, source, key) else before
     :remove(removed, _) if removed == key => none
     :clear(_) => none
     else => before
@@ -32,7 +32,7 @@ pub spec fn key_state(steps: [Step], done: Int, dictionary: Int, key: Text) -> K
   winner = match step.action {
     :put(entry) if entry.key == key => some(entry)
     :put_if_absent(entry) if entry.key == key => before.winner else some(entry)
-    :merge(source) => key_state(steps, done - 1, source, key).winner else before.winner
+    :merge(source, _) => key_state(steps, done - 1, source, key).winner else before.winner
     :remove(removed, _) if removed == key => none
     :clear(_) => none
     :supersede(earlier, _)
@@ -50,7 +50,7 @@ pub spec fn has_unknown_entries(steps: [Step], done: Int, dictionary: Int) -> Bo
 
   step.dictionary == dictionary and match step.action {
     :doubt(doubt) => doubt.reason == :unknown_source or doubt.reason == :changed
-    :merge(source) => has_unknown_entries(steps, done - 1, source)
+    :merge(source, _) => has_unknown_entries(steps, done - 1, source)
     else => false
   }
 }
@@ -61,7 +61,7 @@ pub spec fn has_doubt(steps: [Step], done: Int, dictionary: Int, doubt: Doubt) -
 
   step.dictionary == dictionary and match step.action {
     :doubt(raised) => raised == doubt
-    :merge(source) => has_doubt(steps, done - 1, source, doubt)
+    :merge(source, _) => has_doubt(steps, done - 1, source, doubt)
     :supersede(earlier, _) => has_unknown_entries(steps, done - 1, dictionary)
       and has_doubt(steps, done - 1, earlier, doubt)
     else => false
@@ -75,7 +75,7 @@ pub spec fn was_given(steps: [Step], done: Int, dictionary: Int, entry: Entry) -
 
   step.dictionary == dictionary and match step.action {
     :put(given) | :put_if_absent(given) => given == entry
-    :merge(other) | :supersede(other, _) => was_given(steps, done - 1, other, entry)
+    :merge(other, _) | :supersede(other, _) => was_given(steps, done - 1, other, entry)
     else => false
   }
 }
@@ -86,7 +86,7 @@ pub spec fn has_comment(steps: [Step], done: Int, dictionary: Int, comment: Comm
 
   step.dictionary == dictionary and match step.action {
     :comment(written) => written == comment
-    :merge(other) | :supersede(other, _) => has_comment(steps, done - 1, other, comment)
+    :merge(other, _) | :supersede(other, _) => has_comment(steps, done - 1, other, comment)
     else => false
   }
 }
@@ -99,7 +99,7 @@ pub proof fn known_entries_are_pythons(steps: [Step], done: Int, dictionary: Int
 
   if steps.get(done - 1) is some(step) {
     known_entries_are_pythons(steps, done - 1, dictionary, key)
-    if step.dictionary == dictionary and step.action is :merge(source) {
+    if step.dictionary == dictionary and step.action is :merge(source, _) {
       known_entries_are_pythons(steps, done - 1, source, key)
     }
   }
@@ -114,6 +114,6 @@ pub proof fn unknown_entries_leave_a_doubt(steps: [Step], done: Int, dictionary:
 
   if steps.get(done - 1) is some(step) {
     unknown_entries_leave_a_doubt(steps, done - 1, dictionary)
-    if step.action is :merge(source) { unknown_entries_leave_a_doubt(steps, done - 1, source) }
+    if step.action is :merge(source, _) { unknown_entries_leave_a_doubt(steps, done - 1, source) }
   }
 }

@@ -9,6 +9,8 @@ pub data Naming { name: Text, dictionary: Size, given_at: Size, lost_at: Size? =
 
 pub type Placement {
   pub readonly namings: List<Naming>,
+  pub readonly latest_namings: Map<Text, Naming>,  // by name
+  pub readonly dictionaries: List<Size>,           // for each table
   pub readonly statements: List<Statement>,
   pub readonly owners: List<Size?>,  // for each dictionary, the table that it is or was replaced by
   pub readonly tables_of: List<List<Size>>,  // for each statement, those that it names or changes
@@ -17,7 +19,9 @@ pub type Placement {
 
 pub fn Placement.new(take outline: Outline, tables: [Names]) -> Placement {
   namings = find_namings(outline.statements)
-  owners = find_owners(outline, namings, tables)
+  latest_namings = Map.of(namings, naming => (naming.name, naming))
+  dictionaries = tables.map(names => latest_namings[names[0]].dictionary)
+  owners = find_owners(outline, dictionaries)
   var tables_of = List<List<Size>>(), places = List.filled(tables.size, Size(0))
   for at, statement in outline.statements {
     own = Set.of(named_or_changed_by(statement).filter_map(dictionary => owners[dictionary])).keys()
@@ -25,7 +29,15 @@ pub fn Placement.new(take outline: Outline, tables: [Names]) -> Placement {
     tables_of.push(own)
   }
 
-  Placement { namings, statements: outline.statements, owners, tables_of, places }
+  Placement {
+    namings,
+    latest_namings,
+    dictionaries,
+    statements: outline.statements,
+    owners,
+    tables_of,
+    places,
+  }
 }
 
 pub fn Placement.stays(self, statement: Size) -> Bool { @tables_of[statement].is_empty() }
@@ -75,10 +87,9 @@ fn find_namings(statements: [Statement]) -> List<Naming> {
   namings
 }
 
-fn find_owners(outline: Outline, namings: [Naming], tables: [Names]) -> List<Size?> {
-  latest = Map.of(namings, naming => (naming.name, naming.dictionary))
+fn find_owners(outline: Outline, dictionaries: [Size]) -> List<Size?> {
   var owners: List<Size?> = List.filled(outline.dictionary_count, none)
-  for table, names in tables { owners[latest[names[0]]] = table }
+  for table, dictionary in dictionaries { owners[dictionary] = table }
   for statement in reverse outline.statements {
     for step in reverse statement.steps {
       if step.action is :supersede(earlier, _) { owners[earlier] = owners[step.dictionary] }
@@ -100,7 +111,7 @@ fn named_or_changed_by(statement: Statement) -> List<Size> {
 // A replayed statement such as `T[f()] = "x"` leaves nothing but a doubt.
 fn is_replayed_change(step: Step) -> Bool {
   match step.action {
-    :put(_) | :put_if_absent(_) | :merge(_) | :remove(_, _) | :clear(_) => true
+    :put(_) | :put_if_absent(_) | :merge(_, _) | :remove(_, _) | :clear(_) => true
     :doubt(doubt) => doubt.reason is :not_text | :unknown_source
     :supersede(_, _) | :comment(_) => false
   }

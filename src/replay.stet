@@ -135,7 +135,7 @@ fn take_step(edit drafts: List<Draft>, steps: [Step], at: Size) {
   match steps[at].action {
     :put(entry) => drafts[target].dictionary.put(entry)
     :put_if_absent(entry) => drafts[target].dictionary.put_if_absent(entry)
-    :merge(source) => if source != target {
+    :merge(source, _) => if source != target {
       drafts.edit_two(target, source, (into, from) => into.merge(from))
     }
     :remove(key, line) => drafts[target].dictionary.remove(key, line)

@@ -106,7 +106,7 @@ test "if the reader used a dictionary after it was replaced, the run would stop"
   (later, named): (List<Step>, Size) = each(
     ([], 0),
     ([Step { dictionary: 0, action: :clear(2) }], 1),
-    ([Step { dictionary: 1, action: :merge(0) }], 1),
+    ([Step { dictionary: 1, action: :merge(0, none) }], 1),
     ([replaced], 1),
   )
   script = Script {

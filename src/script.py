@@ -166,7 +166,7 @@ class Reader:
     def read_method_call(self, dictionary, method, call):
         match method, call.args, call.keywords:
             case "update", _, _:
-                self.add_step(dictionary, Action.merge(self.evaluate_arguments(call)))
+                self.add_step(dictionary, Action.merge(self.evaluate_arguments(call), None))
             case "setdefault", [key], []:
                 self.put(dictionary, self.text(key), None, [(call, call)], Action.put_if_absent)
             case "setdefault", [key, value], []:
@@ -298,7 +298,8 @@ class Reader:
 
     def merge(self, dictionary, node):
         if self.is_dictionary(node):
-            self.add_step(dictionary, Action.merge(self.evaluate(node)))
+            name = node.id if isinstance(node, ast.Name) else None
+            self.add_step(dictionary, Action.merge(self.evaluate(node), name))
         elif isinstance(node, SEQUENCES) and (not node.elts or any(map(is_pair, node.elts))):
             for item in node.elts:
                 if is_pair(item):
