@@ -1,4 +1,5 @@
 // The ways in which moving a script's tables would break it.
+import ./merges { Merge }
 import ./placement { Placement }
 import ./script { Names }
 
@@ -8,6 +9,7 @@ pub type Breakage =
   | shares_line(line: Int)
   | does_more(line: Int)
   | changes_other(line: Int, dictionary_name: Text)
+  | merges_too_soon(line: Int, source_name: Text, source_line: Int)
 
 // A statement mentions a name that is, or leads to, a name that a table has had.
 pub data Mention { line: Int, name: Text, table_name: Text }
@@ -22,11 +24,13 @@ pub fn Breakage.explanation(self) -> Text {
       "line {line} is a table's statement, but also assigns or deletes something else"
     :changes_other(line, name) =>
       "line {line} is a table's statement, but also changes {name}, which isn't being audited"
+    :merges_too_soon(line, name, source_line) =>
+      "line {line} merges {name}, which wouldn't be written until line {source_line}"
   }
 }
 
 // Fails if the statements that stay can't do without those that go.
-pub fn check(placement: Placement, tables: [Names]) {
+pub fn check(placement: Placement, tables: [Names], kept: [List<Merge>]) {
   var unfinished = List<Ban>(), former = List<Ban>()
   for naming in placement.namings {
     table = placement.owners[naming.dictionary] else continue
@@ -42,6 +46,20 @@ pub fn check(placement: Placement, tables: [Names]) {
   check_each_goes_alone(placement)
   if first_mention(placement, former, counts_binding: false) is some(mention) {
     fail Breakage.needs_former_name(mention)
+  }
+
+  for table, place in placement.places {
+    for merge in kept[table] {
+      source = placement.owners[merge.source] else continue
+      if placement.places[source] > place {
+        source_line = placement.statements[placement.places[source]].line
+        fail Breakage.merges_too_soon(
+          placement.statements[merge.statement].line,
+          merge.name,
+          source_line,
+        )
+      }
+    }
   }
 }
 

@@ -1,7 +1,9 @@
+import ./merges
 import ./script { PythonReader }
 
 fn rewrite_t(source: Str) {
-  check(Placement(PythonReader.outline(source), [["T"]]), [["T"]])
+  placement = Placement(PythonReader.outline(source), [["T"]])
+  check(placement, [["T"]], merges.find_kept(placement, false))
 }
 
 fn breakage_in(source: Str) -> Breakage? {

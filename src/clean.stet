@@ -86,7 +86,7 @@ pub fn CleanTable.rows(self) -> List<Row> {
 
 // Returns the comments that go above the table. They include the entries that it no longer has.
 pub fn CleanTable.comments(self) -> List<Text> {
-  var comments = copy @original.comments
+  var comments = @original.comments.map(comment => comment.text)
   for override in overrides.find(@original.dictionary) {
     if override.fate is :removed(_) { comments.push(override.loser.as_comment("removed")) }
   }

@@ -869,3 +869,93 @@ test "code that could see an unfinished table stops a rewrite, even on trust" wi
     expect read_file("new.py") is none
   })
 }
+
+test "merges stay merges" with scenarios {
+  source = """
+    # Kent returns
+    KENT = \{
+        "Ag Lab": "Labourer",  # folio 12
+        "smth": "Smith",
+        "do": "Ditto",
+    }
+    ESSEX = \{"Oystr": "Dredger"}
+    OCC = \{**KENT, **ESSEX}
+    OCC["smth"] = "Blacksmith"
+    del OCC["do"]
+    ESSEX["Crtr"] = "Carter"
+
+    """
+
+  with_script(source, () => {
+    change = `"Ag Lab": "Labourer" => "ag lab": "Labourer"`
+    write_file("changes.txt", "yes KENT {change}\nyes OCC {change}\n")
+    stdout = """
+      KENT: 3 keys, no problems
+
+      Approved changes (1)
+        {change}
+
+      ESSEX: 2 keys
+
+      Keys that break the case and spacing rules (2)
+        "Crtr" (line 11) would be "crtr"
+        "Oystr" (line 7) would be "oystr"
+
+      OCC: 3 keys
+
+      Approved changes (1)
+        {change}
+
+      Overridden entries (2)
+        "do": "Ditto" (line 5) is removed by line 10
+        "smth": "Blacksmith" (line 9) overrides "Smith" (line 4)
+
+      Keys that break the case and spacing rules (1)
+        "Oystr" (line 7) would be "oystr"
+
+      """
+    expect run_command("census.py --approved changes.txt --rewrite new.py")
+      == CommandResult { exit_code: 1, stdout }
+    expect read_file("new.py") == """
+      # Kent returns
+      KENT = \{
+          # changed with approval: "Ag Lab": "Labourer" (line 3)
+          "ag lab": "Labourer",  # folio 12
+          "do": "Ditto",
+          "smth": "Smith",
+      }
+      OCC = \{
+          **KENT,
+          "Oystr": "Dredger",
+          "smth": "Blacksmith",
+      }
+      del OCC["do"]
+      ESSEX = \{
+          "Crtr": "Carter",
+          "Oystr": "Dredger",
+      }
+
+      """
+
+    again = """
+      KENT: 3 keys, no problems
+
+      OCC: 3 keys
+
+      Overridden entries (2)
+        "do": "Ditto" (line 5) is removed by line 13
+        "smth": "Blacksmith" (line 11) overrides "Smith" (line 6)
+
+      Keys that break the case and spacing rules (1)
+        "Oystr" (line 10) would be "oystr"
+
+      ESSEX: 2 keys
+
+      Keys that break the case and spacing rules (2)
+        "Crtr" (line 15) would be "crtr"
+        "Oystr" (line 16) would be "oystr"
+
+      """
+    expect run_command("new.py") == CommandResult { exit_code: 1, stdout: again }
+  })
+}

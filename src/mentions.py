@@ -25,12 +25,13 @@ def find(statement):
     for node, parent, scope in walk_scopes(statement):
         if parent in holders:
             holders[node] = holders[parent]
-        if (name := bound_name(node)) is not None and not scope.binds(name):
+        if needs_value(node, parent):
+            if node.id not in scope.local_names:
+                for found in holders.get(node, [uses, class_uses] if node.id in scope.class_names else [uses]):
+                    found.add(node.id)
+        elif (name := bound_name(node)) is not None and not scope.binds(name):
             for found in holders.get(node, [binds]):
                 found.add(name)
-        if needs_value(node, parent) and node.id not in scope.local_names:
-            for found in holders.get(node, [uses, class_uses] if node.id in scope.class_names else [uses]):
-                found.add(node.id)
 
     for name in class_uses:
         uses.update(methods[name])

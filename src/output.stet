@@ -1,6 +1,6 @@
 // Writes clean tables as a Python file.
 import ./breakage { Breakage }
-import ./clean { CleanTable }
+import ./clean { CleanTable, Row }
 import ./literal { quoted }
 import ./replay { Table }
 import ./script { Doubt }
@@ -48,7 +48,7 @@ pub fn python_file(tables: [CleanTable], trusts_other_code: Bool) -> Text {
   }
 
   refuse_doubts(tables, trusts_other_code)
-  text = header + tables.map(table => "\n{assignment(table)}").join("")
+  text = header + tables.map(table => "\n{assignment(table, [], table.rows())}").join("")
   if not reads_back(text, tables) { fail Refusal.reads_back_differently }
   text
 }
@@ -66,11 +66,12 @@ pub fn first_doubt(table: Table, trusts_other_code: Bool) -> Doubt? {
   table.doubts.first_where(doubt => not (trusts_other_code and doubt.reason is :exposed))
 }
 
-pub fn assignment(table: CleanTable) -> Text {
+pub fn assignment(table: CleanTable, merged_names: [Text], rows: [Row]) -> Text {
   var text = ""
   for comment in table.comments() { text.add("{comment}\n") }
   text.add("{table.original.names.join(" = ")} = \{\n")
-  for row in table.rows() {
+  for name in merged_names { text.add("    **{name},\n") }
+  for row in rows {
     for comment in row.above { text.add("    {comment}\n") }
     text.add("    {quoted(row.key)}: {quoted(row.value)},")
     if row.beside is some(comment) { text.add("  {comment}") }

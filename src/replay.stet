@@ -4,7 +4,12 @@ import ./meaning
 import ./script { Binding, Comment, Doubt, Names, PythonReader, Script, Step, UnknownName }
 
 // A dictionary that has a name. Any further names are aliases, as after `B = A`.
-pub data Table { names: Names, dictionary: Dictionary, doubts: List<Doubt>, comments: List<Text> }
+pub data Table {
+  names: Names,
+  dictionary: Dictionary,
+  doubts: List<Doubt>,
+  comments: List<Comment>,
+}
 
 pub fn Table.name(self) -> Str { @names[0] }
 
@@ -119,10 +124,10 @@ fn Draft.finish(self, names: Names) -> Table {
   require not @is_superseded
   claim result.names == names, identical(result.dictionary, @dictionary)
   claim every doubt: Doubt { result.doubts.has(doubt) == @doubts.has(doubt) }
-  claim every comment in @comments { result.comments.has(comment.text) }
+  claim every comment in @comments { result.comments.has(comment) }
 
   doubts = @doubts.keys().sorted_by(doubt => (doubt.line, Int(doubt.reason)))
-  comments = @comments.keys().sorted_by(comment => comment.line).map(comment => comment.text)
+  comments = @comments.keys().sorted_by(comment => comment.line)
   Table { names, dictionary: @dictionary, doubts, comments }
 }
 
@@ -173,7 +178,7 @@ pub spec fn Table.is_replay_of(self, steps: [Step], binding: Binding) -> Bool {
       @doubts.has(doubt) == meaning.has_doubt(steps, done, number, doubt)
     })
     and every comment: Comment {
-      if meaning.has_comment(steps, done, number, comment) { @comments.has(comment.text) }
+      if meaning.has_comment(steps, done, number, comment) { @comments.has(comment) }
     }
 }
 

@@ -384,10 +384,11 @@ test "keywords of dict are listed just as the same entries in braces are" {
 // Returns a line with the last table's own comments, and then one for each key.
 fn comments_in(source: Str) -> List<Text> {
   found = run(source).tables.last() else panic("no table")
-  [found.comments.join(" ")] + found.dictionary.histories.filter_map((key, history) => {
-    winner = try history.winner()
-    "{winner.above.join(" ")}|{key}|{winner.beside else ""}"
-  })
+  [found.comments.map(each => each.text).join(" ")]
+    + found.dictionary.histories.filter_map((key, history) => {
+      winner = try history.winner()
+      "{winner.above.join(" ")}|{key}|{winner.beside else ""}"
+    })
 }
 
 test "a comment belongs to the entries below it or beside it, or else to the table" {
@@ -517,7 +518,7 @@ test "a heading goes to just the tables that the next statement names or changes
   tables = run("A = dict(a='1'); B = dict(b='2')\n# heading\n\n{statement}").tables
   headed = tables.filter(found => not found.comments.is_empty())
   expect headed.map(found => found.names[0]).join(" ") == expected
-  expect headed.all(found => found.comments == ["# heading"])
+  expect headed.all(found => found.comments == [Comment { line: 2, text: "# heading" }])
 }
 
 test "only a real first line or encoding declaration is left out of the comments" {

@@ -2,6 +2,8 @@
 import ./breakage
 import ./clean { CleanTable }
 import ./dictionary { Value }
+import ./layout { Contents, Merged }
+import ./merges { Merge }
 import ./output { Refusal }
 import ./placement { Placement }
 import ./replay { Table }
@@ -20,16 +22,53 @@ pub fn script_copy(
   encoding = copy outline.encoding
   names = tables.map(table => table.original.names)
   placement = Placement(outline, names)
-  breakage.check(placement, names) catch found { fail Refusal.breaks_script(found) }
+  kept = merges.find_kept(placement, trusts_other_code)
+  breakage.check(placement, names, kept) catch found { fail Refusal.breaks_script(found) }
 
-  var texts = Map<Int, Text>()
-  for table in placement.tables_in_order() {
-    texts.get_or_insert(placement.line_for(table), "").add(output.assignment(tables[table]))
-  }
-
+  texts = new_lines(placement, kept, replayed, tables)
   written = splice.copy_of(source, encoding, placement.lines_that_go(), texts)
   check_answers(written, replayed, tables, trusts_other_code)
   written
+}
+
+// Returns the tables' new statements, by the lines whose place they take.
+fn new_lines(
+  placement: Placement,
+  kept: [List<Merge>],
+  replayed: [Table],
+  tables: [CleanTable],
+) -> Map<Int, Text> {
+  var own = List.filled(tables.size, Contents {})
+  for at, statement in placement.statements {
+    for table in placement.tables_of[at] {
+      for step in statement.steps { own[table].add_step(step) }
+    }
+  }
+
+  var positions = Map<Text, Size>()
+  for at, table in replayed {
+    for name in table.names { positions[name] = at }
+  }
+
+  var texts = Map<Int, Text>()
+  for table in placement.tables_in_order() {
+    var merged = Merged {}
+    for merge in kept[table] {
+      source = replayed[positions[merge.name]]
+      answers = if placement.owners[merge.source] is some(audited) {
+        tables[audited].answers()
+      } else {
+        source.dictionary.answers()
+      }
+
+      merged.add(merge.name, source, answers)
+    }
+
+    texts.get_or_insert(placement.line_for(table), "")
+      .add(layout.statements(tables[table], merged, own[table]))
+  }
+
+  texts
 }
 
 // What the replay says of one name.

@@ -87,3 +87,95 @@ test "the last check notices any difference in the copy" {
   )
   expect check_answers(wrong, replayed, tables, true) fails :reads_back_differently
 }
+
+const kent = """
+  # Kent
+  K = \{
+      "a": "1",  # folio 12
+      "B": "2",
+  }
+
+  """
+
+// Returns what follows K in the copy of a script that begins with it.
+fn after_kent(rest: Str, approved: Str = "", only: Str = "") -> Text {
+  rewritten(kent + rest, approved, only).cut_text("}\n").1 else panic("K wasn't written")
+}
+
+test "a kept merge stands for its keys and comments, whether or not its source is audited" {
+  expect after_kent("T = K.copy()", only: each("", "T")) == "T = \{\n    **K,\n}\n"
+  expect after_kent("E = \{}\nT = E | K") == "E = \{}\nT = \{\n    **E,\n    **K,\n}\n"
+}
+
+test "a key is written out if the table's own statements have an entry for it" {
+  expect after_kent("T = \{'a': '0', **K}  # mine\nT['B'] = '2'") == """
+    T = \{
+        **K,
+        # overridden: "a": "0" (line 6)  # mine
+        "a": "1",  # folio 12
+        "B": "2",
+    }
+
+    """
+}
+
+test "a merge that isn't kept is written out, but for the keys that a kept one gives" {
+  expect after_kent("# Essex\nE = dict(a='1', B='3')\nT = K | E\ndel E") == """
+    # Essex
+    E = dict(a='1', B='3')
+    # Essex
+    T = \{
+        **K,
+        "B": "3",
+    }
+    del E
+    """
+}
+
+test "keys that the merges give and the table lacks are deleted, in order" {
+  expect after_kent("T = U = dict(K, c='3')\ndel T['c'], T['B'], T['a']\n") == """
+    # removed: "c": "3" (line 6)
+    T = U = \{
+        **K,
+    }
+    del T["a"]
+    del T["B"]
+
+    """
+}
+
+test "an approval for a merge's source doesn't reach the table" {
+  expect after_kent("T = dict(K)", `yes K "a": "1" => "z": "1"`) == """
+    T = \{
+        **K,
+        "a": "1",  # folio 12
+    }
+    del T["z"]
+
+    """
+}
+
+test "an entry that's removed with approval has a note only if the table had one of its own" {
+  removal = `yes T "a": "1" => remove`
+  table = "T = \{\n    **K,\n}\ndel T[\"a\"]\n"
+  expect after_kent("T = dict(K)", removal) == table
+  expect after_kent("T = \{'a': '0', **K}  # mine", removal)
+    == `# removed with approval: "a": "1" (line 3)  # overridden: "a": "0" (line 6)  # mine`
+      + "  # folio 12\n{table}"
+}
+
+test "an entry of the table's own is written out under the key that an approval gives it" {
+  expect after_kent("T = dict(K, A='1')  # mine", `yes T "A": "1" => "a": "1"`) == """
+    T = \{
+        **K,
+        # merged with approval: "A": "1" (line 6)  # mine
+        "a": "1",  # folio 12
+    }
+
+    """
+}
+
+test "a merge can't come before the place where its source would be written" {
+  expect after_kent("T = dict(K)\nALIAS = K") fails :breaks_script(:merges_too_soon(6, "K", 7))
+  expect after_kent("T = dict(K)\nALIAS = K\nT |= \{}") == "T = \{\n    **K,\n}\n"
+}

@@ -58,8 +58,8 @@ pub data Script {
 
 // The top-level names in a statement. Those in a named function's body are kept apart.
 pub data Mentions {
-  uses: List<Text>,   // read or deleted
-  binds: List<Text>,  // assigned or deleted
+  uses: List<Text>,   // read, deleted or updated, as by `+=`
+  binds: List<Text>,  // only assigned
   functions: List<Function>,
 }
 

@@ -1,0 +1,104 @@
+// What a rewritten table has to say for itself, once its kept merges have said what they can.
+import unicode
+import ./clean { CleanTable, Row }
+import ./dictionary { Dictionary, Value }
+import ./literal { quoted }
+import ./output
+import ./replay { Table }
+import ./script { Comment, Step }
+
+// Entries are given by their numbers.
+pub data Contents { entries: Set<Int> = Set(), comments: Set<Comment> = Set() }
+
+pub fn Contents.add_step(edit self, step: Step) {
+  match step.action {
+    :put(entry) | :put_if_absent(entry) => @entries.add(entry.number)
+    :comment(comment) => @comments.add(comment)
+    else => {}
+  }
+}
+
+// A table's kept merges, taken together.
+pub data Merged {
+  names: List<Text> = [],
+  answers: Map<Text, Value> = Map(),  // with approvals made
+  contents: Contents = Contents {},
+}
+
+pub fn Merged.add(edit self, name: Text, source: Table, answers: Map<Text, Value>) {
+  @names.push(name)
+  for key, value in answers { @answers[key] = value }
+  @contents.comments.extend(source.comments)
+  for _, history in source.dictionary.histories {
+    for entry in history.entries { @contents.entries.add(entry.number) }
+  }
+}
+
+// `own` is what the table's own statements hold.
+pub fn statements(table: CleanTable, merged: Merged, own: Contents) -> Text {
+  shown = without_notes_on(table, Contents {
+    entries: merged.contents.entries.difference(own.entries),
+    comments: merged.contents.comments.difference(own.comments),
+  })
+
+  rows = rows_to_write(shown, merged.answers, keys_with(table, own.entries))
+  var text = output.assignment(shown, merged.names, rows)
+  for key in keys_to_delete(shown, merged.answers) {
+    text.add("del {table.original.name()}[{quoted(key)}]\n")
+  }
+
+  text
+}
+
+fn rows_to_write(table: CleanTable, merged: Map<Text, Value>, own_keys: Set<Text>) -> List<Row> {
+  table.rows().filter(row => own_keys.has(row.key) or merged.get(row.key) != Value.plain(row.value))
+}
+
+fn keys_to_delete(table: CleanTable, merged: Map<Text, Value>) -> List<Text> {
+  merged.keys()
+    .filter(key => not table.entries.has(key))
+    .sorted_by(key => (unicode.lower(key), key[..]))
+}
+
+// Returns the clean keys that have any of these entries, winning or losing. An approval moves them.
+fn keys_with(table: CleanTable, entries: Set<Int>) -> Set<Text> {
+  new_keys = Map.of(table.approved, change => (change.from.key, change.to?.key))
+  var keys = Set<Text>()
+  for key, history in table.original.dictionary.histories {
+    if not history.entries.any(entry => entries.has(entry.number)) { continue }
+    match new_keys.get(key) {
+      none => keys.add(key)
+      some(moved) => if moved is some(new_key) { keys.add(new_key) }
+    }
+  }
+
+  keys
+}
+
+// Cleans the table again as if it had never had these comments, nor those of these entries that it
+// has lost. Its answers are the same.
+fn without_notes_on(table: CleanTable, inherited: Contents) -> CleanTable {
+  removals =
+    Set.of(table.approved.filter(change => change.to is none).map(change => change.from.key))
+  var dictionary = Dictionary()
+  for key, history in table.original.dictionary.histories {
+    if removals.has(key) and history.entries.all(entry => inherited.entries.has(entry.number)) {
+      continue
+    }
+
+    for loser in history.losers() {
+      if not inherited.entries.has(loser.number) { dictionary.put(loser) }
+    }
+
+    match history.fate {
+      :won(winner) => dictionary.put(winner)
+      :removed(line) => dictionary.remove(key, line)
+    }
+  }
+
+  approved = table.approved.filter(change => dictionary.histories.has(change.from.key))
+  comments = table.original.comments.filter(comment => not inherited.comments.has(comment))
+  CleanTable(Table { ..table.original, dictionary, comments }, approved) catch _ {
+    panic("the same approvals applied to the same answers")
+  }
+}
