@@ -1,4 +1,6 @@
 // The ways in which moving a script's tables would break it.
+import ./clean { CleanTable }
+import ./literal { quoted }
 import ./merges { Merge }
 import ./placement { Placement }
 import ./script { Names }
@@ -10,9 +12,12 @@ pub type Breakage =
   | does_more(line: Int)
   | changes_other(line: Int, dictionary_name: Text)
   | merges_too_soon(line: Int, source_name: Text, source_line: Int)
+  | removes_missing(Removal)
 
 // A statement mentions a name that is, or leads to, a name that a table has had.
 pub data Mention { line: Int, name: Text, table_name: Text }
+
+pub data Removal { line: Int, key: Text, dictionary_name: Text }
 
 pub fn Breakage.explanation(self) -> Text {
   match self {
@@ -26,6 +31,7 @@ pub fn Breakage.explanation(self) -> Text {
       "line {line} is a table's statement, but also changes {name}, which isn't being audited"
     :merges_too_soon(line, name, source_line) =>
       "line {line} merges {name}, which wouldn't be written until line {source_line}"
+    :removes_missing(Removal { line, key, dictionary_name }) => "line {line} removes {quoted(key)} from {dictionary_name}, which an approval would leave without that key"
   }
 }
 
@@ -66,7 +72,7 @@ pub fn check(placement: Placement, tables: [Names], kept: [List<Merge>]) {
 // Fails if a statement that goes would take anything else with it.
 fn check_each_goes_alone(placement: Placement) {
   going = placement.lines_that_go()
-  names = Map.of(placement.namings, naming => (naming.dictionary, naming.name))
+  names = placement.last_names()
   for at, statement in placement.statements {
     if placement.stays(at) {
       for line in statement.first_line..=statement.last_line {
@@ -86,6 +92,50 @@ fn check_each_goes_alone(placement: Placement) {
       }
     }
   }
+}
+
+// The replay passes over the removal of a key that isn't there, but Python would stop.
+pub fn check_removals(placement: Placement, tables: [CleanTable]) {
+  if tables.all(table => table.approved.is_empty()) { return }
+
+  before = failing_removals(placement, [])
+  for removal in failing_removals(placement, tables) {
+    if not before.has(removal) { fail Breakage.removes_missing(removal) }
+  }
+}
+
+// Follows just the keys. Each of the tables, if they're given, has its clean keys from its place
+// on.
+fn failing_removals(placement: Placement, tables: [CleanTable]) -> Set<Removal> {
+  names = placement.last_names()
+  var keys = List.filled(placement.owners.size, Set<Text>()), failing = Set<Removal>()
+  for at, statement in placement.statements {
+    for step in statement.steps {
+      target = step.dictionary
+      match step.action {
+        :put(entry) | :put_if_absent(entry) => keys[target].add(entry.key)
+        :merge(source, _) if source != target =>
+          keys.edit_two(target, source, (into, from) => into.add_all(from))
+        :remove(key, line, must_exist) => {
+          if must_exist and placement.stays(at) and not keys[target].has(key) {
+            failing.add(Removal { line, key, dictionary_name: names[target] })
+          }
+
+          _ = keys[target].swap_remove(key)
+        }
+        :clear(_) => keys[target] = Set()
+        else => {}
+      }
+    }
+
+    for table in placement.tables_of[at] {
+      if placement.places[table] == at and tables.get(table) is some(clean) {
+        keys[placement.dictionaries[table]] = Set.of(clean.entries.keys())
+      }
+    }
+  }
+
+  failing
 }
 
 // A name that no statement may mention, up to and including one.

@@ -15,7 +15,7 @@ pub spec fn python_winner(steps: [Step], done: Int, dictionary: Int, key: Text) 
     :put(entry) if entry.key == key => some(entry)
     :put_if_absent(entry) if entry.key == key => before else some(entry)
     :merge(source, _) => python_winner(steps, done - 1, source, key) else before
-    :remove(removed, _) if removed == key => none
+    :remove(removed, _, _) if removed == key => none
     :clear(_) => none
     else => before
   }
@@ -33,7 +33,7 @@ pub spec fn key_state(steps: [Step], done: Int, dictionary: Int, key: Text) -> K
     :put(entry) if entry.key == key => some(entry)
     :put_if_absent(entry) if entry.key == key => before.winner else some(entry)
     :merge(source, _) => key_state(steps, done - 1, source, key).winner else before.winner
-    :remove(removed, _) if removed == key => none
+    :remove(removed, _, _) if removed == key => none
     :clear(_) => none
     :supersede(earlier, _)
       if has_unknown_entries(steps, done - 1, dictionary) and not before.was_held =>

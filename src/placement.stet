@@ -42,6 +42,11 @@ pub fn Placement.new(take outline: Outline, tables: [Names]) -> Placement {
 
 pub fn Placement.stays(self, statement: Size) -> Bool { @tables_of[statement].is_empty() }
 
+// Returns the last name given to each dictionary that has had one.
+pub fn Placement.last_names(self) -> Map<Size, Text> {
+  Map.of(@namings, naming => (naming.dictionary, naming.name))
+}
+
 // Returns the lines of the statements that go, and of their comments.
 pub fn Placement.lines_that_go(self) -> Set<Int> {
   var lines = Set<Int>()
@@ -111,7 +116,7 @@ fn named_or_changed_by(statement: Statement) -> List<Size> {
 // A replayed statement such as `T[f()] = "x"` leaves nothing but a doubt.
 fn is_replayed_change(step: Step) -> Bool {
   match step.action {
-    :put(_) | :put_if_absent(_) | :merge(_, _) | :remove(_, _) | :clear(_) => true
+    :put(_) | :put_if_absent(_) | :merge(_, _) | :remove(_, _, _) | :clear(_) => true
     :doubt(doubt) => doubt.reason is :not_text | :unknown_source
     :supersede(_, _) | :comment(_) => false
   }

@@ -143,7 +143,7 @@ fn take_step(edit drafts: List<Draft>, steps: [Step], at: Size) {
     :merge(source, _) => if source != target {
       drafts.edit_two(target, source, (into, from) => into.merge(from))
     }
-    :remove(key, line) => drafts[target].dictionary.remove(key, line)
+    :remove(key, line, _) => drafts[target].dictionary.remove(key, line)
     :clear(line) => drafts[target].dictionary.clear(line)
     :supersede(earlier, line) => {
       superseded = replace(edit drafts[earlier], Draft { is_superseded: true })

@@ -23,7 +23,12 @@ pub fn script_copy(
   names = tables.map(table => table.original.names)
   placement = Placement(outline, names)
   kept = merges.find_kept(placement, trusts_other_code)
-  breakage.check(placement, names, kept) catch found { fail Refusal.breaks_script(found) }
+  {
+    breakage.check(placement, names, kept)
+    breakage.check_removals(placement, tables)
+  } catch found {
+    fail Refusal.breaks_script(found)
+  }
 
   texts = new_lines(placement, kept, replayed, tables)
   written = splice.copy_of(source, encoding, placement.lines_that_go(), texts)

@@ -1,4 +1,5 @@
 import ./approvals
+import ./breakage { Removal }
 
 // Rewrites every table of strings, or else `only` the one that's named.
 fn copy_bytes(source: [u8], approved: Str = "", only: Str = "", trusts: Bool = false) -> List<u8> {
@@ -178,4 +179,18 @@ test "an entry of the table's own is written out under the key that an approval 
 test "a merge can't come before the place where its source would be written" {
   expect after_kent("T = dict(K)\nALIAS = K") fails :breaks_script(:merges_too_soon(6, "K", 7))
   expect after_kent("T = dict(K)\nALIAS = K\nT |= \{}") == "T = \{\n    **K,\n}\n"
+}
+
+test "an approval can't take away a key that a statement which stays has to remove" {
+  approval = `yes K "a": "1" => remove`
+  removal = each("del U['a']", "U.pop('a')")
+  expect after_kent(
+    "U = dict(K)\n{removal}{each("", "\ndel U")}",
+    approval,
+    only: "K",
+  ) fails :breaks_script(:removes_missing(Removal { line: 7, key: "a", dictionary_name: "U" }))
+
+  harmless =
+    each("U = dict(K)\nU.pop('a', None)", "U = dict(K, a='2')\n{removal}", "U = \{}\n{removal}")
+  expect after_kent(harmless, approval, only: "K") == harmless
 }

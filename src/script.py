@@ -159,7 +159,7 @@ class Reader:
             self.dictionaries.pop(target.id, None)
             self.constants.pop(target.id, None)
         elif self.is_table_item(target):
-            self.remove(self.dictionaries[target.value.id], target.slice)
+            self.remove(self.dictionaries[target.value.id], target.slice, must_exist=True)
         else:
             self.skip(target)
 
@@ -172,7 +172,7 @@ class Reader:
             case "setdefault", [key, value], []:
                 self.put(dictionary, self.text(key), self.text(value), [(call, call)], Action.put_if_absent)
             case "pop", [key] | [key, ast.Constant()], []:
-                self.remove(dictionary, key)
+                self.remove(dictionary, key, must_exist=len(call.args) == 1)
             case "clear", [], []:
                 self.add_step(dictionary, Action.clear(call.lineno))
             case _:
@@ -348,9 +348,9 @@ class Reader:
         """An entry's line is its key's own, though parentheses may begin above that."""
         return [(first, last), self.comments.with_parentheses(first, last)]
 
-    def remove(self, dictionary, node):
+    def remove(self, dictionary, node, must_exist):
         if (key := self.text(node)) is not None:
-            self.add_step(dictionary, Action.remove(key, node.lineno))
+            self.add_step(dictionary, Action.remove(key, node.lineno, must_exist))
         else:
             self.doubt(dictionary, node.lineno, Reason.not_text)
 

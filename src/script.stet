@@ -22,7 +22,7 @@ pub type Action =
   | put(Entry)
   | put_if_absent(Entry)
   | merge(source: Size, name: Text?)  // The name is the one that the source is taken in by, if any.
-  | remove(key: Text, line: Int)
+  | remove(key: Text, line: Int, must_exist: Bool)  // It needn't for `pop` with a default.
   | clear(line: Int)
   | supersede(earlier: Size, line: Int)  // No later step mentions the earlier dictionary.
   | doubt(Doubt)
@@ -34,7 +34,7 @@ pub data Step { dictionary: Size, action: Action }
 // Could its dictionary have other answers afterwards?
 pub fn Step.could_change(self, trusts_other_code: Bool) -> Bool {
   match @action {
-    :put(_) | :put_if_absent(_) | :merge(_, _) | :remove(_, _) | :clear(_) => true
+    :put(_) | :put_if_absent(_) | :merge(_, _) | :remove(_, _, _) | :clear(_) => true
     :doubt(doubt) => not (trusts_other_code and doubt.reason is :exposed)
     // The earlier one's entries only carry on after a doubt.
     :supersede(_, _) | :comment(_) => false
