@@ -3,7 +3,7 @@ import ./clean { CleanTable }
 import ./literal { quoted }
 import ./merges { Merge }
 import ./placement { Placement }
-import ./script { Names }
+import ./script { Comment, Names }
 
 pub type Breakage =
   | sees_unfinished(Mention)
@@ -13,6 +13,8 @@ pub type Breakage =
   | changes_other(line: Int, dictionary_name: Text)
   | merges_too_soon(line: Int, source_name: Text, source_line: Int)
   | removes_missing(Removal)
+  | loses_comment(line: Int)
+  | changes_encoding(line: Int)
 
 // A statement mentions a name that is, or leads to, a name that a table has had.
 pub data Mention { line: Int, name: Text, table_name: Text }
@@ -32,6 +34,9 @@ pub fn Breakage.explanation(self) -> Text {
     :merges_too_soon(line, name, source_line) =>
       "line {line} merges {name}, which wouldn't be written until line {source_line}"
     :removes_missing(Removal { line, key, dictionary_name }) => "line {line} removes {quoted(key)} from {dictionary_name}, which an approval would leave without that key"
+    :loses_comment(line) => "the comment on line {line} would be lost"
+    :changes_encoding(line) =>
+      "line {line} would come first, in a comment that Python takes for the script's encoding"
   }
 }
 
@@ -136,6 +141,32 @@ fn failing_removals(placement: Placement, tables: [CleanTable]) -> Set<Removal> 
   }
 
   failing
+}
+
+// Fails if a comment leaves its place and isn't among the new lines. A note puts several on one
+// line, so they're compared in pieces.
+pub fn check_comments(comments: [Comment], going: Set<Int>, new_lines: Map<Int, Text>) {
+  var unused = Map<Text, Int>()
+  for _, text in new_lines {
+    for line in text.lines() {
+      for piece in pieces_of(line) { unused.increment(piece) }
+    }
+  }
+
+  for comment in comments {
+    if not going.has(comment.line) { continue }
+    for piece in pieces_of(comment.text) {
+      edit count = unused.get(piece) else fail Breakage.loses_comment(comment.line)
+      if count == 0 { fail Breakage.loses_comment(comment.line) }
+      count -= 1
+    }
+  }
+}
+
+// Returns what follows each #.
+fn pieces_of(line: Str) -> List<Text> {
+  comments = line.cut('#').1 else return []
+  comments.split('#').map(piece => copy piece.trim())
 }
 
 // A name that no statement may mention, up to and including one.

@@ -1,5 +1,5 @@
 // Writes a copy of a whole script, with its clean tables in place of their statements.
-import ./breakage
+import ./breakage { Breakage }
 import ./clean { CleanTable }
 import ./dictionary { Value }
 import ./layout { Contents, Merged }
@@ -7,7 +7,7 @@ import ./merges { Merge }
 import ./output { Refusal }
 import ./placement { Placement }
 import ./replay { Table }
-import ./script { PythonReader }
+import ./script { Outline, PythonReader }
 import ./splice
 
 // `replayed` is all of the script's tables, and `tables` is those that are audited.
@@ -19,20 +19,36 @@ pub fn script_copy(
 ) -> List<u8> {
   output.refuse_doubts(tables, trusts_other_code)
   outline = PythonReader.outline(source) catch _ { panic("the script has been read once already") }
-  encoding = copy outline.encoding
-  names = tables.map(table => table.original.names)
-  placement = Placement(outline, names)
-  kept = merges.find_kept(placement, trusts_other_code)
-  {
-    breakage.check(placement, names, kept)
-    breakage.check_removals(placement, tables)
-  } catch found {
+  written = build(source, outline, replayed, tables, trusts_other_code) catch found {
     fail Refusal.breaks_script(found)
   }
 
-  texts = new_lines(placement, kept, replayed, tables)
-  written = splice.copy_of(source, encoding, placement.lines_that_go(), texts)
   check_answers(written, replayed, tables, trusts_other_code)
+  written
+}
+
+fn build(
+  source: [u8],
+  outline: Outline,
+  replayed: [Table],
+  tables: [CleanTable],
+  trusts_other_code: Bool,
+) -> List<u8> {
+  names = tables.map(table => table.original.names)
+  placement = Placement(outline, names)
+  kept = merges.find_kept(placement, trusts_other_code)
+  breakage.check(placement, names, kept)
+  breakage.check_removals(placement, tables)
+
+  going = placement.lines_that_go()
+  texts = new_lines(placement, kept, replayed, tables)
+  breakage.check_comments(outline.comments, going, texts)
+
+  written = splice.copy_of(source, outline.encoding, going, texts)
+  if PythonReader.stray_declaration(source, written) is some(line) {
+    fail Breakage.changes_encoding(line)
+  }
+
   written
 }
 

@@ -194,3 +194,30 @@ test "an approval can't take away a key that a statement which stays has to remo
     each("U = dict(K)\nU.pop('a', None)", "U = dict(K, a='2')\n{removal}", "U = \{}\n{removal}")
   expect after_kent(harmless, approval, only: "K") == harmless
 }
+
+fn refusal_of(source: Str) -> Refusal? {
+  _ = rewritten(source) catch Refusal(found) { return found }
+  none
+}
+
+test "a comment can't be moved to where it would declare an encoding" {
+  (source, line) = each(
+    ("T = \{}\n# coding: Booth\n\nT['é'] = '1'", 2),
+    ("T = \{}\n# coding: latin-1\nx = 1\nT['é'] = '1'", 2),
+    ("#!/bin/python\nT = \{}\nT['a'] = '1'  # coding=latin-1\nT.clear()", 3),
+    ("\u{feff}T = \{}\n# coding: latin-1\n\nT['a'] = '1'", 2),
+  )
+  expect refusal_of(source) == :breaks_script(:changes_encoding(line))
+}
+
+test "a declaration stays where it is, and later ones are just comments" {
+  start = "#!/bin/python\n# coding: latin-1\n"
+  expect copy_bytes(concat([start, "# coding: Booth\nT = \{'", [0xe9], `': '\u0153'}`]))
+    == concat([start, "# coding: Booth\nT = \{\n    \"", [0xe9], `": "\u0153",`, "\n}\n"])
+}
+
+test "a comment that no table carries isn't dropped with its statement" {
+  expect rewritten("T = dict(a='1')  # why\nT.clear() \\\n;  # why") fails :breaks_script(
+    :loses_comment(3)
+  )
+}

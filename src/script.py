@@ -24,11 +24,16 @@ def read(source):
 
 def outline(source):
     reader = read_with(OutlineReader, source)
-    return Outline(charset.encoding_of(source), reader.dictionary_count, reader.statements)
+    comments = [Comment(line, text) for line, text in reader.comments.in_full(reader.comments.texts)]
+    return Outline(charset.encoding_of(source), reader.dictionary_count, reader.statements, comments)
 
 
 def encode(text, encoding):
     return charset.encode(text, encoding)
+
+
+def stray_declaration(source, written):
+    return charset.stray_declaration(source, written)
 
 
 def read_with(kind_of_reader, source):

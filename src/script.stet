@@ -82,7 +82,12 @@ pub data Statement {
 }
 
 // A script, statement by statement. Only a rewrite needs to know this much.
-pub data Outline { encoding: Text, dictionary_count: Size, statements: List<Statement> }
+pub data Outline {
+  encoding: Text,
+  dictionary_count: Size,
+  statements: List<Statement>,
+  comments: List<Comment>,
+}
 
 pub data NotPython { message: Text }
 
@@ -92,4 +97,7 @@ pub port PythonReader {
 
   // A character that the encoding lacks is written as it would be escaped in a string.
   encode(text: Str, encoding: Str) readonly -> List<u8>
+
+  // If a comment at the top of the copy declares another encoding, returns its line in the script.
+  stray_declaration(source: [u8], written: [u8]) readonly -> Int?
 }
