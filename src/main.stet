@@ -118,13 +118,15 @@ fn choose(tables: [Table], names: [Text]) -> List<Table> {
     }
   }
 
-  tables.filter(found => {
-    if names.is_empty() {
-      found.has_plain_entries()
-    } else {
-      found.names.any(name => names.has(name))
-    }
-  })
+  tables.filter(found => is_chosen(found, names))
+}
+
+fn is_chosen(found: Table, names: [Text]) -> Bool {
+  if names.is_empty() {
+    found.has_plain_entries()
+  } else {
+    found.names.any(name => names.has(name))
+  }
 }
 
 fn read_approvals(file: Path, tables: [Table]) -> List<Approval> {
@@ -172,10 +174,8 @@ fn save_tables(out: Path, tables: [CleanTable], options: Options) {
   save_output(out, text, options)
 }
 
-fn save_copy(out: Path, source: [u8], outcome: Outcome, tables: [CleanTable], options: Options) {
-  written = rewrite.script_copy(
-    source, outcome.tables, tables, options.trust_other_code,
-  ) catch refusal {
+fn save_copy(out: Path, source: [u8], tables: [CleanTable], left_out: [Table], options: Options) {
+  written = rewrite.script_copy(source, tables, left_out, options.trust_other_code) catch refusal {
     fail not_written(refusal.explanation())
   }
 
@@ -228,6 +228,7 @@ fn run(options: Options) -> u8 {
   source = io.read(options.script.path()) catch e { fail Failure { message: "{e}" } }
   outcome = replay_script(source)
   originals = choose(outcome.tables, options.tables)
+  left_out = outcome.tables.filter(found => not is_chosen(found, options.tables))
   if originals.is_empty() {
     if report.omissions(outcome) is some(text) { io.print_error(text) }
     fail Failure { message: "the script has no top-level table of strings" }
@@ -251,7 +252,7 @@ fn run(options: Options) -> u8 {
   }
 
   if options.out is some(out) { save_tables(out.path(), tables, options) }
-  if options.rewrite is some(out) { save_copy(out.path(), source, outcome, tables, options) }
+  if options.rewrite is some(out) { save_copy(out.path(), source, tables, left_out, options) }
   if options.suggest is some(file) { save_suggestions(file.path(), tables, audits) }
 
   if reports.any(each => each.has_findings()) { 1 } else { 0 }

@@ -10,28 +10,28 @@ import ./replay { Table }
 import ./script { Outline, PythonReader }
 import ./splice
 
-// `replayed` is all of the script's tables, and `tables` is those that are audited.
+// `left_out` is the script's named dictionaries that aren't being audited.
 pub fn script_copy(
   source: [u8],
-  replayed: [Table],
   tables: [CleanTable],
+  left_out: [Table],
   trusts_other_code: Bool,
 ) -> List<u8> {
   output.refuse_doubts(tables, trusts_other_code)
   outline = PythonReader.outline(source) catch _ { panic("the script has been read once already") }
-  written = build(source, outline, replayed, tables, trusts_other_code) catch found {
+  written = build(source, outline, tables, left_out, trusts_other_code) catch found {
     fail Refusal.breaks_script(found)
   }
 
-  check_answers(written, replayed, tables, trusts_other_code)
+  check_answers(written, tables, left_out, trusts_other_code)
   written
 }
 
 fn build(
   source: [u8],
   outline: Outline,
-  replayed: [Table],
   tables: [CleanTable],
+  left_out: [Table],
   trusts_other_code: Bool,
 ) -> List<u8> {
   names = tables.map(table => table.original.names)
@@ -41,7 +41,7 @@ fn build(
   breakage.check_removals(placement, tables)
 
   going = placement.lines_that_go()
-  texts = new_lines(placement, kept, replayed, tables)
+  texts = new_lines(placement, kept, tables, left_out)
   breakage.check_comments(outline.comments, going, texts)
 
   written = splice.copy_of(source, outline.encoding, going, texts)
@@ -56,8 +56,8 @@ fn build(
 fn new_lines(
   placement: Placement,
   kept: [List<Merge>],
-  replayed: [Table],
   tables: [CleanTable],
+  left_out: [Table],
 ) -> Map<Int, Text> {
   var own = List.filled(tables.size, Contents {})
   for at, statement in placement.statements {
@@ -67,7 +67,7 @@ fn new_lines(
   }
 
   var positions = Map<Text, Size>()
-  for at, table in replayed {
+  for at, table in left_out {
     for name in table.names { positions[name] = at }
   }
 
@@ -75,14 +75,12 @@ fn new_lines(
   for table in placement.tables_in_order() {
     var merged = Merged {}
     for merge in kept[table] {
-      source = replayed[positions[merge.name]]
-      answers = if placement.owners[merge.source] is some(audited) {
-        tables[audited].answers()
+      if placement.owners[merge.source] is some(audited) {
+        merged.add(merge.name, tables[audited].original, tables[audited].answers())
       } else {
-        source.dictionary.answers()
+        source = left_out[positions[merge.name]]
+        merged.add(merge.name, source, source.dictionary.answers())
       }
-
-      merged.add(merge.name, source, answers)
     }
 
     texts.get_or_insert(placement.line_for(table), "")
@@ -95,35 +93,37 @@ fn new_lines(
 // What the replay says of one name.
 data Reading { answers: Map<Text, Value>, is_in_doubt: Bool }
 
+fn reading_of(table: Table, trusts_other_code: Bool) -> Reading {
+  Reading {
+    answers: table.dictionary.answers(),
+    is_in_doubt: output.first_doubt(table, trusts_other_code) is not none,
+  }
+}
+
 fn readings(tables: [Table], trusts_other_code: Bool) -> Map<Text, Reading> {
   var by_name = Map<Text, Reading>()
   for table in tables {
-    reading = Reading {
-      answers: table.dictionary.answers(),
-      is_in_doubt: output.first_doubt(table, trusts_other_code) is not none,
-    }
-
-    for name in table.names { by_name[name] = reading }
+    for name in table.names { by_name[name] = reading_of(table, trusts_other_code) }
   }
 
   by_name
 }
 
-// Replays the copy, in which each audited table has to have its clean answers, and others their
-// own.
-fn check_answers(written: [u8], replayed: [Table], tables: [CleanTable], trusts_other_code: Bool) {
+// Replays the copy. Tables that are left out come first, since an audited one may merge them.
+fn check_answers(written: [u8], tables: [CleanTable], left_out: [Table], trusts_other_code: Bool) {
   outcome = replay.run(written) catch _ { fail Refusal.reads_back_differently }
   found = readings(outcome.tables, trusts_other_code)
-  audited = Set.of(tables.flat_map(table => table.original.names))
-  left_out = replayed.filter(table => not audited.has(table.name()))
-  for name, reading in readings(left_out, trusts_other_code) {
-    if found.get(name) != reading { fail Refusal.changes_left_out(name) }
+  for table in left_out {
+    same = reading_of(table, trusts_other_code)
+    if not table.names.all(name => found.get(name) == same) {
+      fail Refusal.changes_left_out(table.names.join(" = "))
+    }
   }
 
   for table in tables {
     clean = Reading { answers: table.answers(), is_in_doubt: false }
-    for name in table.original.names {
-      if found.get(name) != clean { fail Refusal.reads_back_differently }
+    if not table.original.names.all(name => found.get(name) == clean) {
+      fail Refusal.reads_back_differently
     }
   }
 }

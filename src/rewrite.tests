@@ -13,7 +13,8 @@ fn copy_bytes(source: [u8], approved: Str = "", only: Str = "", trusts: Bool = f
     CleanTable(original, own.map(each => each.change))
   })
 
-  script_copy(source, replayed, tables, trusts)
+  left_out = replayed.filter(found => not chosen.any(each => each.names == found.names))
+  script_copy(source, tables, left_out, trusts)
 }
 
 fn rewritten(source: Str, approved: Str = "", only: Str = "", trusts: Bool = false) -> Text {
@@ -77,7 +78,7 @@ test "a table that's left out stays as it was, and is refused if its answers wou
 test "the last check notices any difference in the copy" {
   replayed = replay.run("T = ALIAS = dict(a='1')").tables
   tables = [CleanTable(replayed[0])]
-  check_answers("ALIAS = T = \{'a': '1'}", replayed, tables, false)
+  check_answers("ALIAS = T = \{'a': '1'}", tables, [], false)
   wrong = each(
     "T = \{",
     "T = dict(a='1')",
@@ -86,7 +87,7 @@ test "the last check notices any difference in the copy" {
     "T = ALIAS = dict(a='1', b='1')",
     "T = ALIAS = dict(a='1', **more)",
   )
-  expect check_answers(wrong, replayed, tables, true) fails :reads_back_differently
+  expect check_answers(wrong, tables, [], true) fails :reads_back_differently
 }
 
 const kent = """
