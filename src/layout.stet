@@ -51,10 +51,29 @@ pub fn statements(table: CleanTable, merged: Merged, own: Contents) -> Text {
 }
 
 fn rows_to_write(table: CleanTable, merged: Map<Text, Value>, own_keys: Set<Text>) -> List<Row> {
+  // A key is left out exactly if the merges give its answer, and the table has no entry of its own.
+  claim every key, entry in table.entries {
+    if entry.value is :plain(_) {
+      (any row in result { row.key == key })
+        == (own_keys.has(key) or merged.get(key) != entry.value)
+    }
+  }
+
+  claim every row in result {
+    table.entries.get(row.key) is some(entry) and row.shows(entry)
+  }
+
   table.rows().filter(row => own_keys.has(row.key) or merged.get(row.key) != Value.plain(row.value))
 }
 
 fn keys_to_delete(table: CleanTable, merged: Map<Text, Value>) -> List<Text> {
+  // No `del` fails, or takes a key that the table should have, and no other key is left over.
+  claim every key: Text {
+    result.has(key) == (merged.has(key) and not table.entries.has(key))
+  }
+
+  claim result.all_distinct(key => key)
+
   merged.keys()
     .filter(key => not table.entries.has(key))
     .sorted_by(key => (unicode.lower(key), key[..]))

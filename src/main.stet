@@ -15,9 +15,16 @@ import ./rewrite
 import ./rules { Rules }
 import ./suggestions
 
-// The only file that's ever replaced holds tables that passed python_file's checks.
+// The only file that's ever replaced has passed python_file's checks, or for --rewrite,
+// script_copy's.
 claim before io.save(_, contents, _) {
-  any output.python_file(_, _) returned text { contents == text.bytes }
+  any cli.read<Options>(_, _, _, _, _) returned options {
+    if options.rewrite is none {
+      any output.python_file(_, _) returned text { contents == text.bytes }
+    } else {
+      any rewrite.script_copy(_, _, _, _) returned written { contents == written }
+    }
+  }
 }
 
 // Those tables are the ones that were replayed, so none of their doubts is lost on the way.
@@ -43,6 +50,27 @@ claim before output.python_file(tables, _) {
     options.approved is none or any approvals.parse(_) returned all_approvals {
       every table in tables { has_own_approvals(table, all_approvals) }
     }
+  }
+}
+
+// A rewrite is of the script that was replayed, and is told of each of its tables.
+claim before rewrite.script_copy(source, tables, left_out, _) {
+  any replay.run(replayed) returned outcome {
+    replayed == source and are_all_of(outcome.tables, tables, left_out)
+  }
+}
+
+// It has the same trust and approvals as the clean file would.
+claim before rewrite.script_copy(_, tables, _, trusts_other_code) {
+  any cli.read<Options>(_, _, _, _, _) returned options {
+    trusts_other_code == options.trust_other_code
+      and if options.approved is none {
+        every table in tables { table.approved.is_empty() }
+      } else {
+        any approvals.parse(_) returned all_approvals {
+          every table in tables { has_own_approvals(table, all_approvals) }
+        }
+      }
   }
 }
 
@@ -146,6 +174,17 @@ fn read_approvals(file: Path, tables: [Table]) -> List<Approval> {
   approved
 }
 
+// Each audited table was replayed, and each that was replayed is audited or left out.
+spec fn are_all_of(replayed: [Table], tables: [CleanTable], left_out: [Table]) -> Bool {
+  (every table in tables {
+    any found in replayed { identical(table.original, found) }
+  })
+    and every found in replayed {
+      (any table in tables { identical(table.original, found) })
+        or any other in left_out { identical(other, found) }
+    }
+}
+
 // It has all of the approvals that name it, and no others.
 spec fn has_own_approvals(table: CleanTable, all_approvals: [Approval]) -> Bool {
   every change: Change {
@@ -241,6 +280,8 @@ fn run(options: Options) -> u8 {
   }
 
   tables = originals.map(original => clean_table(original, approved))
+  prove every at, original in originals { identical(tables[at].original, original) }
+  prove are_all_of(outcome.tables, tables, left_out)
   project_rules = Rules { case: options.case, spacing: options.spacing }
   audits = tables.map(table => Audit(table.rows(), project_rules))
   reports = List.filled_by(tables.size, at => Report(tables[at], audits[at]))

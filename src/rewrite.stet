@@ -1,13 +1,12 @@
 // Writes a copy of a whole script, with its clean tables in place of their statements.
 import ./breakage { Breakage }
 import ./clean { CleanTable }
-import ./dictionary { Value }
 import ./layout { Contents, Merged }
 import ./merges { Merge }
 import ./output { Refusal }
 import ./placement { Placement }
 import ./replay { Table }
-import ./script { Outline, PythonReader }
+import ./script { Names, Outline, PythonReader }
 import ./splice
 
 // `left_out` is the script's named dictionaries that aren't being audited.
@@ -17,6 +16,20 @@ pub fn script_copy(
   left_out: [Table],
   trusts_other_code: Bool,
 ) -> List<u8> {
+  // A table that the script may have changed unseen is never written.
+  claim if succeeds {
+    every table in tables {
+      every doubt in table.original.doubts { trusts_other_code and doubt.reason == :exposed }
+    }
+  }
+
+  // The very bytes that are returned have been replayed, and gave the right answers.
+  claim if succeeds {
+    any replay.run(checked) returned outcome {
+      checked == result and has_right_answers(outcome.tables, tables, left_out)
+    }
+  }
+
   output.refuse_doubts(tables, trusts_other_code)
   outline = PythonReader.outline(source) catch _ { panic("the script has been read once already") }
   written = build(source, outline, tables, left_out, trusts_other_code) catch found {
@@ -25,6 +38,31 @@ pub fn script_copy(
 
   check_answers(written, tables, left_out, trusts_other_code)
   written
+}
+
+// Under each of its names, an audited table has its clean answers, and any other has its old ones.
+spec fn has_right_answers(copied: [Table], tables: [CleanTable], left_out: [Table]) -> Bool {
+  (every table in tables { has_clean_answers(copied, table) })
+    and every table in left_out { has_old_answers(copied, table) }
+}
+
+spec fn has_clean_answers(copied: [Table], table: CleanTable) -> Bool {
+  every name in table.original.names {
+    any found in copied {
+      found.names.has(name) and every key: Text {
+        found.dictionary.answer(key) == table.entries.get(key)?.value
+      }
+    }
+  }
+}
+
+spec fn has_old_answers(copied: [Table], table: Table) -> Bool {
+  every name in table.names {
+    any found in copied {
+      found.names.has(name)
+        and every key: Text { found.dictionary.answer(key) == table.dictionary.answer(key) }
+    }
+  }
 }
 
 fn build(
@@ -66,11 +104,7 @@ fn new_lines(
     }
   }
 
-  var positions = Map<Text, Size>()
-  for at, table in left_out {
-    for name in table.names { positions[name] = at }
-  }
-
+  positions = positions_by_name(left_out)
   var texts = Map<Int, Text>()
   for table in placement.tables_in_order() {
     var merged = Merged {}
@@ -90,40 +124,68 @@ fn new_lines(
   texts
 }
 
-// What the replay says of one name.
-data Reading { answers: Map<Text, Value>, is_in_doubt: Bool }
-
-fn reading_of(table: Table, trusts_other_code: Bool) -> Reading {
-  Reading {
-    answers: table.dictionary.answers(),
-    is_in_doubt: output.first_doubt(table, trusts_other_code) is not none,
-  }
-}
-
-fn readings(tables: [Table], trusts_other_code: Bool) -> Map<Text, Reading> {
-  var by_name = Map<Text, Reading>()
-  for table in tables {
-    for name in table.names { by_name[name] = reading_of(table, trusts_other_code) }
+// Returns the position of the table that has each name.
+fn positions_by_name(tables: [Table]) -> Map<Text, Size> {
+  var positions = Map<Text, Size>()
+  for at, table in tables {
+    for name in table.names { positions[name] = at }
   }
 
-  by_name
+  positions
 }
 
 // Replays the copy. Tables that are left out come first, since an audited one may merge them.
 fn check_answers(written: [u8], tables: [CleanTable], left_out: [Table], trusts_other_code: Bool) {
-  outcome = replay.run(written) catch _ { fail Refusal.reads_back_differently }
-  found = readings(outcome.tables, trusts_other_code)
-  for table in left_out {
-    same = reading_of(table, trusts_other_code)
-    if not table.names.all(name => found.get(name) == same) {
-      fail Refusal.changes_left_out(table.names.join(" = "))
+  claim if succeeds {
+    any replay.run(checked) returned outcome {
+      checked == written and has_right_answers(outcome.tables, tables, left_out)
     }
   }
 
+  copied = (replay.run(written) catch _ { fail Refusal.reads_back_differently }).tables
+  positions = positions_by_name(copied)
+  for table in left_out {
+    is_right = find(table.names, copied, positions) is some(found)
+      and is_unchanged(found, table, trusts_other_code)
+    if not is_right { fail Refusal.changes_left_out(table.names.join(" = ")) }
+    prove has_old_answers(copied, table)
+  }
+
   for table in tables {
-    clean = Reading { answers: table.answers(), is_in_doubt: false }
-    if not table.original.names.all(name => found.get(name) == clean) {
-      fail Refusal.reads_back_differently
+    is_right = find(table.original.names, copied, positions) is some(found)
+      and is_clean(found, table, trusts_other_code)
+    if not is_right { fail Refusal.reads_back_differently }
+    prove has_clean_answers(copied, table)
+  }
+}
+
+// Returns the table that has all of these names, in any order.
+fn find(names: Names, tables: [Table], positions: Map<Text, Size>) -> read Table? {
+  found = tables[try positions.get(names[0])]
+  if names.all(name => found.names.has(name)) { found } else { none }
+}
+
+fn is_unchanged(found: Table, original: Table, trusts_other_code: Bool) -> Bool {
+  claim if result {
+    every key: Text {
+      found.dictionary.answer(key) == original.dictionary.answer(key)
     }
   }
+
+  found.dictionary.answers() == original.dictionary.answers()
+    and is_in_doubt(found, trusts_other_code) == is_in_doubt(original, trusts_other_code)
+}
+
+fn is_clean(found: Table, table: CleanTable, trusts_other_code: Bool) -> Bool {
+  claim if result {
+    every key: Text {
+      found.dictionary.answer(key) == table.entries.get(key)?.value
+    }
+  }
+
+  found.dictionary.answers() == table.answers() and not is_in_doubt(found, trusts_other_code)
+}
+
+fn is_in_doubt(table: Table, trusts_other_code: Bool) -> Bool {
+  output.first_doubt(table, trusts_other_code) is not none
 }
