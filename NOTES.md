@@ -89,3 +89,4 @@
 - The note of an entry that's removed with approval isn't written if all of its key's entries came through
   kept merges. A comment or an entry from the table's own statements is always written.
 - A table that `--table` left out has to be replayed to the same answers even if it's in doubt.
+- A string that becomes the first statement, because a table above it moved down, is then the docstring.

@@ -1,7 +1,8 @@
 # Spelling Table Auditor
 
 Finds silently overridden entries, conflicts, chains and circles in the dictionaries of a Python
-script, and writes the same tables again, sorted and with their comments. The script is never run.
+script, and writes the same tables again, sorted and with their comments, alone or in a copy of the whole
+script. The script is never run, and never changed.
 
 Build it with `stet release -o out/spelling-audit`, which needs Python 3.11 or later and a C compiler.
 Keep the folder out/ together, and put it on your PATH.
@@ -75,6 +76,87 @@ the next entry's. A tab counts as one character.
 Other comments that stand between two top-level statements, and are parted from the second by a blank
 line, go above each clean table that the second names or changes, in the script's order among its other
 comments. Before the script's first statement, only those directly above it are copied.
+
+## Get the whole script back
+`--rewrite FILE` writes a copy of the whole script with its tables cleaned, so there's nothing to paste.
+Its report, exit codes, refusals and other options are those of `--out`. Give one or the other.
+
+1. Run `spelling-audit census.py --suggest changes.txt`, and approve changes as above.
+2. Run `spelling-audit census.py --approved changes.txt --rewrite new.py`.
+3. Look new.py over, and use it in place of census.py from then on.
+
+With `yes KENT "smth": "Smyth" => "smth": "Smith"` approved, this script:
+
+```python
+KENT = {"smth": "Smyth", "do": "Ditto", "bkr": "Baker"}
+OCC = KENT | {"crtr": "Carter"}
+
+def fix(word):
+    return OCC.get(word, word)
+
+# Not an occupation
+del OCC["do"]
+```
+
+becomes:
+
+```python
+KENT = {
+    "bkr": "Baker",
+    "do": "Ditto",
+    # changed with approval: "smth": "Smyth" (line 1)
+    "smth": "Smith",
+}
+def fix(word):
+    return OCC.get(word, word)
+
+# Not an occupation
+OCC = {
+    **KENT,
+    "crtr": "Carter",
+    "smth": "Smyth",
+}
+del OCC["do"]
+```
+
+A spelling that's added to KENT still reaches OCC, and an approval still changes only the table that it names.
+
+**Where a table goes.** A table's statements are the replayed top-level ones that name or change it, or an
+earlier dictionary that it replaced. Each audited table takes the place of its last, written as in the clean
+file. The others go, and the comments and headings of all of them move into the table. Blank lines directly
+after anything that goes are dropped, but those after the last statement stay. All else is kept byte for byte.
+New lines use the script's encoding and first line ending, with escapes for characters that the encoding lacks.
+
+**Merges stay merges.** If those statements take in another top-level dictionary by name, audited or not, the
+table opens with a line such as `**KENT,`, in the script's order. That dictionary has to be unchanged afterwards
+and keep its name, and the merge mustn't have been wiped out by `clear` or a second dictionary. A key is left
+out if those lines give its clean answer and the table's own statements have no entry for it. A key that they
+give and the table lacks gets a `del`. Table comments, and notes of overridden or removed entries, aren't
+repeated if they came through such a merge.
+
+**It also refuses,** after the report, with 2 and nothing written, if:
+- Code that stays could see an unfinished table. One simple rule is used, which `--trust-other-code` doesn't
+  waive: before the table's last statement, a statement that stays mentions a name that the table has had, or
+  any name whose definition does so, however indirectly. A function's body counts only where that function, or
+  its class, is mentioned. Move the line that's given below the table's last statement.
+- A table's statement shares a line with one that stays, or the copy would otherwise be broken, at the line
+  that's given. That's so if:
+  - a table's statement also assigns, deletes or changes something that isn't being audited
+  - code that stays uses or deletes a name that the table has lost by the end
+  - a merge would come before its source, because that's given a second name further down
+  - a replayed `del` or `pop` that stays would fail for a key that an approval took away
+  - a comment would be lost, or would come first and be taken for the script's encoding
+- A table that `--table` left out would be replayed to other answers, as when it merges one that an approval
+  changes. Audit that table too.
+
+**The limits:**
+- The simple rule goes by names. It refuses a mention that does no harm, such as `HOOKS = [fix]`. It misses code
+  that reaches a table without one, as by `globals()`, or by a decorator that calls or keeps its function.
+  Such code may find the table missing in the copy.
+- Line numbers in notes are the old script's.
+- Named strings are written out, so changing `LABOURER = "Labourer"` no longer changes the table.
+- Code that can't be replayed sees the finished tables sorted, with their approved changes. A table's merged
+  keys come first.
 
 ## What it can read
 A table is a dictionary of strings with a top-level name. These are replayed: `{...}`, `**`, `|`,
@@ -155,19 +237,29 @@ Unless you use `--table`, the report ends by listing these under "Not audited":
   have no doubt, except those that `--trust-other-code` covers if it was given, and so no entry that's
   only assumed to survive. The file was first found not to be the script, the approvals or the suggestions.
   With `--suggest`, it's only saved once that file has been found not to exist.
+- **`--rewrite`** has all of those guarantees too, so its file was found not to be the script. Given what a
+  table's kept merges answer, and which keys have entries of its own, exactly the keys that the rule above
+  names are left out or deleted. Finding those merges and keys is only tested.
 
 **Checked on every run:** before the clean file is saved, it's parsed again, and has to give exactly the
 cleaned answers. It's proved that this check is made, and only tested that it notices a difference. The
 replay also checks that the reader never uses a dictionary after another has replaced it.
 
+Before a copy of the script is saved, it's replayed too. It's proved that it's only saved if each audited table
+then has exactly its cleaned answers, and each other named dictionary those that it had. Each comment that left
+its place also has to be among the new lines, a check that's only tested.
+
 **Only tested,** besides the above: reading the script and deciding whose each comment is (the Python in
 src/), noticing code that could change a table, choosing the tables and listing what isn't audited,
 reading approvals, the exit code, and turning what was found into the text of the report, the suggestions
-and the clean file.
+and the clean file. For `--rewrite`, so are where each table goes, copying the rest byte for byte, and
+noticing code that could see an unfinished table or would break.
 
 The tests compare the built program with Python itself on 650 random scripts, for the clean tables, the
 dictionaries that are mentioned, and the winners and removals that are shown. In those clean tables, each
 entry has to have exactly its own comments. Python also judges the doubts in over 1,000 cases of nested scopes,
 loops and indirect changes. Plain models check the rule for rebuilt tables on 200 more scripts, the findings
-and suggestions on another 150, and where continuations and headings go on 100. The tests also run it on
-100,000 entries. It takes about a second for every 15,000, and twice that with `--out`.
+and suggestions on another 150, and where continuations and headings go on 100. On 120 more, a model checks
+`--rewrite`'s simple rule, its merges and what stays, and Python runs the copies. The tests also
+run it on 100,000 entries, and rewrite 22,000. It takes about a second for every 15,000, twice that with
+`--out`, and three times with `--rewrite`. Entries that each have a statement take about three times as long.
