@@ -10,6 +10,7 @@ test "each statement that names or changes a table goes" {
   statement = each(
     "T['b'] = '2'",
     "T |= dict(b='2')",
+    "T |= []",
     "T.update(b='2')",
     "T.setdefault('a', '2')",
     "T.pop('a')",

@@ -305,7 +305,9 @@ class Reader:
         if self.is_dictionary(node):
             name = node.id if isinstance(node, ast.Name) else None
             self.add_step(dictionary, Action.merge(self.evaluate(node), name))
-        elif isinstance(node, SEQUENCES) and (not node.elts or any(map(is_pair, node.elts))):
+        elif isinstance(node, SEQUENCES) and not node.elts:
+            self.add_step(dictionary, Action.merge(self.new_dictionary(), None))  # Or `T |= []` would have no step.
+        elif isinstance(node, SEQUENCES) and any(map(is_pair, node.elts)):
             for item in node.elts:
                 if is_pair(item):
                     key, value = item.elts
