@@ -14,7 +14,9 @@ NAMES = ["A", "B", "C", "D"]
 KEYS = ["a", "B", "c", "é", "œ", "#"]
 
 # T is the table that's named or changed, S is another or the same, and ITEMS is a few entries.
-NAMINGS = ["T = {ITEMS}", "T = {**S, ITEMS}", "T = {\n  ITEMS,  COMMENT\n  **S,\n}", "T = S | S", "T = S.copy()", "T = S"]
+NAMINGS = [
+    "T = {ITEMS}", "T = {**S, ITEMS}", "T = {\n  ITEMS,  COMMENT\n  **S,\n}", "T = S | S", "T = S.copy()", "T = S",
+]
 CHANGES = [
     "T.update({ITEMS})", "T.update(S)", "T |= dict(S)", "T[KEY] = VALUE", "T.setdefault(KEY, VALUE)",
     "T.pop(KEY, None)", "T.clear()",
@@ -57,7 +59,7 @@ class Script:
             return {"T": target, "KEY": key, "VALUE": value, "COMMENT": self.comment()}[found[0]]
 
         code = re.sub("KEY|VALUE|COMMENT|S|T", fill, template.replace("ITEMS", "KEY: VALUE, KEY: VALUE"))
-        heading = "".join(draw.choice([f"{self.comment()}\n", f"{self.comment()}\n\n"]) for _ in range(draw.randrange(3)))
+        heading = "".join(self.comment() + draw.choice(["\n", "\n\n"]) for _ in range(draw.randrange(3)))
         text = heading + code + draw.choice(["", f"  {self.comment()}"]) + "\n"
         blanks = draw.choice(["", "\n", " \n\n"])
         line = (self.text + heading).count("\n") + 1
@@ -122,7 +124,8 @@ def draw_approvals(draw, audited):
         if table and draw.random() < 0.3:
             key, value = draw.choice(list(table.items()))
             pair = lambda *texts: ": ".join(json.dumps(text) for text in texts)
-            lines.append(f"yes {name} {pair(key, value)} => {draw.choice(['remove', pair(key, '3'), pair('z', value)])}")
+            to = draw.choice(["remove", pair(key, "3"), pair("z", value)])
+            lines.append(f"yes {name} {pair(key, value)} => {to}")
     return "\n".join(lines)
 
 
