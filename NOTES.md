@@ -1,10 +1,12 @@
 # Notes
 
 ## Open questions
-- **Should `--rewrite` take out `del NEW`, if NEW was a table's second name?** It's assumed not, since that
-  neither names nor changes the table. It would then fail in the copy, so the run is refused, with its line.
-- **Should `--rewrite` write out a merge if its source is given a second name further down?** It's assumed
-  not. The merge is kept, and its source would come too late for it, so the run is refused, with both lines.
+- **Should `--no-notes` leave out a note that holds a volunteer's comment,** as in
+  `# overridden: "smth": "Smyth" (line 4)  # faint`? It's assumed not, so that note is still written. Dropping it
+  would lose the comment, and the comment alone would be taken for another entry's (rules 6 and 15).
+- **What should `--no-notes` do if such a note would move up to line 1 or 2 of the copy, and Python would take it
+  for an encoding,** as with `# coding: Booth`? It's assumed that the run shouldn't be refused, since it isn't
+  without the option. So the notes above that first table stay too, and keep it further down (rule 14).
 
 ## Rules that must always hold
 1. The cleaned table gives the same answer as the original for every key, unless a volunteer
@@ -70,7 +72,10 @@
   isn't copied. If several statements share a line, such a heading is the first one's.
 - A `#!` on line 1 and an encoding declaration aren't copied, since they're about the file.
 - An entry that lost, or was changed or removed, stays in the clean file as a comment, with its own
-  and their continuations on the same line, so that they can't be taken for another's.
+  and their continuations on the same line, so that they can't be taken for another's. With `--no-notes`, only
+  one that lost, or was merged or removed, and has a comment does. An earlier run's note counts as a comment.
+- With `--no-notes`, the note of an entry that's merged or removed with approval also stays if an entry that it
+  overrode has a comment. The notes inside it, of those that have none, go.
 - Keys are sorted by their lower-case form, in the order of Unicode's code points.
 
 ## Other rules of `--rewrite`
@@ -90,3 +95,8 @@
   kept merges. A comment or an entry from the table's own statements is always written.
 - A table that `--table` left out has to be replayed to the same answers even if it's in doubt.
 - A string that becomes the first statement, because a table above it moved down, is then the docstring.
+- `del NEW`, where NEW was a table's second name, isn't one of the table's statements. It would fail in the
+  copy, so the run is refused, with its line.
+- A merge is kept even if its source is given a second name further down. The source would then come too late,
+  so the run is refused, with both lines.
+- With `--no-notes`, a copy is still refused if a note that's left out would have declared an encoding.
