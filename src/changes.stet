@@ -1,5 +1,5 @@
 // Changes to a table's answers. This is the only code that makes any.
-import ./dictionary { Entry, Value }
+import ./dictionary { Entry, Notes, Value }
 import ./literal { quoted }
 
 pub data Pair { key: Text, value: Text }
@@ -45,10 +45,13 @@ pub spec fn has_moved_notes(
   before: Map<Text, Entry>,
   after: Map<Text, Entry>,
   change: Change,
+  notes: Notes,
 ) -> Bool {
   if change.to is some(to) and before.get(change.from.key) is some(original) {
     after.get(to.key) is some(entry)
-      and (entry.keeps_notes_of(original) or entry.above.has(merged_note(original)))
+      and (entry.keeps_notes_of(original)
+        or entry.above.has(merged_note(original))
+        or (notes is :only_for_comments and original.above.is_empty() and original.beside is none))
   }
 }
 
@@ -77,7 +80,11 @@ spec fn is_only_answer(to: Pair, entries: Map<Text, Entry>, changes: [Change]) -
 }
 
 // The changes happen together, so their order doesn't matter, and two keys can swap.
-pub fn apply(entries: Map<Text, Entry>, changes: [Change]) -> Map<Text, Entry> {
+pub fn apply(
+  entries: Map<Text, Entry>,
+  changes: [Change],
+  notes: Notes = :everywhere,
+) -> Map<Text, Entry> {
   claim succeeds == can_all_apply(entries, changes)
   claim if succeeds {
     every key: Text {
@@ -111,7 +118,7 @@ pub fn apply(entries: Map<Text, Entry>, changes: [Change]) -> Map<Text, Entry> {
 
   // One that's changed takes them along, and one that's merged leaves them above its twin.
   claim if succeeds {
-    every change in changes { has_moved_notes(entries, result, change) }
+    every change in changes { has_moved_notes(entries, result, change, notes) }
   }
 
   var changed = copy entries
@@ -134,7 +141,7 @@ pub fn apply(entries: Map<Text, Entry>, changes: [Change]) -> Map<Text, Entry> {
 
   for at, change in changes {
     invariant every done in changes[..at] { has_new_entry(changed, done) }
-    invariant every done in changes[..at] { has_moved_notes(entries, changed, done) }
+    invariant every done in changes[..at] { has_moved_notes(entries, changed, done, notes) }
     invariant every key, entry in entries {
       is_changed(key, changes)
         or (changed.get(key) is some(kept)
@@ -152,9 +159,11 @@ pub fn apply(entries: Map<Text, Entry>, changes: [Change]) -> Map<Text, Entry> {
     original = entries[change.from.key]
     if edit changed.get(to.key) is some(twin) {
       if twin.value != to.answer() { fail Refused { change, problem: :clash } }
-      twin.above.push(merged_note(original))
+      if original.needs_note(notes) { twin.above.push(merged_note(original)) }
     } else {
-      above = original.above + ["# changed with approval: {original.describe()}"]
+      // The entry keeps its own comments, so this note never holds any.
+      var above = copy original.above
+      if notes is :everywhere { above.push("# changed with approval: {original.describe()}") }
       changed[to.key] = Entry { ..original, key: to.key, value: to.answer(), above }
     }
   }

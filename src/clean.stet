@@ -1,7 +1,7 @@
 // A table with one entry for each key.
 import unicode
 import ./changes { Change }
-import ./dictionary { Dictionary, Entry, History, Value }
+import ./dictionary { Dictionary, Entry, History, Notes, Value }
 import ./literal { quoted }
 import ./overrides
 import ./replay { Table }
@@ -9,6 +9,7 @@ import ./replay { Table }
 pub type CleanTable {
   pub readonly original: Table,
   pub readonly approved: List<Change>,
+  pub readonly notes: Notes,
   pub readonly entries: Map<Text, Entry>,
 }
   // Every key, in the table or not, has the same answer as in the original, unless a volunteer
@@ -27,16 +28,27 @@ pub type CleanTable {
   // Each approval has been carried out, and has taken the entry's line and comments along.
   claim every change in @approved {
     changes.has_new_entry(@entries, change)
-      and changes.has_moved_notes(winners(@original.dictionary), @entries, change)
+      and changes.has_moved_notes(winners(@original.dictionary, @notes), @entries, change, @notes)
       and if @entries.has(change.from.key) {
         any other in @approved { other.to?.key == change.from.key }
       }
   }
 
-pub fn CleanTable.new(original: Table, approved: [Change] = []) -> CleanTable {
-  claim succeeds == changes.can_all_apply(winners(original.dictionary), approved)
+pub fn CleanTable.new(
+  original: Table,
+  approved: [Change] = [],
+  notes: Notes = :everywhere,
+) -> CleanTable {
+  claim succeeds == changes.can_all_apply(winners(original.dictionary, notes), approved)
 
-  CleanTable { original, approved, entries: changes.apply(winners(original.dictionary), approved) }
+  entries = changes.apply(winners(original.dictionary, notes), approved, notes)
+  CleanTable { original, approved, notes, entries }
+}
+
+pub fn CleanTable.with_notes(self, notes: Notes) -> CleanTable {
+  CleanTable(@original, @approved, notes) catch _ {
+    panic("the same approvals applied to the same answers")
+  }
 }
 
 pub fn CleanTable.answers(self) -> Map<Text, Value> {
@@ -88,12 +100,15 @@ pub fn CleanTable.rows(self) -> List<Row> {
 pub fn CleanTable.comments(self) -> List<Text> {
   var comments = @original.comments.map(comment => comment.text)
   for override in overrides.find(@original.dictionary) {
-    if override.fate is :removed(_) { comments.push(override.loser.as_comment("removed")) }
+    if override.fate is :removed(_) and override.loser.needs_note(@notes) {
+      comments.push(override.loser.as_comment("removed"))
+    }
   }
 
   for change in @approved {
     if change.to is none
-        and annotated_winner(@original.dictionary.histories[change.from.key]) is some(entry) {
+        and annotated_winner(@original.dictionary.histories[change.from.key], @notes) is some(entry)
+        and entry.needs_note(@notes) {
       comments.push(entry.as_comment("removed with approval"))
     }
   }
@@ -101,7 +116,7 @@ pub fn CleanTable.comments(self) -> List<Text> {
   comments
 }
 
-fn winners(dictionary: Dictionary) -> Map<Text, Entry> {
+fn winners(dictionary: Dictionary, notes: Notes) -> Map<Text, Entry> {
   claim every key: Text { result.get(key)?.value == dictionary.answer(key) }
   claim every key, entry in result {
     dictionary.winner(key) is some(winner) and entry.keeps_notes_of(winner)
@@ -109,15 +124,16 @@ fn winners(dictionary: Dictionary) -> Map<Text, Entry> {
 
   var entries = Map<Text, Entry>()
   for key, history in dictionary.histories {
-    if annotated_winner(history) is some(winner) { entries[key] = winner }
+    if annotated_winner(history, notes) is some(winner) { entries[key] = winner }
   }
 
   entries
 }
 
-// Returns the winner with a comment for each entry that it overrode.
-fn annotated_winner(history: History) -> Entry? {
+// Returns the winner with the notes of the entries that it overrode.
+fn annotated_winner(history: History, notes: Notes) -> Entry? {
   winner = try history.winner()
-  losers = history.losers().sorted_by(loser => loser.number)
+  losers =
+    history.losers().filter(loser => loser.needs_note(notes)).sorted_by(loser => loser.number)
   Entry { ..winner, above: winner.above + losers.map(loser => loser.as_comment("overridden")) }
 }

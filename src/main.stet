@@ -8,6 +8,7 @@ import ./approvals { Approval }
 import ./audit { Audit }
 import ./changes { Change }
 import ./clean { CleanTable }
+import ./dictionary { Notes }
 import ./output
 import ./replay { Outcome, Table }
 import ./report { Report }
@@ -20,7 +21,7 @@ import ./suggestions
 claim before io.save(_, contents, _) {
   any cli.read<Options>(_, _, _, _, _) returned options {
     if options.rewrite is none {
-      any output.python_file(_, _) returned text { contents == text.bytes }
+      any output.python_file(_, _, _) returned text { contents == text.bytes }
     } else {
       any rewrite.script_copy(_, _, _, _) returned written { contents == written }
     }
@@ -28,7 +29,7 @@ claim before io.save(_, contents, _) {
 }
 
 // Those tables are the ones that were replayed, so none of their doubts is lost on the way.
-claim before output.python_file(tables, _) {
+claim before output.python_file(tables, _, _) {
   any replay.run(_) returned outcome {
     every table in tables {
       any found in outcome.tables { identical(table.original, found) }
@@ -37,7 +38,7 @@ claim before output.python_file(tables, _) {
 }
 
 // Other code is trusted, and answers are changed, only if the command line asks for that.
-claim before output.python_file(tables, trusts_other_code) {
+claim before output.python_file(tables, trusts_other_code, _) {
   any cli.read<Options>(_, _, _, _, _) returned options {
     trusts_other_code == options.trust_other_code
       and every table in tables { options.approved is not none or table.approved.is_empty() }
@@ -45,7 +46,7 @@ claim before output.python_file(tables, trusts_other_code) {
 }
 
 // With --approved, each table has just the approvals that were read for it.
-claim before output.python_file(tables, _) {
+claim before output.python_file(tables, _, _) {
   any cli.read<Options>(_, _, _, _, _) returned options {
     options.approved is none or any approvals.parse(_) returned all_approvals {
       every table in tables { has_own_approvals(table, all_approvals) }
@@ -106,6 +107,7 @@ data Options {
   approved: cli.File?,               // make the changes that this file marks with yes
   out: cli.File?,                    // write the clean tables to this Python file
   rewrite: cli.File?,                // write a copy of the script, with clean tables, to this file
+  no_notes: Bool,                    // add no notes to those files, unless they hold comments
   trust_other_code: Bool,            // vouch that code which is given a table only reads it
 }
   where suggest is none or approved is none,
@@ -128,6 +130,10 @@ type Failure { message: Text }
 // The option that names the file to replace.
 fn Options.output_flag(self) -> Str {
   if @rewrite is none { "--out" } else { "--rewrite" }
+}
+
+fn Options.notes(self) -> Notes {
+  if @no_notes { :only_for_comments } else { :everywhere }
 }
 
 fn Options.same_outputs(self) -> Text { "{@output_flag()} and --suggest name the same file" }
@@ -206,7 +212,7 @@ fn clean_table(original: Table, all_approvals: [Approval]) -> CleanTable {
 }
 
 fn save_tables(out: Path, tables: [CleanTable], options: Options) {
-  text = output.python_file(tables, options.trust_other_code) catch refusal {
+  text = output.python_file(tables, options.trust_other_code, options.notes()) catch refusal {
     fail not_written(refusal.explanation())
   }
 

@@ -959,3 +959,71 @@ test "merges stay merges" with scenarios {
     expect run_command("new.py") == CommandResult { exit_code: 1, stdout: again }
   })
 }
+
+test "--no-notes leaves the notes out of the clean file" with scenarios {
+  source = """
+    # Kent returns
+    KENT = \{
+        "Bkr": "Baker",
+        "bkr": "Baker",
+        "do": "Ditto",
+        "illeg": "Unknown",
+        "Wvr": "Weaver",
+    }
+    del KENT["do"]
+
+    """
+
+  with_script(source, () => {
+    (merge, removal) = (`"Bkr": "Baker" => "bkr": "Baker"`, `"illeg": "Unknown" => remove`)
+    write_file("changes.txt", "yes KENT {merge}\nyes KENT {removal}\n")
+    untidy = "Keys that break the case and spacing rules (1)\n  \"Wvr\" (line 7) would be \"wvr\"\n"
+    stdout = """
+      KENT: 2 keys
+
+      Approved changes (2)
+        {merge}
+        {removal}
+
+      Overridden entries (1)
+        "do": "Ditto" (line 5) is removed by line 9
+
+      {untidy}
+      """
+    expect run_command("census.py --no-notes --approved changes.txt --out clean.py")
+      == CommandResult { exit_code: 1, stdout }
+    expect read_file("clean.py") == """
+      # Written by spelling-audit.
+      # Line numbers in comments refer to the script that was audited.
+
+      # Kent returns
+      KENT = \{
+          "bkr": "Baker",
+          "Wvr": "Weaver",
+      }
+
+      """
+    expect run_command("clean.py")
+      == CommandResult { exit_code: 1, stdout: "KENT: 2 keys\n\n{untidy}" }
+  })
+}
+
+test "--no-notes changes neither the report nor the suggestions" with scenarios {
+  with_script("OCC = \{\"smth\": \"Smyth\"}\nOCC[\"smth\"] = \"Smith\"\n", () => {
+    stdout = """
+      OCC: 1 key
+
+      Overridden entries (1)
+        "smth": "Smith" (line 2) overrides "Smyth" (line 1)
+
+      """
+    reported = CommandResult { exit_code: 1, stdout }
+    expect run_command("census.py --no-notes") == reported
+    expect run_command("census.py --suggest usual.txt") == reported
+    expect read_file("usual.txt") is some(text) and text.contains("# overridden: ")
+
+    output = each("", " --out new.py", " --rewrite new.py")
+    expect run_command("census.py --no-notes --suggest ok.txt{output}") == reported
+    expect read_file("ok.txt") == read_file("usual.txt")
+  })
+}

@@ -1,6 +1,7 @@
 // Writes clean tables as a Python file.
 import ./breakage { Breakage }
 import ./clean { CleanTable, Row }
+import ./dictionary { Notes }
 import ./literal { quoted }
 import ./replay { Table }
 import ./script { Doubt }
@@ -32,7 +33,11 @@ pub fn Refusal.explanation(self) -> Text {
 }
 
 // With `trusts_other_code`, a volunteer vouches that code which is given a table only reads it.
-pub fn python_file(tables: [CleanTable], trusts_other_code: Bool) -> Text {
+pub fn python_file(
+  tables: [CleanTable],
+  trusts_other_code: Bool,
+  notes: Notes = :everywhere,
+) -> Text {
   // A table that the script may have changed unseen is never written.
   claim if succeeds {
     every table in tables {
@@ -48,7 +53,7 @@ pub fn python_file(tables: [CleanTable], trusts_other_code: Bool) -> Text {
   }
 
   refuse_doubts(tables, trusts_other_code)
-  text = header + tables.map(table => "\n{assignment(table, [], table.rows())}").join("")
+  text = header + tables.map(table => "\n{in_full(table, notes)}").join("")
   if not reads_back(text, tables) { fail Refusal.reads_back_differently }
   text
 }
@@ -64,6 +69,12 @@ pub fn refuse_doubts(tables: [CleanTable], trusts_other_code: Bool) {
 // Returns the first doubt that isn't waived.
 pub fn first_doubt(table: Table, trusts_other_code: Bool) -> Doubt? {
   table.doubts.first_where(doubt => not (trusts_other_code and doubt.reason is :exposed))
+}
+
+fn in_full(table: CleanTable, notes: Notes) -> Text {
+  if table.notes == notes { return assignment(table, [], table.rows()) }
+  shown = table.with_notes(notes)
+  assignment(shown, [], shown.rows())
 }
 
 pub fn assignment(table: CleanTable, merged_names: [Text], rows: [Row]) -> Text {

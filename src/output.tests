@@ -1,3 +1,4 @@
+import ./approvals
 import ./changes { Change, Pair }
 import ./dictionary { Value }
 
@@ -109,4 +110,81 @@ test "an entry that a volunteer removed leaves its comments behind" {
   text = python_file([CleanTable(replay.run(untidy).tables[0], [removal])], false)
   expect text.contains("# removed with approval: \"smth\": \"Smith\" (line 3)  # page 4\nT = ")
   expect not text.contains("    \"smth\"")
+}
+
+// Returns what follows the header.
+fn without_notes(source: Str, approved: Str = "") -> Text {
+  changes = approvals.parse(approved).map(each => each.change)
+  text = python_file([CleanTable(replay.run(source).tables[0], changes)], false, :only_for_comments)
+  text.strip_prefix("{header}\n") else panic("there's no header")
+}
+
+const three_approvals = """
+  yes T "A": "1" => "a": "1"
+  yes T "B": "2" => "b": "2"
+  yes T "c": "3" => remove
+  """
+
+test "all five kinds of note can be left out" {
+  source =
+    "T = dict(a='0', A='0', B='0', c='0', d='0')\nT.update(a='1', A='1', B='2', c='3')\ndel T['d']"
+  expect without_notes(source, three_approvals)
+    == "T = \{\n    \"a\": \"1\",\n    \"b\": \"2\",\n}\n"
+}
+
+test "the note of an entry that lost or was removed stays if it holds a comment" {
+  expect "{header}\n{without_notes(untidy)}" == cleaned(untidy)
+}
+
+test "so does that of one that's merged or removed with approval, but not the notes inside it" {
+  source = """
+    T = dict(a='1', A='0', B='0', c='0')
+    # faint
+    T['A'] = '1'
+    T['B'] = '2'  # torn
+    T['c'] = '3'  # a blot
+    """
+
+  expect without_notes(source, three_approvals) == """
+    # removed with approval: "c": "3" (line 5)  # a blot
+    T = \{
+        # merged with approval: "A": "1" (line 3)  # faint
+        "a": "1",
+        "b": "2",  # torn
+    }
+
+    """
+}
+
+test "an approval doesn't lose the comment of an entry that had been overridden" {
+  source = """
+    T = \{'A': '0'}  # faint
+    T['B'] = '0'  # torn
+    T['c'] = '0'  # a blot
+    T.update(a='1', A='1', B='2', c='3')
+    """
+
+  expect without_notes(source, three_approvals) == """
+    # removed with approval: "c": "3" (line 4)  # overridden: "c": "0" (line 3)  # a blot
+    T = \{
+        # merged with approval: "A": "1" (line 4)  # overridden: "A": "0" (line 1)  # faint
+        "a": "1",
+        # overridden: "B": "0" (line 2)  # torn
+        "b": "2",
+    }
+
+    """
+}
+
+test "an earlier run's notes stay, even if their entry then loses" {
+  earlier = cleaned("T = dict(a='1', b='1')\nT['a'] = '2'\ndel T['b']")
+  expect "{header}\n{without_notes(earlier)}" == earlier
+  expect without_notes("{earlier}T['a'] = '3'") == """
+    # removed: "b": "1" (line 1)
+    T = \{
+        # overridden: "a": "2" (line 7)  # overridden: "a": "1" (line 1)
+        "a": "3",
+    }
+
+    """
 }
