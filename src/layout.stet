@@ -1,7 +1,7 @@
 // What a rewritten table has to say for itself, once its kept merges have said what they can.
 import unicode
 import ./clean { CleanTable, Row }
-import ./dictionary { Dictionary, Value }
+import ./dictionary { Dictionary, Notes, Value }
 import ./literal { quoted }
 import ./output
 import ./replay { Table }
@@ -35,12 +35,13 @@ pub fn Merged.add(edit self, name: Text, source: Table, answers: Map<Text, Value
 }
 
 // `own` is what the table's own statements hold.
-pub fn statements(table: CleanTable, merged: Merged, own: Contents) -> Text {
-  shown = without_notes_on(table, Contents {
+pub fn statements(table: CleanTable, merged: Merged, own: Contents, notes: Notes) -> Text {
+  inherited = Contents {
     entries: merged.contents.entries.difference(own.entries),
     comments: merged.contents.comments.difference(own.comments),
-  })
+  }
 
+  shown = without_notes_on(table, inherited, notes)
   rows = rows_to_write(shown, merged.answers, keys_with(table, own.entries))
   var text = output.assignment(shown, merged.names, rows)
   for key in keys_to_delete(shown, merged.answers) {
@@ -96,7 +97,7 @@ fn keys_with(table: CleanTable, entries: Set<Int>) -> Set<Text> {
 
 // Cleans the table again as if it had never had these comments, nor those of these entries that it
 // has lost. Its answers are the same.
-fn without_notes_on(table: CleanTable, inherited: Contents) -> CleanTable {
+fn without_notes_on(table: CleanTable, inherited: Contents, notes: Notes) -> CleanTable {
   removals =
     Set.of(table.approved.filter(change => change.to is none).map(change => change.from.key))
   var dictionary = Dictionary()
@@ -117,7 +118,7 @@ fn without_notes_on(table: CleanTable, inherited: Contents) -> CleanTable {
 
   approved = table.approved.filter(change => dictionary.histories.has(change.from.key))
   comments = table.original.comments.filter(comment => not inherited.comments.has(comment))
-  CleanTable(Table { ..table.original, dictionary, comments }, approved) catch _ {
+  CleanTable(Table { ..table.original, dictionary, comments }, approved, notes) catch _ {
     panic("the same approvals applied to the same answers")
   }
 }

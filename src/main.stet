@@ -23,7 +23,7 @@ claim before io.save(_, contents, _) {
     if options.rewrite is none {
       any output.python_file(_, _, _) returned text { contents == text.bytes }
     } else {
-      any rewrite.script_copy(_, _, _, _) returned written { contents == written }
+      any rewrite.script_copy(_, _, _, _, _) returned written { contents == written }
     }
   }
 }
@@ -55,14 +55,14 @@ claim before output.python_file(tables, _, _) {
 }
 
 // A rewrite is of the script that was replayed, and is told of each of its tables.
-claim before rewrite.script_copy(source, tables, left_out, _) {
+claim before rewrite.script_copy(source, tables, left_out, _, _) {
   any replay.run(replayed) returned outcome {
     replayed == source and are_all_of(outcome.tables, tables, left_out)
   }
 }
 
 // It has the same trust and approvals as the clean file would.
-claim before rewrite.script_copy(_, tables, _, trusts_other_code) {
+claim before rewrite.script_copy(_, tables, _, trusts_other_code, _) {
   any cli.read<Options>(_, _, _, _, _) returned options {
     trusts_other_code == options.trust_other_code
       and if options.approved is none {
@@ -220,7 +220,8 @@ fn save_tables(out: Path, tables: [CleanTable], options: Options) {
 }
 
 fn save_copy(out: Path, source: [u8], tables: [CleanTable], left_out: [Table], options: Options) {
-  written = rewrite.script_copy(source, tables, left_out, options.trust_other_code) catch refusal {
+  (trusts, notes) = (options.trust_other_code, options.notes())
+  written = rewrite.script_copy(source, tables, left_out, trusts, notes) catch refusal {
     fail not_written(refusal.explanation())
   }
 

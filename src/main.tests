@@ -1027,3 +1027,100 @@ test "--no-notes changes neither the report nor the suggestions" with scenarios 
     expect read_file("ok.txt") == read_file("usual.txt")
   })
 }
+
+test "--no-notes leaves the notes out of the copy" with scenarios {
+  source = """
+    import sys
+
+    OCC = \{
+        "smth": "Smyth",
+        "Farm Lab": "ag lab",  # folio 4
+        "ag lab": "Labourer",
+        "Wvr": "Weaver",
+    }
+    OCC["smth"] = "Smith"
+    print(OCC.get(sys.argv[1]))
+
+    """
+
+  with_script(source, () => {
+    change = `"Farm Lab": "ag lab" => "farm lab": "Labourer"`
+    write_file("changes.txt", "yes OCC {change}\n")
+    untidy = "Keys that break the case and spacing rules (1)\n  \"Wvr\" (line 7) would be \"wvr\"\n"
+    stdout = """
+      OCC: 4 keys
+
+      Approved changes (1)
+        {change}
+
+      Overridden entries (1)
+        "smth": "Smith" (line 9) overrides "Smyth" (line 4)
+
+      {untidy}
+      """
+    expect run_command("census.py --approved changes.txt --rewrite new.py --no-notes")
+      == CommandResult { exit_code: 1, stdout }
+    expect read_file("new.py") == """
+      import sys
+
+      OCC = \{
+          "ag lab": "Labourer",
+          "farm lab": "Labourer",  # folio 4
+          "smth": "Smith",
+          "Wvr": "Weaver",
+      }
+      print(OCC.get(sys.argv[1]))
+
+      """
+    expect run_command("new.py")
+      == CommandResult { exit_code: 1, stdout: "OCC: 4 keys\n\n{untidy}" }
+  })
+}
+
+test "--no-notes keeps the notes that an earlier run put in the script" with scenarios {
+  source = """
+    KENT = \{
+        # overridden: "smth": "Smyth" (line 9)
+        "smth": "Smith",
+        "do": "Ditto",
+    }
+    OCC = \{**KENT, "wvr": "Webster"}
+    OCC["wvr"] = "Weaver"
+    del OCC["do"]
+
+    """
+
+  with_script(source, () => {
+    heading = "KENT: 2 keys, no problems\n\nOCC: 2 keys\n"
+    stdout = """
+      {heading}
+      Overridden entries (2)
+        "do": "Ditto" (line 4) is removed by line 8
+        "wvr": "Weaver" (line 7) overrides "Webster" (line 6)
+
+      """
+    expect run_command("census.py --rewrite new.py --no-notes")
+      == CommandResult { exit_code: 1, stdout }
+    expect read_file("new.py") == """
+      KENT = \{
+          "do": "Ditto",
+          # overridden: "smth": "Smyth" (line 9)
+          "smth": "Smith",
+      }
+      OCC = \{
+          **KENT,
+          "wvr": "Weaver",
+      }
+      del OCC["do"]
+
+      """
+
+    again = """
+      {heading}
+      Overridden entries (1)
+        "do": "Ditto" (line 2) is removed by line 10
+
+      """
+    expect run_command("new.py") == CommandResult { exit_code: 1, stdout: again }
+  })
+}

@@ -1,6 +1,7 @@
 // Writes a copy of a whole script, with its clean tables in place of their statements.
 import ./breakage { Breakage }
 import ./clean { CleanTable }
+import ./dictionary { Notes }
 import ./layout { Contents, Merged }
 import ./merges { Merge }
 import ./output { Refusal }
@@ -15,6 +16,7 @@ pub fn script_copy(
   tables: [CleanTable],
   left_out: [Table],
   trusts_other_code: Bool,
+  notes: Notes,
 ) -> List<u8> {
   // A table that the script may have changed unseen is never written.
   claim if succeeds {
@@ -32,7 +34,7 @@ pub fn script_copy(
 
   output.refuse_doubts(tables, trusts_other_code)
   outline = PythonReader.outline(source) catch _ { panic("the script has been read once already") }
-  written = build(source, outline, tables, left_out, trusts_other_code) catch found {
+  written = build(source, outline, tables, left_out, trusts_other_code, notes) catch found {
     fail Refusal.breaks_script(found)
   }
 
@@ -71,6 +73,7 @@ fn build(
   tables: [CleanTable],
   left_out: [Table],
   trusts_other_code: Bool,
+  notes: Notes,
 ) -> List<u8> {
   names = tables.map(table => table.original.names)
   placement = Placement(outline, names)
@@ -79,7 +82,7 @@ fn build(
   breakage.check_removals(placement, tables)
 
   going = placement.lines_that_go()
-  texts = new_lines(placement, kept, tables, left_out)
+  texts = new_lines(placement, kept, tables, left_out, notes)
   breakage.check_comments(outline.comments, going, texts)
 
   written = splice.copy_of(source, outline.encoding, going, texts)
@@ -96,6 +99,7 @@ fn new_lines(
   kept: [List<Merge>],
   tables: [CleanTable],
   left_out: [Table],
+  notes: Notes,
 ) -> Map<Int, Text> {
   var own = List.filled(tables.size, Contents {})
   for at, statement in placement.statements {
@@ -118,7 +122,7 @@ fn new_lines(
     }
 
     texts.get_or_insert(placement.line_for(table), "")
-      .add(layout.statements(tables[table], merged, own[table]))
+      .add(layout.statements(tables[table], merged, own[table], notes))
   }
 
   texts

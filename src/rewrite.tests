@@ -2,7 +2,13 @@ import ./approvals
 import ./breakage { Removal }
 
 // Rewrites every table of strings, or else `only` the one that's named.
-fn copy_bytes(source: [u8], approved: Str = "", only: Str = "", trusts: Bool = false) -> List<u8> {
+fn copy_bytes(
+  source: [u8],
+  approved: Str = "",
+  only: Str = "",
+  trusts: Bool = false,
+  notes: Notes = :everywhere,
+) -> List<u8> {
   replayed = replay.run(source).tables
   chosen = replayed.filter(found => {
     if only.is_empty() { found.has_plain_entries() } else { found.name() == only }
@@ -14,7 +20,7 @@ fn copy_bytes(source: [u8], approved: Str = "", only: Str = "", trusts: Bool = f
   })
 
   left_out = replayed.filter(found => not chosen.any(each => each.names == found.names))
-  script_copy(source, tables, left_out, trusts)
+  script_copy(source, tables, left_out, trusts, notes)
 }
 
 fn rewritten(source: Str, approved: Str = "", only: Str = "", trusts: Bool = false) -> Text {
@@ -221,4 +227,40 @@ test "a comment that no table carries isn't dropped with its statement" {
   expect rewritten("T = dict(a='1')  # why\nT.clear() \\\n;  # why") fails :breaks_script(
     :loses_comment(3)
   )
+}
+
+fn without_notes(source: Str, approved: Str = "") -> Text {
+  copy_bytes(source, approved, notes: :only_for_comments).into_text()
+    else panic("the copy isn't UTF-8")
+}
+
+test "a copy without notes loses no comment, and gives none to another entry" {
+  source = """
+    T = \{
+      'a': '1',  # faint,
+                 # and torn
+      'b': '1',  # a blot
+      'c': '1',
+    }
+    # checked
+    T.update(a='2', c='2')
+    del T['b']
+    """
+
+  expect without_notes(source) == """
+    # removed: "b": "1" (line 4)  # a blot
+    T = \{
+        # checked
+        # overridden: "a": "1" (line 2)  # faint,  # and torn
+        "a": "2",
+        # checked
+        "c": "2",
+    }
+
+    """
+}
+
+test "a key of the table's own is written beside its merge, even once it has no note" {
+  expect without_notes("{kent}T = \{'B': '0', **K}")
+    == "{kent}T = \{\n    **K,\n    \"B\": \"2\",\n}\n"
 }
