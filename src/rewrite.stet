@@ -81,8 +81,34 @@ fn build(
   breakage.check(placement, names, kept)
   breakage.check_removals(placement, tables)
 
+  // Whatever is refused with all of the notes is refused without them.
   going = placement.lines_that_go()
-  texts = new_lines(placement, kept, tables, left_out, notes)
+  usual_texts = new_lines(placement, kept, tables, left_out, :everywhere)
+  usual = checked_copy(source, outline, going, usual_texts)
+  if notes is :everywhere { return usual }
+
+  var texts = new_lines(placement, kept, tables, left_out, notes)
+  checked_copy(source, outline, going, texts) catch :changes_encoding(_) {
+    // A note that holds a comment has moved up to the top, so it needs the others above it again.
+    first = texts.key_at(0)
+    texts[first] = cut_heading(usual_texts[first]).0 + cut_heading(texts[first]).1
+    checked_copy(source, outline, going, texts)
+  }
+}
+
+// Returns the comment lines that a table's text begins with, and the rest.
+fn cut_heading(text: Str) -> (Str, Str) {
+  var size = 0
+  while text[size..].starts_with("#") { size += text[size..].find_or_end('\n') + 1 }
+  (text[..size], text[size..])
+}
+
+fn checked_copy(
+  source: [u8],
+  outline: Outline,
+  going: Set<Int>,
+  texts: Map<Int, Text>,
+) -> List<u8> {
   breakage.check_comments(outline.comments, going, texts)
 
   written = splice.copy_of(source, outline.encoding, going, texts)

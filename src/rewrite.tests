@@ -264,3 +264,34 @@ test "a key of the table's own is written beside its merge, even once it has no 
   expect without_notes("{kent}T = \{'B': '0', **K}")
     == "{kent}T = \{\n    **K,\n    \"B\": \"2\",\n}\n"
 }
+
+test "a note that would declare an encoding is refused, even if it's to be left out" {
+  source = "T = \{'a': '1'}\nT['coding: Booth'] = '2'\ndel T['coding: Booth']"
+  expect rewritten(source) fails :breaks_script(:changes_encoding(2))
+  expect without_notes(source) fails :breaks_script(:changes_encoding(2))
+}
+
+test "the notes above the first table stay if they keep a comment from declaring an encoding" {
+  (start, comment) = (each("", "#!/bin/python\n"), each("# coding: Booth", "# coding: latin-1"))
+  source = """
+    {start}T = dict(a='1', b='1', é='1')
+    T['c'] = '1'  {comment}
+    T['é'] = '2'
+    del T['a'], T['b'], T['c']
+    U = dict(a='1')
+    del U['a']
+    """
+
+  line = start.lines().size + 1
+  expect without_notes(source) == """
+    {start}# removed: "a": "1" (line {line})
+    # removed: "b": "1" (line {line})
+    # removed: "c": "1" (line {line + 1})  {comment}
+    T = \{
+        "é": "2",
+    }
+    U = \{
+    }
+
+    """
+}
