@@ -1,6 +1,7 @@
 #!/usr/bin/env python3
 """Rewrites a script with a large table, thousands of small ones that it merges, and a long chain of functions."""
 import os
+import re
 import subprocess
 from pathlib import Path
 
@@ -26,6 +27,11 @@ assert table_in("new.py") == table_in("census.py")
 written = Path("new.py").read_text()
 assert written.count("    **T") == written.count("# parish") == COUNT
 assert written.count("\ndel ALL[") == COUNT // 2
+
+run = subprocess.run([*command[:-1], "short.py", "--no-notes"], capture_output=True, text=True)
+assert run.returncode == 1, run.stderr
+assert written.count("# changed with approval") == COUNT // 2
+assert Path("short.py").read_text() == re.sub("    # changed with approval.*\n", "", written)
 
 Path("census.py").write_text("\n".join([*lines[:-1], "f0()", lines[-1]]))
 run = subprocess.run(command, capture_output=True, text=True)

@@ -1,5 +1,7 @@
 #!/usr/bin/env python3
-"""Rewrites random scripts. Python runs each copy, and a plain model says what stays and which merges are kept."""
+"""Rewrites random scripts. Python runs each copy, and a plain model says what stays and which merges are kept.
+
+Another says what --no-notes leaves out."""
 import itertools
 import json
 import os
@@ -23,6 +25,8 @@ CHANGES = [
 ]
 OTHER_CODE = ["x   =  'é'", "seen.append(sorted(S.items()))", "look_S()", "if x:\n\tx = '''\n\n'''"]
 START = "seen = []; x = 1\n" + "".join(f"def look_{name}(): seen.append(len({name}))\n" for name in NAMES)
+NOTE = r'# (overridden|removed|\w+ with approval): "[^"]*": "\d" \(line \d+\)'
+notes_seen = set()  # Each kind, and whether it held a comment.
 
 
 def tables_in(variables):
@@ -124,7 +128,7 @@ def draw_approvals(draw, audited):
         if table and draw.random() < 0.3:
             key, value = draw.choice(list(table.items()))
             pair = lambda *texts: ": ".join(json.dumps(text) for text in texts)
-            to = draw.choice(["remove", pair(key, "3"), pair("z", value)])
+            to = draw.choice(["remove", pair(key, "3"), pair("z", value), pair(*draw.choice(list(table.items())))])
             lines.append(f"yes {name} {pair(key, value)} => {to}")
     return "\n".join(lines)
 
@@ -151,6 +155,25 @@ def expected_pattern(script, audited, start):
     return pattern
 
 
+def drop_notes(text):
+    """Drops each note that has no comment after it on its line."""
+    notes_seen.update((kind, "# comment" in rest) for kind, rest in re.findall(f"(?m)^ *{NOTE}(.*)", text))
+    return re.sub(f"(?m)^ *{NOTE}(?!.*# comment).*\n", "", text)
+
+
+def check_no_notes(usual, encoding, case):
+    """Repeats a run with --no-notes. Inside a note that stays, others may go."""
+    *command, path = usual.args
+    Path("short.py").unlink(missing_ok=True)
+    run = subprocess.run([*command, "short.py", "--no-notes"], capture_output=True, encoding="utf-8")
+    assert (run.returncode, run.stdout, run.stderr) == (usual.returncode, usual.stdout, usual.stderr), case
+    assert Path("short.py").exists() == (run.returncode < 2), case
+    if run.returncode < 2:
+        short, full = (Path(each).read_bytes().decode(encoding) for each in ["short.py", path])
+        inner_note = f"(?<=\\S)  {NOTE}"
+        assert re.sub(inner_note, "", short) == re.sub(inner_note, "", drop_notes(full)), case + short
+
+
 def check(seed):
     draw = random.Random(seed)
     encoding, ending = draw.choice(["utf-8", "utf-8-sig", "latin-1"]), draw.choice(["\n", "\r\n"])
@@ -172,6 +195,8 @@ def check(seed):
     )
     case = f"seed {seed}, tables {chosen}:\n{script.text}\n{approvals}\n{run.stderr}"
     assert out.returncode < 2 and run.stdout == out.stdout and Path("script.py").read_bytes() == source, case
+    check_no_notes(out, "utf-8", case)
+    check_no_notes(run, encoding, case)
 
     if line := first_unfinished_line(script, audited.values()):
         assert run.returncode == 2 and f"line {line} could see" in run.stderr and not Path("new.py").exists(), case
@@ -200,3 +225,4 @@ def check(seed):
 
 outcomes = Counter(check(seed) for seed in range(int(os.environ.get("COUNT", 120))))
 assert min(outcomes["merged"], outcomes["written"], outcomes["unfinished"]) > outcomes.total() / 10, outcomes
+assert len(notes_seen) == 9, notes_seen  # A "changed" note never holds a comment.
