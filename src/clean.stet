@@ -46,6 +46,9 @@ pub fn CleanTable.new(
 }
 
 pub fn CleanTable.with_notes(self, notes: Notes) -> CleanTable {
+  claim result.notes == notes
+  claim every key: Text { result.entries.get(key)?.value == @entries.get(key)?.value }
+
   CleanTable(@original, @approved, notes) catch _ {
     panic("the same approvals applied to the same answers")
   }
@@ -132,6 +135,15 @@ fn winners(dictionary: Dictionary, notes: Notes) -> Map<Text, Entry> {
 
 // Returns the winner with the notes of the entries that it overrode.
 fn annotated_winner(history: History, notes: Notes) -> Entry? {
+  // Whichever notes are wanted, an entry that lost leaves its comments above the winner.
+  claim if result is some(annotated) {
+    every loser in history.entries {
+      if history.fate != :won(loser) and (loser.above.size > 0 or loser.beside is not none) {
+        annotated.above.has(loser.as_comment("overridden"))
+      }
+    }
+  }
+
   winner = try history.winner()
   losers =
     history.losers().filter(loser => loser.needs_note(notes)).sorted_by(loser => loser.number)

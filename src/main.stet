@@ -75,6 +75,19 @@ claim before rewrite.script_copy(_, tables, _, trusts_other_code, _) {
   }
 }
 
+// Notes are left out exactly if the command line asks for that.
+claim before output.python_file(_, _, notes) {
+  any cli.read<Options>(_, _, _, _, _) returned options {
+    (notes is :only_for_comments) == options.no_notes
+  }
+}
+
+claim before rewrite.script_copy(_, _, _, _, notes) {
+  any cli.read<Options>(_, _, _, _, _) returned options {
+    (notes is :only_for_comments) == options.no_notes
+  }
+}
+
 // The file that's replaced has been found not to be any other that the command line names.
 claim before io.save(out, _, _) {
   any cli.read<Options>(_, _, _, _, _) returned options {
