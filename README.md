@@ -158,6 +158,27 @@ repeated if they came through such a merge.
 - Code that can't be replayed sees the finished tables sorted, with their approved changes. A table's merged
   keys come first.
 
+## Leave the notes out
+`--out` and `--rewrite` add a note for each entry that was overridden or removed, or was changed, merged or
+removed with approval. With `--no-notes` they don't, and leave no blank line in its place:
+
+`spelling-audit census.py --approved changes.txt --rewrite new.py --no-notes`
+
+The tables' keys, answers and order are the same, as are the report, the suggestions, the exit code and the
+refusals. The clean file keeps its header, and notes that an earlier run put in the script stay. Without `--out`
+or `--rewrite`, the option does nothing.
+
+**A note that holds one of your comments is still written,** so that the comment isn't lost, or taken for
+another entry's. To be rid of such a note, delete the comment from your script first.
+
+```python
+    # overridden: "smth": "Smyth" (line 6)  # faint
+    "smth": "Smith",
+```
+
+If such a note would move up to line 1 or 2 of the copy, and Python would take it for an encoding, as with
+`# coding: Booth`, the other notes above that table stay too.
+
 ## What it can read
 A table is a dictionary of strings with a top-level name. These are replayed: `{...}`, `**`, `|`,
 `|=`, `dict(...)`, `dict.fromkeys`, `copy`, `update`, `setdefault`, `T[key] = value`, `del`, `pop`,
@@ -240,6 +261,9 @@ Unless you use `--table`, the report ends by listing these under "Not audited":
 - **`--rewrite`** has all of those guarantees too, so its file was found not to be the script. Given what a
   table's kept merges answer, and which keys have entries of its own, exactly the keys that the rule above
   names are left out or deleted. Finding those merges and keys is only tested.
+- **`--no-notes`** has all of those guarantees too, and the clean file and the copy are only asked to leave notes
+  out if it's given. A table that's cleaned without notes has the same keys and answers. Which notes it then has,
+  and that the report, the suggestions and the refusals are the same, are only tested.
 
 **Checked on every run:** before the clean file is saved, it's parsed again, and has to give exactly the
 cleaned answers. It's proved that this check is made, and only tested that it notices a difference. The
@@ -260,6 +284,7 @@ dictionaries that are mentioned, and the winners and removals that are shown. In
 entry has to have exactly its own comments. Python also judges the doubts in over 1,000 cases of nested scopes,
 loops and indirect changes. Plain models check the rule for rebuilt tables on 200 more scripts, the findings
 and suggestions on another 150, and where continuations and headings go on 100. On 120 more, a model checks
-`--rewrite`'s simple rule, its merges and what stays, and Python runs the copies. The tests also
-run it on 100,000 entries, and rewrite 22,000. It takes about a second for every 15,000, twice that with
-`--out`, and three times with `--rewrite`. Entries that each have a statement take about three times as long.
+`--rewrite`'s simple rule, its merges and what stays, and Python runs the copies. Another checks what
+`--no-notes` leaves out of those. The tests also run it on 100,000 entries, and rewrite 22,000. It takes about a
+second for every 15,000, twice that with `--out`, and three times with `--rewrite`. Entries that each have a
+statement take about three times as long.
