@@ -92,7 +92,8 @@
   handing the source to other code, unless there's `--trust-other-code`.
 - An entry that an approval respells or merges counts as an entry of its new key.
 - The note of an entry that's removed with approval isn't written if all of its key's entries came through
-  kept merges. A comment or an entry from the table's own statements is always written.
+  kept merges. A comment from the table's own statements is always written, and so is an entry, unless
+  `--no-notes` leaves out its note.
 - A table that `--table` left out has to be replayed to the same answers even if it's in doubt.
 - A string that becomes the first statement, because a table above it moved down, is then the docstring.
 - `del NEW`, where NEW was a table's second name, isn't one of the table's statements. It would fail in the
