@@ -235,35 +235,42 @@ Unless you use `--table`, the report ends by listing these under "Not audited":
   has reused that name. `U = A | B` inside a block isn't listed.
 
 ## What's proved, and what's tested
-**Proved,** given the entries, comments, doubts and steps that were read from the script:
-- **The replay.** Each key of a finished table is won by the very entry, with its line and comments,
-  that Python would pick from those steps, or that the rule above picks in a rebuilt table. The table
-  has just the entries and doubts that its steps gave it. src/meaning.stet says what the steps mean.
-  That Python agrees with it is only tested.
+**Proved.** The auditor first reads the script into steps, such as adding an entry or merging a table, and
+notes its doubts: the lines where it can't tell what happens. That reading is only tested, and the proofs start
+from what was read.
+- **The replay.** Each key is won by the entry that Python would pick from those steps, with its line and
+  comments. In a table that's rebuilt under its own name, the rule for those tables picks it. A table has just
+  the entries and doubts that its steps gave it. Python's way of picking is written out in src/meaning.stet, and
+  that Python agrees with it is only tested.
 - **Overrides.** The list has every entry that lost, once, and no other, each with its key's winner if
-  there is one. The line that's given for a removal is only tested.
+  there is one. It includes those that lost in a dictionary that the table merged or replaced, even if the table
+  never held them. The line that's given for a removal is only tested.
 - **The clean table** has the replayed table's answer for every key, unless approvals name both the old
   answer and the new. An entry that won keeps its line and comments, and takes them along if an approval
-  changes it. Its rows are exactly the keys with plain strings, each once, in order. Copying the comments
-  of an entry that lost, or was merged or removed, is only tested.
-- **Approvals.** A table gets just those that name it. They're accepted exactly if none is out of date or
-  repeated and no key would have two answers, and then each is carried out.
+  changes it. Each key whose value is a plain string is listed once, in sorted order. Copying the comments
+  of an entry that lost, or was merged or removed, is only tested. So is that no entry gets another's comments.
+- **Approvals.** An audited table gets just those that name it. They're all carried out, unless one is out of
+  date or repeated, or a key would have two answers. Then they're refused.
 - **Conflicts, chains and circles.** A key is in conflict exactly if another with the same spelling has
   a different answer, and each answer is linked to the key that corrects it by the rule in NOTES.md.
   Every circle of links is found, once, and nothing else is called one. An entry is given a final answer
   exactly if it's neither on a circle nor leads into one, and that answer is at the end of its own links.
-  No other answer is proposed, and no change is proposed for a circle or a conflict. Applying the case
-  and spacing rules to a word is only tested.
-- **`--out`** only saves tables that were replayed, with no approvals unless there's `--approved`. They
-  have no doubt, except those that `--trust-other-code` covers if it was given, and so no entry that's
-  only assumed to survive. The file was first found not to be the script, the approvals or the suggestions.
-  With `--suggest`, it's only saved once that file has been found not to exist.
-- **`--rewrite`** has all of those guarantees too, so its file was found not to be the script. Given what a
-  table's kept merges answer, and which keys have entries of its own, exactly the keys that the rule above
-  names are left out or deleted. Finding those merges and keys is only tested.
-- **`--no-notes`** has all of those guarantees too, and the clean file and the copy are only asked to leave notes
-  out if it's given. A table that's cleaned without notes has the same keys and answers. Which notes it then has,
-  and that the report, the suggestions and the refusals are the same, are only tested.
+  No other answer is proposed, and no change is proposed for a circle or a conflict. Applying your case
+  and spacing rules to a word is only tested, and so is that every chain and untidy key gets a suggestion.
+- **No guess is saved.** `--out` and `--rewrite` only write tables that were replayed, with no approvals unless
+  there's `--approved`. Those tables have no doubt, except those that `--trust-other-code` covers if it was given,
+  and so no entry that's only assumed to survive.
+- **Your other files.** Before either option saves its file, it has found that the file isn't the script, the
+  approvals or the suggestions. With `--suggest`, it has also found that the suggestions file doesn't exist yet.
+- **Merges in `--rewrite`.** After lines such as `**KENT,`, a key is left out exactly if they give its clean answer
+  and the table has no entry of its own for it. It gets a `del` exactly if they give it and the table lacks it.
+  Finding those merges and the table's own entries is only tested.
+- **`--no-notes`** changes no table's keys or answers. For `--rewrite`, that rests on the check below. Which notes
+  are written, with the option or without, is only tested. So is that it leaves the report, the suggestions and
+  the refusals the same.
+
+`--rewrite` and `--no-notes` clean each table a second time before they write it. That its entries still have their
+own comments then is only tested, as is the order of the keys in a rewritten script.
 
 **Checked on every run:** before the clean file is saved, it's parsed again, and has to give exactly the
 cleaned answers. It's proved that this check is made, and only tested that it notices a difference. The
@@ -271,7 +278,8 @@ replay also checks that the reader never uses a dictionary after another has rep
 
 Before a copy of the script is saved, it's replayed too. It's proved that it's only saved if each audited table
 then has exactly its cleaned answers, and each other named dictionary those that it had. Each comment that left
-its place also has to be among the new lines, a check that's only tested.
+its place also has to be among the new lines, a check that's only tested. The copy is never run, so none of this
+shows that the rest of your script works as it did.
 
 **Only tested,** besides the above: reading the script and deciding whose each comment is (the Python in
 src/), noticing code that could change a table, choosing the tables and listing what isn't audited,
