@@ -1124,3 +1124,61 @@ test "--no-notes keeps the notes that an earlier run put in the script" with sce
     expect run_command("new.py") == CommandResult { exit_code: 1, stdout: again }
   })
 }
+
+const misspelled = `OCC = {"smth": "Smyth", "bkr": "Bakr"}`
+const anns_approval = `yes OCC "smth": "Smyth" => "smth": "Smith"`
+const bobs_approval = `yes OCC "bkr": "Bakr" => "bkr": "Baker"`
+
+// Ann's file has no line ending at its end.
+fn with_two_volunteers(bobs_file: Str, scene: fn()) {
+  with_script(misspelled, () => {
+    write_file("ann.txt", anns_approval)
+    write_file("bob.txt", bobs_file)
+    scene()
+  })
+}
+
+const with_both = "census.py --approved ann.txt --approved bob.txt"
+
+test "two volunteers' approvals are both carried out" with scenarios {
+  with_two_volunteers("{bobs_approval}\n", () => {
+    stdout = """
+      OCC: 2 keys, no problems
+
+      Approved changes (2)
+        "smth": "Smyth" => "smth": "Smith"
+        "bkr": "Bakr" => "bkr": "Baker"
+
+      """
+    expect run_command("{with_both} --out clean.py") == CommandResult { stdout }
+    expect read_file("clean.py") is some(text)
+      and text.contains(`"smth": "Smith",`)
+      and text.contains(`"bkr": "Baker",`)
+  })
+}
+
+test "no output replaces either volunteer's approvals" with scenarios {
+  (flag, file) = (each("--out", "--rewrite"), each("ann.txt", "./bob.txt"))
+  with_two_volunteers(bobs_approval, () => {
+    expect run_command("{with_both} {flag} {file}") == refusal("{flag} names one of the inputs")
+    expect read_file("ann.txt") == anns_approval and read_file("bob.txt") == bobs_approval
+  })
+}
+
+test "two volunteers can't both change one entry" with scenarios {
+  rival = `OCC "smth": "Smyth" => "smth": "Blacksmith"`
+  with_two_volunteers("{bobs_approval}\nyes {rival}\n", () => {
+    expect run_command("{with_both} --rewrite new.py")
+      == refusal("can't apply {rival}: another approval changes the same entry")
+    expect read_file("new.py") is none
+  })
+}
+
+test "with several files of approvals, one that's unclear or missing is named" with scenarios {
+  with_two_volunteers("{bobs_approval}\nmaybe", () => {
+    expect run_command(with_both)
+      == refusal(`"bob.txt": line 2 of the approvals: expected yes or no`)
+    expect run_command("census.py --approved cat.txt --approved ann.txt")
+      == refusal(`"cat.txt": no such file or folder`)
+  })
+}
