@@ -1182,3 +1182,10 @@ test "with several files of approvals, one that's unclear or missing is named" w
       == refusal(`"cat.txt": no such file or folder`)
   })
 }
+
+test "an approval isn't passed over if its file's lines end with CR alone" with scenarios {
+  with_script(misspelled, () => {
+    write_file("ann.txt", "# Checked by Ann\r{anns_approval}\r")
+    expect run_command("census.py --approved ann.txt").stdout.contains("Approved changes (1)")
+  })
+}
