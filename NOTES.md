@@ -30,6 +30,8 @@
 14. In the copy that `--rewrite` writes, each audited table gives exactly the answers that `--out` would
     write, and every other table that can be replayed gives those that it had.
 15. The rest of my script is copied byte for byte, and no comment is lost.
+16. Every approval in every file that I give is carried out, or the run is refused, and none of those files is
+    changed.
 
 ## Other rules
 - "The same answer" is the exact lookup, `table[key]`. So shortening a chain, or respelling a key by
@@ -61,6 +63,7 @@
 - A name that's given an entry before it's a known dictionary is listed for that, whatever it becomes later.
 - Approvals take effect together. If one is unclear, out of date, repeated, for a table that isn't being
   audited, or would give a key two answers, the run stops and nothing is written.
+- A file of approvals that's given twice repeats its approvals, so the run is refused if it has any.
 - `--suggest` never replaces a file, and can't be used with `--approved`. For a second round, audit
   the clean file. If it and `--out` or `--rewrite` name the same file, even a new one, nothing is written.
 - The suggestions are saved last, so that a failed `--out` or `--rewrite` leaves none behind. So rule 13 rests

@@ -61,6 +61,9 @@ Every key has the answer that it had, so chains and circles are still there. To 
 3. Run `spelling-audit census.py --approved changes.txt --out clean.py`. The report lists the approved
    changes, and the conflicts, chains and circles that are left.
 
+`--approved` may be repeated, as in `--approved ann.txt --approved bob.txt`. The files take effect together, as if
+they were one file in that order. So if two of them change the same entry, even in the same way, the run is refused.
+
 If the file that `--suggest` names already exists, nothing is written, not even by `--out`. It's looked
 for just before the clean file is saved. So the clean file is still written if another run makes the
 suggestions file at that moment, or if `--out` is a broken link to the very name that `--suggest` gives.
@@ -249,8 +252,9 @@ from what was read.
   answer and the new. An entry that won keeps its line and comments, and takes them along if an approval
   changes it. Each key whose value is a plain string is listed once, in sorted order. Copying the comments
   of an entry that lost, or was merged or removed, is only tested. So is that no entry gets another's comments.
-- **Approvals.** An audited table gets just those that name it. They're all carried out, unless one is out of
-  date or repeated, or a key would have two answers. Then they're refused.
+- **Approvals.** An audited table gets just those that name it, from all of the files that you give. They're all
+  carried out, unless one is out of date or repeated, or a key would have two answers. Then they're refused.
+  Finding them in each file is only tested.
 - **Conflicts, chains and circles.** A key is in conflict exactly if another with the same spelling has
   a different answer, and each answer is linked to the key that corrects it by the rule in NOTES.md.
   Every circle of links is found, once, and nothing else is called one. An entry is given a final answer
@@ -260,8 +264,8 @@ from what was read.
 - **No guess is saved.** `--out` and `--rewrite` only write tables that were replayed, with no approvals unless
   there's `--approved`. Those tables have no doubt, except those that `--trust-other-code` covers if it was given,
   and so no entry that's only assumed to survive.
-- **Your other files.** Before either option saves its file, it has found that the file isn't the script, the
-  approvals or the suggestions. With `--suggest`, it has also found that the suggestions file doesn't exist yet.
+- **Your other files.** Before either option saves its file, it has found that the file isn't the script, any
+  file of approvals or the suggestions. With `--suggest`, it has also found that the suggestions file doesn't exist yet.
 - **Merges in `--rewrite`.** After lines such as `**KENT,`, a key is left out exactly if they give its clean answer
   and the table has no entry of its own for it. It gets a `del` exactly if they give it and the table lacks it.
   Finding those merges and the table's own entries is only tested.

@@ -9,6 +9,7 @@ import ./audit { Audit }
 import ./changes { Change }
 import ./clean { CleanTable }
 import ./dictionary { Notes }
+import ./literal
 import ./output
 import ./replay { Outcome, Table }
 import ./report { Report }
@@ -41,15 +42,16 @@ claim before output.python_file(tables, _, _) {
 claim before output.python_file(tables, trusts_other_code, _) {
   any cli.read<Options>(_, _, _, _, _) returned options {
     trusts_other_code == options.trust_other_code
-      and every table in tables { options.approved is not none or table.approved.is_empty() }
+      and every table in tables { not options.approved.is_empty() or table.approved.is_empty() }
   }
 }
 
-// With --approved, each table has just the approvals that were read for it.
+// Each table has just the approvals that were read for it, from all of the files that were given.
 claim before output.python_file(tables, _, _) {
   any cli.read<Options>(_, _, _, _, _) returned options {
-    options.approved is none or any approvals.parse(_) returned all_approvals {
-      every table in tables { has_own_approvals(table, all_approvals) }
+    any read_approvals(files, _) returned all_approvals {
+      identical(files, options.approved)
+        and every table in tables { has_own_approvals(table, all_approvals) }
     }
   }
 }
@@ -65,12 +67,10 @@ claim before rewrite.script_copy(source, tables, left_out, _, _) {
 claim before rewrite.script_copy(_, tables, _, trusts_other_code, _) {
   any cli.read<Options>(_, _, _, _, _) returned options {
     trusts_other_code == options.trust_other_code
-      and if options.approved is none {
-        every table in tables { table.approved.is_empty() }
-      } else {
-        any approvals.parse(_) returned all_approvals {
-          every table in tables { has_own_approvals(table, all_approvals) }
-        }
+      and (every table in tables { not options.approved.is_empty() or table.approved.is_empty() })
+      and any read_approvals(files, _) returned all_approvals {
+        identical(files, options.approved)
+          and every table in tables { has_own_approvals(table, all_approvals) }
       }
   }
 }
@@ -92,7 +92,7 @@ claim before rewrite.script_copy(_, _, _, _, notes) {
 claim before io.save(out, _, _) {
   any cli.read<Options>(_, _, _, _, _) returned options {
     io.is_same_file(options.script.path(), out) returned false
-      and if options.approved is some(file) { io.is_same_file(file.path(), out) returned false }
+      and (every file in options.approved { io.is_same_file(file.path(), out) returned false })
       and if options.suggest is some(file) { io.is_same_file(file.path(), out) returned false }
   }
 }
@@ -117,13 +117,13 @@ data Options {
   case: rules.Case = :lower,         // the case that keys should have
   spacing: rules.Spacing = :single,  // the spacing that keys should have
   suggest: cli.File?,                // write changes for volunteers to approve to this new file
-  approved: cli.File?,               // make the changes that this file marks with yes
+  approved: List<cli.File>,          // make the changes that this file marks with yes
   out: cli.File?,                    // write the clean tables to this Python file
   rewrite: cli.File?,                // write a copy of the script, with clean tables, to this file
   no_notes: Bool,                    // add no notes to those files, unless they hold comments
   trust_other_code: Bool,            // vouch that code which is given a table only reads it
 }
-  where suggest is none or approved is none,
+  where suggest is none or approved.is_empty(),
     "for a second round, use --suggest on the clean table, without --approved",
     out is none or rewrite is none, "give --out or --rewrite, and not both"
 
@@ -176,10 +176,34 @@ fn is_chosen(found: Table, names: [Text]) -> Bool {
   }
 }
 
-fn read_approvals(file: Path, tables: [Table]) -> List<Approval> {
-  text = io.read_text(file) catch e { fail Failure { message: "{e}" } }
-  approved = approvals.parse(text) catch e {
-    fail Failure { message: "line {e.line} of the approvals: expected {e.expected}" }
+fn read_approvals(files: [cli.File], tables: [Table]) -> List<Approval> {
+  // No file is passed over, and neither is any approval that was found in one.
+  claim if succeeds {
+    every file in files {
+      any io.read_text(path, _) returned text {
+        identical(path, file.path()) and any approvals.parse(parsed) returned found {
+          parsed == text and every approval in found { result.has(approval) }
+        }
+      }
+    }
+  }
+
+  // There are no others.
+  claim if succeeds {
+    every approval in result {
+      not files.is_empty() and any approvals.parse(_) returned found { found.has(approval) }
+    }
+  }
+
+  var approved = List<Approval>()
+  for file in files {
+    text = io.read_text(file.path()) catch e { fail Failure { message: "{e}" } }
+    found = approvals.parse(text) catch e {
+      place: Text = if files.size > 1 { "{literal.quoted(file.text())}: " } else { "" }
+      fail Failure { message: "{place}line {e.line} of the approvals: expected {e.expected}" }
+    }
+
+    approved.append(found)
   }
 
   for approval in approved {
@@ -272,9 +296,13 @@ fn refuse_to_overwrite(kept: Path, out: Path, message: Str) {
 }
 
 fn refuse_other_files(out: Path, options: Options) {
+  claim if succeeds {
+    every file in options.approved { io.is_same_file(file.path(), out) returned false }
+  }
+
   is_input = "{options.output_flag()} names one of the inputs"
   refuse_to_overwrite(options.script.path(), out, is_input)
-  if options.approved is some(file) { refuse_to_overwrite(file.path(), out, is_input) }
+  for file in options.approved { refuse_to_overwrite(file.path(), out, is_input) }
   if options.suggest is some(file) {
     refuse_to_overwrite(file.path(), out, options.same_outputs())
   }
@@ -293,12 +321,7 @@ fn run(options: Options) -> u8 {
     fail Failure { message: "the script has no top-level table of strings" }
   }
 
-  approved = if options.approved is some(file) {
-    read_approvals(file.path(), originals)
-  } else {
-    []
-  }
-
+  approved = read_approvals(options.approved, originals)
   tables = originals.map(original => clean_table(original, approved))
   prove every at, original in originals { identical(tables[at].original, original) }
   prove are_all_of(outcome.tables, tables, left_out)
