@@ -63,7 +63,8 @@
 - A name that's given an entry before it's a known dictionary is listed for that, whatever it becomes later.
 - Approvals take effect together. If one is unclear, out of date, repeated, for a table that isn't being
   audited, or would give a key two answers, the run stops and nothing is written.
-- A file of approvals that's given twice repeats its approvals, so the run is refused if it has any.
+- A file of approvals that's given twice repeats them, so the run is refused if it has any. Its lines may end with
+  LF, CR LF or CR.
 - `--suggest` never replaces a file, and can't be used with `--approved`. For a second round, audit
   the clean file. If it and `--out` or `--rewrite` name the same file, even a new one, nothing is written.
 - The suggestions are saved last, so that a failed `--out` or `--rewrite` leaves none behind. So rule 13 rests

@@ -9,10 +9,11 @@ import ./literal
 pub data Approval { table_name: Text, change: Change }
 pub data BadLine { line: Int, expected: Text }
 
-// Returns the changes on the lines that begin with yes.
+// Returns the changes on the lines that begin with yes. A line ends with LF, CR LF or CR.
 pub fn parse(text: Str) -> List<Approval> {
   var approvals = List<Approval>()
-  for index, line in text.trim_prefix("\u{feff}").lines() {
+  plain = text.trim_prefix("\u{feff}").replace("\r\n", "\n").replace("\r", "\n")
+  for index, line in plain.lines() {
     approval = parse_line(line) catch e { fail BadLine { line: index + 1, expected: e.what } }
     if approval is some(approved) { approvals.push(approved) }
   }

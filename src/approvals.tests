@@ -7,7 +7,7 @@ test "only the lines that say yes are approvals" {
     """
 
   removal = Change { from: Pair { key: "b", value: "#2" }, to: none }
-  expect parse(text.replace("\n", each("\n", "\r\n")))
+  expect parse(text.replace("\n", each("\n", "\r\n", "\r")))
     == [Approval { table_name: "T", change: removal }]
 }
 
