@@ -1189,3 +1189,33 @@ test "an approval isn't passed over if its file's lines end with CR alone" with 
     expect run_command("census.py --approved ann.txt").stdout.contains("Approved changes (1)")
   })
 }
+
+test "each spelling in a fromkeys keeps its own comment" with scenarios {
+  source = """
+    OCC = dict.fromkeys(["ag lab",                 # Kent, page 4
+                         "agr lab",                # Essex, page 9
+                         "farm lab"], "Labourer")  # Surrey, page 2
+
+    """
+
+  table = """
+    OCC = \{
+        "ag lab": "Labourer",  # Kent, page 4
+        "agr lab": "Labourer",  # Essex, page 9
+        "farm lab": "Labourer",  # Surrey, page 2
+    }
+
+    """
+
+  with_script(source, () => {
+    stdout = "OCC: 3 keys, no problems\n"
+    expect run_command("census.py --out clean.py") == CommandResult { stdout }
+    expect after_header("clean.py") == table
+    expect run_command("census.py --rewrite new.py") == CommandResult { stdout }
+    expect read_file("new.py") == table
+  })
+}
+
+fn after_header(path: Str) -> Text {
+  (read_file(path) else panic("not saved")).cut_text("\n\n").1 else panic("no header")
+}
