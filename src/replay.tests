@@ -479,6 +479,47 @@ test "however an entry is written, it has the comments in its own parentheses, a
     == ["# opening # closing", "# 1 # 2|é|# 3"]
 }
 
+test "wherever lines break, a comment beside spellings is just theirs" (breaks: [Bool; 12]) {
+  // A line may break at each ~, and every line gets a comment. The keys are k1, k2 and k3.
+  template = each(
+    "T = dict.fromkeys(~[~'k1',~'k2',~'k3'~],~(~'v'~)~)",
+    "T = \{~'k1':~'v',~**dict.fromkeys(~(~'k2',~),~'v'~),~'k3':~'v'~}",
+    "T = \{~(~'k1'~):~'v',~'k2':~(~'v'~),~'k3':~'v'~}",
+    "T = dict(~[(~'k1',~'v'~),~(~'k2',~'v'~)],~k3=~'v'~)",
+    "T = \{}; T[~'k1'~] = T[~'k2'~] = (~'v'~); T.setdefault(~'k3',~'v'~)",
+  )
+  var code = ""
+  for at, part in template.split('~').list() {
+    code.add(if breaks.get(at) == true { "{part}\n" } else { part })
+  }
+
+  lines = code.lines()
+  source = List.filled_by(lines.size, at => "{lines[at]}  # {at}").join("\n")
+
+  histories = run(source).tables[0].dictionary.histories
+  expect histories.size == 3
+  for key, history in histories {
+    entry = history.winner() else panic("no key is removed")
+    for at, line in lines {
+      if not ["k1", "k2", "k3"].any(spelling => line.contains(spelling)) { continue }
+      expect (entry.above.has("# {at}") or entry.beside == "# {at}") == line.contains(key)
+    }
+  }
+}
+
+test "a comment on a line with no spelling goes to each entry that has a part there or next" {
+  source = """
+    T = dict.fromkeys([  # start
+      "a",
+      # lone
+      "b"], (
+      "1"  # value
+    ))
+    """
+
+  expect comments_in(source) == ["", "# start # lone|a|# value", "# start # lone|b|# value"]
+}
+
 test "a continued comment comes after those above its entry, wherever in the entry it begins" {
   source = """
     T = dict.fromkeys([  # shared,
