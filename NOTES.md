@@ -69,9 +69,11 @@
   the clean file. If it and `--out` or `--rewrite` name the same file, even a new one, nothing is written.
 - The suggestions are saved last, so that a failed `--out` or `--rewrite` leaves none behind. So rule 13 rests
   on a look just before that file is saved, with README.md's limit.
-- A comment belongs to every entry on its line, or, if it's alone on its line and isn't a continuation, to
-  those on the next. An entry's lines include any parentheses around its key or value. A comment directly above
-  the statement that names a table goes above the clean table, as does any other in or above its statements.
+- A comment that's beside spellings belongs to those, and to no other entry that has a part on its line. Any other
+  belongs to every entry on its line, or, if it's alone on its line and isn't a continuation, to those on the next.
+  An entry's lines include any parentheses around its key or value, and the start and the value of its
+  `dict.fromkeys`. A comment directly above the statement that names a table goes above the clean table, as does
+  any other in or above its statements.
 - A statement "names" a table if it gives it a name. So a heading over `print(T)`, with a blank line between,
   isn't copied. If several statements share a line, such a heading is the first one's.
 - A `#!` on line 1 and an encoding declaration aren't copied, since they're about the file.

@@ -24,6 +24,7 @@ class Comments:
         self.code = set()  # The lines that have any.
         self.line_ends = [0]  # In order, the lines that no backslash or string joins to the next.
         self.attached = set()  # The lines of the comments that belong to an entry.
+        self.spelling_lines = set()  # The lines of those that are beside an entry's key.
         self.previous_statement = None
         self.statement = None
         self.keeps_heading = False
@@ -69,10 +70,10 @@ class Comments:
         self.previous_statement, self.statement = self.statement, statement
         self.keeps_heading = keeps_heading
 
-    def attach(self, spans):
-        """Returns the comments to put above an entry, and the one to put beside it, if any.
+    def attach(self, key_lines, spans):
+        """Returns the lines of the comments that are an entry's, unless they're beside only other spellings.
 
-        Each span is the first and last node of a part of the entry. The first gives its line.
+        Each span is the first and last node of a part of the entry.
         """
         lines = set()
         for first, last in spans:
@@ -81,10 +82,17 @@ class Comments:
             lines.update(line for line in range(first.lineno, last.end_lineno + 1) if line in self.texts)
 
         self.attached |= lines
-        return self.arrange(sorted(lines), entry_line=spans[0][0].lineno) if lines else ([], None)
+        self.spelling_lines.update(line for line in lines if line in key_lines and line in self.code)
+        return lines
 
-    def arrange(self, lines, entry_line):
-        """A continued comment goes above its entry, after those that were above it."""
+    def arrange(self, attached, key_lines, entry_line):
+        """Returns the comments to put above an entry, and the one to put beside it, once every entry is attached.
+
+        A continued comment goes above its entry, after those that were above it.
+        """
+        lines = sorted(line for line in attached if line in key_lines or line not in self.spelling_lines)
+        if not lines:
+            return [], None
         fits_beside = lines[-1] in self.code and lines[-1] not in self.continuations
         beside = self.texts[lines.pop()] if fits_beside else None
         lines.sort(key=lambda line: line >= entry_line or line in self.continuations)

@@ -4,6 +4,8 @@ import copy
 import sys
 import tokenize
 import warnings
+from collections.abc import Sequence
+from typing import NamedTuple
 
 import charset
 import hazards
@@ -46,6 +48,7 @@ def read_with(kind_of_reader, source):
             reader.read_statement(statement)
     finally:
         sys.setrecursionlimit(usual_limit)  # It also keeps the parser from overflowing its stack.
+    reader.give_entries_their_comments()
     return reader
 
 
@@ -63,10 +66,16 @@ def parse(source):
         raise NotPython("it's nested too deeply")
 
 
+class Key(NamedTuple):
+    text: str | None  # It's None if the key isn't a plain string.
+    lines: Sequence[int]
+
+
 class Reader:
     def __init__(self, module, comments):
         self.comments = comments
         self.steps = []
+        self.commented = []  # The steps whose entries may have comments.
         self.unread_lines = set()
         self.unknown_names = {}  # The first line on which each is given an entry.
         self.dictionary_count = 0
@@ -139,7 +148,7 @@ class Reader:
         elif all(map(self.is_table_item, targets)):
             text = self.text(value)
             for target in targets:
-                self.put(self.dictionaries[target.value.id], self.text(target.slice), text, [(target, statement)])
+                self.put(self.dictionaries[target.value.id], self.key(target.slice), text, [(target, statement)])
         else:
             text = self.known_text(value)
             if text is not None:
@@ -173,9 +182,9 @@ class Reader:
             case "update", _, _:
                 self.add_step(dictionary, Action.merge(self.evaluate_arguments(call), None))
             case "setdefault", [key], []:
-                self.put(dictionary, self.text(key), None, [(call, call)], Action.put_if_absent)
+                self.put(dictionary, self.key(key), None, [(call, call)], Action.put_if_absent)
             case "setdefault", [key, value], []:
-                self.put(dictionary, self.text(key), self.text(value), [(call, call)], Action.put_if_absent)
+                self.put(dictionary, self.key(key), self.text(value), [(call, call)], Action.put_if_absent)
             case "pop", [key] | [key, ast.Constant()], []:
                 self.remove(dictionary, key, must_exist=len(call.args) == 1)
             case "clear", [], []:
@@ -268,7 +277,7 @@ class Reader:
                     if key is None:
                         self.merge(dictionary, value)
                     else:
-                        self.put(dictionary, self.text(key), self.text(value), self.spans(key, value))
+                        self.put(dictionary, self.key(key), self.text(value), self.spans(key, value))
             case ast.BinOp():
                 for operand in union_operands(node):
                     self.merge(dictionary, operand)
@@ -287,7 +296,7 @@ class Reader:
             if isinstance(key, ast.Starred):
                 self.merge_unknown(dictionary, key)
             else:
-                self.put(dictionary, self.text(key), text, self.spans(key, key) + shared_spans)
+                self.put(dictionary, self.key(key), text, self.spans(key, key) + shared_spans)
 
     def evaluate_arguments(self, call):
         """Returns the dictionary that the arguments of dict(...) or update(...) describe."""
@@ -298,7 +307,8 @@ class Reader:
             if keyword.arg is None:
                 self.merge(dictionary, keyword.value)
             else:
-                self.put(dictionary, keyword.arg, self.text(keyword.value), [(keyword, keyword)])
+                key = Key(keyword.arg, [keyword.lineno])
+                self.put(dictionary, key, self.text(keyword.value), [(keyword, keyword)])
         return dictionary
 
     def merge(self, dictionary, node):
@@ -311,7 +321,7 @@ class Reader:
             for item in node.elts:
                 if is_pair(item):
                     key, value = item.elts
-                    self.put(dictionary, self.text(key), self.text(value), [(item, item)])
+                    self.put(dictionary, self.key(key), self.text(value), [(item, item)])
                 else:
                     self.merge_unknown(dictionary, item)
         else:
@@ -320,6 +330,9 @@ class Reader:
     def merge_unknown(self, dictionary, node):
         self.skip(node)
         self.doubt(dictionary, node.lineno, Reason.unknown_source)
+
+    def key(self, node):
+        return Key(self.text(node), range(node.lineno, node.end_lineno + 1))
 
     def text(self, node):
         """Returns the string that an expression stands for, or else skips it and returns None."""
@@ -342,14 +355,22 @@ class Reader:
     def put(self, dictionary, key, text, spans, action=Action.put):
         """The spans say where the entry is written, as for Comments.attach. The first gives its line."""
         line = spans[0][0].lineno
-        if key is None or text is None:
+        if key.text is None or text is None:
             self.doubt(dictionary, line, Reason.not_text)
-        if key is None:
+        if key.text is None:
             return
         value = Value.not_plain if text is None else Value.plain(text)
         self.entry_count += 1
-        above, beside = self.comments.attach(spans)
-        self.add_step(dictionary, action(Entry(self.entry_count, key, value, line, above, beside)))
+        entry = Entry(self.entry_count, key.text, value, line, above=[], beside=None)
+        if lines := self.comments.attach(key.lines, spans):
+            self.commented.append((self.steps, len(self.steps), action, entry, lines, key.lines))
+        self.add_step(dictionary, action(entry))
+
+    def give_entries_their_comments(self):
+        """This comes last, since a later spelling on a comment's line can take it from an earlier entry."""
+        for steps, at, action, entry, lines, key_lines in self.commented:
+            above, beside = self.comments.arrange(lines, key_lines, entry.line)
+            steps[at] = Step(steps[at].dictionary, action(entry._replace(above=above, beside=beside)))
 
     def spans(self, first, last):
         """An entry's line is its key's own, though parentheses may begin above that."""
