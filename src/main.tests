@@ -1219,3 +1219,92 @@ test "each spelling in a fromkeys keeps its own comment" with scenarios {
 fn after_header(path: Str) -> Text {
   (read_file(path) else panic("not saved")).cut_text("\n\n").1 else panic("no header")
 }
+
+test "what a table took in doesn't follow a scratch name into another table" with scenarios {
+  source = """
+    page = \{"smth": "Smith", "do": "Ditto"}  # folio 4
+    OCC = dict(page)
+    page = \{"do": "Dorset"}
+    PLACES = dict(page)
+    del page
+
+    """
+
+  with_script(source, () => {
+    expect run_command("census.py --out clean.py")
+      == CommandResult { stdout: "OCC: 2 keys, no problems\n\nPLACES: 1 key, no problems\n" }
+    expect after_header("clean.py") == """
+      OCC = \{
+          "do": "Ditto",  # folio 4
+          "smth": "Smith",  # folio 4
+      }
+
+      PLACES = \{
+          "do": "Dorset",
+      }
+
+      """
+  })
+}
+
+test "a scratch name's own table still shows all that the name has had" with scenarios {
+  source = """
+    OCC = \{}
+    PLACES = \{}
+    page = \{"smth": "Smyth", "smth": "Smith"}
+    OCC.update(page)
+    page = \{"knt": "Kant"}
+    page = \{**page, "knt": "Kent"}
+    PLACES |= page
+
+    """
+
+  stdout = """
+    OCC: 1 key
+
+    Overridden entries (1)
+      "smth": "Smith" (line 3) overrides "Smyth" (line 3)
+
+    PLACES: 1 key
+
+    Overridden entries (1)
+      "knt": "Kent" (line 6) overrides "Kant" (line 5)
+
+    page: 1 key
+
+    Overridden entries (3)
+      "knt": "Kent" (line 6) overrides "Kant" (line 5)
+      "smth": "Smyth" (line 3) is removed by line 5
+      "smth": "Smith" (line 3) is removed by line 5
+
+    """
+
+  with_script(source, () => {
+    expect run_command("census.py") == CommandResult { exit_code: 1, stdout }
+  })
+}
+
+test "a merge that's kept doesn't stand for what an earlier page brought" with scenarios {
+  source = """
+    # folio 4
+    page = \{"smth": "Smyth", "smth": "Smith"}
+    OCC = dict(page)
+    page = \{"bkr": "Baker"}
+    OCC.update(page)
+
+    """
+
+  with_script(source, () => {
+    expect run_command("census.py --rewrite new.py").exit_code == 1
+    expect read_file("new.py") is some(text) and text.ends_with("""
+      }
+      # folio 4
+      OCC = \{
+          **page,
+          # overridden: "smth": "Smyth" (line 2)
+          "smth": "Smith",
+      }
+
+      """)
+  })
+}
