@@ -207,3 +207,26 @@ test "a key without a plain string is in no conflict or circle, and breaks no ru
 
     """
 }
+
+// Each of these is a line of a script in which the name page is reused.
+table Line       | code: Str {
+  new_page       | "page = dict(a='1')"
+  other_page     | "page = dict(b='1', b2='1')"
+  longer_page    | "page = dict(page, b='2')"
+  rebuilt_page   | "page = dict(load())"
+  default        | "page.setdefault('a', '3')"
+  removal        | "page.pop('a', None)"
+  clearing       | "page.clear()"
+  merged_removal | "U = dict(a='4'); del U['a']; page |= U; del U"
+  early_removal  | "U = dict(a='5'); del U['a']\npage = U; del U"
+  rebuilt_early  | "U = dict(load(), a='6'); del U['a']\npage = U; del U"
+}
+
+test "merging a page changes nothing in its own report" (lines: List<(Line, Bool)>) {
+  var source = "page = dict(a='0'); OCC = dict(page)\n"
+  for (line, is_merged) in lines {
+    source.add(if is_merged { "{line.code}; OCC.update(page)\n" } else { "{line.code}\n" })
+  }
+
+  expect report_on(source) == report_on(source.replace("(page)", "()"))
+}

@@ -1,0 +1,103 @@
+#!/usr/bin/env python3
+"""Reuses names in random scripts. A plain model says which entries and comments each table is shown with."""
+import os
+import random
+import re
+import subprocess
+from pathlib import Path
+
+NAMES = ["A", "B", "C"]
+KEYS = "KLM"  # These break the case rule, so the report gives the line of each that wins.
+
+# T is the table that's named or changed, and S is another or the same. A line has at most one ENTRY.
+NAMINGS = ["T = {ENTRY}"] * 4 + ["T = dict(S)", "T = S.copy()", "T = {**S, ENTRY}", "T = {**T, ENTRY}", "T = S"]
+CHANGES = ["T.update(S)", "T |= S", "T.update({ENTRY})", "T.pop(KEY, None)"]
+REBUILDS = ["T = dict(load())", "T = {**load(), ENTRY}"]
+
+
+class Model:
+    """An item is an entry's key and line, or None and the line of a heading."""
+
+    def __init__(self):
+        self.shown = set()  # The items in its own report and clean table.
+        self.offered = set()  # Those that a merge or a copy gets.
+        self.taken = set()  # Those that another table has had from it, or from one that it replaced.
+        self.keys, self.keys_held = set(), set()
+        self.has_unknown_entries = False
+
+    def add(self, items, keys=()):
+        self.shown |= items
+        self.offered |= items
+        self.keys.update(keys)
+        self.keys_held.update(keys)
+
+    def replace(self, first):
+        carried = {item for item in first.offered if self.has_unknown_entries and item[0] not in self.keys_held}
+        keys = first.keys - self.keys_held if self.has_unknown_entries else ()
+        self.add(carried | (first.offered - first.taken), keys)
+        self.shown |= first.shown
+        self.taken |= first.taken
+
+
+def add_statement(draw, template, name, models, lines):
+    is_naming = template.startswith("T = ")
+    other, key = name if "**T" in template else draw.choice(list(models) or [name]), draw.choice(KEYS)
+    lines += [f"# heading {len(lines) + 1}"] * is_naming
+    code = template.replace("ENTRY", "KEY: 'x'").replace("T", name).replace("S", other).replace("KEY", repr(key))
+    lines.append(code)
+
+    first, source = models.get(name), models[other] if re.search(r"S|\*\*T", template) else None
+    model = models[name] = source if template == "T = S" else Model() if is_naming else first
+    model.has_unknown_entries |= "load" in template
+    if source and source is not model:
+        model.add(source.offered, source.keys)
+        model.has_unknown_entries |= source.has_unknown_entries
+        if source in models.values():
+            source.taken |= source.offered
+    if "ENTRY" in template:
+        model.add({(key, len(lines))}, key)
+    if "pop" in template:
+        model.keys.discard(key)
+    if first and first not in models.values():
+        model.replace(first)
+    if is_naming:
+        model.add({(None, len(lines) - 1)})
+
+
+def lines_by_table(text, table, line):
+    """Returns the numbers that `line` finds in each part of the text that `table` finds."""
+    return {
+        found["name"]: {int(number) for number in re.findall(line, found[0])} for found in re.finditer(table, text)
+    }
+
+
+def check(seed):
+    draw = random.Random(seed)
+    models, lines = {}, []
+    for name in NAMES:
+        add_statement(draw, NAMINGS[0], name, models, lines)
+    for template in draw.choices(NAMINGS + CHANGES * 2 + REBUILDS * (seed % 3 == 0), k=draw.randint(4, 14)):
+        add_statement(draw, template, draw.choice(NAMES), models, lines)
+    source = "\n".join(lines)
+    Path("script.py").write_text(source)
+    Path("clean.py").unlink(missing_ok=True)
+    run = subprocess.run([os.environ["PROGRAM"], "script.py", "--out", "clean.py"], capture_output=True, text=True)
+    context = f"\n{source}\n\n{run.stdout}{run.stderr}"
+
+    audited = {}
+    for name, model in models.items():
+        if model not in audited.values() and any(key for key, _ in model.shown):
+            audited[name] = model
+    entries = {name: {line for key, line in model.shown if key} for name, model in audited.items()}
+    headings = {name: {line for key, line in model.shown if not key} for name, model in audited.items()}
+
+    report = run.stdout.partition("Not audited")[0]
+    reported = lines_by_table(report, r"(?m)^(?P<name>\w)( = \w)*: .*(\n(?!\w( = \w)*: ).*)*", r"(?:\(|repeats )line (\d+)")
+    assert reported == entries, "a table is shown with the wrong entries:" + context
+    if not any(model.has_unknown_entries for model in audited.values()):
+        written = lines_by_table(Path("clean.py").read_text(), r"(#.*\n)*(?P<name>\w)( = \w)* = \{", r"heading (\d+)")
+        assert written == headings, "a table has the wrong comments:" + context
+    return any(model.shown != model.offered for model in audited.values())
+
+
+assert sum(map(check, range(int(os.environ.get("COUNT", 200))))) > 50
