@@ -1,0 +1,36 @@
+#!/usr/bin/env python3
+"""Builds a table from 2,000 pages under one scratch name. That has to cost about what a name for each page does."""
+import os
+import subprocess
+from pathlib import Path
+
+COUNT = int(os.environ.get("COUNT", 2_000))
+
+
+def cost_of(lines, options):
+    """Returns a run's seconds on the processor and its peak memory. They leave out the process that reads the script."""
+    Path("census.py").write_text("\n".join(lines))
+    with open("report.txt", "w") as report:
+        run = subprocess.Popen([os.environ["PROGRAM"], "census.py", *options], stdout=report)
+    _, status, usage = os.wait4(run.pid, 0)
+    assert os.waitstatus_to_exitcode(status) in (0, 1), lines[:5]
+    return usage.ru_utime + usage.ru_stime, usage.ru_maxrss
+
+
+def pages(each_round, ending, name):
+    lines = ["OCC = {}"]
+    for n in range(COUNT):
+        entries = ", ".join(f"'word {n} {i}': 'Trade'" for i in range(10))
+        lines.append(each_round.replace("page", name.format(n)).replace("TEN", entries))
+    return lines + ending
+
+
+def check(each_round, ending, options=()):
+    usual_time, usual_memory = cost_of(pages(each_round, [], "page{}"), options)
+    time, memory = cost_of(pages(each_round, ending, "page"), options)
+    assert time < 2 * usual_time + 1, f"{each_round!r} {options} took {time:.1f} s, against {usual_time:.1f}"
+    assert memory < 2 * usual_memory, f"{each_round!r} {options} took {memory:,} KB, against {usual_memory:,}"
+
+
+check("page = {TEN}\nOCC.update(page)", ["del page"])
+assert Path("report.txt").read_text() == f"OCC: {10 * COUNT:,} keys, no problems\n"
