@@ -34,3 +34,9 @@ def check(each_round, ending, options=()):
 
 check("page = {TEN}\nOCC.update(page)", ["del page"])
 assert Path("report.txt").read_text() == f"OCC: {10 * COUNT:,} keys, no problems\n"
+
+# The other ways to merge a page, with comments, a key on every page, an entry that comes too late, and each output.
+check("page = {TEN}\nOCC |= page", ["del page"], ["--rewrite", "new.py"])
+check("# folio\npage = {TEN, 'do': 'Ditto'}  # faint\nOCC.update(page)", [], ["--rewrite", "new.py"])
+check("page = {}\npage.update({TEN})\nOCC.update(**page)\npage['late'] = 'Late'", [], ["--out", "clean.py"])
+check("page = {TEN}\npage = {**page, 'do': 'Ditto'}\npage.pop('do')\nOCC |= page.copy()", ["del page"])
