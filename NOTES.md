@@ -12,7 +12,7 @@
 1. The cleaned table gives the same answer as the original for every key, unless a volunteer
    approved a change to that key.
 2. An approval changes only the entry that the volunteer saw, and only in the way that it says.
-3. Every overridden entry is shown beside the one that won.
+3. Every overridden entry is shown beside the one that won, under each audited table that took it in.
 4. Corrections that form a circle are reported, and never resolved automatically.
 5. If the auditor can't tell what a table holds, it says so, and doesn't write a guess.
 6. Every line of a comment on an entry, with its continuations, stays with that entry, and goes to no other.
@@ -56,6 +56,11 @@
   on through `OCC = {**A, **load()}`, and is shown as overriding A's.
 - An entry that carried on is a "known entry". After `NEW = dict(sorted(NEW.items()))` and `OCC = NEW`,
   NEW's entries override OCC's.
+- What a table took in from a scratch name stays behind for good, even if that table is deleted or left out. So after
+  `page = {**page, ...}`, it still doesn't follow the name to a third dictionary. A name's own next dictionary
+  isn't "another table", and a second name for a dictionary isn't a merge or a copy.
+- If a scratch name is rebuilt with unknown entries, its table comments carry on, and so do the entries of each key
+  that it has never had. Those of other keys stay behind if a table took them in.
 - Each named table is audited and written in full, even if it's merged into another. An approval
   changes only the table that it names.
 - A dictionary that isn't a table is listed under "Not audited", which affects neither the exit code

@@ -188,6 +188,12 @@ A table is a dictionary of strings with a top-level name. These are replayed: `{
 `clear`, a second name for a table, a second table for a name, and names that stand for strings. A name
 that's assigned inside a block, or by unpacking, isn't top-level.
 
+A scratch name may be reused, as in `page = {...}` and `OCC.update(page)`, again and again. Once a table has merged
+or copied the name's dictionary, the entries and comments that it took in don't follow the name into tables that
+merge or copy its next one, unless that one takes them in itself, as in `page = {**page, "do": "Dorset"}`, or
+carries them on by the rule below. Those that no table took in do follow, and are shown as overridden or removed.
+The name's own table shows them all.
+
 If anything else changes a table, such as a loop or a function, or an entry isn't a plain string,
 the report gives the line and `--out` writes nothing. Use `--table` to leave that table out. `--out`
 also refuses if a table is handed to other code, as in `column.map(OCCUPATIONS)`, unless you add
@@ -248,6 +254,8 @@ from what was read.
 - **Overrides.** The list has every entry that lost, once, and no other, each with its key's winner if
   there is one. It includes those that lost in a dictionary that the table merged or replaced, even if the table
   never held them. The line that's given for a removal is only tested.
+- **Reused names.** Entries, and comments on a table, follow a name into other tables exactly by the rule for
+  scratch names above. Noticing that another table has taken a dictionary in is part of the reading.
 - **The clean table** has the replayed table's answer for every key, unless approvals name both the old
   answer and the new. An entry that won keeps its line and comments, and takes them along if an approval
   changes it. Each key whose value is a plain string is listed once, in sorted order. Copying the comments

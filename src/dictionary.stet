@@ -134,6 +134,11 @@ pub spec fn Dictionary.is_removed(self, key: Text, line: Int) -> Bool {
 
 pub fn Dictionary.size(self) -> Int { @histories.count((_, history) => history.fate is :won(_)) }
 
+// Returns those that have an answer.
+pub fn Dictionary.keys(self) -> List<Text> {
+  @histories.filter_map((key, history) => if history.fate is :won(_) { copy key } else { none })
+}
+
 pub fn Dictionary.answers(self) -> Map<Text, Value> {
   claim every key: Text { result.get(key) == @answer(key) }
 
@@ -147,6 +152,43 @@ pub fn Dictionary.answers(self) -> Map<Text, Value> {
 
 pub spec fn Dictionary.remembers(self, key: Text, entry: Entry) -> Bool {
   @histories.get(key) is some(history) and history.entries.has(entry)
+}
+
+pub fn Dictionary.has_entry(self, entry: Entry) -> Bool {
+  @histories.get(entry.key) is some(history) and history.entries.has(entry)
+}
+
+pub fn Dictionary.was_held(self, key: Text) -> Bool {
+  @histories.get(key) is some(history) and history.was_held()
+}
+
+// Returns them whether they won or lost.
+pub fn Dictionary.entries_where(self, is_wanted: fn(Entry) -> Bool) -> List<Entry> {
+  claim every entry: Entry {
+    result.has(entry) == (@has_entry(entry) and is_wanted(entry))
+  }
+
+  var wanted = List<Entry>()
+  for _, history in @histories {
+    invariant every entry: Entry {
+      wanted.has(entry) == (@has_entry(entry) and is_wanted(entry) and not _rest.has(entry.key))
+    }
+
+    wanted.append(history.entries.filter(is_wanted).keys())
+  }
+
+  wanted
+}
+
+// It's none if the entry's key has a winner.
+pub fn Dictionary.removal_line(self, entry: Entry) -> Int? {
+  if @histories[entry.key].fate_of(entry) is :removed(line) { line } else { none }
+}
+
+pub spec fn Dictionary.has_winners_of(self, other: Dictionary) -> Bool {
+  every key: Text {
+    @winner(key) == other.winner(key) and @has_held(key) == other.has_held(key)
+  }
 }
 
 // It has forgotten no entry of these two, and has made none up.
@@ -242,6 +284,47 @@ pub fn Dictionary.clear(edit self, line: Int) {
   claim @remembers_same_as(old self, added: none)
 
   for _, edit history in @histories { history.remove(line) }
+}
+
+// Adds an entry that has already lost. The line only shows if its key has no winner.
+pub fn Dictionary.put_loser(edit self, loser: Entry, line: Int) {
+  claim @has_winners_of(old self), @remembers_same_as(old self, added: loser)
+  claim every key: Text {
+    @fate(key)
+      == ((old self).fate(key) else if key == loser.key { some(Fate.removed(line)) } else { none })
+  }
+
+  edit history =
+    @histories.get_or_insert(loser.key, History { entries: Set(), fate: :removed(line) })
+  history.entries.add(loser)
+  if history.fate is :removed(_) { history.removed_elsewhere[loser] = line }
+}
+
+// Leaves no trace of an entry that lost.
+pub fn Dictionary.forget_loser(edit self, loser: Entry) {
+  require @histories.get(loser.key)?.fate != Fate.won(loser)
+  claim @has_winners_of(old self)
+  claim every entry: Entry {
+    @has_entry(entry) == ((old self).has_entry(entry) and entry != loser)
+  }
+
+  claim every key: Text { @fate(key) is none or @fate(key) == (old self).fate(key) }
+
+  edit history = @histories.get(loser.key) else return
+  history.entries.swap_remove(loser)
+  _ = history.removed_elsewhere.swap_remove(loser)
+  if history.entries.is_empty() and not history.was_held() { _ = @histories.swap_remove(loser.key) }
+}
+
+// A key that has no winner here has been removed from a later dictionary, so that line stands.
+pub fn Dictionary.remove_again(edit self, key: Text, line: Int) {
+  claim @has_winners_of(old self), @remembers_same_as(old self, added: none)
+
+  edit history = @histories.get(key) else return
+  if history.fate is :removed(_) {
+    history.fate = :removed(line)
+    history.removed_elsewhere = Map()
+  }
 }
 
 // Replaces an earlier dictionary, and overrides or removes all of its entries.

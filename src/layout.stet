@@ -28,9 +28,11 @@ pub data Merged {
 pub fn Merged.add(edit self, name: Text, source: Table, answers: Map<Text, Value>) {
   @names.push(name)
   for key, value in answers { @answers[key] = value }
-  @contents.comments.extend(source.comments)
+  @contents.comments.add_all(Set.of(source.comments).difference(source.comments_left_behind))
   for _, history in source.dictionary.histories {
-    for entry in history.entries { @contents.entries.add(entry.number) }
+    for entry in history.entries {
+      if not source.entries_left_behind.has(entry) { @contents.entries.add(entry.number) }
+    }
   }
 }
 

@@ -68,25 +68,83 @@ pub spec fn has_doubt(steps: [Step], done: Int, dictionary: Int, doubt: Doubt) -
   }
 }
 
-// Was the entry written for this dictionary, or for one that it merged or replaced?
+// Was the entry written for this dictionary, offered by one that it merged, or given to one that it
+// replaced?
 pub spec fn was_given(steps: [Step], done: Int, dictionary: Int, entry: Entry) -> Bool {
   step = steps.get(done - 1) else return false
   if was_given(steps, done - 1, dictionary, entry) { return true }
 
   step.dictionary == dictionary and match step.action {
     :put(given) | :put_if_absent(given) => given == entry
-    :merge(other, _) | :supersede(other, _) => was_given(steps, done - 1, other, entry)
+    :merge(source, _) => source != dictionary and offers(steps, done - 1, source, entry)
+    :supersede(earlier, _) => was_given(steps, done - 1, earlier, entry)
     else => false
   }
 }
 
+// Would a merge of this dictionary get the entry? One that another table has taken in only passes
+// to the name's next dictionary if it's merged into that, or carries on.
+pub spec fn offers(steps: [Step], done: Int, dictionary: Int, entry: Entry) -> Bool {
+  step = steps.get(done - 1) else return false
+  if offers(steps, done - 1, dictionary, entry) { return true }
+
+  step.dictionary == dictionary and match step.action {
+    :put(given) | :put_if_absent(given) => given == entry
+    :merge(source, _) => offers(steps, done - 1, source, entry)
+    :supersede(earlier, _) => offers(steps, done - 1, earlier, entry)
+      and (not was_taken(steps, done - 1, earlier, entry)
+        or (has_unknown_entries(steps, done - 1, dictionary)
+          and not key_state(steps, done - 1, dictionary, entry.key).was_held))
+    else => false
+  }
+}
+
+// Has another table taken the entry in from this dictionary, or from one that it replaced?
+pub spec fn was_taken(steps: [Step], done: Int, dictionary: Int, entry: Entry) -> Bool {
+  step = steps.get(done - 1) else return false
+  if was_taken(steps, done - 1, dictionary, entry) { return true }
+
+  step.dictionary == dictionary and match step.action {
+    :mark_taken => offers(steps, done - 1, dictionary, entry)
+    :supersede(earlier, _) => was_taken(steps, done - 1, earlier, entry)
+    else => false
+  }
+}
+
+// The next three say the same of a comment on a table.
 pub spec fn has_comment(steps: [Step], done: Int, dictionary: Int, comment: Comment) -> Bool {
   step = steps.get(done - 1) else return false
   if has_comment(steps, done - 1, dictionary, comment) { return true }
 
   step.dictionary == dictionary and match step.action {
     :comment(written) => written == comment
-    :merge(other, _) | :supersede(other, _) => has_comment(steps, done - 1, other, comment)
+    :merge(source, _) => offers_comment(steps, done - 1, source, comment)
+    :supersede(earlier, _) => has_comment(steps, done - 1, earlier, comment)
+    else => false
+  }
+}
+
+pub spec fn offers_comment(steps: [Step], done: Int, dictionary: Int, comment: Comment) -> Bool {
+  step = steps.get(done - 1) else return false
+  if offers_comment(steps, done - 1, dictionary, comment) { return true }
+
+  step.dictionary == dictionary and match step.action {
+    :comment(written) => written == comment
+    :merge(source, _) => offers_comment(steps, done - 1, source, comment)
+    :supersede(earlier, _) => offers_comment(steps, done - 1, earlier, comment)
+      and (not was_comment_taken(steps, done - 1, earlier, comment)
+        or has_unknown_entries(steps, done - 1, dictionary))
+    else => false
+  }
+}
+
+pub spec fn was_comment_taken(steps: [Step], done: Int, dictionary: Int, comment: Comment) -> Bool {
+  step = steps.get(done - 1) else return false
+  if was_comment_taken(steps, done - 1, dictionary, comment) { return true }
+
+  step.dictionary == dictionary and match step.action {
+    :mark_taken => offers_comment(steps, done - 1, dictionary, comment)
+    :supersede(earlier, _) => was_comment_taken(steps, done - 1, earlier, comment)
     else => false
   }
 }

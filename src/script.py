@@ -82,6 +82,7 @@ class Reader:
         self.entry_count = 0
         self.dictionaries = {}  # The number of the dictionary that each name has now.
         self.constants = {}  # The string that each name has now.
+        self.sources = set()  # The named dictionaries that this statement has merged or copied, and not replaced.
 
         every_hazard = hazards.find(module)
         self.bound_names = {hazard.name for hazard in every_hazard if hazard.effect == Effect.REBINDS}
@@ -107,6 +108,9 @@ class Reader:
         match target:
             case ast.Name(name) | ast.Subscript(ast.Name(name)) if name in self.dictionaries:
                 self.add_comments(self.dictionaries[name], self.comments.unattached())
+                self.sources.discard(self.dictionaries[name])
+        while self.sources:
+            self.add_step(self.sources.pop(), Action.mark_taken)
         if parted := self.comments.parted():
             for dictionary in self.named_or_changed_by(statement):
                 self.add_comments(dictionary, parted)
@@ -198,6 +202,7 @@ class Reader:
         self.dictionaries[name] = dictionary
         if earlier is not None and earlier not in self.dictionaries.values():
             self.add_step(dictionary, Action.supersede(earlier, line))
+            self.sources.discard(earlier)
         for hazard in self.deferred_hazards.get(name, []) + self.deferred_hazards.get(EVERY_NAME, []):
             self.doubt_for_hazard(dictionary, hazard)
 
@@ -312,9 +317,11 @@ class Reader:
         return dictionary
 
     def merge(self, dictionary, node):
-        if self.is_dictionary(node):
-            name = node.id if isinstance(node, ast.Name) else None
-            self.add_step(dictionary, Action.merge(self.evaluate(node), name))
+        if isinstance(node, ast.Name) and node.id in self.dictionaries:
+            self.add_step(dictionary, Action.merge(self.dictionaries[node.id], node.id))
+            self.sources.add(self.dictionaries[node.id])
+        elif self.is_dictionary(node):
+            self.add_step(dictionary, Action.merge(self.evaluate(node), None))
         elif isinstance(node, SEQUENCES) and not node.elts:
             self.add_step(dictionary, Action.merge(self.new_dictionary(), None))  # Or `T |= []` would have no step.
         elif isinstance(node, SEQUENCES) and any(map(is_pair, node.elts)):

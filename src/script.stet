@@ -25,6 +25,7 @@ pub type Action =
   | remove(key: Text, line: Int, must_exist: Bool)  // It needn't for `pop` with a default.
   | clear(line: Int)
   | supersede(earlier: Size, line: Int)  // No later step mentions the earlier dictionary.
+  | mark_taken                           // Another table has just merged or copied this one.
   | doubt(Doubt)
   | comment(Comment)
 
@@ -37,7 +38,7 @@ pub fn Step.could_change(self, trusts_other_code: Bool) -> Bool {
     :put(_) | :put_if_absent(_) | :merge(_, _) | :remove(_, _, _) | :clear(_) => true
     :doubt(doubt) => not (trusts_other_code and doubt.reason is :exposed)
     // The earlier one's entries only carry on after a doubt.
-    :supersede(_, _) | :comment(_) => false
+    :supersede(_, _) | :mark_taken | :comment(_) => false
   }
 }
 

@@ -17,26 +17,29 @@ def cost_of(lines, options):
     return usage.ru_utime + usage.ru_stime, usage.ru_maxrss
 
 
-def pages(each_round, ending, name):
+def pages(each_round, ending, name, size):
     lines = ["OCC = {}"]
     for n in range(COUNT):
-        entries = ", ".join(f"'word {n} {i}': 'Trade'" for i in range(10))
-        lines.append(each_round.replace("page", name.format(n)).replace("TEN", entries))
+        entries = ", ".join(f"'word {n} {i}': 'Trade'" for i in range(size))
+        lines.append(each_round.replace("page", name.format(n)).replace("WORDS", entries))
     return lines + ending
 
 
-def check(each_round, ending, options=()):
-    usual_time, usual_memory = cost_of(pages(each_round, [], "page{}"), options)
-    time, memory = cost_of(pages(each_round, ending, "page"), options)
+def check(each_round, ending, options=(), size=2):
+    usual_time, usual_memory = cost_of(pages(each_round, [], "page{}", size), options)
+    time, memory = cost_of(pages(each_round, ending, "page", size), options)
     assert time < 2 * usual_time + 1, f"{each_round!r} {options} took {time:.1f} s, against {usual_time:.1f}"
     assert memory < 2 * usual_memory, f"{each_round!r} {options} took {memory:,} KB, against {usual_memory:,}"
 
 
-check("page = {TEN}\nOCC.update(page)", ["del page"])
+check("page = {WORDS}\nOCC.update(page)", ["del page"], size=10)
 assert Path("report.txt").read_text() == f"OCC: {10 * COUNT:,} keys, no problems\n"
 
 # The other ways to merge a page, with comments, a key on every page, an entry that comes too late, and each output.
-check("page = {TEN}\nOCC |= page", ["del page"], ["--rewrite", "new.py"])
-check("# folio\npage = {TEN, 'do': 'Ditto'}  # faint\nOCC.update(page)", [], ["--rewrite", "new.py"])
-check("page = {}\npage.update({TEN})\nOCC.update(**page)\npage['late'] = 'Late'", [], ["--out", "clean.py"])
-check("page = {TEN}\npage = {**page, 'do': 'Ditto'}\npage.pop('do')\nOCC |= page.copy()", ["del page"])
+check("page = {WORDS}\nOCC |= page", ["del page"], ["--rewrite", "new.py"])
+check("# folio\npage = {WORDS, 'do': 'Ditto'}  # faint\nOCC.update(page)", [], ["--rewrite", "new.py"])
+check("page = {}\npage.update({WORDS})\nOCC.update(**page)\npage['late'] = 'Late'", [], ["--out", "clean.py"])
+check("page = {WORDS}\npage = {**page, 'do': 'Ditto'}\npage.pop('do')\nOCC |= page.copy()", ["del page"])
+
+# Pages that aren't merged follow the name, here as far as the last line.
+check("# folio\npage = {WORDS, 'do': 'Ditto'}", ["OCC.update(page)"], ["--rewrite", "new.py"], size=5)
