@@ -1308,3 +1308,57 @@ test "a merge that's kept doesn't stand for what an earlier page brought" with s
       """)
   })
 }
+
+test "a table that's used and then deleted is listed" with scenarios {
+  source = """
+    PLACES = \{"knt": "Kent"}
+    RAW = \{"smth": "Smyth", "smth": "Smith"}
+    print(RAW["smth"])
+    del RAW
+
+    """
+
+  with_script(source, () => {
+    stdout = "PLACES: 1 key, no problems\n\nNot audited (1)\n  RAW is deleted (line 4)\n"
+    expect run_command("census.py") == CommandResult { stdout }
+    expect run_command("census.py --out clean.py") == CommandResult { stdout }
+    expect run_command("census.py -t PLACES").stdout == "PLACES: 1 key, no problems\n"
+  })
+}
+
+test "deleted tables are listed last, by their last names, unless they were merged" with scenarios {
+  source = """
+    OCC = \{"smth": "Smyth", "smth": "Smith"}
+    print(OCC["smth"])
+    del OCC
+    page = \{"bkr": "Baker"}
+    OCC = dict(page)
+    del page
+    OLD = \{"do": "Ditto"}
+    LAST = OLD
+    del OLD
+    del LAST
+    AGES = \{"infant": 0}
+
+    """
+
+  stdout = """
+    OCC: 1 key, no problems
+
+    Not audited (3)
+      AGES has no entries of plain strings
+      OCC is deleted (line 3)
+      LAST is deleted (line 10)
+
+    """
+
+  with_script(source, () => { expect run_command("census.py") == CommandResult { stdout } })
+}
+
+test "a script whose only table is deleted says so" with scenarios {
+  with_script("RAW = dict(a='1')\ndel RAW", () => {
+    listed = "Not audited (1)\n  RAW is deleted (line 2)\n\n"
+    stderr = "{listed}spelling-audit: the script has no top-level table of strings\n"
+    expect run_command("census.py") == CommandResult { exit_code: 2, stderr }
+  })
+}
