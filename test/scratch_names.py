@@ -1,5 +1,8 @@
 #!/usr/bin/env python3
-"""Reuses names in random scripts. A plain model says which entries and comments each table is shown with."""
+"""Reuses and deletes names in random scripts.
+
+A plain model says which entries and comments each table is shown with, and which tables are listed as deleted.
+"""
 import os
 import random
 import re
@@ -16,7 +19,7 @@ REBUILDS = ["T = dict(load())", "T = {**load(), ENTRY}"]
 
 
 class Model:
-    """An item is an entry's key and line, or None and the line of a heading."""
+    """An item is an entry's key and line, or None and the line of a heading. Each dictionary has its own heading."""
 
     def __init__(self):
         self.shown = set()  # The items in its own report and clean table.
@@ -24,6 +27,10 @@ class Model:
         self.taken = set()  # Those that another table has had from it, or from one that it replaced.
         self.keys, self.keys_held = set(), set()
         self.has_unknown_entries = False
+        self.heading = None
+
+    def has_entries(self):
+        return any(key for key, _ in self.shown)
 
     def add(self, items, keys=()):
         self.shown |= items
@@ -62,6 +69,7 @@ def add_statement(draw, template, name, models, lines):
         model.replace(first)
     if is_naming:
         model.add({(None, len(lines) - 1)})
+        model.heading = model.heading or (None, len(lines) - 1)
 
 
 def lines_by_table(text, table, line):
@@ -73,11 +81,17 @@ def lines_by_table(text, table, line):
 
 def check(seed):
     draw = random.Random(seed)
-    models, lines = {}, []
+    models, lines, deletions = {}, [], []
     for name in NAMES:
         add_statement(draw, NAMINGS[0], name, models, lines)
     for template in draw.choices(NAMINGS + CHANGES * 2 + REBUILDS * (seed % 3 == 0), k=draw.randint(4, 14)):
-        add_statement(draw, template, draw.choice(NAMES), models, lines)
+        needs_table = template in CHANGES or "**T" in template
+        add_statement(draw, template, draw.choice(list(models) if needs_table else NAMES), models, lines)
+        if len(models) > 1 and draw.random() < 0.2:
+            model = models.pop(name := draw.choice(list(models)))
+            lines.append(f"del {name}")
+            if model not in models.values() and (model.has_entries() or model.has_unknown_entries):
+                deletions.append((f"{name} is deleted (line {len(lines)})", model))
     source = "\n".join(lines)
     Path("script.py").write_text(source)
     Path("clean.py").unlink(missing_ok=True)
@@ -86,15 +100,21 @@ def check(seed):
 
     audited = {}
     for name, model in models.items():
-        if model not in audited.values() and any(key for key, _ in model.shown):
+        if model not in audited.values() and model.has_entries():
             audited[name] = model
     entries = {name: {line for key, line in model.shown if key} for name, model in audited.items()}
     headings = {name: {line for key, line in model.shown if not key} for name, model in audited.items()}
 
+    # A table's heading gets as far as the table itself does.
+    unseen = [text for text, model in deletions if not any(model.heading in each.shown for each in audited.values())]
+    listed = re.findall(r"\w is deleted.*", run.stdout + run.stderr)
+    assert listed == unseen, f"the deleted tables should be {unseen}:" + context
+
     report = run.stdout.partition("Not audited")[0]
-    reported = lines_by_table(report, r"(?m)^(?P<name>\w)( = \w)*: .*(\n(?!\w( = \w)*: ).*)*", r"(?:\(|repeats )line (\d+)")
+    each_table = r"(?m)^(?P<name>\w)( = \w)*: .*(\n(?!\w( = \w)*: ).*)*"
+    reported = lines_by_table(report, each_table, r"(?:\(|repeats )line (\d+)")
     assert reported == entries, "a table is shown with the wrong entries:" + context
-    if not any(model.has_unknown_entries for model in audited.values()):
+    if audited and not any(model.has_unknown_entries for model in audited.values()):
         written = lines_by_table(Path("clean.py").read_text(), r"(#.*\n)*(?P<name>\w)( = \w)* = \{", r"heading (\d+)")
         assert written == headings, "a table has the wrong comments:" + context
     return any(model.shown != model.offered for model in audited.values())
