@@ -46,6 +46,8 @@
 - The rules respell only keys. A value keeps its capitals and spaces.
 - A repeat with the same value, and an entry that's removed, count as overridden entries. A table whose
   name is deleted with `del` is audited only as part of the tables that it was merged into.
+- A deleted dictionary is listed if it has had an entry of plain strings, or is filled by code that can't be replayed.
+  Only a merge of that very dictionary keeps it off the list, and not one of an earlier dictionary of its name.
 - If a key ends with no answer, its entries are shown with the last line that removed it from that table.
   One that arrived after that, already removed from another dictionary, has that dictionary's line.
 - In a list of keys or pairs, a starred item, or one that should be a pair and isn't, is an unknown source.

@@ -242,6 +242,9 @@ Unless you use `--table`, the report ends by listing these under "Not audited":
   `defaultdict` that's named inside a block such as `with` or `if`, or by unpacking. So is a top-level
   dictionary that can't be replayed, as in `T = settings.table = dict(...)`, or `dict(...)` once the script
   has reused that name. `U = A | B` inside a block isn't listed.
+- Last, in the order of their deletion, each table whose last name is taken by `del`, as in
+  `RAW is deleted (line 4)`, unless an audited table has merged or copied it, directly or through others. **The
+  limit** is that any such merge counts, so entries that it was given after its last merge go unmentioned.
 
 ## What's proved, and what's tested
 **Proved.** The auditor first reads the script into steps, such as adding an entry or merging a table, and

@@ -158,6 +158,10 @@ pub fn Dictionary.has_entry(self, entry: Entry) -> Bool {
   @histories.get(entry.key) is some(history) and history.entries.has(entry)
 }
 
+pub fn Dictionary.has_plain_entries(self) -> Bool {
+  @histories.any((_, history) => history.entries.any(entry => entry.value is :plain(_)))
+}
+
 pub fn Dictionary.was_held(self, key: Text) -> Bool {
   @histories.get(key) is some(history) and history.was_held()
 }

@@ -118,6 +118,6 @@ fn is_replayed_change(step: Step) -> Bool {
   match step.action {
     :put(_) | :put_if_absent(_) | :merge(_, _) | :remove(_, _, _) | :clear(_) => true
     :doubt(doubt) => doubt.reason is :not_text | :unknown_source
-    :supersede(_, _) | :mark_taken | :comment(_) => false
+    :supersede(_, _) | :mark_taken | :delete(_) | :comment(_) => false
   }
 }

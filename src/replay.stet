@@ -1,8 +1,11 @@
 // Replays a script's steps, to find what each of its tables holds when it ends.
+import ./deletions
 import ./dictionary { Dictionary, Entry }
 import ./losers { Losers }
 import ./meaning
-import ./script { Binding, Comment, Doubt, Names, PythonReader, Script, Step, UnknownName }
+import ./script {
+  Binding, Comment, Deletion, Doubt, Names, PythonReader, Script, Step, UnknownName,
+}
 import ./trail { Trail }
 
 // A dictionary that has a name. Any further names are aliases, as after `B = A`.
@@ -19,9 +22,7 @@ pub data Table {
 
 pub fn Table.name(self) -> Str { @names[0] }
 
-pub fn Table.has_plain_entries(self) -> Bool {
-  @dictionary.histories.any((_, history) => history.entries.any(entry => entry.value is :plain(_)))
-}
+pub fn Table.has_plain_entries(self) -> Bool { @dictionary.has_plain_entries() }
 
 // What the dictionaries that it replaced had is kept apart, so that it needn't be gone through each
 // time that the name is reused. Its own table shows all of that, and a merge gets what follows.
@@ -85,6 +86,13 @@ fn Draft.merge(edit self, other: Draft) {
   other.replaced.copy_into(edit @dictionary, following)
   @doubts.add_all(other.doubts)
   @comments.add_all(other.offered_comments())
+}
+
+// Has it had an entry of strings, as far as anyone can tell?
+fn Draft.could_be_table(self) -> Bool {
+  @dictionary.has_plain_entries()
+    or @replaced.dictionary.has_plain_entries()
+    or @doubts.any(doubt => doubt.hides_entries())
 }
 
 fn Draft.offered_comments(self) -> Set<Comment> { @comments.union(@comment_trail.following) }
@@ -366,6 +374,7 @@ fn take_step(edit drafts: List<Draft>, steps: [Step], at: Size) {
       drafts[target].supersede(superseded, line)
     }
     :mark_taken => drafts[target].mark_taken()
+    :delete(_) => {}
     :doubt(doubt) => drafts[target].doubts.add(doubt)
     :comment(comment) => drafts[target].comments.add(comment)
   }
@@ -401,9 +410,9 @@ pub spec fn Table.is_replay_of(self, steps: [Step], binding: Binding) -> Bool {
     }
 }
 
-fn tables_of(script: Script) -> List<Table> {
-  claim result.size == script.bindings.size
-  claim every at, table in result { table.is_replay_of(script.steps, script.bindings[at]) }
+fn outcome_of(script: Script) -> Outcome {
+  claim result.tables.size == script.bindings.size
+  claim every at, table in result.tables { table.is_replay_of(script.steps, script.bindings[at]) }
 
   var drafts = List.filled(script.dictionary_count, Draft {})
   for at in 0..script.steps.size {
@@ -412,7 +421,22 @@ fn tables_of(script: Script) -> List<Table> {
     take_step(edit drafts, script.steps, at)
   }
 
-  script.bindings.map(binding => drafts[binding.dictionary].finish(binding.names))
+  tables = script.bindings.map(binding => drafts[binding.dictionary].finish(binding.names))
+  var audited = List<Size>()
+  for at, table in tables {
+    if table.has_plain_entries() { audited.push(script.bindings[at].dictionary) }
+  }
+
+  unseen_deletions = deletions.find_unseen(script, audited).filter_map((number, deletion) => {
+    if drafts[number].could_be_table() { copy deletion } else { none }
+  })
+
+  Outcome {
+    tables,
+    unknown_names: script.unknown_names,
+    unread_lines: script.unread_lines,
+    unseen_deletions,
+  }
 }
 
 // A table that could be written, even on trust, holds no guess.
@@ -426,7 +450,12 @@ pub proof fn writable_table_is_pythons(table: Table, steps: [Step], binding: Bin
   meaning.known_entries_are_pythons(steps, steps.size, binding.dictionary, key)
 }
 
-pub data Outcome { tables: List<Table>, unknown_names: List<UnknownName>, unread_lines: List<Int> }
+pub data Outcome {
+  tables: List<Table>,
+  unknown_names: List<UnknownName>,
+  unread_lines: List<Int>,
+  unseen_deletions: List<Deletion>,  // of tables that aren't part of any with plain entries
+}
 
 pub fn run(source: [u8]) -> Outcome {
   claim if succeeds {
@@ -439,10 +468,5 @@ pub fn run(source: [u8]) -> Outcome {
     }
   }
 
-  script = PythonReader.read(source)
-  Outcome {
-    tables: tables_of(script),
-    unknown_names: script.unknown_names,
-    unread_lines: script.unread_lines,
-  }
+  outcome_of(PythonReader.read(source))
 }

@@ -118,7 +118,7 @@ test "if the reader used a dictionary after it was replaced, the run would stop"
   }
 
   sim.allow_panics(1)
-  expect tasks.isolated(() => tables_of(script).size) fails tasks.StopReport { .. }
+  expect tasks.isolated(() => outcome_of(script).tables.size) fails tasks.StopReport { .. }
 }
 
 test "a key that only another dictionary lost carries on in a rebuilt table" {

@@ -63,6 +63,7 @@ pub fn omissions(outcome: Outcome) -> Text? {
       each => "{each.name} is given entries, but isn't a known table (line {each.line})"
     )
     + outcome.unread_lines.map(line => "the dictionary on line {line} isn't a top-level table")
+    + outcome.unseen_deletions.map(each => "{each.name} is deleted (line {each.line})")
   if items.is_empty() { none } else { Section { title: "Not audited", items }.text() }
 }
 

@@ -188,6 +188,32 @@ test "a comprehension with no top-level name of its own isn't listed" {
   expect omitted("T = dict(a='1')\n{code}") == []
 }
 
+test "a deleted dictionary is listed if it could be a table, and no audited table took it in" {
+  (code, names) = each(
+    ("B = dict(A); del B, A", "B A"),
+    ("B = dict(A); T = dict(B); del A, B", ""),
+    ("T = dict(A); T = \{}; del A", ""),
+    ("B = dict(b='2'); T = dict(B); B |= A; del A, B", "A"),
+    ("T = dict(A); A = dict(b='2'); del A", "A"),
+    ("B = dict(A); C = dict(B); B = \{}; T = dict(B, t='1'); del A, B, C", "A C"),
+    ("B = dict(A); C = dict(B); B = dict(load()); T = dict(B); del A, B, C", "C"),
+    ("A |= A; del A", "A"),
+    ("B = A; del A", ""),
+    ("B = \{k: v for k, v in rows}; del B", "B"),
+    ("B = \{}; C = dict(n=0); D = 'text'; del B, C, D", ""),
+  )
+  expect omitted("A = dict(a='1')\n{code}")
+    == names.words().map(name => "{name} is deleted (line 2)")
+}
+
+test "deletions come last, in their order, each with the line of its del" {
+  expect omitted("A = dict(a='1'); B = dict(b='2')\ndel B, \\\n  A\nuse(\{'c': '3'})") == [
+    "the dictionary on line 4 isn't a top-level table",
+    "B is deleted (line 2)",
+    "A is deleted (line 2)",
+  ]
+}
+
 test "values that aren't plain strings are never said to repeat" {
   report = report_on("T = dict(a=None, b=0)\nT['a'] = None\ndel T['b']")
   expect report.ends_with("""

@@ -4,6 +4,7 @@ import copy
 import sys
 import tokenize
 import warnings
+from collections import Counter
 from collections.abc import Sequence
 from typing import NamedTuple
 
@@ -13,7 +14,8 @@ import mentions
 from comments import Comments
 from hazards import EVERY_NAME, Effect
 from stet import (
-    Action, Binding, Comment, Doubt, Entry, NotPython, Outline, Reason, Script, Statement, Step, UnknownName, Value,
+    Action, Binding, Comment, Deletion, Doubt, Entry, NotPython, Outline, Reason, Script, Statement, Step, UnknownName,
+    Value,
 )
 
 SEQUENCES = ast.List | ast.Tuple
@@ -81,6 +83,7 @@ class Reader:
         self.dictionary_count = 0
         self.entry_count = 0
         self.dictionaries = {}  # The number of the dictionary that each name has now.
+        self.name_counts = Counter()  # How many names each dictionary has now.
         self.constants = {}  # The string that each name has now.
         self.sources = set()  # The named dictionaries that this statement has merged or copied, and not replaced.
 
@@ -139,7 +142,7 @@ class Reader:
                 self.read_method_call(self.dictionaries[name], method, call)
             case ast.Delete(targets):
                 for target in targets:
-                    self.read_deletion(target)
+                    self.read_deletion(target, statement.lineno)
             case _:
                 self.skip(statement)
 
@@ -172,9 +175,11 @@ class Reader:
                     if name not in self.dictionaries:
                         self.unknown_names.setdefault(name, target.lineno)
 
-    def read_deletion(self, target):
+    def read_deletion(self, target, line):
         if isinstance(target, ast.Name):
-            self.dictionaries.pop(target.id, None)
+            dictionary = self.dictionaries.pop(target.id, None)
+            if self.loses_last_name(dictionary):
+                self.add_step(dictionary, Action.delete(Deletion(target.id, line)))
             self.constants.pop(target.id, None)
         elif self.is_table_item(target):
             self.remove(self.dictionaries[target.value.id], target.slice, must_exist=True)
@@ -200,11 +205,19 @@ class Reader:
         self.forget(name)
         earlier = self.dictionaries.get(name)
         self.dictionaries[name] = dictionary
-        if earlier is not None and earlier not in self.dictionaries.values():
+        self.name_counts[dictionary] += 1
+        if self.loses_last_name(earlier):
             self.add_step(dictionary, Action.supersede(earlier, line))
             self.sources.discard(earlier)
         for hazard in self.deferred_hazards.get(name, []) + self.deferred_hazards.get(EVERY_NAME, []):
             self.doubt_for_hazard(dictionary, hazard)
+
+    def loses_last_name(self, dictionary):
+        """Counts one name fewer for the dictionary, if there is one."""
+        if dictionary is None:
+            return False
+        self.name_counts[dictionary] -= 1
+        return self.name_counts[dictionary] == 0
 
     def name_text(self, name, text):
         if not self.can_be_rebound_any_time(name):
@@ -429,11 +442,11 @@ class OutlineReader(Reader):
             does_more=self.deletes_more or any(name not in self.names_given for name in mentioned.binds),
         ))
 
-    def read_deletion(self, target):
+    def read_deletion(self, target, line):
         if isinstance(target, ast.Name):
             self.deleted_names.append(target.id)
         self.deletes_more |= not self.is_table_item(target)
-        super().read_deletion(target)
+        super().read_deletion(target, line)
 
     def name_dictionary(self, name, dictionary, line):
         self.names_given.append(name)

@@ -18,6 +18,9 @@ pub fn Doubt.hides_entries(self) -> Bool { @reason is :unknown_source | :changed
 // A comment that's about a table, and not about one of its entries.
 pub data Comment { line: Int, text: Text }
 
+// A `del` that takes a dictionary's last name.
+pub data Deletion { name: Text, line: Int }
+
 pub type Action =
   | put(Entry)
   | put_if_absent(Entry)
@@ -26,6 +29,7 @@ pub type Action =
   | clear(line: Int)
   | supersede(earlier: Size, line: Int)  // No later step mentions the earlier dictionary.
   | mark_taken                           // Another table has just merged or copied this one.
+  | delete(Deletion)                     // No later step mentions this dictionary.
   | doubt(Doubt)
   | comment(Comment)
 
@@ -38,7 +42,7 @@ pub fn Step.could_change(self, trusts_other_code: Bool) -> Bool {
     :put(_) | :put_if_absent(_) | :merge(_, _) | :remove(_, _, _) | :clear(_) => true
     :doubt(doubt) => not (trusts_other_code and doubt.reason is :exposed)
     // The earlier one's entries only carry on after a doubt.
-    :supersede(_, _) | :mark_taken | :comment(_) => false
+    :supersede(_, _) | :mark_taken | :delete(_) | :comment(_) => false
   }
 }
 
