@@ -1,12 +1,12 @@
 # Notes
 
 ## Open questions
-- **Should `--no-notes` leave out a note that holds a volunteer's comment,** as in
-  `# overridden: "smth": "Smyth" (line 4)  # faint`? It's assumed not, so that note is still written. Dropping it
-  would lose the comment, and the comment alone would be taken for another entry's (rules 6 and 15).
-- **What should `--no-notes` do if such a note would move up to line 1 or 2 of the copy, and Python would take it
-  for an encoding,** as with `# coding: Booth`? It's assumed that the run shouldn't be refused, since it isn't
-  without the option. So the notes above that first table stay too, and keep it further down (rule 14).
+- **Whose is a comment that's alone above a spelling whose line also has the value of a `dict.fromkeys`,** as above
+  `"farm lab"], "Labourer")`? The ticket keeps a comment on a line with no spelling where it was, so it's assumed
+  to be about the value, and goes to all of the spellings. A volunteer may have meant just the one (rule 6).
+- **Should a deleted dictionary be listed if it never had an entry of strings,** as with `counts = {}` and
+  `del counts`? The ticket asks for tables, so it's assumed not, though rule 8 speaks of any dictionary. One that's
+  filled by code that can't be replayed could be a table, so it's listed.
 
 ## Rules that must always hold
 1. The cleaned table gives the same answer as the original for every key, unless a volunteer
@@ -46,8 +46,8 @@
 - The rules respell only keys. A value keeps its capitals and spaces.
 - A repeat with the same value, and an entry that's removed, count as overridden entries. A table whose
   name is deleted with `del` is audited only as part of the tables that it was merged into.
-- A deleted dictionary is listed if it has had an entry of plain strings, or is filled by code that can't be replayed.
-  Only a merge of that very dictionary keeps it off the list, and not one of an earlier dictionary of its name.
+- Only a merge of the very dictionary that's deleted keeps it out of "Not audited", and not one of an earlier
+  dictionary of its name. A merge counts if the audited table is shown with what it brought.
 - If a key ends with no answer, its entries are shown with the last line that removed it from that table.
   One that arrived after that, already removed from another dictionary, has that dictionary's line.
 - In a list of keys or pairs, a starred item, or one that should be a pair and isn't, is an unknown source.
@@ -113,4 +113,5 @@
   copy, so the run is refused, with its line.
 - A merge is kept even if its source is given a second name further down. The source would then come too late,
   so the run is refused, with both lines.
+- A note or a comment that a merged table only has because its name was reused didn't come through that merge.
 - With `--no-notes`, a copy is still refused if a note that's left out would have declared an encoding.

@@ -306,8 +306,11 @@ The tests compare the built program with Python itself on 650 random scripts, fo
 dictionaries that are mentioned, and the winners and removals that are shown. In those clean tables, each
 entry has to have exactly its own comments. Python also judges the doubts in over 1,000 cases of nested scopes,
 loops and indirect changes. Plain models check the rule for rebuilt tables on 200 more scripts, the findings
-and suggestions on another 150, and where continuations and headings go on 100. On 120 more, a model checks
-`--rewrite`'s simple rule, its merges and what stays, and Python runs the copies. Another checks what
-`--no-notes` leaves out of those. The tests also run it on 100,000 entries, and rewrite 22,000. It takes about a
-second for every 15,000, twice that with `--out`, and three times with `--rewrite`. Entries that each have a
-statement take about three times as long.
+and suggestions on another 150, where continuations and headings go on 100, and reused names and deleted tables
+on 200. On 120 more, a model checks `--rewrite`'s simple rule, its merges and what stays, and Python runs the
+copies. Another checks what `--no-notes` leaves out of those. Approvals that are split among files in 80 random
+ways have to do what one file does. The tests also run it on 100,000 entries, and rewrite 22,000.
+
+It takes about a second for every 15,000 entries, twice that with `--out`, and three times with `--rewrite`. Entries
+that each have a statement take about three times as long. Reusing a scratch name costs no more, but copying a
+growing table again and again, as with `OCC = {**OCC, ...}`, takes time that grows with the square of the script.
