@@ -59,6 +59,12 @@ pub fn python_file(
 }
 
 pub fn refuse_doubts(tables: [CleanTable], trusts_other_code: Bool) {
+  claim if succeeds {
+    every table in tables {
+      every doubt in table.original.doubts { trusts_other_code and doubt.reason == :exposed }
+    }
+  }
+
   for table in tables {
     if first_doubt(table.original, trusts_other_code) is some(doubt) {
       fail Refusal.in_doubt(table.original.name(), doubt)
