@@ -74,7 +74,8 @@ A comment that's alone on its line continues the one on the line directly above,
 code or is itself a continuation, and as many characters come before each `#`. A continuation belongs
 wherever its first line does. A continued comment is written whole above its entry, line for line, after
 any comments that were above that entry. **The limit** is that a comment that doesn't line up is still
-the next entry's. A tab counts as one character.
+the next entry's. A tab counts as one character. Another is that a comment that's alone above
+`"farm lab"], "Labourer")`, in a `dict.fromkeys`, goes to all of the spellings, and not just that one.
 
 Other comments that stand between two top-level statements, and are parted from the second by a blank
 line, go above each clean table that the second names or changes, in the script's order among its other
@@ -245,6 +246,8 @@ Unless you use `--table`, the report ends by listing these under "Not audited":
 - Last, in the order of their deletion, each table whose last name is taken by `del`, as in
   `RAW is deleted (line 4)`, unless an audited table has merged or copied it, directly or through others. **The
   limit** is that any such merge counts, so entries that it was given after its last merge go unmentioned.
+  Another is that one which never had an entry of strings, such as `counts = {}`, isn't listed, unless code
+  that can't be replayed fills it.
 
 ## What's proved, and what's tested
 **Proved.** The auditor first reads the script into steps, such as adding an entry or merging a table, and
