@@ -1362,3 +1362,164 @@ test "a script whose only table is deleted says so" with scenarios {
     expect run_command("census.py") == CommandResult { exit_code: 2, stderr }
   })
 }
+
+test "overridden entries are in the order of their keys as written, capitals first" with scenarios {
+  source = """
+    OCC = \{
+        "Smth": "Smith",
+        "smth": "Blacksmith",
+        "carter": "Carman",
+        "carman": "Carter",
+        "crtr": "Carter",
+        "do": "Ditto",
+        "do": "Ditto",
+        "Wvr": "Webster",
+        "Wvr": "Weaver",
+    }
+
+    """
+
+  stdout = """
+    OCC: 7 keys
+
+    Overridden entries (2)
+      "Wvr": "Weaver" (line 10) overrides "Webster" (line 9)
+      "do": "Ditto" (line 8) repeats line 7
+
+    Conflicts under the case and spacing rules (1)
+      "Smth": "Smith" (line 2) against "smth": "Blacksmith" (line 3)
+
+    Circles (1)
+      "carman" (line 5) -> "carter" (line 4) -> "carman"
+
+    Corrections that lead into a circle (1)
+      "crtr" (line 6) -> "Carter"
+
+    Keys that break the case and spacing rules (1)
+      "Wvr" (line 10) would be "wvr"
+
+    """
+
+  with_script(source, () => {
+    expect run_command("census.py") == CommandResult { exit_code: 1, stdout }
+  })
+}
+
+test "chains are followed under the rules that are given, and long ones cut short" with scenarios {
+  source = """
+    OCC = \{
+        "A": "b",
+        "B": "c",
+        "C": "d",
+        "D": "e",
+        "E": " f ",
+        "F": "Labourer",
+        "ag  lab ": "Labourer",
+    }
+
+    """
+
+  middle = `"B" (line 3) -> "C" (line 4) -> "D" (line 5) -> "E" (line 6)`
+  stdout = """
+    OCC: 7 keys
+
+    Chains (5)
+      "A" (line 2) -> {middle} -> ... -> "Labourer"
+      {middle} -> "F" (line 7) -> "Labourer"
+      "C" (line 4) -> "D" (line 5) -> "E" (line 6) -> "F" (line 7) -> "Labourer"
+      "D" (line 5) -> "E" (line 6) -> "F" (line 7) -> "Labourer"
+      "E" (line 6) -> "F" (line 7) -> "Labourer"
+
+    Keys that break the case and spacing rules (1)
+      "ag  lab " (line 8) would be "AG  LAB"
+
+    """
+
+  with_script(source, () => {
+    expect run_command("census.py --case upper --spacing trim")
+      == CommandResult { exit_code: 1, stdout }
+  })
+}
+
+test "suggestions that nobody has approved leave the report as it was" with scenarios {
+  stdout = """
+    OCC: 2 keys
+
+    Chains (1)
+      "Farm Lab" (line 1) -> "ag lab" (line 1) -> "Labourer"
+
+    Keys that break the case and spacing rules (1)
+      "Farm Lab" (line 1) would be "farm lab"
+
+    """
+
+  with_script(`OCC = {"ag lab": "Labourer", "Farm Lab": "ag lab"}`, () => {
+    reported = CommandResult { exit_code: 1, stdout }
+    expect run_command("census.py --suggest changes.txt") == reported
+    expect run_command("census.py --approved changes.txt --out clean.py") == reported
+  })
+}
+
+test "an approval of an entry that has been overridden is refused" with scenarios {
+  with_script(`OCC = {"smth": "Smyth", "smth": "Smithe"}`, () => {
+    change = `OCC "smth": "Smyth" => "smth": "Smith"`
+    write_file("changes.txt", "yes {change}\n")
+    expect run_command("census.py --approved changes.txt --out clean.py")
+      == refusal("can't apply {change}: the table has no such entry")
+    expect read_file("clean.py") is none
+  })
+}
+
+test "a deleted dictionary is listed only if it could have been a table" with scenarios {
+  source = """
+    OCC = \{"smth": "Smith"}
+    counts = \{}
+    LOWER = \{k.lower(): v for k, v in OCC.items()}
+    del counts
+    del LOWER
+
+    """
+
+  with_script(source, () => {
+    stdout = "OCC: 1 key, no problems\n\nNot audited (1)\n  LOWER is deleted (line 5)\n"
+    expect run_command("census.py") == CommandResult { stdout }
+  })
+}
+
+test "an entry that follows a name is shown with the last line to remove its key" with scenarios {
+  source = """
+    page = \{"smth": "Smyth", "do": "Ditto"}
+    page = \{"smth": "Smith"}
+    del page["smth"]
+    page = \{"bkr": "Baker"}
+    OCC = dict(page)
+    del page
+
+    """
+
+  stdout = """
+    OCC: 1 key
+
+    Overridden entries (3)
+      "do": "Ditto" (line 1) is removed by line 2
+      "smth": "Smyth" (line 1) is removed by line 3
+      "smth": "Smith" (line 2) is removed by line 3
+
+    """
+
+  with_script(source, () => {
+    expect run_command("census.py") == CommandResult { exit_code: 1, stdout }
+  })
+}
+
+test "a table that shares its line with other code isn't rewritten" with scenarios {
+  with_script(`OCC = {"smth": "Smith"}; print("ready")`, () => {
+    reason = "line 1 has both a table's statement and one that has to stay"
+    expect run_command("census.py --rewrite new.py") == CommandResult {
+      ..refusal("no table was written: {reason}"),
+      stdout: "OCC: 1 key, no problems\n",
+    }
+
+    expect read_file("new.py") is none
+  })
+}
