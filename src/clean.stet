@@ -4,7 +4,7 @@ import ./changes { Change }
 import ./dictionary { Dictionary, Entry, History, Notes, Value }
 import ./literal { quoted }
 import ./overrides
-import ./replay { Table }
+import ./table { Table }
 
 pub type CleanTable {
   pub readonly original: Table,

@@ -4,8 +4,8 @@ import ./clean { CleanTable, Row }
 import ./dictionary { Dictionary, Notes, Value }
 import ./literal { quoted }
 import ./output
-import ./replay { Table }
 import ./script { Comment, Step }
+import ./table { Table }
 
 // Entries are given by their numbers.
 pub data Contents { entries: Set<Int> = Set(), comments: Set<Comment> = Set() }

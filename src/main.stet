@@ -11,11 +11,12 @@ import ./clean { CleanTable }
 import ./dictionary { Notes }
 import ./literal
 import ./output
-import ./replay { Outcome, Table }
+import ./replay { Outcome }
 import ./report { Report }
 import ./rewrite
 import ./rules { Rules }
 import ./suggestions
+import ./table { Table }
 
 // The only file that's ever replaced has passed python_file's checks, or for --rewrite,
 // script_copy's.

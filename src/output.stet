@@ -3,8 +3,9 @@ import ./breakage { Breakage }
 import ./clean { CleanTable, Row }
 import ./dictionary { Notes }
 import ./literal { quoted }
-import ./replay { Table }
+import ./replay
 import ./script { Doubt }
+import ./table { Table }
 
 // This fills the first two lines, where Python could take a copied comment for an encoding.
 const header = """

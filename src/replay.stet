@@ -1,359 +1,12 @@
 // Replays a script's steps, to find what each of its tables holds when it ends.
+part proofs/replay
+
 import ./deletions
-import ./dictionary { Dictionary, Entry }
-import ./losers { Losers }
+import ./dictionary { Entry }
+import ./draft { Draft }
 import ./meaning
-import ./script {
-  Binding, Comment, Deletion, Doubt, Names, PythonReader, Script, Step, UnknownName,
-}
-import ./trail { Trail }
-
-// A dictionary that has a name. Any further names are aliases, as after `B = A`.
-pub data Table {
-  names: Names,
-  dictionary: Dictionary,
-  doubts: List<Doubt>,
-  comments: List<Comment>,
-
-  // These are only here because the name once had them, and a merge of the table doesn't get them.
-  entries_left_behind: Set<Entry>,
-  comments_left_behind: Set<Comment>,
-}
-
-pub fn Table.name(self) -> Str { @names[0] }
-
-pub fn Table.has_plain_entries(self) -> Bool { @dictionary.has_plain_entries() }
-
-// What the dictionaries that it replaced had is kept apart, so that it needn't be gone through each
-// time that the name is reused. Its own table shows all of that, and a merge gets what follows.
-data Draft {
-  dictionary: Dictionary = Dictionary(),
-  doubts: Set<Doubt> = Set(),
-  comments: Set<Comment> = Set(),
-  replaced: Losers = Losers(),
-  entry_trail: Trail<Entry> = Trail(),
-  comment_trail: Trail<Comment> = Trail(),
-  is_superseded: Bool = false,  // Its entries and doubts have moved, so it mustn't be read again.
-}
-
-spec fn Draft.has_unknown_entries(self) -> Bool {
-  any doubt in @doubts { doubt.reason == :unknown_source or doubt.reason == :changed }
-}
-
-spec fn Draft.shows(self, entry: Entry) -> Bool {
-  @dictionary.has_entry(entry) or @replaced.has(entry)
-}
-
-spec fn Draft.offers(self, entry: Entry) -> Bool {
-  @dictionary.has_entry(entry) or @entry_trail.following.has(entry)
-}
-
-spec fn Draft.shows_comment(self, comment: Comment) -> Bool {
-  @offers_comment(comment) or @comment_trail.taken.has(comment)
-}
-
-spec fn Draft.offers_comment(self, comment: Comment) -> Bool {
-  @comments.has(comment) or @comment_trail.following.has(comment)
-}
-
-fn Draft.merge(edit self, other: Draft) {
-  require not other.is_superseded
-  claim every doubt: Doubt {
-    @doubts.has(doubt) == ((old @doubts).has(doubt) or other.doubts.has(doubt))
-  }
-
-  claim every key: Text {
-    @dictionary.winner(key) == (other.dictionary.winner(key) else (old @dictionary).winner(key))
-      and @dictionary.has_held(key)
-        == ((old @dictionary).has_held(key) or @dictionary.winner(key) is not none)
-  }
-
-  claim every entry: Entry {
-    @dictionary.has_entry(entry) == ((old @dictionary).has_entry(entry) or other.offers(entry))
-  }
-
-  claim every comment: Comment {
-    @comments.has(comment) == ((old @comments).has(comment) or other.offers_comment(comment))
-  }
-
-  // An entry that the name had already lost keeps that line.
-  following = other.entry_trail.following.keys()
-  returning = other.dictionary.entries_where(entry => @replaced.has(entry))
-    + following.filter(entry => @replaced.has(entry))
-  @replaced.copy_into(edit @dictionary, returning)
-
-  @dictionary.merge(other.dictionary)
-  other.replaced.copy_into(edit @dictionary, following)
-  @doubts.add_all(other.doubts)
-  @comments.add_all(other.offered_comments())
-}
-
-// Has it had an entry of strings, as far as anyone can tell?
-fn Draft.could_be_table(self) -> Bool {
-  @dictionary.has_plain_entries()
-    or @replaced.dictionary.has_plain_entries()
-    or @doubts.any(doubt => doubt.hides_entries())
-}
-
-fn Draft.offered_comments(self) -> Set<Comment> { @comments.union(@comment_trail.following) }
-
-fn Draft.mark_taken(edit self) {
-  claim every entry: Entry {
-    @entry_trail.taken.has(entry) == ((old @entry_trail).taken.has(entry) or @offers(entry))
-  }
-
-  claim every comment: Comment {
-    @comment_trail.taken.has(comment)
-      == ((old @comment_trail).taken.has(comment) or @offers_comment(comment))
-  }
-
-  @entry_trail.mark_taken(@dictionary.entries_where(_ => true))
-  @comment_trail.mark_taken(@comments.keys())
-}
-
-fn Draft.remove(edit self, key: Text, line: Int) {
-  if @dictionary.histories.get(key)?.fate is some(:won(_)) { @replaced.remove_again([key], line) }
-  @dictionary.remove(key, line)
-}
-
-fn Draft.clear(edit self, line: Int) {
-  @replaced.remove_again(@dictionary.keys(), line)
-  @dictionary.clear(line)
-}
-
-// This dictionary has taken an earlier one's only name.
-fn Draft.supersede(edit self, take earlier: Draft, line: Int) {
-  require not earlier.is_superseded
-
-  // If it has unknown entries, each key that it never held carries on. No other winner changes.
-  claim every key: Text {
-    @dictionary.winner(key)
-      == if (old self).has_unknown_entries() and not (old @dictionary).has_held(key) {
-        (old earlier).dictionary.winner(key)
-      } else {
-        (old @dictionary).winner(key)
-      }
-  }
-
-  // With unknown entries, it removes nothing: any removal was already in one of the two.
-  claim if (old self).has_unknown_entries() {
-    every key: Text, at: Int {
-      if @dictionary.is_removed(key, at) {
-        (old @dictionary).is_removed(key, at)
-          or (old earlier).dictionary.is_removed(key, at)
-          or (old earlier).replaced.has_removal(key, at)
-      }
-    }
-  }
-
-  // An answer that's only assumed comes with a doubt that no trust waives.
-  claim every key: Text {
-    @dictionary.answer(key) == (old @dictionary).answer(key)
-      or any doubt in @doubts { doubt.reason != :exposed }
-  }
-
-  // It keeps its own doubts, and gets the earlier one's only if it has unknown entries.
-  claim every doubt: Doubt {
-    @doubts.has(doubt)
-      == ((old @doubts).has(doubt)
-        or ((old self).has_unknown_entries() and (old earlier).doubts.has(doubt)))
-  }
-
-  claim every key: Text {
-    @dictionary.has_held(key)
-      == ((old @dictionary).has_held(key) or @dictionary.winner(key) is not none)
-  }
-
-  // Its own table shows all that either had, but what another table took in follows the name only
-  // if this dictionary has it too, or carries it on.
-  claim every entry: Entry {
-    @shows(entry) == ((old self).shows(entry) or (old earlier).shows(entry))
-  }
-
-  claim every entry: Entry {
-    @entry_trail.taken.has(entry)
-      == ((old @entry_trail).taken.has(entry) or (old earlier).entry_trail.taken.has(entry))
-  }
-
-  claim every entry: Entry {
-    @offers(entry)
-      == ((old self).offers(entry)
-        or ((old earlier).offers(entry)
-          and (not (old earlier).entry_trail.taken.has(entry)
-            or ((old self).has_unknown_entries() and not (old @dictionary).has_held(entry.key)))))
-  }
-
-  // The same goes for comments, all of which carry on in a rebuilt table.
-  claim every comment: Comment {
-    @shows_comment(comment)
-        == ((old self).shows_comment(comment) or (old earlier).shows_comment(comment))
-      and @comment_trail.taken.has(comment)
-        == ((old @comment_trail).taken.has(comment)
-          or (old earlier).comment_trail.taken.has(comment))
-      and @offers_comment(comment)
-        == ((old self).offers_comment(comment)
-          or ((old earlier).offers_comment(comment)
-            and (not (old earlier).comment_trail.taken.has(comment)
-              or (old self).has_unknown_entries())))
-  }
-
-  is_rebuilt = @doubts.any(doubt => doubt.hides_entries())
-  if is_rebuilt {
-    earlier.replaced.copy_into(edit earlier.dictionary, earlier.entry_trail.following.keys())
-    @doubts.add_all(earlier.doubts)
-    @comments.add_all(earlier.offered_comments())
-  }
-
-  leaving =
-    succeed(edit @dictionary, take earlier.dictionary, edit earlier.replaced, is_rebuilt, line)
-  @replaced.join(take earlier.replaced)
-  earlier.entry_trail.move_on(leaving)
-  @entry_trail.join(take earlier.entry_trail)
-  earlier.comment_trail.move_on(earlier.comments.keys())
-  @comment_trail.join(take earlier.comment_trail)
-}
-
-// Returns the earlier dictionary's entries that the later one doesn't have, and doesn't carry on.
-// They go to `replaced`.
-fn succeed(
-  edit later: Dictionary,
-  take earlier: Dictionary,
-  edit replaced: Losers,
-  is_rebuilt: Bool,
-  line: Int,
-) -> List<Entry> {
-  claim every key: Text {
-    later.winner(key)
-        == (if is_rebuilt and not (old later).has_held(key) {
-          (old earlier).winner(key)
-        } else {
-          (old later).winner(key)
-        })
-      and later.has_held(key) == ((old later).has_held(key) or later.winner(key) is not none)
-  }
-
-  claim if is_rebuilt {
-    every key: Text {
-      later.fate(key) is none
-        or later.fate(key) == (old later).fate(key)
-        or later.fate(key) == (old earlier).fate(key)
-    }
-  }
-
-  claim every entry: Entry {
-    later.has_entry(entry)
-        == ((old later).has_entry(entry)
-          or (is_rebuilt
-            and (old earlier).has_entry(entry)
-            and not (old later).has_held(entry.key)))
-      and result.has(entry) == ((old earlier).has_entry(entry) and not later.has_entry(entry))
-      and replaced.has(entry) == ((old replaced).has(entry) or result.has(entry))
-  }
-
-  // Each of the earlier one's keys is lost here, or where a rebuilt table itself removed it.
-  for key in earlier.keys() {
-    invariant every entry: Entry { replaced.has(entry) == (old replaced).has(entry) }
-
-    own_fate = later.histories.get(key)?.fate
-    lost_at = if is_rebuilt and own_fate is some(:removed(at)) { at } else { line }
-    replaced.remove_again([key], lost_at)
-  }
-
-  leaving = earlier.entries_where(entry => {
-    not later.has_entry(entry) and (not is_rebuilt or later.was_held(entry.key))
-  })
-
-  if is_rebuilt { later.carry_on_from(earlier) } else { later.supersede(earlier, line) }
-  spec with_all = later
-  for at, entry in leaving {
-    invariant every each: Entry {
-      later.has_entry(each) == (with_all.has_entry(each) and not leaving[..at].has(each))
-        and replaced.has(each) == ((old replaced).has(each) or leaving[..at].has(each))
-    }
-
-    replaced.add(entry, later.removal_line(entry) else line)
-    later.forget_loser(entry)
-  }
-
-  leaving
-}
-
-spec fn Draft.has_keys_of(self, steps: [Step], done: Int, number: Int) -> Bool {
-  every key: Text {
-    @dictionary.winner(key) == meaning.key_state(steps, done, number, key).winner
-      and @dictionary.has_held(key) == meaning.key_state(steps, done, number, key).was_held
-  }
-}
-
-spec fn Draft.has_entries_of(self, steps: [Step], done: Int, number: Int) -> Bool {
-  every entry: Entry {
-    @shows(entry) == meaning.was_given(steps, done, number, entry)
-  }
-}
-
-spec fn Draft.has_offers_of(self, steps: [Step], done: Int, number: Int) -> Bool {
-  every entry: Entry { @offers(entry) == meaning.offers(steps, done, number, entry) }
-}
-
-spec fn Draft.has_taken_of(self, steps: [Step], done: Int, number: Int) -> Bool {
-  every entry: Entry {
-    @entry_trail.taken.has(entry) == meaning.was_taken(steps, done, number, entry)
-  }
-}
-
-spec fn Draft.has_doubts_of(self, steps: [Step], done: Int, number: Int) -> Bool {
-  @has_unknown_entries() == meaning.has_unknown_entries(steps, done, number)
-    and every doubt: Doubt {
-      @doubts.has(doubt) == meaning.has_doubt(steps, done, number, doubt)
-    }
-}
-
-spec fn Draft.has_comments_of(self, steps: [Step], done: Int, number: Int) -> Bool {
-  every comment: Comment {
-    @shows_comment(comment) == meaning.has_comment(steps, done, number, comment)
-      and @offers_comment(comment) == meaning.offers_comment(steps, done, number, comment)
-      and @comment_trail.taken.has(comment)
-        == meaning.was_comment_taken(steps, done, number, comment)
-  }
-}
-
-spec fn Draft.follows(self, steps: [Step], done: Int, number: Int) -> Bool {
-  @has_keys_of(steps, done, number)
-    and @has_entries_of(steps, done, number)
-    and @has_offers_of(steps, done, number)
-    and @has_taken_of(steps, done, number)
-    and @has_doubts_of(steps, done, number)
-    and @has_comments_of(steps, done, number)
-}
-
-spec fn all_follow(drafts: [Draft], steps: [Step], done: Int) -> Bool {
-  every number, draft in drafts { draft.is_superseded or draft.follows(steps, done, number) }
-}
-
-fn Draft.finish(self, names: Names) -> Table {
-  require not @is_superseded
-  claim result.names == names
-  claim every key: Text { result.dictionary.winner(key) == @dictionary.winner(key) }
-  claim every entry: Entry { result.dictionary.has_entry(entry) == @shows(entry) }
-  claim every doubt: Doubt { result.doubts.has(doubt) == @doubts.has(doubt) }
-  claim every comment: Comment { result.comments.has(comment) == @shows_comment(comment) }
-
-  var dictionary = copy @dictionary
-  dictionary.merge(@replaced.dictionary)
-  offered_comments = @offered_comments()
-  Table {
-    names,
-    dictionary,
-    doubts: @doubts.keys().sorted_by(doubt => (doubt.line, Int(doubt.reason))),
-    comments: offered_comments.union(@comment_trail.taken)
-      .keys()
-      .sorted_by(comment => comment.line),
-    entries_left_behind: Set.of(@replaced.dictionary.entries_where(entry => {
-      not @dictionary.has_entry(entry) and not @entry_trail.following.has(entry)
-    })),
-    comments_left_behind: @comment_trail.taken.difference(offered_comments),
-  }
-}
+import ./script { Binding, Comment, Deletion, Doubt, PythonReader, Script, Step, UnknownName }
+import ./table { Table }
 
 fn take_step(edit drafts: List<Draft>, steps: [Step], at: Size) {
   require not drafts[steps[at].dictionary].is_superseded
@@ -379,12 +32,12 @@ fn take_step(edit drafts: List<Draft>, steps: [Step], at: Size) {
     :comment(comment) => drafts[target].comments.add(comment)
   }
 
-  prove drafts[target].is_superseded or drafts[target].has_keys_of(steps, at + 1, target)
-  prove drafts[target].is_superseded or drafts[target].has_entries_of(steps, at + 1, target)
-  prove drafts[target].is_superseded or drafts[target].has_offers_of(steps, at + 1, target)
-  prove drafts[target].is_superseded or drafts[target].has_taken_of(steps, at + 1, target)
-  prove drafts[target].is_superseded or drafts[target].has_doubts_of(steps, at + 1, target)
-  prove drafts[target].is_superseded or drafts[target].has_comments_of(steps, at + 1, target)
+  prove drafts[target].is_superseded or has_keys_of(drafts[target], steps, at + 1, target)
+  prove drafts[target].is_superseded or has_entries_of(drafts[target], steps, at + 1, target)
+  prove drafts[target].is_superseded or has_offers_of(drafts[target], steps, at + 1, target)
+  prove drafts[target].is_superseded or has_taken_of(drafts[target], steps, at + 1, target)
+  prove drafts[target].is_superseded or has_doubts_of(drafts[target], steps, at + 1, target)
+  prove drafts[target].is_superseded or has_comments_of(drafts[target], steps, at + 1, target)
   prove drafts.size == (old drafts).size
   prove every number, draft in drafts {
     number == target or draft.is_superseded or identical(draft, (old drafts)[number])
@@ -392,27 +45,27 @@ fn take_step(edit drafts: List<Draft>, steps: [Step], at: Size) {
 }
 
 // Is this what all of the steps make of a named dictionary?
-pub spec fn Table.is_replay_of(self, steps: [Step], binding: Binding) -> Bool {
+pub spec fn is_replay_of(table: Table, steps: [Step], binding: Binding) -> Bool {
   done = steps.size
   number = binding.dictionary
-  @names == binding.names
+  table.names == binding.names
     and (every key: Text {
-      @dictionary.winner(key) == meaning.key_state(steps, done, number, key).winner
+      table.dictionary.winner(key) == meaning.key_state(steps, done, number, key).winner
     })
     and (every entry: Entry {
-      @dictionary.remembers(entry.key, entry) == meaning.was_given(steps, done, number, entry)
+      table.dictionary.remembers(entry.key, entry) == meaning.was_given(steps, done, number, entry)
     })
     and (every doubt: Doubt {
-      @doubts.has(doubt) == meaning.has_doubt(steps, done, number, doubt)
+      table.doubts.has(doubt) == meaning.has_doubt(steps, done, number, doubt)
     })
     and every comment: Comment {
-      @comments.has(comment) == meaning.has_comment(steps, done, number, comment)
+      table.comments.has(comment) == meaning.has_comment(steps, done, number, comment)
     }
 }
 
 fn outcome_of(script: Script) -> Outcome {
   claim result.tables.size == script.bindings.size
-  claim every at, table in result.tables { table.is_replay_of(script.steps, script.bindings[at]) }
+  claim every at, table in result.tables { is_replay_of(table, script.steps, script.bindings[at]) }
 
   var drafts = List.filled(script.dictionary_count, Draft {})
   for at in 0..script.steps.size {
@@ -441,7 +94,7 @@ fn outcome_of(script: Script) -> Outcome {
 
 // A table that could be written, even on trust, holds no guess.
 pub proof fn writable_table_is_pythons(table: Table, steps: [Step], binding: Binding, key: Text) {
-  require table.is_replay_of(steps, binding)
+  require is_replay_of(table, steps, binding)
   require every doubt in table.doubts { doubt.reason == :exposed }
   claim table.dictionary.winner(key)
     == meaning.python_winner(steps, steps.size, binding.dictionary, key)
@@ -463,7 +116,7 @@ pub fn run(source: [u8]) -> Outcome {
       read == source
         and result.tables.size == script.bindings.size
         and every at, table in result.tables {
-          table.is_replay_of(script.steps, script.bindings[at])
+          is_replay_of(table, script.steps, script.bindings[at])
         }
     }
   }

@@ -4,7 +4,8 @@ import ./chains
 import ./clean { CleanTable, Row }
 import ./literal { quoted }
 import ./overrides { Override }
-import ./replay { Outcome, Table }
+import ./replay { Outcome }
+import ./table { Table }
 
 // A long chain is cut short, since each of its later links has a line of its own.
 const max_links_shown = 5

@@ -6,9 +6,10 @@ import ./layout { Contents, Merged }
 import ./merges { Merge }
 import ./output { Refusal }
 import ./placement { Placement }
-import ./replay { Table }
+import ./replay
 import ./script { Names, Outline, PythonReader }
 import ./splice
+import ./table { Table }
 
 // `left_out` is the script's named dictionaries that aren't being audited.
 pub fn script_copy(
