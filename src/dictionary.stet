@@ -162,10 +162,6 @@ pub fn Dictionary.has_plain_entries(self) -> Bool {
   @histories.any((_, history) => history.entries.any(entry => entry.value is :plain(_)))
 }
 
-pub fn Dictionary.was_held(self, key: Text) -> Bool {
-  @histories.get(key) is some(history) and history.was_held()
-}
-
 // Returns them whether they won or lost.
 pub fn Dictionary.entries_where(self, is_wanted: fn(Entry) -> Bool) -> List<Entry> {
   claim every entry: Entry {
@@ -184,9 +180,11 @@ pub fn Dictionary.entries_where(self, is_wanted: fn(Entry) -> Bool) -> List<Entr
   wanted
 }
 
-// It's none if the entry's key has a winner.
-pub fn Dictionary.removal_line(self, entry: Entry) -> Int? {
-  if @histories[entry.key].fate_of(entry) is :removed(line) { line } else { none }
+pub fn Dictionary.removal_line(self, entry: Entry) -> Int {
+  require @has_entry(entry)
+
+  :removed(line) = @histories[entry.key].fate_of(entry) else panic("the key has no winner")
+  line
 }
 
 pub spec fn Dictionary.has_winners_of(self, other: Dictionary) -> Bool {
@@ -278,18 +276,6 @@ pub fn Dictionary.remove(edit self, key: Text, line: Int) {
   history.remove(line)
 }
 
-// `table.clear()`
-pub fn Dictionary.clear(edit self, line: Int) {
-  claim every key: Text { @winner(key) is none }
-  claim every key: Text {
-    if (old self).winner(key) is not none { @is_removed(key, line) }
-  }
-
-  claim @remembers_same_as(old self, added: none)
-
-  for _, edit history in @histories { history.remove(line) }
-}
-
 // Adds an entry that has already lost. The line only shows if its key has no winner.
 pub fn Dictionary.put_loser(edit self, loser: Entry, line: Int) {
   claim @has_winners_of(old self), @remembers_same_as(old self, added: loser)
@@ -304,22 +290,6 @@ pub fn Dictionary.put_loser(edit self, loser: Entry, line: Int) {
   if history.fate is :removed(_) { history.removed_elsewhere[loser] = line }
 }
 
-// Leaves no trace of an entry that lost.
-pub fn Dictionary.forget_loser(edit self, loser: Entry) {
-  require @histories.get(loser.key)?.fate != Fate.won(loser)
-  claim @has_winners_of(old self)
-  claim every entry: Entry {
-    @has_entry(entry) == ((old self).has_entry(entry) and entry != loser)
-  }
-
-  claim every key: Text { @fate(key) is none or @fate(key) == (old self).fate(key) }
-
-  edit history = @histories.get(loser.key) else return
-  history.entries.swap_remove(loser)
-  _ = history.removed_elsewhere.swap_remove(loser)
-  if history.entries.is_empty() and not history.was_held() { _ = @histories.swap_remove(loser.key) }
-}
-
 // A key that has no winner here has been removed from a later dictionary, so that line stands.
 pub fn Dictionary.remove_again(edit self, key: Text, line: Int) {
   claim @has_winners_of(old self), @remembers_same_as(old self, added: none)
@@ -331,16 +301,7 @@ pub fn Dictionary.remove_again(edit self, key: Text, line: Int) {
   }
 }
 
-// Replaces an earlier dictionary, and overrides or removes all of its entries.
-pub fn Dictionary.supersede(edit self, take earlier: Dictionary, line: Int) {
-  claim every key: Text { @winner(key) == (old self).winner(key) }
-  claim @remembers_just(old self, old earlier)
-
-  earlier.clear(line)
-  @merge(earlier)
-}
-
-// Replaces an earlier dictionary, but each key that this one has never held stays as it was there.
+// Each key that this dictionary has never held becomes as it is in an earlier one.
 pub fn Dictionary.carry_on_from(edit self, earlier: Dictionary) {
   claim every key: Text {
     @fate(key)
@@ -351,7 +312,11 @@ pub fn Dictionary.carry_on_from(edit self, earlier: Dictionary) {
       }
   }
 
-  claim @remembers_just(old self, earlier)
+  claim every key: Text, entry: Entry {
+    @remembers(key, entry)
+      == ((old self).remembers(key, entry)
+        or (earlier.remembers(key, entry) and not (old self).has_held(key)))
+  }
 
   for key, theirs in earlier.histories {
     invariant every each: Text {
@@ -370,15 +335,17 @@ pub fn Dictionary.carry_on_from(edit self, earlier: Dictionary) {
     invariant every each: Text, entry: Entry {
       @remembers(each, entry)
         == ((old self).remembers(each, entry)
-          or (earlier.remembers(each, entry) and not _rest.has(each)))
+          or (earlier.remembers(each, entry)
+            and not (old self).has_held(each)
+            and not _rest.has(each)))
     }
 
-    edit history = @histories.get_or_insert(key, History { entries: Set(), fate: theirs.fate })
-    if history.was_held() {
-      history.add_entries_of(theirs)
-    } else {
-      ours = replace(edit history, History { ..theirs, was_removed_here: false })
-      history.add_entries_of(ours)
+    var carried = History { ..theirs, was_removed_here: false }
+    if @histories.get(key) is some(ours) {
+      if ours.was_held() { continue }
+      carried.add_entries_of(ours)
     }
+
+    @histories[key] = carried
   }
 }

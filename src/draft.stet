@@ -92,14 +92,32 @@ pub fn Draft.mark_taken(edit self) {
   @comment_trail.mark_taken(@comments.keys())
 }
 
+// It has no winner that it didn't have, and is the same in all else but the lines of removals.
+spec fn Draft.has_only_lost_keys(self, before: Draft) -> Bool {
+  (every key: Text { @dictionary.has_held(key) == before.dictionary.has_held(key) })
+    and (every entry: Entry {
+      @dictionary.has_entry(entry) == before.dictionary.has_entry(entry)
+        and @replaced.has(entry) == before.replaced.has(entry)
+    })
+    and identical(self, Draft { ..before, dictionary: @dictionary, replaced: @replaced })
+}
+
+// Every way of losing a key comes here, so that the name's earlier entries for it get the line too.
 pub fn Draft.remove(edit self, key: Text, line: Int) {
-  if @dictionary.histories.get(key)?.fate is some(:won(_)) { @replaced.remove_again([key], line) }
+  if @dictionary.histories.get(key)?.fate is some(:won(_)) { @replaced.remove_again(key, line) }
   @dictionary.remove(key, line)
 }
 
-pub fn Draft.clear(edit self, line: Int) {
-  @replaced.remove_again(@dictionary.keys(), line)
-  @dictionary.clear(line)
+// Removes each key on the line that's given for it.
+pub fn Draft.clear(edit self, line_for: fn(Text) -> Int) {
+  claim every key: Text { @dictionary.winner(key) is none }
+  claim every key: Text {
+    if (old @dictionary).winner(key) is not none { @dictionary.is_removed(key, line_for(key)) }
+  }
+
+  claim @has_only_lost_keys(old self)
+
+  for key in @dictionary.keys() { @remove(key, line_for(key)) }
 }
 
 // This dictionary has taken an earlier one's only name.
@@ -125,12 +143,6 @@ pub fn Draft.supersede(edit self, take earlier: Draft, line: Int) {
           or (old earlier).replaced.has_removal(key, at)
       }
     }
-  }
-
-  // An answer that's only assumed comes with a doubt that no trust waives.
-  claim every key: Text {
-    @dictionary.answer(key) == (old @dictionary).answer(key)
-      or any doubt in @doubts { doubt.reason != :exposed }
   }
 
   // It keeps its own doubts, and gets the earlier one's only if it has unknown entries.
@@ -181,82 +193,27 @@ pub fn Draft.supersede(edit self, take earlier: Draft, line: Int) {
   is_rebuilt = @doubts.any(doubt => doubt.hides_entries())
   if is_rebuilt {
     earlier.replaced.copy_into(edit earlier.dictionary, earlier.entry_trail.following.keys())
+    @dictionary.carry_on_from(earlier.dictionary)
     @doubts.add_all(earlier.doubts)
     @comments.add_all(earlier.offered_comments())
   }
 
-  leaving =
-    succeed(edit @dictionary, take earlier.dictionary, edit earlier.replaced, is_rebuilt, line)
+  // The earlier one loses its keys here, or where a rebuilt table itself removed them.
+  earlier.clear(key => {
+    if is_rebuilt and @dictionary.histories.get(key)?.fate is some(:removed(at)) {
+      at
+    } else {
+      line
+    }
+  })
+
+  leaving = earlier.dictionary.entries_where(entry => not @dictionary.has_entry(entry))
+  earlier.replaced.add(leaving, earlier.dictionary)
   @replaced.join(take earlier.replaced)
   earlier.entry_trail.move_on(leaving)
   @entry_trail.join(take earlier.entry_trail)
   earlier.comment_trail.move_on(earlier.comments.keys())
   @comment_trail.join(take earlier.comment_trail)
-}
-
-// Returns the earlier dictionary's entries that the later one doesn't have, and doesn't carry on.
-// They go to `replaced`.
-fn succeed(
-  edit later: Dictionary,
-  take earlier: Dictionary,
-  edit replaced: Losers,
-  is_rebuilt: Bool,
-  line: Int,
-) -> List<Entry> {
-  claim every key: Text {
-    later.winner(key)
-        == (if is_rebuilt and not (old later).has_held(key) {
-          (old earlier).winner(key)
-        } else {
-          (old later).winner(key)
-        })
-      and later.has_held(key) == ((old later).has_held(key) or later.winner(key) is not none)
-  }
-
-  claim if is_rebuilt {
-    every key: Text {
-      later.fate(key) is none
-        or later.fate(key) == (old later).fate(key)
-        or later.fate(key) == (old earlier).fate(key)
-    }
-  }
-
-  claim every entry: Entry {
-    later.has_entry(entry)
-        == ((old later).has_entry(entry)
-          or (is_rebuilt
-            and (old earlier).has_entry(entry)
-            and not (old later).has_held(entry.key)))
-      and result.has(entry) == ((old earlier).has_entry(entry) and not later.has_entry(entry))
-      and replaced.has(entry) == ((old replaced).has(entry) or result.has(entry))
-  }
-
-  // Each of the earlier one's keys is lost here, or where a rebuilt table itself removed it.
-  for key in earlier.keys() {
-    invariant every entry: Entry { replaced.has(entry) == (old replaced).has(entry) }
-
-    own_fate = later.histories.get(key)?.fate
-    lost_at = if is_rebuilt and own_fate is some(:removed(at)) { at } else { line }
-    replaced.remove_again([key], lost_at)
-  }
-
-  leaving = earlier.entries_where(entry => {
-    not later.has_entry(entry) and (not is_rebuilt or later.was_held(entry.key))
-  })
-
-  if is_rebuilt { later.carry_on_from(earlier) } else { later.supersede(earlier, line) }
-  spec with_all = later
-  for at, entry in leaving {
-    invariant every each: Entry {
-      later.has_entry(each) == (with_all.has_entry(each) and not leaving[..at].has(each))
-        and replaced.has(each) == ((old replaced).has(each) or leaving[..at].has(each))
-    }
-
-    replaced.add(entry, later.removal_line(entry) else line)
-    later.forget_loser(entry)
-  }
-
-  leaving
 }
 
 pub fn Draft.finish(self, names: Names) -> Table {

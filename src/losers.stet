@@ -14,23 +14,18 @@ pub spec fn Losers.has_removal(self, key: Text, line: Int) -> Bool {
   }
 }
 
-fn Losers.line_of(self, entry: Entry) -> Int {
-  require @has(entry)
+// Adds entries that a dictionary has lost, with the lines that they have there.
+pub fn Losers.add(edit self, entries: [Entry], from: Dictionary) {
+  claim every entry: Entry { @has(entry) == ((old self).has(entry) or entries.has(entry)) }
 
-  @dictionary.removal_line(entry) else panic("there are no winners")
+  for entry in entries { @dictionary.put_loser(entry, from.removal_line(entry)) }
 }
 
-pub fn Losers.add(edit self, entry: Entry, line: Int) {
-  claim every each: Entry { @has(each) == ((old self).has(each) or each == entry) }
-
-  @dictionary.put_loser(entry, line)
-}
-
-// The name has lost later answers for these keys, so this line now stands for the earlier ones too.
-pub fn Losers.remove_again(edit self, keys: [Text], line: Int) {
+// The name has lost a later answer for this key, so this line now stands for the earlier ones too.
+pub fn Losers.remove_again(edit self, key: Text, line: Int) {
   claim every entry: Entry { @has(entry) == (old self).has(entry) }
 
-  for key in keys { @dictionary.remove_again(key, line) }
+  @dictionary.remove_again(key, line)
 }
 
 // The smaller goes into the larger. An entry that's in both keeps the line that it has here.
@@ -43,7 +38,7 @@ pub fn Losers.join(edit self, take other: Losers) {
     @dictionary.merge(other.dictionary)
   } else {
     own = replace(edit self, other)
-    for entry in own.dictionary.entries_where(_ => true) { @add(entry, own.line_of(entry)) }
+    @add(own.dictionary.entries_where(_ => true), own.dictionary)
   }
 }
 
@@ -63,6 +58,8 @@ pub fn Losers.copy_into(self, edit dictionary: Dictionary, entries: [Entry]) {
   }
 
   for entry in entries {
-    if not dictionary.has_entry(entry) { dictionary.put_loser(entry, @line_of(entry)) }
+    if not dictionary.has_entry(entry) {
+      dictionary.put_loser(entry, @dictionary.removal_line(entry))
+    }
   }
 }

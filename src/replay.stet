@@ -21,7 +21,7 @@ fn take_step(edit drafts: List<Draft>, steps: [Step], at: Size) {
       drafts.edit_two(target, source, (into, from) => into.merge(from))
     }
     :remove(key, line, _) => drafts[target].remove(key, line)
-    :clear(line) => drafts[target].clear(line)
+    :clear(line) => drafts[target].clear(_ => line)
     :supersede(earlier, line) => {
       superseded = replace(edit drafts[earlier], Draft { is_superseded: true })
       drafts[target].supersede(superseded, line)
