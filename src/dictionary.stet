@@ -76,14 +76,6 @@ fn History.add_entries_of(edit self, other: History) {
 // Has this dictionary itself ever had an answer for the key?
 fn History.was_held(self) -> Bool { @fate is :won(_) or @was_removed_here }
 
-fn History.remove(edit self, line: Int) {
-  if @fate is :won(_) {
-    @fate = :removed(line)
-    @was_removed_here = true
-    @removed_elsewhere = Map()
-  }
-}
-
 pub fn History.winner(self) -> Entry? {
   if @fate is :won(entry) { entry } else { none }
 }
@@ -163,21 +155,34 @@ pub fn Dictionary.has_plain_entries(self) -> Bool {
 }
 
 // Returns them whether they won or lost.
-pub fn Dictionary.entries_where(self, is_wanted: fn(Entry) -> Bool) -> List<Entry> {
+pub fn Dictionary.entries_where(self, is_wanted: fn(Entry) -> Bool) -> Set<Entry> {
   claim every entry: Entry {
     result.has(entry) == (@has_entry(entry) and is_wanted(entry))
   }
 
-  var wanted = List<Entry>()
+  var wanted = Set<Entry>()
   for _, history in @histories {
     invariant every entry: Entry {
       wanted.has(entry) == (@has_entry(entry) and is_wanted(entry) and not _rest.has(entry.key))
     }
 
-    wanted.append(history.entries.filter(is_wanted).keys())
+    for entry in history.entries {
+      if is_wanted(entry) { wanted.add(entry) }
+    }
   }
 
   wanted
+}
+
+// Returns a copy with just the keys that another dictionary has held.
+pub fn Dictionary.part_held_by(self, other: Dictionary) -> Dictionary {
+  claim every entry: Entry {
+    result.has_entry(entry) == (@has_entry(entry) and other.has_held(entry.key))
+  }
+
+  Dictionary {
+    histories: @histories.filter((key, _) => other.histories.get(key)?.was_held() == true),
+  }
 }
 
 pub fn Dictionary.removal_line(self, entry: Entry) -> Int {
@@ -263,8 +268,8 @@ pub fn Dictionary.merge(edit self, other: Dictionary) {
   }
 }
 
-// `del table[key]`
-pub fn Dictionary.remove(edit self, key: Text, line: Int) {
+// `del table[key]`. Returns whether the key had an answer.
+pub fn Dictionary.remove(edit self, key: Text, line: Int) -> Bool {
   claim every other: Text {
     @winner(other) == if other == key { none } else { (old self).winner(other) }
   }
@@ -272,8 +277,13 @@ pub fn Dictionary.remove(edit self, key: Text, line: Int) {
   claim if (old self).winner(key) is not none { @is_removed(key, line) }
   claim @remembers_same_as(old self, added: none)
 
-  edit history = @histories.get(key) else return
-  history.remove(line)
+  edit history = @histories.get(key) else return false
+  if history.fate is :removed(_) { return false }
+
+  history.fate = :removed(line)
+  history.was_removed_here = true
+  history.removed_elsewhere = Map()
+  true
 }
 
 // Adds an entry that has already lost. The line only shows if its key has no winner.

@@ -28,10 +28,10 @@ pub data Merged {
 pub fn Merged.add(edit self, name: Text, source: Table, answers: Map<Text, Value>) {
   @names.push(name)
   for key, value in answers { @answers[key] = value }
-  @contents.comments.add_all(Set.of(source.comments).difference(source.comments_left_behind))
+  @contents.comments.add_all(Set.of(source.comments).difference(source.left_behind.comments))
   for _, history in source.dictionary.histories {
     for entry in history.entries {
-      if not source.entries_left_behind.has(entry) { @contents.entries.add(entry.number) }
+      if not source.left_behind.entries.has(entry) { @contents.entries.add(entry.number) }
     }
   }
 }
@@ -114,7 +114,7 @@ fn without_notes_on(table: CleanTable, inherited: Contents, notes: Notes) -> Cle
 
     match history.fate {
       :won(winner) => dictionary.put(winner)
-      :removed(line) => dictionary.remove(key, line)
+      :removed(line) => _ = dictionary.remove(key, line)
     }
   }
 

@@ -1,46 +1,46 @@
 // Replays a script's steps, to find what each of its tables holds when it ends.
 part proofs/replay
 
-import ./deletions
 import ./dictionary { Entry }
 import ./draft { Draft }
+import ./holdings { Holdings }
 import ./meaning
 import ./script { Binding, Comment, Deletion, Doubt, PythonReader, Script, Step, UnknownName }
 import ./table { Table }
 
 fn take_step(edit drafts: List<Draft>, steps: [Step], at: Size) {
-  require not drafts[steps[at].dictionary].is_superseded
+  require not drafts[steps[at].dictionary].is_gone
   proved require all_follow(drafts, steps, at)
   claim all_follow(drafts, steps, at + 1)
 
   target = steps[at].dictionary
   match steps[at].action {
-    :put(entry) => drafts[target].dictionary.put(entry)
-    :put_if_absent(entry) => drafts[target].dictionary.put_if_absent(entry)
+    :put(entry) => drafts[target].held.dictionary.put(entry)
+    :put_if_absent(entry) => drafts[target].held.dictionary.put_if_absent(entry)
     :merge(source, _) => if source != target {
       drafts.edit_two(target, source, (into, from) => into.merge(from))
     }
     :remove(key, line, _) => drafts[target].remove(key, line)
     :clear(line) => drafts[target].clear(_ => line)
     :supersede(earlier, line) => {
-      superseded = replace(edit drafts[earlier], Draft { is_superseded: true })
+      superseded = replace(edit drafts[earlier], Draft { is_gone: true })
       drafts[target].supersede(superseded, line)
     }
-    :mark_taken => drafts[target].mark_taken()
-    :delete(_) => {}
+    :mark_taken => drafts[target].leftovers.mark_taken(drafts[target].held)
+    :delete(_) => drafts[target] = Draft { is_gone: true }
     :doubt(doubt) => drafts[target].doubts.add(doubt)
-    :comment(comment) => drafts[target].comments.add(comment)
+    :comment(comment) => drafts[target].held.comments.add(comment)
   }
 
-  prove drafts[target].is_superseded or has_keys_of(drafts[target], steps, at + 1, target)
-  prove drafts[target].is_superseded or has_entries_of(drafts[target], steps, at + 1, target)
-  prove drafts[target].is_superseded or has_offers_of(drafts[target], steps, at + 1, target)
-  prove drafts[target].is_superseded or has_taken_of(drafts[target], steps, at + 1, target)
-  prove drafts[target].is_superseded or has_doubts_of(drafts[target], steps, at + 1, target)
-  prove drafts[target].is_superseded or has_comments_of(drafts[target], steps, at + 1, target)
+  prove drafts[target].is_gone or has_keys_of(drafts[target], steps, at + 1, target)
+  prove drafts[target].is_gone or has_entries_of(drafts[target], steps, at + 1, target)
+  prove drafts[target].is_gone or has_offers_of(drafts[target], steps, at + 1, target)
+  prove drafts[target].is_gone or has_taken_of(drafts[target], steps, at + 1, target)
+  prove drafts[target].is_gone or has_doubts_of(drafts[target], steps, at + 1, target)
+  prove drafts[target].is_gone or has_comments_of(drafts[target], steps, at + 1, target)
   prove drafts.size == (old drafts).size
   prove every number, draft in drafts {
-    number == target or draft.is_superseded or identical(draft, (old drafts)[number])
+    number == target or draft.is_gone or identical(draft, (old drafts)[number])
   }
 }
 
@@ -63,33 +63,52 @@ pub spec fn is_replay_of(table: Table, steps: [Step], binding: Binding) -> Bool 
     }
 }
 
+// Returns an empty draft for each dictionary. One that's to be deleted holds just its own number.
+fn first_drafts(script: Script) -> List<Draft> {
+  claim all_follow(result, script.steps, 0)
+
+  deleted = Set.of(script.steps.filter_map(step => {
+    if step.action is :delete(_) { step.dictionary } else { none }
+  }))
+
+  List.filled_by(script.dictionary_count, at => {
+    number = Size(at)
+    Draft { held: Holdings { deleted: if deleted.has(number) { Set.of([number]) } else { Set() } } }
+  })
+}
+
 fn outcome_of(script: Script) -> Outcome {
   claim result.tables.size == script.bindings.size
   claim every at, table in result.tables { is_replay_of(table, script.steps, script.bindings[at]) }
 
-  var drafts = List.filled(script.dictionary_count, Draft {})
-  for at in 0..script.steps.size {
+  var drafts = first_drafts(script), deleted_tables = Map<Size, Deletion>()
+  for at, step in script.steps {
     invariant all_follow(drafts, script.steps, at)
+
+    if step.action is :delete(deletion) and drafts[step.dictionary].could_be_table() {
+      deleted_tables[step.dictionary] = deletion
+    }
 
     take_step(edit drafts, script.steps, at)
   }
 
   tables = script.bindings.map(binding => drafts[binding.dictionary].finish(binding.names))
-  var audited = List<Size>()
-  for at, table in tables {
-    if table.has_plain_entries() { audited.push(script.bindings[at].dictionary) }
-  }
-
-  unseen_deletions = deletions.find_unseen(script, audited).filter_map((number, deletion) => {
-    if drafts[number].could_be_table() { copy deletion } else { none }
-  })
-
   Outcome {
     tables,
     unknown_names: script.unknown_names,
     unread_lines: script.unread_lines,
-    unseen_deletions,
+    unseen_deletions: find_unseen(deleted_tables, tables),
   }
+}
+
+// Returns the deletions of the dictionaries that no table with plain entries took in.
+fn find_unseen(deletions: Map<Size, Deletion>, tables: [Table]) -> List<Deletion> {
+  var seen = Set<Size>()
+  for table in tables {
+    if table.has_plain_entries() { seen.add_all(table.deleted_sources) }
+  }
+
+  deletions.filter_map((number, deletion) => if seen.has(number) { none } else { copy deletion })
 }
 
 // A table that could be written, even on trust, holds no guess.

@@ -1,5 +1,6 @@
 // What a script leaves in one of its named dictionaries.
-import ./dictionary { Dictionary, Entry }
+import ./dictionary { Dictionary }
+import ./holdings { Items }
 import ./script { Comment, Doubt, Names }
 
 // Any further names are aliases, as after `B = A`.
@@ -8,10 +9,10 @@ pub data Table {
   dictionary: Dictionary,
   doubts: List<Doubt>,
   comments: List<Comment>,
+  deleted_sources: Set<Size>,  // the deleted dictionaries that it took in, by their numbers
 
   // These are only here because the name once had them, and a merge of the table doesn't get them.
-  entries_left_behind: Set<Entry>,
-  comments_left_behind: Set<Comment>,
+  left_behind: Items,
 }
 
 pub fn Table.name(self) -> Str { @names[0] }

@@ -3,26 +3,26 @@ part of replay
 
 spec fn has_keys_of(draft: Draft, steps: [Step], done: Int, number: Int) -> Bool {
   every key: Text {
-    draft.dictionary.winner(key) == meaning.key_state(steps, done, number, key).winner
-      and draft.dictionary.has_held(key) == meaning.key_state(steps, done, number, key).was_held
+    draft.winner(key) == meaning.key_state(steps, done, number, key).winner
+      and draft.has_held(key) == meaning.key_state(steps, done, number, key).was_held
   }
 }
 
 spec fn has_entries_of(draft: Draft, steps: [Step], done: Int, number: Int) -> Bool {
   every entry: Entry {
-    draft.shows(entry) == meaning.was_given(steps, done, number, entry)
+    draft.shows(:entry(entry)) == meaning.was_given(steps, done, number, entry)
   }
 }
 
 spec fn has_offers_of(draft: Draft, steps: [Step], done: Int, number: Int) -> Bool {
   every entry: Entry {
-    draft.offers(entry) == meaning.offers(steps, done, number, entry)
+    draft.offers(:entry(entry)) == meaning.offers(steps, done, number, entry)
   }
 }
 
 spec fn has_taken_of(draft: Draft, steps: [Step], done: Int, number: Int) -> Bool {
   every entry: Entry {
-    draft.entry_trail.taken.has(entry) == meaning.was_taken(steps, done, number, entry)
+    draft.was_taken(:entry(entry)) == meaning.was_taken(steps, done, number, entry)
   }
 }
 
@@ -35,9 +35,9 @@ spec fn has_doubts_of(draft: Draft, steps: [Step], done: Int, number: Int) -> Bo
 
 spec fn has_comments_of(draft: Draft, steps: [Step], done: Int, number: Int) -> Bool {
   every comment: Comment {
-    draft.shows_comment(comment) == meaning.has_comment(steps, done, number, comment)
-      and draft.offers_comment(comment) == meaning.offers_comment(steps, done, number, comment)
-      and draft.comment_trail.taken.has(comment)
+    draft.shows(:comment(comment)) == meaning.has_comment(steps, done, number, comment)
+      and draft.offers(:comment(comment)) == meaning.offers_comment(steps, done, number, comment)
+      and draft.was_taken(:comment(comment))
         == meaning.was_comment_taken(steps, done, number, comment)
   }
 }
@@ -52,5 +52,5 @@ spec fn follows(draft: Draft, steps: [Step], done: Int, number: Int) -> Bool {
 }
 
 spec fn all_follow(drafts: [Draft], steps: [Step], done: Int) -> Bool {
-  every number, draft in drafts { draft.is_superseded or follows(draft, steps, done, number) }
+  every number, draft in drafts { draft.is_gone or follows(draft, steps, done, number) }
 }
