@@ -128,6 +128,8 @@ pub fn Dictionary.size(self) -> Int { @histories.count((_, history) => history.f
 
 // Returns those that have an answer.
 pub fn Dictionary.keys(self) -> List<Text> {
+  claim every key: Text { result.has(key) == (@winner(key) is not none) }
+
   @histories.filter_map((key, history) => if history.fate is :won(_) { copy key } else { none })
 }
 
@@ -166,7 +168,14 @@ pub fn Dictionary.entries_where(self, is_wanted: fn(Entry) -> Bool) -> Set<Entry
       wanted.has(entry) == (@has_entry(entry) and is_wanted(entry) and not _rest.has(entry.key))
     }
 
+    spec before = wanted
     for entry in history.entries {
+      invariant every each: Entry {
+        wanted.has(each)
+          == (before.has(each)
+            or (history.entries.has(each) and is_wanted(each) and not _rest.has(each)))
+      }
+
       if is_wanted(entry) { wanted.add(entry) }
     }
   }

@@ -79,7 +79,17 @@ pub fn Draft.clear(edit self, line_for: fn(Text) -> Int) {
   claim every item: Item { @held.has(item) == (old @held).has(item) }
   claim @leftovers.has_items_of(old @leftovers)
 
-  for key in @held.dictionary.keys() { @remove(key, line_for(key)) }
+  keys = @held.dictionary.keys()
+  for at, key in keys {
+    invariant every each: Text {
+      @winner(each) == (if keys[..at].has(each) { none } else { (old self).winner(each) })
+        and @has_held(each) == (old self).has_held(each)
+    }
+
+    invariant every each in keys[..at] { @held.dictionary.is_removed(each, line_for(each)) }
+
+    @remove(key, line_for(key))
+  }
 }
 
 // This dictionary has taken an earlier one's only name.

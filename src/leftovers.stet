@@ -115,6 +115,18 @@ pub fn Leftovers.copy_into(self, edit held: Holdings, items: Items) {
   held.comments.add_all(items.comments)
   held.deleted.add_all(items.deleted)
   for entry in items.entries {
+    invariant every each: Entry {
+      held.dictionary.has_entry(each)
+        == ((old held).dictionary.has_entry(each)
+          or (items.entries.has(each) and not _rest.has(each)))
+    }
+
+    invariant every each: Entry {
+      if held.dictionary.has_entry(each) {
+        (old held).dictionary.has_entry(each) or @has_lost(each)
+      }
+    }
+
     if not held.dictionary.has_entry(entry) {
       held.dictionary.put_loser(entry, @removals.removal_line(entry))
     }
