@@ -1,5 +1,5 @@
 // Changes to a table's answers. This is the only code that makes any.
-import ./dictionary { Entry, Notes, Value }
+import ./dictionary { Entry, Value }
 import ./literal { quoted }
 
 pub data Pair { key: Text, value: Text }
@@ -11,6 +11,9 @@ fn Pair.answer(self) -> Value {
 
   :plain(@value)
 }
+
+// Returns the entry with this key and value, and its own line and comments.
+pub fn Pair.given_to(self, entry: Entry) -> Entry { Entry { ..entry, key: @key, value: @answer() } }
 
 // Replaces one entry with another, or with nothing. It names the old answer too, so that it can't
 // apply to an entry that has been edited since the volunteer looked at it.
@@ -41,21 +44,20 @@ pub spec fn has_new_entry(entries: Map<Text, Entry>, change: Change) -> Bool {
   if change.to is some(to) { entries.get(to.key)?.value == to.answer() }
 }
 
-pub spec fn has_moved_notes(
+// Each entry is as it was, or has the line and comments of one that a change gave its key.
+pub spec fn have_own_comments(
   before: Map<Text, Entry>,
   after: Map<Text, Entry>,
-  change: Change,
-  notes: Notes,
+  changes: [Change],
 ) -> Bool {
-  if change.to is some(to) and before.get(change.from.key) is some(original) {
-    after.get(to.key) is some(entry)
-      and (entry.keeps_notes_of(original)
-        or entry.above.has(merged_note(original))
-        or (notes is :only_for_comments and original.above.is_empty() and original.beside is none))
+  every key, entry in after {
+    (before.get(key) == entry and not is_changed(key, changes)) or any change in changes {
+      change.to?.key == key
+        and before.get(change.from.key) is some(original)
+        and entry.keeps_comments_of(original)
+    }
   }
 }
-
-fn merged_note(entry: Entry) -> Text { entry.as_comment("merged with approval") }
 
 pub spec fn is_changed(key: Text, changes: [Change]) -> Bool {
   any change in changes { change.from.key == key }
@@ -80,11 +82,7 @@ spec fn is_only_answer(to: Pair, entries: Map<Text, Entry>, changes: [Change]) -
 }
 
 // The changes happen together, so their order doesn't matter, and two keys can swap.
-pub fn apply(
-  entries: Map<Text, Entry>,
-  changes: [Change],
-  notes: Notes = :everywhere,
-) -> Map<Text, Entry> {
+pub fn apply(entries: Map<Text, Entry>, changes: [Change]) -> Map<Text, Entry> {
   claim succeeds == can_all_apply(entries, changes)
   claim if succeeds {
     every key: Text {
@@ -111,15 +109,11 @@ pub fn apply(
 
   // An entry that no change names keeps its line and comments.
   claim if succeeds {
-    every key, entry in entries {
-      is_changed(key, changes) or (result.get(key) is some(kept) and kept.keeps_notes_of(entry))
-    }
+    every key, entry in entries { is_changed(key, changes) or result.get(key) == entry }
   }
 
-  // One that's changed takes them along, and one that's merged leaves them above its twin.
-  claim if succeeds {
-    every change in changes { has_moved_notes(entries, result, change, notes) }
-  }
+  // One that's changed takes them along, unless it's merged into a twin, which keeps its own.
+  claim if succeeds { have_own_comments(entries, result, changes) }
 
   var changed = copy entries
   for at, change in changes {
@@ -141,13 +135,8 @@ pub fn apply(
 
   for at, change in changes {
     invariant every done in changes[..at] { has_new_entry(changed, done) }
-    invariant every done in changes[..at] { has_moved_notes(entries, changed, done, notes) }
-    invariant every key, entry in entries {
-      is_changed(key, changes)
-        or (changed.get(key) is some(kept)
-          and kept.value == entry.value
-          and kept.keeps_notes_of(entry))
-    }
+    invariant have_own_comments(entries, changed, changes)
+    invariant every key, entry in entries { is_changed(key, changes) or changed.get(key) == entry }
 
     invariant every key, entry in changed {
       (entries.has(key) and not is_changed(key, changes)) or any done in changes {
@@ -156,15 +145,10 @@ pub fn apply(
     }
 
     to = change.to else continue
-    original = entries[change.from.key]
-    if edit changed.get(to.key) is some(twin) {
+    if changed.get(to.key) is some(twin) {
       if twin.value != to.answer() { fail Refused { change, problem: :clash } }
-      if original.needs_note(notes) { twin.above.push(merged_note(original)) }
     } else {
-      // The entry keeps its own comments, so this note never holds any.
-      var above = copy original.above
-      if notes is :everywhere { above.push("# changed with approval: {original.describe()}") }
-      changed[to.key] = Entry { ..original, key: to.key, value: to.answer(), above }
+      changed[to.key] = to.given_to(entries[change.from.key])
     }
   }
 

@@ -42,14 +42,10 @@ test "an approval of something else is refused" {
   expect applied([change(("a", "1"), ("b", "1"))]) fails Refused { problem: :clash, .. }
 }
 
-test "comments move with their entries" {
+test "an entry that's respelled keeps its comments, and gets none from one that's merged into it" {
   entries = apply(table_of([("A", "1"), ("a ", "1")]), [
     change(("A", "1"), ("a", "1")),
     change(("a ", "1"), ("a", "1")),
   ])
-  expect entries["a"].beside == "# A"
-  expect entries["a"].above == [
-    `# changed with approval: "A": "1" (line 1)`,
-    `# merged with approval: "a ": "1" (line 1)  # a `,
-  ]
+  expect entries["a"].beside == "# A" and entries["a"].above == []
 }

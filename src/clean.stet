@@ -1,15 +1,13 @@
 // A table with one entry for each key.
 import unicode
 import ./changes { Change }
-import ./dictionary { Dictionary, Entry, History, Notes, Value }
+import ./dictionary { Dictionary, Entry, Value }
 import ./literal { quoted }
-import ./overrides
 import ./table { Table }
 
 pub type CleanTable {
   pub readonly original: Table,
   pub readonly approved: List<Change>,
-  pub readonly notes: Notes,
   pub readonly entries: Map<Text, Entry>,
 }
   // Every key, in the table or not, has the same answer as in the original, unless a volunteer
@@ -21,37 +19,26 @@ pub type CleanTable {
   // An entry that won, and that no approval changes, keeps its line and its own comments.
   claim every key: Text {
     if @original.dictionary.winner(key) is some(winner) and not changes.is_changed(key, @approved) {
-      @entries.get(key) is some(entry) and entry.keeps_notes_of(winner)
+      @entries.get(key) == winner
     }
   }
 
-  // Each approval has been carried out, and has taken the entry's line and comments along.
+  // One that's changed takes them along, and no entry gets another's.
+  claim changes.have_own_comments(winners(@original.dictionary), @entries, @approved)
+
+  // Each approval has been carried out.
   claim every change in @approved {
     changes.has_new_entry(@entries, change)
-      and changes.has_moved_notes(winners(@original.dictionary, @notes), @entries, change, @notes)
       and if @entries.has(change.from.key) {
         any other in @approved { other.to?.key == change.from.key }
       }
   }
 
-pub fn CleanTable.new(
-  original: Table,
-  approved: [Change] = [],
-  notes: Notes = :everywhere,
-) -> CleanTable {
-  claim succeeds == changes.can_all_apply(winners(original.dictionary, notes), approved)
+pub fn CleanTable.new(original: Table, approved: [Change] = []) -> CleanTable {
+  claim succeeds == changes.can_all_apply(winners(original.dictionary), approved)
 
-  entries = changes.apply(winners(original.dictionary, notes), approved, notes)
-  CleanTable { original, approved, notes, entries }
-}
-
-pub fn CleanTable.with_notes(self, notes: Notes) -> CleanTable {
-  claim result.notes == notes
-  claim every key: Text { result.entries.get(key)?.value == @entries.get(key)?.value }
-
-  CleanTable(@original, @approved, notes) catch _ {
-    panic("the same approvals applied to the same answers")
-  }
+  entries = changes.apply(winners(original.dictionary), approved)
+  CleanTable { original, approved, entries }
 }
 
 pub fn CleanTable.answers(self) -> Map<Text, Value> {
@@ -99,53 +86,13 @@ pub fn CleanTable.rows(self) -> List<Row> {
   rows.sorted_by(row => (unicode.lower(row.key), row.key[..]))
 }
 
-// Returns the comments that go above the table. They include the entries that it no longer has.
-pub fn CleanTable.comments(self) -> List<Text> {
-  var comments = @original.comments.map(comment => comment.text)
-  for override in overrides.find(@original.dictionary) {
-    if override.fate is :removed(_) and override.loser.needs_note(@notes) {
-      comments.push(override.loser.as_comment("removed"))
-    }
-  }
-
-  for change in @approved {
-    if change.to is none
-        and annotated_winner(@original.dictionary.histories[change.from.key], @notes) is some(entry)
-        and entry.needs_note(@notes) {
-      comments.push(entry.as_comment("removed with approval"))
-    }
-  }
-
-  comments
-}
-
-fn winners(dictionary: Dictionary, notes: Notes) -> Map<Text, Entry> {
-  claim every key: Text { result.get(key)?.value == dictionary.answer(key) }
-  claim every key, entry in result {
-    dictionary.winner(key) is some(winner) and entry.keeps_notes_of(winner)
-  }
+fn winners(dictionary: Dictionary) -> Map<Text, Entry> {
+  claim every key: Text { result.get(key) == dictionary.winner(key) }
 
   var entries = Map<Text, Entry>()
   for key, history in dictionary.histories {
-    if annotated_winner(history, notes) is some(winner) { entries[key] = winner }
+    if history.fate is :won(winner) { entries[key] = winner }
   }
 
   entries
-}
-
-// Returns the winner with the notes of the entries that it overrode.
-fn annotated_winner(history: History, notes: Notes) -> Entry? {
-  // Whichever notes are wanted, an entry that lost leaves its comments above the winner.
-  claim if result is some(annotated) {
-    every loser in history.entries {
-      if history.fate != :won(loser) and (loser.above.size > 0 or loser.beside is not none) {
-        annotated.above.has(loser.as_comment("overridden"))
-      }
-    }
-  }
-
-  winner = try history.winner()
-  losers =
-    history.losers().filter(loser => loser.needs_note(notes)).sorted_by(loser => loser.number)
-  Entry { ..winner, above: winner.above + losers.map(loser => loser.as_comment("overridden")) }
 }

@@ -20,25 +20,11 @@ pub data Entry {
 
 pub fn Entry.describe(self) -> Text { "{quoted(@key)}: {@value.describe()} (line {@line})" }
 
-// It has the other entry's line and comments, and perhaps more comments after those above it.
-pub spec fn Entry.keeps_notes_of(self, other: Entry) -> Bool {
-  @line == other.line and @beside == other.beside and other.above.is_prefix_of(@above)
-}
+pub fn Entry.has_comments(self) -> Bool { not @above.is_empty() or @beside is not none }
 
-// Where the auditor adds its own notes, such as `# overridden: ...`. A note is the only place for
-// the comments of an entry that's gone, so there's no choice that leaves out those that hold any.
-pub type Notes = everywhere | only_for_comments
-
-pub fn Entry.needs_note(self, notes: Notes) -> Bool {
-  notes is :everywhere or not @above.is_empty() or @beside is not none
-}
-
-// Puts an entry and its own comments on one line, so that they can't be taken for another's.
-pub fn Entry.as_comment(self, label: Str) -> Text {
-  var comment = "# {label}: {@describe()}"
-  for text in @above { comment.add("  {text}") }
-  if @beside is some(text) { comment.add("  {text}") }
-  comment
+// It has the other entry's line, and exactly its comments.
+pub spec fn Entry.keeps_comments_of(self, other: Entry) -> Bool {
+  @line == other.line and @beside == other.beside and @above == other.above
 }
 
 // What has become of a key: one entry answers for it, or it was removed on some line.

@@ -1,8 +1,9 @@
 // What a rewritten table has to say for itself, once its kept merges have said what they can.
 import unicode
 import ./clean { CleanTable, Row }
-import ./dictionary { Dictionary, Notes, Value }
+import ./dictionary { Value }
 import ./literal { quoted }
+import ./notes { Notes, Selection }
 import ./output
 import ./script { Comment, Step }
 import ./table { Table }
@@ -37,16 +38,16 @@ pub fn Merged.add(edit self, name: Text, source: Table, answers: Map<Text, Value
 }
 
 // `own` is what the table's own statements hold.
-pub fn statements(table: CleanTable, merged: Merged, own: Contents, notes: Notes) -> Text {
-  inherited = Contents {
-    entries: merged.contents.entries.difference(own.entries),
-    comments: merged.contents.comments.difference(own.comments),
-  }
+pub fn statements(table: CleanTable, merged: Merged, own: Contents, wanted: Notes) -> Text {
+  selection = Selection { wanted, inherited: merged.contents.entries.difference(own.entries) }
+  comments = table.original.comments.filter(comment => {
+    own.comments.has(comment) or not merged.contents.comments.has(comment)
+  })
 
-  shown = without_notes_on(table, inherited, notes)
-  rows = rows_to_write(shown, merged.answers, keys_with(table, own.entries))
-  var text = output.assignment(shown, merged.names, rows)
-  for key in keys_to_delete(shown, merged.answers) {
+  rows = rows_to_write(table, merged.answers, keys_with(table, own.entries))
+  var text = output.heading(table, comments, selection)
+  text.add(output.assignment(table, merged.names, rows, selection))
+  for key in keys_to_delete(table, merged.answers) {
     text.add("del {table.original.name()}[{quoted(key)}]\n")
   }
 
@@ -95,32 +96,4 @@ fn keys_with(table: CleanTable, entries: Set<Int>) -> Set<Text> {
   }
 
   keys
-}
-
-// Cleans the table again as if it had never had these comments, nor those of these entries that it
-// has lost. Its answers are the same.
-fn without_notes_on(table: CleanTable, inherited: Contents, notes: Notes) -> CleanTable {
-  removals =
-    Set.of(table.approved.filter(change => change.to is none).map(change => change.from.key))
-  var dictionary = Dictionary()
-  for key, history in table.original.dictionary.histories {
-    if removals.has(key) and history.entries.all(entry => inherited.entries.has(entry.number)) {
-      continue
-    }
-
-    for loser in history.losers() {
-      if not inherited.entries.has(loser.number) { dictionary.put(loser) }
-    }
-
-    match history.fate {
-      :won(winner) => dictionary.put(winner)
-      :removed(line) => _ = dictionary.remove(key, line)
-    }
-  }
-
-  approved = table.approved.filter(change => dictionary.histories.has(change.from.key))
-  comments = table.original.comments.filter(comment => not inherited.comments.has(comment))
-  CleanTable(Table { ..table.original, dictionary, comments }, approved, notes) catch _ {
-    panic("the same approvals applied to the same answers")
-  }
 }

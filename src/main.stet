@@ -8,8 +8,8 @@ import ./approvals { Approval }
 import ./audit { Audit }
 import ./changes { Change }
 import ./clean { CleanTable }
-import ./dictionary { Notes }
 import ./literal
+import ./notes { Notes }
 import ./output
 import ./replay { Outcome }
 import ./report { Report }

@@ -1,10 +1,10 @@
 // Writes clean tables as a Python file.
 import ./breakage { Breakage }
 import ./clean { CleanTable, Row }
-import ./dictionary { Notes }
 import ./literal { quoted }
+import ./notes { Notes, Selection }
 import ./replay
-import ./script { Doubt }
+import ./script { Comment, Doubt }
 import ./table { Table }
 
 // This fills the first two lines, where Python could take a copied comment for an encoding.
@@ -37,7 +37,7 @@ pub fn Refusal.explanation(self) -> Text {
 pub fn python_file(
   tables: [CleanTable],
   trusts_other_code: Bool,
-  notes: Notes = :everywhere,
+  wanted: Notes = :everywhere,
 ) -> Text {
   // A table that the script may have changed unseen is never written.
   claim if succeeds {
@@ -54,7 +54,8 @@ pub fn python_file(
   }
 
   refuse_doubts(tables, trusts_other_code)
-  text = header + tables.map(table => "\n{in_full(table, notes)}").join("")
+  selection = Selection { wanted }
+  text = header + tables.map(table => "\n{in_full(table, selection)}").join("")
   if not reads_back(text, tables) { fail Refusal.reads_back_differently }
   text
 }
@@ -78,19 +79,31 @@ pub fn first_doubt(table: Table, trusts_other_code: Bool) -> Doubt? {
   table.doubts.first_where(doubt => not (trusts_other_code and doubt.reason is :exposed))
 }
 
-fn in_full(table: CleanTable, notes: Notes) -> Text {
-  if table.notes == notes { return assignment(table, [], table.rows()) }
-  shown = table.with_notes(notes)
-  assignment(shown, [], shown.rows())
+fn in_full(table: CleanTable, selection: Selection) -> Text {
+  heading(table, table.original.comments, selection)
+    + assignment(table, [], table.rows(), selection)
 }
 
-pub fn assignment(table: CleanTable, merged_names: [Text], rows: [Row]) -> Text {
+// Returns the lines that go above a table: these comments, and then its notes.
+pub fn heading(table: CleanTable, comments: [Comment], selection: Selection) -> Text {
   var text = ""
-  for comment in table.comments() { text.add("{comment}\n") }
-  text.add("{table.original.names.join(" = ")} = \{\n")
+  for comment in comments { text.add("{comment.text}\n") }
+  for note in notes.above_table(table, selection) { text.add("{note}\n") }
+  text
+}
+
+pub fn assignment(
+  table: CleanTable,
+  merged_names: [Text],
+  rows: [Row],
+  selection: Selection,
+) -> Text {
+  key_notes = notes.above_keys(table, selection)
+  var text = "{table.original.names.join(" = ")} = \{\n"
   for name in merged_names { text.add("    **{name},\n") }
   for row in rows {
     for comment in row.above { text.add("    {comment}\n") }
+    for note in key_notes.get(row.key) else [] { text.add("    {note}\n") }
     text.add("    {quoted(row.key)}: {quoted(row.value)},")
     if row.beside is some(comment) { text.add("  {comment}") }
     text.add("\n")

@@ -1,9 +1,9 @@
 // Writes a copy of a whole script, with its clean tables in place of their statements.
 import ./breakage { Breakage }
 import ./clean { CleanTable }
-import ./dictionary { Notes }
 import ./layout { Contents, Merged }
 import ./merges { Merge }
+import ./notes { Notes }
 import ./output { Refusal }
 import ./placement { Placement }
 import ./replay

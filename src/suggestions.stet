@@ -2,6 +2,7 @@
 import ./audit { Audit }
 import ./changes { Change, Pair }
 import ./clean { CleanTable, Row }
+import ./notes { Selection }
 
 pub const header = """
   # To approve a change, turn its "no" into "yes", and pass this file to --approved.
@@ -37,6 +38,7 @@ fn advise(audit: Audit, at: Size) -> Advice {
 pub fn draft(table: CleanTable, audit: Audit) -> Text {
   var text = ""
   name = table.original.name()
+  key_notes = notes.above_keys(table, Selection {})
   for at, row in audit.rows {
     from = pair_of(row)
     (reason, change): (Text, Text) = match advise(audit, at) {
@@ -49,6 +51,7 @@ pub fn draft(table: CleanTable, audit: Audit) -> Text {
 
     text.add("\n# line {row.line}: {reason}\n")
     for comment in row.above { text.add("{comment}\n") }
+    for note in key_notes.get(row.key) else [] { text.add("{note}\n") }
     if row.beside is some(comment) { text.add("{comment}\n") }
     text.add("no {name} {change}\n")
   }
