@@ -37,20 +37,40 @@ pub fn Merged.add(edit self, name: Text, source: Table, answers: Map<Text, Value
   }
 }
 
+// All that's written for a table, but for the choice of its notes.
+pub type Layout {
+  table: read CleanTable,
+  comments: List<Comment>,
+  merged_names: List<Text>,
+  rows: List<Row>,
+  deleted_keys: List<Text>,
+  inherited: Set<Int>,  // the entries that only came through its kept merges
+}
+
 // `own` is what the table's own statements hold.
-pub fn statements(table: CleanTable, merged: Merged, own: Contents, wanted: Notes) -> Text {
-  selection = Selection { wanted, inherited: merged.contents.entries.difference(own.entries) }
-  comments = table.original.comments.filter(comment => {
-    own.comments.has(comment) or not merged.contents.comments.has(comment)
-  })
+pub fn Layout.new(table: CleanTable, merged: Merged, own: Contents) -> Layout {
+  from table
 
-  rows = rows_to_write(table, merged.answers, keys_with(table, own.entries))
-  var text = output.heading(table, comments, selection)
-  text.add(output.assignment(table, merged.names, rows, selection))
-  for key in keys_to_delete(table, merged.answers) {
-    text.add("del {table.original.name()}[{quoted(key)}]\n")
+  Layout {
+    table,
+    comments: table.original.comments.filter(comment => {
+      own.comments.has(comment) or not merged.contents.comments.has(comment)
+    }),
+    merged_names: merged.names,
+    rows: rows_to_write(table, merged.answers, keys_with(table, own.entries)),
+    deleted_keys: keys_to_delete(table, merged.answers),
+    inherited: merged.contents.entries.difference(own.entries),
   }
+}
 
+pub fn Layout.heading(self, wanted: Notes) -> Text {
+  output.heading(@table, @comments, Selection { wanted, inherited: @inherited })
+}
+
+pub fn Layout.statements(self, wanted: Notes) -> Text {
+  selection = Selection { wanted, inherited: @inherited }
+  var text = output.assignment(@table, @merged_names, @rows, selection)
+  for key in @deleted_keys { text.add("del {@table.original.name()}[{quoted(key)}]\n") }
   text
 }
 

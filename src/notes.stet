@@ -37,6 +37,12 @@ fn Selection.includes(self, note: Note, history: History) -> Bool {
   }
 }
 
+// Leaving notes out can move one that holds a comment up to the top of a copy, where Python would
+// take it for an encoding. Then the first table needs the others above it after all.
+pub fn wanted_above_first_table(wanted: Notes, would_declare_encoding: Bool) -> Notes {
+  if would_declare_encoding { :everywhere } else { wanted }
+}
+
 // Puts an entry and its own comments on one line, so that they can't be taken for another's.
 fn Note.text(self) -> Text {
   var text = "# {@kind.label}: {@entry.describe()}"

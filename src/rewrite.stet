@@ -1,7 +1,7 @@
 // Writes a copy of a whole script, with its clean tables in place of their statements.
 import ./breakage { Breakage }
 import ./clean { CleanTable }
-import ./layout { Contents, Merged }
+import ./layout { Contents, Layout, Merged }
 import ./merges { Merge }
 import ./notes { Notes }
 import ./output { Refusal }
@@ -17,7 +17,7 @@ pub fn script_copy(
   tables: [CleanTable],
   left_out: [Table],
   trusts_other_code: Bool,
-  notes: Notes,
+  wanted: Notes,
 ) -> List<u8> {
   // A table that the script may have changed unseen is never written.
   claim if succeeds {
@@ -35,7 +35,7 @@ pub fn script_copy(
 
   output.refuse_doubts(tables, trusts_other_code)
   outline = PythonReader.outline(source) catch _ { panic("the script has been read once already") }
-  written = build(source, outline, tables, left_out, trusts_other_code, notes) catch found {
+  written = build(source, outline, tables, left_out, trusts_other_code, wanted) catch found {
     fail Refusal.breaks_script(found)
   }
 
@@ -74,7 +74,7 @@ fn build(
   tables: [CleanTable],
   left_out: [Table],
   trusts_other_code: Bool,
-  notes: Notes,
+  wanted: Notes,
 ) -> List<u8> {
   names = tables.map(table => table.original.names)
   placement = Placement(outline, names)
@@ -82,52 +82,65 @@ fn build(
   breakage.check(placement, names, kept)
   breakage.check_removals(placement, tables)
 
-  // Whatever is refused with all of the notes is refused without them.
-  going = placement.lines_that_go()
-  usual_texts = new_lines(placement, kept, tables, left_out, :everywhere)
-  usual = checked_copy(source, outline, going, usual_texts)
-  if notes is :everywhere { return usual }
+  frame = Frame { source, outline, going: placement.lines_that_go() }
+  blocks = choose_blocks(frame, lay_out(placement, kept, tables, left_out), wanted)
+  splice.copy_of(source, outline.encoding, frame.going, by_line(blocks))
+}
 
-  var texts = new_lines(placement, kept, tables, left_out, notes)
-  checked_copy(source, outline, going, texts) catch :changes_encoding(_) {
-    // A note that holds a comment has moved up to the top, so it needs the others above it again.
-    first = texts.key_at(0)
-    texts[first] = cut_heading(usual_texts[first]).0 + cut_heading(texts[first]).1
-    checked_copy(source, outline, going, texts)
+// The script that the new lines go into, and the lines that leave it.
+data Frame { source: [u8], outline: read Outline, going: Set<Int> }
+
+// A table's new lines, and the line of the script whose place they take.
+data Block { line: Int, heading: Text, statements: Text }
+
+// Fails if the copy would lose a comment or change its encoding. Whatever is refused with all of
+// the notes is refused without them.
+fn choose_blocks(frame: Frame, layouts: [(Int, Layout)], wanted: Notes) -> List<Block> {
+  usual = frame.checked_blocks(layouts, :everywhere)
+  if frame.stray_declaration(usual[0]) is some(line) { fail Breakage.changes_encoding(line) }
+  if wanted is :everywhere { return usual }
+
+  var blocks = frame.checked_blocks(layouts, wanted)
+  would_declare_encoding = frame.stray_declaration(blocks[0]) is not none
+  (_, first) = layouts[0]
+  blocks[0].heading = first.heading(notes.wanted_above_first_table(wanted, would_declare_encoding))
+  blocks
+}
+
+fn Frame.checked_blocks(self, layouts: [(Int, Layout)], wanted: Notes) -> List<Block> {
+  blocks = layouts.map(((line, layout)) => {
+    Block { line, heading: layout.heading(wanted), statements: layout.statements(wanted) }
+  })
+
+  breakage.check_comments(@outline.comments, @going, by_line(blocks))
+  blocks
+}
+
+// Python looks for an encoding only above the first line of code, so no more of the copy is needed
+// than ends with the first table's heading.
+fn Frame.stray_declaration(self, first: Block) -> Int? {
+  start = splice.start_of_copy(@source, @outline.encoding, @going, first.line, first.heading)
+  PythonReader.stray_declaration(@source, start)
+}
+
+fn by_line(blocks: [Block]) -> Map<Int, Text> {
+  var texts = Map<Int, Text>()
+  for block in blocks {
+    texts.get_or_insert(block.line, "").add(block.heading + block.statements)
   }
+
+  texts
 }
 
-// Returns the comment lines that a table's text begins with, and the rest.
-fn cut_heading(text: Str) -> (Str, Str) {
-  var size = 0
-  while text[size..].starts_with("#") { size += text[size..].find_or_end('\n') + 1 }
-  (text[..size], text[size..])
-}
-
-fn checked_copy(
-  source: [u8],
-  outline: Outline,
-  going: Set<Int>,
-  texts: Map<Int, Text>,
-) -> List<u8> {
-  breakage.check_comments(outline.comments, going, texts)
-
-  written = splice.copy_of(source, outline.encoding, going, texts)
-  if PythonReader.stray_declaration(source, written) is some(line) {
-    fail Breakage.changes_encoding(line)
-  }
-
-  written
-}
-
-// Returns the tables' new statements, by the lines whose place they take.
-fn new_lines(
+// Returns the tables in the copy's order, each with the line whose place it takes.
+fn lay_out(
   placement: Placement,
   kept: [List<Merge>],
   tables: [CleanTable],
   left_out: [Table],
-  notes: Notes,
-) -> Map<Int, Text> {
+) -> List<(Int, Layout)> {
+  from tables
+
   var own = List.filled(tables.size, Contents {})
   for at, statement in placement.statements {
     for table in placement.tables_of[at] {
@@ -136,7 +149,7 @@ fn new_lines(
   }
 
   positions = positions_by_name(left_out)
-  var texts = Map<Int, Text>()
+  var layouts = List<(Int, Layout)>()
   for table in placement.tables_in_order() {
     var merged = Merged {}
     for merge in kept[table] {
@@ -148,11 +161,10 @@ fn new_lines(
       }
     }
 
-    texts.get_or_insert(placement.line_for(table), "")
-      .add(layout.statements(tables[table], merged, own[table], notes))
+    layouts.push((placement.line_for(table), Layout(tables[table], merged, own[table])))
   }
 
-  texts
+  layouts
 }
 
 // Returns the position of the table that has each name.

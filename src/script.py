@@ -36,8 +36,8 @@ def encode(text, encoding):
     return charset.encode(text, encoding)
 
 
-def stray_declaration(source, written):
-    return charset.stray_declaration(source, written)
+def stray_declaration(source, start):
+    return charset.stray_declaration(source, start)
 
 
 def read_with(kind_of_reader, source):

@@ -103,6 +103,6 @@ pub port PythonReader {
   // A character that the encoding lacks is written as it would be escaped in a string.
   encode(text: Str, encoding: Str) readonly -> List<u8>
 
-  // If a comment at the top of the copy declares another encoding, returns its line in the script.
-  stray_declaration(source: [u8], written: [u8]) readonly -> Int?
+  // If a comment at the start of a copy declares another encoding, returns its line in the script.
+  stray_declaration(source: [u8], start: [u8]) readonly -> Int?
 }

@@ -26,6 +26,18 @@ pub fn copy_of(source: [u8], encoding: Str, going: Set<Int>, texts: Map<Int, Tex
   written
 }
 
+// Returns just the start of a copy, which ends with its first text, in the place of that line.
+pub fn start_of_copy(
+  source: [u8],
+  encoding: Str,
+  going: Set<Int>,
+  line: Int,
+  text: Text,
+) -> List<u8> {
+  size = lines_of(source).first_items(line).sum(each => each.size)
+  copy_of(source[..size], encoding, going, Map.of_pairs([(line, text)]))
+}
+
 // As in Python, a line ends with LF, CR LF or CR. Each keeps its ending.
 fn lines_of(body: [u8]) -> List<[u8]> {
   var lines = List<[u8]>(), start = 0

@@ -34,3 +34,8 @@ test "new lines have the script's encoding, with escapes for what it lacks" {
     == concat([start, "'", [0xe9], `\u0153\U0001f600'`, "\n"])
   expect spliced("# coding: shift_jis\na\n", [2], "'¥'") == "# coding: shift_jis\n'\\u00a5'".bytes
 }
+
+test "the start of a copy ends with its first text" {
+  expect start_of_copy("a\r\nb\n\nc\nd\ne\n", "utf-8", Set.of([2, 5]), 5, "new\n")
+    == "a\r\nc\nnew\r\n".bytes
+}
