@@ -5,18 +5,14 @@ import sys
 import tokenize
 import warnings
 from collections import Counter
-from collections.abc import Sequence
-from typing import NamedTuple
 
 import charset
 import hazards
 import mentions
 from comments import Comments
 from hazards import EVERY_NAME, Effect
-from stet import (
-    Action, Binding, Comment, Deletion, Doubt, Entry, NotPython, Outline, Reason, Script, Statement, Step, UnknownName,
-    Value,
-)
+from steps import Key, Steps
+from stet import Action, Binding, Comment, Deletion, NotPython, Outline, Reason, Script, Statement, UnknownName
 
 SEQUENCES = ast.List | ast.Tuple
 CALLS_FOR_NESTING = 200 * 10  # Python allows 200 levels of brackets, and each takes fewer than 10 calls to read.
@@ -27,9 +23,7 @@ def read(source):
 
 
 def outline(source):
-    reader = read_with(OutlineReader, source)
-    comments = [Comment(line, text) for line, text in reader.comments.in_full(reader.comments.texts)]
-    return Outline(charset.encoding_of(source), reader.dictionary_count, reader.statements, comments)
+    return read_with(OutlineReader, source).outline(charset.encoding_of(source))
 
 
 def encode(text, encoding):
@@ -50,7 +44,6 @@ def read_with(kind_of_reader, source):
             reader.read_statement(statement)
     finally:
         sys.setrecursionlimit(usual_limit)  # It also keeps the parser from overflowing its stack.
-    reader.give_entries_their_comments()
     return reader
 
 
@@ -68,20 +61,12 @@ def parse(source):
         raise NotPython("it's nested too deeply")
 
 
-class Key(NamedTuple):
-    text: str | None  # It's None if the key isn't a plain string.
-    lines: Sequence[int]
-
-
 class Reader:
     def __init__(self, module, comments):
         self.comments = comments
-        self.steps = []
-        self.commented = []  # The steps whose entries may have comments.
+        self.steps = Steps(comments)
         self.unread_lines = set()
         self.unknown_names = {}  # The first line on which each is given an entry.
-        self.dictionary_count = 0
-        self.entry_count = 0
         self.dictionaries = {}  # The number of the dictionary that each name has now.
         self.name_counts = Counter()  # How many names each dictionary has now.
         self.constants = {}  # The string that each name has now.
@@ -101,7 +86,8 @@ class Reader:
             names.setdefault(dictionary, []).append(name)
         bindings = [Binding(names[dictionary], dictionary) for dictionary in names]
         unknown_names = [UnknownName(name, line) for name, line in self.unknown_names.items()]
-        return Script(self.dictionary_count, self.steps, bindings, unknown_names, sorted(self.unread_lines))
+        steps = self.steps.finished()
+        return Script(self.steps.dictionary_count, steps, bindings, unknown_names, sorted(self.unread_lines))
 
     def read_statement(self, statement):
         target = first_target(statement)
@@ -110,21 +96,17 @@ class Reader:
         self.add_steps_for(statement)
         match target:
             case ast.Name(name) | ast.Subscript(ast.Name(name)) if name in self.dictionaries:
-                self.add_comments(self.dictionaries[name], self.comments.unattached())
+                self.steps.add_comments(self.dictionaries[name], self.comments.unattached())
                 self.sources.discard(self.dictionaries[name])
         while self.sources:
-            self.add_step(self.sources.pop(), Action.mark_taken)
+            self.steps.add(self.sources.pop(), Action.mark_taken)
         if parted := self.comments.parted():
             for dictionary in self.named_or_changed_by(statement):
-                self.add_comments(dictionary, parted)
+                self.steps.add_comments(dictionary, parted)
 
     def named_or_changed_by(self, statement):
         names = {hazard.name for hazard in hazards.find(statement) if hazard.effect != Effect.EXPOSES}
         return {self.dictionaries[name] for name in names if name in self.dictionaries}
-
-    def add_comments(self, dictionary, comments):
-        for line, text in comments:
-            self.add_step(dictionary, Action.comment(Comment(line, text)))
 
     def add_steps_for(self, statement):
         match statement:
@@ -155,7 +137,7 @@ class Reader:
         elif all(map(self.is_table_item, targets)):
             text = self.text(value)
             for target in targets:
-                self.put(self.dictionaries[target.value.id], self.key(target.slice), text, [(target, statement)])
+                self.steps.add_entry(self.dictionaries[target.value.id], self.key(target.slice), text, [(target, statement)])
         else:
             text = self.known_text(value)
             if text is not None:
@@ -179,7 +161,7 @@ class Reader:
         if isinstance(target, ast.Name):
             dictionary = self.dictionaries.pop(target.id, None)
             if self.loses_last_name(dictionary):
-                self.add_step(dictionary, Action.delete(Deletion(target.id, line)))
+                self.steps.add(dictionary, Action.delete(Deletion(target.id, line)))
             self.constants.pop(target.id, None)
         elif self.is_table_item(target):
             self.remove(self.dictionaries[target.value.id], target.slice, must_exist=True)
@@ -189,15 +171,15 @@ class Reader:
     def read_method_call(self, dictionary, method, call):
         match method, call.args, call.keywords:
             case "update", _, _:
-                self.add_step(dictionary, Action.merge(self.evaluate_arguments(call), None))
+                self.steps.add(dictionary, Action.merge(self.evaluate_arguments(call), None))
             case "setdefault", [key], []:
-                self.put(dictionary, self.key(key), None, [(call, call)], Action.put_if_absent)
+                self.steps.add_entry(dictionary, self.key(key), None, [(call, call)], Action.put_if_absent)
             case "setdefault", [key, value], []:
-                self.put(dictionary, self.key(key), self.text(value), [(call, call)], Action.put_if_absent)
+                self.steps.add_entry(dictionary, self.key(key), self.text(value), [(call, call)], Action.put_if_absent)
             case "pop", [key] | [key, ast.Constant()], []:
                 self.remove(dictionary, key, must_exist=len(call.args) == 1)
             case "clear", [], []:
-                self.add_step(dictionary, Action.clear(call.lineno))
+                self.steps.add(dictionary, Action.clear(call.lineno))
             case _:
                 self.skip(call)
 
@@ -207,7 +189,7 @@ class Reader:
         self.dictionaries[name] = dictionary
         self.name_counts[dictionary] += 1
         if self.loses_last_name(earlier):
-            self.add_step(dictionary, Action.supersede(earlier, line))
+            self.steps.add(dictionary, Action.supersede(earlier, line))
             self.sources.discard(earlier)
         for hazard in self.deferred_hazards.get(name, []) + self.deferred_hazards.get(EVERY_NAME, []):
             self.doubt_for_hazard(dictionary, hazard)
@@ -288,14 +270,14 @@ class Reader:
             case ast.Call(ast.Name("dict")):
                 return self.evaluate_arguments(node)
 
-        dictionary = self.new_dictionary()
+        dictionary = self.steps.new_dictionary()
         match node:
             case ast.Dict(keys, values):
                 for key, value in zip(keys, values):
                     if key is None:
                         self.merge(dictionary, value)
                     else:
-                        self.put(dictionary, self.key(key), self.text(value), self.spans(key, value))
+                        self.steps.add_entry(dictionary, self.key(key), self.text(value), self.spans(key, value))
             case ast.BinOp():
                 for operand in union_operands(node):
                     self.merge(dictionary, operand)
@@ -314,11 +296,11 @@ class Reader:
             if isinstance(key, ast.Starred):
                 self.merge_unknown(dictionary, key)
             else:
-                self.put(dictionary, self.key(key), text, self.spans(key, key) + shared_spans)
+                self.steps.add_entry(dictionary, self.key(key), text, self.spans(key, key) + shared_spans)
 
     def evaluate_arguments(self, call):
         """Returns the dictionary that the arguments of dict(...) or update(...) describe."""
-        dictionary = self.new_dictionary()
+        dictionary = self.steps.new_dictionary()
         for argument in call.args:
             self.merge(dictionary, argument)
         for keyword in call.keywords:
@@ -326,22 +308,22 @@ class Reader:
                 self.merge(dictionary, keyword.value)
             else:
                 key = Key(keyword.arg, [keyword.lineno])
-                self.put(dictionary, key, self.text(keyword.value), [(keyword, keyword)])
+                self.steps.add_entry(dictionary, key, self.text(keyword.value), [(keyword, keyword)])
         return dictionary
 
     def merge(self, dictionary, node):
         if isinstance(node, ast.Name) and node.id in self.dictionaries:
-            self.add_step(dictionary, Action.merge(self.dictionaries[node.id], node.id))
+            self.steps.add(dictionary, Action.merge(self.dictionaries[node.id], node.id))
             self.sources.add(self.dictionaries[node.id])
         elif self.is_dictionary(node):
-            self.add_step(dictionary, Action.merge(self.evaluate(node), None))
+            self.steps.add(dictionary, Action.merge(self.evaluate(node), None))
         elif isinstance(node, SEQUENCES) and not node.elts:
-            self.add_step(dictionary, Action.merge(self.new_dictionary(), None))  # Or `T |= []` would have no step.
+            self.steps.add(dictionary, Action.merge(self.steps.new_dictionary(), None))  # Or `T |= []` would have no step.
         elif isinstance(node, SEQUENCES) and any(map(is_pair, node.elts)):
             for item in node.elts:
                 if is_pair(item):
                     key, value = item.elts
-                    self.put(dictionary, self.key(key), self.text(value), [(item, item)])
+                    self.steps.add_entry(dictionary, self.key(key), self.text(value), [(item, item)])
                 else:
                     self.merge_unknown(dictionary, item)
         else:
@@ -349,7 +331,7 @@ class Reader:
 
     def merge_unknown(self, dictionary, node):
         self.skip(node)
-        self.doubt(dictionary, node.lineno, Reason.unknown_source)
+        self.steps.add_doubt(dictionary, node.lineno, Reason.unknown_source)
 
     def key(self, node):
         return Key(self.text(node), range(node.lineno, node.end_lineno + 1))
@@ -368,65 +350,43 @@ class Reader:
             case ast.Name(name):
                 return self.constants.get(name)
 
-    def new_dictionary(self):
-        self.dictionary_count += 1
-        return self.dictionary_count - 1
-
-    def put(self, dictionary, key, text, spans, action=Action.put):
-        """The spans say where the entry is written, as for Comments.attach. The first gives its line."""
-        line = spans[0][0].lineno
-        if key.text is None or text is None:
-            self.doubt(dictionary, line, Reason.not_text)
-        if key.text is None:
-            return
-        value = Value.not_plain if text is None else Value.plain(text)
-        self.entry_count += 1
-        entry = Entry(self.entry_count, key.text, value, line, above=[], beside=None)
-        if lines := self.comments.attach(key.lines, spans):
-            self.commented.append((self.steps, len(self.steps), action, entry, lines, key.lines))
-        self.add_step(dictionary, action(entry))
-
-    def give_entries_their_comments(self):
-        """This comes last, since a later spelling on a comment's line can take it from an earlier entry."""
-        for steps, at, action, entry, lines, key_lines in self.commented:
-            above, beside = self.comments.arrange(lines, key_lines, entry.line)
-            steps[at] = Step(steps[at].dictionary, action(entry._replace(above=above, beside=beside)))
-
     def spans(self, first, last):
         """An entry's line is its key's own, though parentheses may begin above that."""
         return [(first, last), self.comments.with_parentheses(first, last)]
 
     def remove(self, dictionary, node, must_exist):
         if (key := self.text(node)) is not None:
-            self.add_step(dictionary, Action.remove(key, node.lineno, must_exist))
+            self.steps.add(dictionary, Action.remove(key, node.lineno, must_exist))
         else:
-            self.doubt(dictionary, node.lineno, Reason.not_text)
+            self.steps.add_doubt(dictionary, node.lineno, Reason.not_text)
 
     def doubt_for_hazard(self, dictionary, hazard):
         is_only_exposed = hazard.effect == Effect.EXPOSES or hazard.name == EVERY_NAME
-        self.doubt(dictionary, hazard.line, Reason.exposed if is_only_exposed else Reason.changed)
-
-    def doubt(self, dictionary, line, reason):
-        self.add_step(dictionary, Action.doubt(Doubt(line, reason)))
-
-    def add_step(self, dictionary, action):
-        self.steps.append(Step(dictionary, action))
+        self.steps.add_doubt(dictionary, hazard.line, Reason.exposed if is_only_exposed else Reason.changed)
 
 
 class OutlineReader(Reader):
-    """Keeps each statement's steps apart, and notes where the statement is."""
+    """Also notes where each statement is, and which steps are its own."""
 
     def __init__(self, module, comments):
         super().__init__(module, comments)
-        self.statements = []
+        self.statements = []  # They get their steps when those are finished.
+        self.step_ranges = []
         self.names_given = []
         self.deleted_names = []
         self.deletes_more = False
 
+    def outline(self, encoding):
+        steps = self.steps.finished()
+        statements = [each._replace(steps=steps[own]) for each, own in zip(self.statements, self.step_ranges)]
+        comments = [Comment(line, text) for line, text in self.comments.in_full(self.comments.texts)]
+        return Outline(encoding, self.steps.dictionary_count, statements, comments)
+
     def read_statement(self, statement):
-        self.steps, self.names_given, self.deleted_names = [], [], []
-        self.deletes_more = False
+        self.names_given, self.deleted_names, self.deletes_more = [], [], False
+        first_step = len(self.steps)
         super().read_statement(statement)
+        self.step_ranges.append(slice(first_step, len(self.steps)))
         mentioned = mentions.find(statement)
         first_line, last_line = self.comments.joined_lines()
         self.statements.append(Statement(
@@ -435,7 +395,7 @@ class OutlineReader(Reader):
             last_line=last_line,
             heading_lines=self.comments.heading_lines(),
             continuation_count=len(self.comments.continuations.get(last_line, ())),
-            steps=self.steps,
+            steps=[],
             binding=Binding(self.names_given, self.dictionaries[self.names_given[0]]) if self.names_given else None,
             deleted_names=self.deleted_names,
             mentions=mentioned,
