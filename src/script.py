@@ -1,20 +1,20 @@
 """Turns a script's top-level statements into steps on numbered dictionaries. Nothing is run."""
 import ast
-import copy
 import sys
 import tokenize
 import warnings
-from collections import Counter
 
 import charset
 import hazards
 import mentions
 from comments import Comments
-from hazards import EVERY_NAME, Effect
+from hazards import Effect
+from names import Names
+from shapes import SEQUENCES, as_read, first_target, is_pair, union_operands, without_copies
 from steps import Key, Steps
 from stet import Action, Binding, Comment, Deletion, NotPython, Outline, Reason, Script, Statement, UnknownName
+from unreplayed import Unreplayed
 
-SEQUENCES = ast.List | ast.Tuple
 CALLS_FOR_NESTING = 200 * 10  # Python allows 200 levels of brackets, and each takes fewer than 10 calls to read.
 
 
@@ -65,29 +65,18 @@ class Reader:
     def __init__(self, module, comments):
         self.comments = comments
         self.steps = Steps(comments)
-        self.unread_lines = set()
-        self.unknown_names = {}  # The first line on which each is given an entry.
-        self.dictionaries = {}  # The number of the dictionary that each name has now.
-        self.name_counts = Counter()  # How many names each dictionary has now.
-        self.constants = {}  # The string that each name has now.
+        self.names = Names(module)
+        self.unreplayed = Unreplayed(self.names, self.steps)
         self.sources = set()  # The named dictionaries that this statement has merged or copied, and not replaced.
 
-        every_hazard = hazards.find(module)
-        self.bound_names = {hazard.name for hazard in every_hazard if hazard.effect == Effect.REBINDS}
-        self.deferred_hazards = {}
-        for hazard in hazards.find(module, self.bound_names):
-            if hazard.is_deferred:
-                self.deferred_hazards.setdefault(hazard.name, []).append(hazard)
-        self.is_dict_builtin = not self.can_be_rebound_any_time("dict")
-
     def script(self):
-        names = {}
-        for name, dictionary in self.dictionaries.items():
-            names.setdefault(dictionary, []).append(name)
-        bindings = [Binding(names[dictionary], dictionary) for dictionary in names]
-        unknown_names = [UnknownName(name, line) for name, line in self.unknown_names.items()]
-        steps = self.steps.finished()
-        return Script(self.steps.dictionary_count, steps, bindings, unknown_names, sorted(self.unread_lines))
+        return Script(
+            self.steps.dictionary_count,
+            self.steps.finished(),
+            self.names.bindings(),
+            [UnknownName(name, line) for name, line in self.unreplayed.unknown_names.items()],
+            sorted(self.unreplayed.unread_lines),
+        )
 
     def read_statement(self, statement):
         target = first_target(statement)
@@ -95,9 +84,9 @@ class Reader:
         self.comments.begin(statement, keeps_heading=is_naming)
         self.add_steps_for(statement)
         match target:
-            case ast.Name(name) | ast.Subscript(ast.Name(name)) if name in self.dictionaries:
-                self.steps.add_comments(self.dictionaries[name], self.comments.unattached())
-                self.sources.discard(self.dictionaries[name])
+            case ast.Name(name) | ast.Subscript(ast.Name(name)) if name in self.names.dictionaries:
+                self.steps.add_comments(self.names.dictionaries[name], self.comments.unattached())
+                self.sources.discard(self.names.dictionaries[name])
         while self.sources:
             self.steps.add(self.sources.pop(), Action.mark_taken)
         if parted := self.comments.parted():
@@ -106,7 +95,7 @@ class Reader:
 
     def named_or_changed_by(self, statement):
         names = {hazard.name for hazard in hazards.find(statement) if hazard.effect != Effect.EXPOSES}
-        return {self.dictionaries[name] for name in names if name in self.dictionaries}
+        return {self.names.dictionaries[name] for name in names if name in self.names.dictionaries}
 
     def add_steps_for(self, statement):
         match statement:
@@ -116,57 +105,43 @@ class Reader:
                 if value is not None:
                     self.read_assignment(statement, [target], value)
                 elif not isinstance(target, ast.Name):
-                    self.skip(as_read(target))  # Python works out its parts, and assigns nothing.
-                self.skip(annotation)
-            case ast.AugAssign(ast.Name(name), ast.BitOr(), value) if name in self.dictionaries:
-                self.merge(self.dictionaries[name], value)
-            case ast.Expr(ast.Call(ast.Attribute(ast.Name(name), method)) as call) if name in self.dictionaries:
-                self.read_method_call(self.dictionaries[name], method, call)
+                    self.unreplayed.skip(as_read(target))  # Python works out its parts, and assigns nothing.
+                self.unreplayed.skip(annotation)
+            case ast.AugAssign(ast.Name(name), ast.BitOr(), value) if name in self.names.dictionaries:
+                self.merge(self.names.dictionaries[name], value)
+            case ast.Expr(ast.Call(ast.Attribute(ast.Name(name), method)) as call) if name in self.names.dictionaries:
+                self.read_method_call(self.names.dictionaries[name], method, call)
             case ast.Delete(targets):
                 for target in targets:
                     self.read_deletion(target, statement.lineno)
             case _:
-                self.skip(statement)
+                self.unreplayed.skip(statement)
 
     def read_assignment(self, statement, targets, value):
         only_names = all(isinstance(target, ast.Name) for target in targets)
-        if only_names and self.is_dictionary(value):
+        if only_names and self.names.is_dictionary(value):
             dictionary = self.evaluate(value)
             for target in targets:
                 self.name_dictionary(target.id, dictionary, target.lineno)
-        elif all(map(self.is_table_item, targets)):
+        elif all(map(self.names.is_table_item, targets)):
             text = self.text(value)
             for target in targets:
-                self.steps.add_entry(self.dictionaries[target.value.id], self.key(target.slice), text, [(target, statement)])
+                self.steps.add_entry(self.names.dictionaries[target.value.id], self.key(target.slice), text, [(target, statement)])
         else:
-            text = self.known_text(value)
-            if text is not None:
-                self.note_unknown_names(targets)
-            if self.is_dictionary(value, trusts_dict=True) and any(map(self.is_new_name, targets)):
-                self.unread_lines.add(value.lineno)
-            self.skip(statement)
+            text = self.names.known_text(value)
+            self.unreplayed.skip_assignment(statement, targets, value)
             if only_names and text is not None:
                 for target in targets:
-                    self.name_text(target.id, text)
-
-    def note_unknown_names(self, targets):
-        """The targets are given a plain string."""
-        for target in targets:
-            match target:
-                case ast.Subscript(ast.Name(name), key) if self.known_text(key) is not None:
-                    if name not in self.dictionaries:
-                        self.unknown_names.setdefault(name, target.lineno)
+                    self.names.give_text(target.id, text)
 
     def read_deletion(self, target, line):
         if isinstance(target, ast.Name):
-            dictionary = self.dictionaries.pop(target.id, None)
-            if self.loses_last_name(dictionary):
-                self.steps.add(dictionary, Action.delete(Deletion(target.id, line)))
-            self.constants.pop(target.id, None)
-        elif self.is_table_item(target):
-            self.remove(self.dictionaries[target.value.id], target.slice, must_exist=True)
+            if (nameless := self.names.delete(target.id)) is not None:
+                self.steps.add(nameless, Action.delete(Deletion(target.id, line)))
+        elif self.names.is_table_item(target):
+            self.remove(self.names.dictionaries[target.value.id], target.slice, must_exist=True)
         else:
-            self.skip(target)
+            self.unreplayed.skip(target)
 
     def read_method_call(self, dictionary, method, call):
         match method, call.args, call.keywords:
@@ -181,92 +156,19 @@ class Reader:
             case "clear", [], []:
                 self.steps.add(dictionary, Action.clear(call.lineno))
             case _:
-                self.skip(call)
+                self.unreplayed.skip(call)
 
     def name_dictionary(self, name, dictionary, line):
-        self.forget(name)
-        earlier = self.dictionaries.get(name)
-        self.dictionaries[name] = dictionary
-        self.name_counts[dictionary] += 1
-        if self.loses_last_name(earlier):
+        if (earlier := self.names.give_dictionary(name, dictionary)) is not None:
             self.steps.add(dictionary, Action.supersede(earlier, line))
             self.sources.discard(earlier)
-        for hazard in self.deferred_hazards.get(name, []) + self.deferred_hazards.get(EVERY_NAME, []):
-            self.doubt_for_hazard(dictionary, hazard)
-
-    def loses_last_name(self, dictionary):
-        """Counts one name fewer for the dictionary, if there is one."""
-        if dictionary is None:
-            return False
-        self.name_counts[dictionary] -= 1
-        return self.name_counts[dictionary] == 0
-
-    def name_text(self, name, text):
-        if not self.can_be_rebound_any_time(name):
-            self.constants[name] = text
-
-    def forget(self, name):
-        """The name may no longer stand for the string or the builtin that it did."""
-        self.constants.pop(name, None)
-        if name == "dict":
-            self.is_dict_builtin = False
-
-    def can_be_rebound_any_time(self, name):
-        return any(hazard.effect == Effect.REBINDS for hazard in self.deferred_hazards.get(name, []))
-
-    def skip(self, node):
-        """Passes over code that isn't replayed, and casts doubt on whatever it could affect."""
-        self.unread_lines.update(part.lineno for part in ast.walk(node) if self.looks_like_table(part))
-        for name, value in namings(node):
-            if is_opaque_dictionary(value) and name not in self.dictionaries:
-                self.unread_lines.add(value.lineno)
-        for hazard in hazards.find(node, self.bound_names):
-            if hazard.is_deferred:
-                continue  # These apply whenever a name is given its value.
-            names = [*self.dictionaries, *self.constants] if hazard.name == EVERY_NAME else [hazard.name]
-            for name in names:
-                if name in self.dictionaries:
-                    self.doubt_for_hazard(self.dictionaries[name], hazard)
-                if hazard.effect == Effect.REBINDS:
-                    self.forget(name)
-
-    def looks_like_table(self, node):
-        match node:
-            case ast.Dict(keys, values):
-                pairs = zip(keys, values)
-                return any(None not in (self.known_text(key), self.known_text(value)) for key, value in pairs)
-            case ast.Call(ast.Name("dict"), _, keywords):
-                return any(None not in (keyword.arg, self.known_text(keyword.value)) for keyword in keywords)
-        return False
-
-    def is_table_item(self, node):
-        match node:
-            case ast.Subscript(ast.Name(name)):
-                return name in self.dictionaries
-        return False
-
-    def is_new_name(self, node):
-        return isinstance(node, ast.Name) and node.id not in self.dictionaries
-
-    def is_dictionary(self, node, trusts_dict=False):
-        """With trusts_dict, dict(...) counts even if the script may have a dict of its own."""
-        node = without_copies(node)
-        match node:
-            case ast.Dict():
-                return True
-            case ast.Name(name):
-                return name in self.dictionaries
-            case ast.BinOp(op=ast.BitOr()):
-                return any(self.is_dictionary(operand, trusts_dict) for operand in union_operands(node))
-            case ast.Call(ast.Name("dict")) | ast.Call(ast.Attribute(ast.Name("dict"), "fromkeys")):
-                return trusts_dict or self.is_dict_builtin
-        return is_opaque_dictionary(node)
+        self.unreplayed.cast_deferred_doubts(name, dictionary)
 
     def evaluate(self, node):
         """Adds the steps for an expression that is_dictionary, and returns the dictionary's number."""
         match node:
             case ast.Name(name):
-                return self.dictionaries[name]
+                return self.names.dictionaries[name]
             case ast.Call(ast.Name("dict")):
                 return self.evaluate_arguments(node)
 
@@ -312,10 +214,10 @@ class Reader:
         return dictionary
 
     def merge(self, dictionary, node):
-        if isinstance(node, ast.Name) and node.id in self.dictionaries:
-            self.steps.add(dictionary, Action.merge(self.dictionaries[node.id], node.id))
-            self.sources.add(self.dictionaries[node.id])
-        elif self.is_dictionary(node):
+        if isinstance(node, ast.Name) and node.id in self.names.dictionaries:
+            self.steps.add(dictionary, Action.merge(self.names.dictionaries[node.id], node.id))
+            self.sources.add(self.names.dictionaries[node.id])
+        elif self.names.is_dictionary(node):
             self.steps.add(dictionary, Action.merge(self.evaluate(node), None))
         elif isinstance(node, SEQUENCES) and not node.elts:
             self.steps.add(dictionary, Action.merge(self.steps.new_dictionary(), None))  # Or `T |= []` would have no step.
@@ -330,7 +232,7 @@ class Reader:
             self.merge_unknown(dictionary, node)
 
     def merge_unknown(self, dictionary, node):
-        self.skip(node)
+        self.unreplayed.skip(node)
         self.steps.add_doubt(dictionary, node.lineno, Reason.unknown_source)
 
     def key(self, node):
@@ -338,17 +240,10 @@ class Reader:
 
     def text(self, node):
         """Returns the string that an expression stands for, or else skips it and returns None."""
-        text = self.known_text(node)
+        text = self.names.known_text(node)
         if text is None:
-            self.skip(node)
+            self.unreplayed.skip(node)
         return text
-
-    def known_text(self, node):
-        match node:
-            case ast.Constant(str(text)) if is_unicode(text):
-                return text
-            case ast.Name(name):
-                return self.constants.get(name)
 
     def spans(self, first, last):
         """An entry's line is its key's own, though parentheses may begin above that."""
@@ -359,10 +254,6 @@ class Reader:
             self.steps.add(dictionary, Action.remove(key, node.lineno, must_exist))
         else:
             self.steps.add_doubt(dictionary, node.lineno, Reason.not_text)
-
-    def doubt_for_hazard(self, dictionary, hazard):
-        is_only_exposed = hazard.effect == Effect.EXPOSES or hazard.name == EVERY_NAME
-        self.steps.add_doubt(dictionary, hazard.line, Reason.exposed if is_only_exposed else Reason.changed)
 
 
 class OutlineReader(Reader):
@@ -396,7 +287,7 @@ class OutlineReader(Reader):
             heading_lines=self.comments.heading_lines(),
             continuation_count=len(self.comments.continuations.get(last_line, ())),
             steps=[],
-            binding=Binding(self.names_given, self.dictionaries[self.names_given[0]]) if self.names_given else None,
+            binding=Binding(self.names_given, self.names.dictionaries[self.names_given[0]]) if self.names_given else None,
             deleted_names=self.deleted_names,
             mentions=mentioned,
             does_more=self.deletes_more or any(name not in self.names_given for name in mentioned.binds),
@@ -405,76 +296,9 @@ class OutlineReader(Reader):
     def read_deletion(self, target, line):
         if isinstance(target, ast.Name):
             self.deleted_names.append(target.id)
-        self.deletes_more |= not self.is_table_item(target)
+        self.deletes_more |= not self.names.is_table_item(target)
         super().read_deletion(target, line)
 
     def name_dictionary(self, name, dictionary, line):
         self.names_given.append(name)
         super().name_dictionary(name, dictionary, line)
-
-
-def first_target(statement):
-    """Returns the expression that a statement assigns to, deletes or calls a method of."""
-    match statement:
-        case ast.Assign([target, *_]) | ast.AnnAssign(target) | ast.AugAssign(target) | ast.Delete([target, *_]):
-            return target
-        case ast.Expr(ast.Call(ast.Attribute(target))):
-            return target
-
-
-def as_read(target):
-    node = copy.copy(target)
-    node.ctx = ast.Load()
-    return node
-
-
-def namings(root):
-    """Yields each name that's assigned to outside a function, with the expression that it's given."""
-    for node, parent, scope in hazards.walk_scopes(root):
-        if isinstance(parent, ast.Assign | ast.AnnAssign | ast.NamedExpr) and not scope.runs_later:
-            yield from unpack(node, parent.value)
-
-
-def unpack(target, value):
-    match target, value:
-        case ast.Name(name, ast.Store()), _:
-            yield name, value
-        case ast.Tuple(targets) | ast.List(targets), ast.Tuple(values) | ast.List(values):
-            for pair in zip(targets, values):
-                yield from unpack(*pair)
-
-
-def is_opaque_dictionary(node):
-    """Is this a dictionary whose starting entries are unknown?"""
-    match node:
-        case ast.Call(ast.Name(maker) | ast.Attribute(ast.Name("collections"), maker)):
-            return maker in ("OrderedDict", "defaultdict")
-    return isinstance(node, ast.DictComp)
-
-
-def without_copies(node):
-    """Returns a for a.copy().copy()."""
-    while True:
-        match node:
-            case ast.Call(ast.Attribute(original, "copy"), [], []):
-                node = original
-            case _:
-                return node
-
-
-def union_operands(node):
-    """Returns [a, b, c] for a | b | c."""
-    operands = []
-    while isinstance(node, ast.BinOp) and isinstance(node.op, ast.BitOr):
-        operands.append(node.right)
-        node = node.left
-    return [node, *reversed(operands)]
-
-
-def is_pair(node):
-    return isinstance(node, SEQUENCES) and len(node.elts) == 2
-
-
-def is_unicode(text):
-    """Python allows half of a surrogate pair in a string, and UTF-8 doesn't."""
-    return text.isascii() or not any("\ud800" <= char <= "\udfff" for char in text)
