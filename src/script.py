@@ -8,10 +8,11 @@ import charset
 import hazards
 import mentions
 from comments import Comments
+from expressions import Expressions
 from hazards import Effect
 from names import Names
-from shapes import SEQUENCES, as_read, first_target, is_pair, union_operands, without_copies
-from steps import Key, Steps
+from shapes import as_read, first_target
+from steps import Steps
 from stet import Action, Binding, Comment, Deletion, NotPython, Outline, Reason, Script, Statement, UnknownName
 from unreplayed import Unreplayed
 
@@ -62,12 +63,14 @@ def parse(source):
 
 
 class Reader:
+    """Reads the top-level statements in order, and hands their parts to the classes that know about them."""
+
     def __init__(self, module, comments):
         self.comments = comments
         self.steps = Steps(comments)
         self.names = Names(module)
         self.unreplayed = Unreplayed(self.names, self.steps)
-        self.sources = set()  # The named dictionaries that this statement has merged or copied, and not replaced.
+        self.expressions = Expressions(self.names, self.steps, self.unreplayed, comments)
 
     def script(self):
         return Script(
@@ -86,9 +89,9 @@ class Reader:
         match target:
             case ast.Name(name) | ast.Subscript(ast.Name(name)) if name in self.names.dictionaries:
                 self.steps.add_comments(self.names.dictionaries[name], self.comments.unattached())
-                self.sources.discard(self.names.dictionaries[name])
-        while self.sources:
-            self.steps.add(self.sources.pop(), Action.mark_taken)
+                self.expressions.sources.discard(self.names.dictionaries[name])
+        while self.expressions.sources:
+            self.steps.add(self.expressions.sources.pop(), Action.mark_taken)
         if parted := self.comments.parted():
             for dictionary in self.named_or_changed_by(statement):
                 self.steps.add_comments(dictionary, parted)
@@ -108,7 +111,7 @@ class Reader:
                     self.unreplayed.skip(as_read(target))  # Python works out its parts, and assigns nothing.
                 self.unreplayed.skip(annotation)
             case ast.AugAssign(ast.Name(name), ast.BitOr(), value) if name in self.names.dictionaries:
-                self.merge(self.names.dictionaries[name], value)
+                self.expressions.merge(self.names.dictionaries[name], value)
             case ast.Expr(ast.Call(ast.Attribute(ast.Name(name), method)) as call) if name in self.names.dictionaries:
                 self.read_method_call(self.names.dictionaries[name], method, call)
             case ast.Delete(targets):
@@ -120,13 +123,14 @@ class Reader:
     def read_assignment(self, statement, targets, value):
         only_names = all(isinstance(target, ast.Name) for target in targets)
         if only_names and self.names.is_dictionary(value):
-            dictionary = self.evaluate(value)
+            dictionary = self.expressions.evaluate(value)
             for target in targets:
                 self.name_dictionary(target.id, dictionary, target.lineno)
         elif all(map(self.names.is_table_item, targets)):
-            text = self.text(value)
+            text = self.expressions.text_or_skip(value)
             for target in targets:
-                self.steps.add_entry(self.names.dictionaries[target.value.id], self.key(target.slice), text, [(target, statement)])
+                key = self.expressions.key_or_skip(target.slice)
+                self.steps.add_entry(self.names.dictionaries[target.value.id], key, text, [(target, statement)])
         else:
             text = self.names.known_text(value)
             self.unreplayed.skip_assignment(statement, targets, value)
@@ -146,11 +150,12 @@ class Reader:
     def read_method_call(self, dictionary, method, call):
         match method, call.args, call.keywords:
             case "update", _, _:
-                self.steps.add(dictionary, Action.merge(self.evaluate_arguments(call), None))
+                self.steps.add(dictionary, Action.merge(self.expressions.evaluate_arguments(call), None))
             case "setdefault", [key], []:
-                self.steps.add_entry(dictionary, self.key(key), None, [(call, call)], Action.put_if_absent)
+                read_key = self.expressions.key_or_skip(key)
+                self.steps.add_entry(dictionary, read_key, None, [(call, call)], Action.put_if_absent)
             case "setdefault", [key, value], []:
-                self.steps.add_entry(dictionary, self.key(key), self.text(value), [(call, call)], Action.put_if_absent)
+                self.expressions.put(dictionary, key, value, [(call, call)], Action.put_if_absent)
             case "pop", [key] | [key, ast.Constant()], []:
                 self.remove(dictionary, key, must_exist=len(call.args) == 1)
             case "clear", [], []:
@@ -161,96 +166,11 @@ class Reader:
     def name_dictionary(self, name, dictionary, line):
         if (earlier := self.names.give_dictionary(name, dictionary)) is not None:
             self.steps.add(dictionary, Action.supersede(earlier, line))
-            self.sources.discard(earlier)
+            self.expressions.sources.discard(earlier)
         self.unreplayed.cast_deferred_doubts(name, dictionary)
 
-    def evaluate(self, node):
-        """Adds the steps for an expression that is_dictionary, and returns the dictionary's number."""
-        match node:
-            case ast.Name(name):
-                return self.names.dictionaries[name]
-            case ast.Call(ast.Name("dict")):
-                return self.evaluate_arguments(node)
-
-        dictionary = self.steps.new_dictionary()
-        match node:
-            case ast.Dict(keys, values):
-                for key, value in zip(keys, values):
-                    if key is None:
-                        self.merge(dictionary, value)
-                    else:
-                        self.steps.add_entry(dictionary, self.key(key), self.text(value), self.spans(key, value))
-            case ast.BinOp():
-                for operand in union_operands(node):
-                    self.merge(dictionary, operand)
-            case ast.Call(ast.Attribute(original, "copy")):
-                self.merge(dictionary, without_copies(original))
-            case ast.Call(ast.Attribute(_, "fromkeys"), [ast.List(keys) | ast.Tuple(keys) | ast.Set(keys)], []):
-                self.put_each(dictionary, keys, None, [(node.func, node.func)])
-            case ast.Call(ast.Attribute(_, "fromkeys"), [ast.List(keys) | ast.Tuple(keys) | ast.Set(keys), value], []):
-                self.put_each(dictionary, keys, self.text(value), [(node.func, node.func), *self.spans(value, value)])
-            case _:
-                self.merge_unknown(dictionary, node)
-        return dictionary
-
-    def put_each(self, dictionary, keys, text, shared_spans):
-        for key in keys:
-            if isinstance(key, ast.Starred):
-                self.merge_unknown(dictionary, key)
-            else:
-                self.steps.add_entry(dictionary, self.key(key), text, self.spans(key, key) + shared_spans)
-
-    def evaluate_arguments(self, call):
-        """Returns the dictionary that the arguments of dict(...) or update(...) describe."""
-        dictionary = self.steps.new_dictionary()
-        for argument in call.args:
-            self.merge(dictionary, argument)
-        for keyword in call.keywords:
-            if keyword.arg is None:
-                self.merge(dictionary, keyword.value)
-            else:
-                key = Key(keyword.arg, [keyword.lineno])
-                self.steps.add_entry(dictionary, key, self.text(keyword.value), [(keyword, keyword)])
-        return dictionary
-
-    def merge(self, dictionary, node):
-        if isinstance(node, ast.Name) and node.id in self.names.dictionaries:
-            self.steps.add(dictionary, Action.merge(self.names.dictionaries[node.id], node.id))
-            self.sources.add(self.names.dictionaries[node.id])
-        elif self.names.is_dictionary(node):
-            self.steps.add(dictionary, Action.merge(self.evaluate(node), None))
-        elif isinstance(node, SEQUENCES) and not node.elts:
-            self.steps.add(dictionary, Action.merge(self.steps.new_dictionary(), None))  # Or `T |= []` would have no step.
-        elif isinstance(node, SEQUENCES) and any(map(is_pair, node.elts)):
-            for item in node.elts:
-                if is_pair(item):
-                    key, value = item.elts
-                    self.steps.add_entry(dictionary, self.key(key), self.text(value), [(item, item)])
-                else:
-                    self.merge_unknown(dictionary, item)
-        else:
-            self.merge_unknown(dictionary, node)
-
-    def merge_unknown(self, dictionary, node):
-        self.unreplayed.skip(node)
-        self.steps.add_doubt(dictionary, node.lineno, Reason.unknown_source)
-
-    def key(self, node):
-        return Key(self.text(node), range(node.lineno, node.end_lineno + 1))
-
-    def text(self, node):
-        """Returns the string that an expression stands for, or else skips it and returns None."""
-        text = self.names.known_text(node)
-        if text is None:
-            self.unreplayed.skip(node)
-        return text
-
-    def spans(self, first, last):
-        """An entry's line is its key's own, though parentheses may begin above that."""
-        return [(first, last), self.comments.with_parentheses(first, last)]
-
     def remove(self, dictionary, node, must_exist):
-        if (key := self.text(node)) is not None:
+        if (key := self.expressions.text_or_skip(node)) is not None:
             self.steps.add(dictionary, Action.remove(key, node.lineno, must_exist))
         else:
             self.steps.add_doubt(dictionary, node.lineno, Reason.not_text)
@@ -287,7 +207,7 @@ class OutlineReader(Reader):
             heading_lines=self.comments.heading_lines(),
             continuation_count=len(self.comments.continuations.get(last_line, ())),
             steps=[],
-            binding=Binding(self.names_given, self.names.dictionaries[self.names_given[0]]) if self.names_given else None,
+            binding=Binding(given, self.names.dictionaries[given[0]]) if (given := self.names_given) else None,
             deleted_names=self.deleted_names,
             mentions=mentioned,
             does_more=self.deletes_more or any(name not in self.names_given for name in mentioned.binds),
