@@ -1,12 +1,18 @@
-// These tests run the real main on a simulated machine.
-import server/scenarios { CommandResult, check_all_or_nothing, read_file, run_command, write_file }
+// The tests of the whole command are in command/, by subject, and share these helpers.
+import server/scenarios { CommandResult, read_file, run_command, write_file }
 
-fn with_script(source: Str, scene: fn()) {
+// Runs the real main on a simulated machine, whose census.py is this script.
+pub fn with_script(source: Str, scene: fn()) {
   scenarios.run(main, autostart: false, files: [("census.py", source)], scene)
 }
 
-fn refusal(message: Str) -> CommandResult {
+pub fn refusal(message: Str) -> CommandResult {
   CommandResult { exit_code: 2, stderr: "spelling-audit: {message}\n" }
+}
+
+// Returns a clean file without its header.
+pub fn after_header(path: Str) -> Text {
+  (read_file(path) else panic("not saved")).cut_text("\n\n").1 else panic("no header")
 }
 
 test "a table with nothing wrong" with scenarios {
@@ -71,16 +77,6 @@ test "a script with no table isn't passed as clean" with scenarios {
   })
 }
 
-test "the clean table is saved, but never over the script" with scenarios {
-  source = `T = {"a": "1", "a": "2"}`
-  with_script(source, () => {
-    expect run_command("census.py --out clean.py").exit_code == 1
-    expect read_file("clean.py") is some(text) and text.contains("    \"a\": \"2\",\n")
-    expect run_command("census.py --out ./census.py") == refusal("--out names one of the inputs")
-    expect read_file("census.py") == source
-  })
-}
-
 test "a table in doubt is reported and not saved" with scenarios {
   with_script(`T = {"a": "1"}; use(T)`, () => {
     outcome = run_command("census.py --out clean.py")
@@ -91,83 +87,11 @@ test "a table in doubt is reported and not saved" with scenarios {
   })
 }
 
-test "whatever fails, the clean table is whole or missing" with scenarios {
-  with_script(`T = {"a": "1"}`, () => check_all_or_nothing("census.py --out clean.py"))
-}
-
 test "the rules are options" with scenarios {
   with_script(`T = {"AG  LAB": "Farm Hand"}`, () => {
     expect run_command("census.py").stdout.contains(`would be "ag lab"`)
     expect run_command("census.py --case keep").stdout.contains(`would be "AG LAB"`)
     expect run_command("census.py --case upper --spacing trim").exit_code == 0
-  })
-}
-
-test "a volunteer breaks a circle, in one table only" with scenarios {
-  with_script("T = dict(a='b', b='a')\nU = T.copy()", () => {
-    write_file("ok.txt", `yes T "b": "a" => remove`)
-    expect run_command("census.py --approved ok.txt -o clean.py").stdout == """
-      T: 1 key, no problems
-
-      Approved changes (1)
-        "b": "a" => remove
-
-      U: 2 keys
-
-      Circles (1)
-        "a" (line 1) -> "b" (line 1) -> "a"
-
-      """
-    expect read_file("clean.py") is some(text)
-      and text.ends_with(
-        "T = \{\n    \"a\": \"b\",\n}\n\nU = \{\n    \"a\": \"b\",\n    \"b\": \"a\",\n}\n"
-      )
-  })
-}
-
-test "nothing is saved if an approval can't be used" with scenarios {
-  (line, message) = each(
-    (
-      `yes T "a": "old" => remove`,
-      `can't apply T "a": "old" => remove: the table has no such entry`,
-    ),
-    (`yes U "a": "1" => remove`, "an approval is for U, which isn't being audited"),
-    ("maybe", "line 1 of the approvals: expected yes or no"),
-  )
-  with_script("T = dict(a='1')", () => {
-    write_file("ok.txt", line)
-    expect run_command("census.py --approved ok.txt -o clean.py") == refusal(message)
-    expect read_file("clean.py") is none
-    expect run_command("census.py --approved ok.txt -o ok.txt")
-      == refusal("--out names one of the inputs")
-  })
-}
-
-test "a suggestion changes nothing until it's approved" with scenarios {
-  with_script("T = dict(a='b', b='c')", () => {
-    expect run_command("census.py --suggest ok.txt").exit_code == 1
-    expect run_command("census.py --approved ok.txt -o clean.py").exit_code == 1
-    expect read_file("clean.py") is some(same) and same.contains("    \"a\": \"b\",")
-
-    approved = (read_file("ok.txt") else panic("not saved")).replace("\nno ", "\nyes ")
-    write_file("ok.txt", approved)
-    expect run_command("census.py --approved ok.txt -o clean.py").exit_code == 0
-    expect read_file("clean.py") is some(changed) and changed.contains("    \"a\": \"c\",")
-
-    expect run_command("census.py --suggest ok.txt").exit_code == 2
-    expect read_file("ok.txt") == approved
-    expect run_command("census.py --approved ok.txt --suggest more.txt").stderr
-      .contains("second round")
-  })
-}
-
-test "a volunteer's decisions aren't replaced if --out names them too" with scenarios {
-  with_script("T = dict(a='b', b='c')", () => {
-    decisions = `yes T "a": "b" => remove`
-    write_file("ok.txt", decisions)
-    outcome = run_command("census.py --suggest ok.txt --out ./ok.txt")
-    expect read_file("ok.txt") == decisions
-    expect outcome == refusal("--out and --suggest name the same file")
   })
 }
 
@@ -335,18 +259,6 @@ test "an entry that isn't a plain string is overridden, and outlasts a default" 
     }
 
     expect read_file("clean.py") is none
-  })
-}
-
-test "no approval reaches a key that isn't a plain string" with scenarios {
-  (change, problem) = each(
-    (`"b": "2" => remove`, "the table has no such entry"),
-    (`"a": "1" => "b": "1"`, "the new key already has another answer"),
-  )
-  with_script("T = dict(a='1', b='2'); T['b'] = None", () => {
-    write_file("ok.txt", "yes T {change}")
-    expect run_command("census.py --approved ok.txt")
-      == refusal("can't apply T {change}: {problem}")
   })
 }
 
@@ -535,12 +447,6 @@ fn capitals_on(lines: [(Str, Int)]) -> CommandResult {
   CommandResult { exit_code: 1, stdout }
 }
 
-// Returns clean.py without its header.
-fn saved_tables() -> Text? {
-  text = try read_file("clean.py")
-  try text.cut_text("\n\n").1
-}
-
 test "a continued comment is written whole above its own entry" with scenarios {
   source = """
     OCC = \{
@@ -557,7 +463,7 @@ test "a continued comment is written whole above its own entry" with scenarios {
   with_script(source, () => {
     expect run_command("census.py --out clean.py")
       == capitals_on([("Ag Lab", 4), ("Hop Pkr", 6), ("Smth", 2)])
-    expect saved_tables() == """
+    expect after_header("clean.py") == """
       OCC = \{
           "Ag Lab": "Labourer",
           # Kent only
@@ -594,7 +500,7 @@ test "a heading between statements goes above the clean table" with scenarios {
   with_script(source, () => {
     expect run_command("census.py --out clean.py")
       == capitals_on([("Ag Lab", 8), ("Bkr", 6), ("Crtr", 12), ("Smth", 3), ("Wtr", 4)])
-    expect saved_tables() == """
+    expect after_header("clean.py") == """
       # Kent, from the 1871 returns
       OCC = \{
           # four
@@ -641,49 +547,6 @@ test "tables that a loop changes aren't saved, even on trust" with scenarios {
       == CommandResult { ..refusal("no table was written: KENT, {doubt}"), stdout }
     expect run_command("census.py --out clean.py --trust-other-code --table ESSEX").exit_code == 2
     expect read_file("clean.py") is none
-  })
-}
-
-test "the clean file is left alone if the suggestions file exists" with scenarios {
-  with_script(`OCC = {"bkr": "Baker", "Smth": "Smith"}`, () => {
-    decisions = `yes OCC "Smth": "Smith" => "smth": "Smith"`
-    approved = `OCC = {"bkr": "Baker", "smth": "Smith"}`
-    write_file("changes.txt", decisions)
-    write_file("clean.py", approved)
-
-    stdout = """
-      OCC: 2 keys
-
-      Keys that break the case and spacing rules (1)
-        "Smth" (line 1) would be "smth"
-
-      """
-    expect run_command("census.py --suggest changes.txt --out clean.py")
-      == CommandResult { ..refusal(`"changes.txt": it already exists`), stdout }
-    expect read_file("clean.py") == approved
-    expect read_file("changes.txt") == decisions
-    expect run_command("clean.py") == CommandResult { stdout: "OCC: 2 keys, no problems\n" }
-  })
-}
-
-test "a table's doubt is the reason given, even if the suggestions file exists" with scenarios {
-  with_script("T = dict(a='1'); T.popitem()", () => {
-    decisions: Text? = each(none, some(""))
-    if decisions is some(text) { write_file("ok.txt", text) }
-    expect run_command("census.py --suggest ok.txt --out clean.py").stderr
-      .contains("no table was written")
-    expect read_file("clean.py") is none and read_file("ok.txt") == decisions
-  })
-}
-
-test "--out doesn't make the very file that --suggest is then refused for" with scenarios {
-  with_script("T = dict(a='1')", () => {
-    outcome = run_command("census.py --suggest new.txt --out {each("new.txt", "./new.txt")}")
-    expect read_file("new.txt") is none
-    expect outcome == CommandResult {
-      ..refusal("--out and --suggest name the same file"),
-      stdout: "T: 1 key, no problems\n",
-    }
   })
 }
 
@@ -775,35 +638,6 @@ test "the whole script is written again, with its tables cleaned" with scenarios
       """
     expect run_command("new.py") == CommandResult { exit_code: 1, stdout: again }
   })
-}
-
-test "the copy never replaces an input, and can't be had with --out" with scenarios {
-  source = `OCC = {"smth": "Smith"}`
-  with_script(source, () => {
-    write_file("ok.txt", "# none yet")
-    expect run_command("census.py --approved ok.txt --rewrite {each("./census.py", "ok.txt")}")
-      == refusal("--rewrite names one of the inputs")
-    both = run_command("census.py --out clean.py --rewrite new.py")
-    expect both.exit_code == 2 and both.stdout.is_empty() and both.stderr.contains("not both")
-    expect read_file("census.py") == source and read_file("ok.txt") == "# none yet"
-    expect read_file("clean.py") is none and read_file("new.py") is none
-  })
-}
-
-test "the copy is only saved if the suggestions can be" with scenarios {
-  with_script("T = dict(a='1')", () => {
-    stdout = "T: 1 key, no problems\n"
-    expect run_command("census.py --suggest new.py --rewrite new.py")
-      == CommandResult { ..refusal("--rewrite and --suggest name the same file"), stdout }
-    expect run_command("census.py --suggest ok.txt --rewrite first.py") == CommandResult { stdout }
-    expect run_command("census.py --suggest ok.txt --rewrite new.py")
-      == CommandResult { ..refusal(`"ok.txt": it already exists`), stdout }
-    expect read_file("first.py") is not none and read_file("new.py") is none
-  })
-}
-
-test "whatever fails, the copy is whole or missing" with scenarios {
-  with_script(`T = {"a": "1"}`, () => check_all_or_nothing("census.py --rewrite new.py"))
 }
 
 test "a script with a table in doubt isn't rewritten" with scenarios {
@@ -1125,71 +959,6 @@ test "--no-notes keeps the notes that an earlier run put in the script" with sce
   })
 }
 
-const misspelled = `OCC = {"smth": "Smyth", "bkr": "Bakr"}`
-const anns_approval = `yes OCC "smth": "Smyth" => "smth": "Smith"`
-const bobs_approval = `yes OCC "bkr": "Bakr" => "bkr": "Baker"`
-
-// Ann's file has no line ending at its end.
-fn with_two_volunteers(bobs_file: Str, scene: fn()) {
-  with_script(misspelled, () => {
-    write_file("ann.txt", anns_approval)
-    write_file("bob.txt", bobs_file)
-    scene()
-  })
-}
-
-const with_both = "census.py --approved ann.txt --approved bob.txt"
-
-test "two volunteers' approvals are both carried out" with scenarios {
-  with_two_volunteers("{bobs_approval}\n", () => {
-    stdout = """
-      OCC: 2 keys, no problems
-
-      Approved changes (2)
-        "smth": "Smyth" => "smth": "Smith"
-        "bkr": "Bakr" => "bkr": "Baker"
-
-      """
-    expect run_command("{with_both} --out clean.py") == CommandResult { stdout }
-    expect read_file("clean.py") is some(text)
-      and text.contains(`"smth": "Smith",`)
-      and text.contains(`"bkr": "Baker",`)
-  })
-}
-
-test "no output replaces either volunteer's approvals" with scenarios {
-  (flag, file) = (each("--out", "--rewrite"), each("ann.txt", "./bob.txt"))
-  with_two_volunteers(bobs_approval, () => {
-    expect run_command("{with_both} {flag} {file}") == refusal("{flag} names one of the inputs")
-    expect read_file("ann.txt") == anns_approval and read_file("bob.txt") == bobs_approval
-  })
-}
-
-test "two volunteers can't both change one entry" with scenarios {
-  rival = `OCC "smth": "Smyth" => "smth": "Blacksmith"`
-  with_two_volunteers("{bobs_approval}\nyes {rival}\n", () => {
-    expect run_command("{with_both} --rewrite new.py")
-      == refusal("can't apply {rival}: another approval changes the same entry")
-    expect read_file("new.py") is none
-  })
-}
-
-test "with several files of approvals, one that's unclear or missing is named" with scenarios {
-  with_two_volunteers("{bobs_approval}\nmaybe", () => {
-    expect run_command(with_both)
-      == refusal(`"bob.txt": line 2 of the approvals: expected yes or no`)
-    expect run_command("census.py --approved cat.txt --approved ann.txt")
-      == refusal(`"cat.txt": no such file or folder`)
-  })
-}
-
-test "an approval isn't passed over if its file's lines end with CR alone" with scenarios {
-  with_script(misspelled, () => {
-    write_file("ann.txt", "# Checked by Ann\r{anns_approval}\r")
-    expect run_command("census.py --approved ann.txt").stdout.contains("Approved changes (1)")
-  })
-}
-
 test "each spelling in a fromkeys keeps its own comment" with scenarios {
   source = """
     OCC = dict.fromkeys(["ag lab",                 # Kent, page 4
@@ -1214,10 +983,6 @@ test "each spelling in a fromkeys keeps its own comment" with scenarios {
     expect run_command("census.py --rewrite new.py") == CommandResult { stdout }
     expect read_file("new.py") == table
   })
-}
-
-fn after_header(path: Str) -> Text {
-  (read_file(path) else panic("not saved")).cut_text("\n\n").1 else panic("no header")
 }
 
 test "what a table took in doesn't follow a scratch name into another table" with scenarios {
@@ -1438,35 +1203,6 @@ test "chains are followed under the rules that are given, and long ones cut shor
   with_script(source, () => {
     expect run_command("census.py --case upper --spacing trim")
       == CommandResult { exit_code: 1, stdout }
-  })
-}
-
-test "suggestions that nobody has approved leave the report as it was" with scenarios {
-  stdout = """
-    OCC: 2 keys
-
-    Chains (1)
-      "Farm Lab" (line 1) -> "ag lab" (line 1) -> "Labourer"
-
-    Keys that break the case and spacing rules (1)
-      "Farm Lab" (line 1) would be "farm lab"
-
-    """
-
-  with_script(`OCC = {"ag lab": "Labourer", "Farm Lab": "ag lab"}`, () => {
-    reported = CommandResult { exit_code: 1, stdout }
-    expect run_command("census.py --suggest changes.txt") == reported
-    expect run_command("census.py --approved changes.txt --out clean.py") == reported
-  })
-}
-
-test "an approval of an entry that has been overridden is refused" with scenarios {
-  with_script(`OCC = {"smth": "Smyth", "smth": "Smithe"}`, () => {
-    change = `OCC "smth": "Smyth" => "smth": "Smith"`
-    write_file("changes.txt", "yes {change}\n")
-    expect run_command("census.py --approved changes.txt --out clean.py")
-      == refusal("can't apply {change}: the table has no such entry")
-    expect read_file("clean.py") is none
   })
 }
 
