@@ -1,10 +1,10 @@
 #!/usr/bin/env python3
 """Cleans random scripts with the built program, and compares its tables with what Python builds."""
-import os
 import random
 import re
-import subprocess
 from pathlib import Path
+
+from harness import audit, run_python, tables_in, write_script
 
 NAMES = ["A", "B", "C"]
 KEYS = ["a", "A", "a ", "b", "", "it's", '"', "\\", "#", "\n", "\r", "\0", "é", "\u2028", "\U0001f600"]
@@ -75,12 +75,6 @@ class Fields:
                 return self.fill(EXPRESSIONS if self.random.random() < 0.5 else [EXPRESSIONS[0], "{name}"])
 
 
-def tables_of(source):
-    variables = {}
-    exec(source, variables)
-    return {name: variables[name] for name in NAMES}
-
-
 def entries_in_script(source):
     """Yields each entry's value and own comments, which are on its line, or alone on the lines above."""
     comments = []
@@ -112,11 +106,9 @@ def check(seed):
     if has_hidden_change:
         statements.append(fields.fill(HIDDEN_CHANGES))
     source = "\n".join([f"{name} = {fields.fill(EXPRESSIONS[:1])}" for name in NAMES] + statements)
-    Path("script.py").write_text(source, encoding="utf-8")
-    Path("clean.py").unlink(missing_ok=True)
+    write_script(source, "clean.py")
 
-    command = [os.environ["PROGRAM"], "script.py", "--out", "clean.py"]
-    run = subprocess.run(command, capture_output=True, encoding="utf-8")
+    run = audit("--out", "clean.py")
     if has_hidden_change:
         assert run.returncode == 2 and "no table was written" in run.stderr, (source, run)
         assert not Path("clean.py").exists(), source
@@ -124,8 +116,8 @@ def check(seed):
 
     assert run.returncode in (0, 1), (source, run)
     clean = Path("clean.py").read_text(encoding="utf-8")
-    expected = tables_of(source)
-    assert tables_of(clean) == expected, (source, clean)
+    expected = tables_in(run_python(source), NAMES)
+    assert tables_in(run_python(clean), NAMES) == expected, (source, clean)
 
     answers = {value for table in expected.values() for value in table.values()}
     for value in VALUE.findall(source):

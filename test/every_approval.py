@@ -3,22 +3,21 @@
 
 A run has to do just what it does with one plain file, and to leave all of them as they were.
 """
-import os
 import random
 import re
-import subprocess
 from collections import Counter
 from pathlib import Path
+
+from harness import audit, write_script
 
 KEYS = "abcdefghijklmnopqrstuvwxyz"
 GOOD_LINES = ['yes T "KEY": "1" => "KEY": "2"', 'yes T "KEY": "1" => remove', 'no T "KEY": "1" => ?', "# KEY", ""]
 BAD_LINES = ['yes T "KEY": "0" => remove', 'yes U "KEY": "1" => remove', 'yes T "KEY": "1" => "a": "3"', "maybe"]
 
 
-def audit(names, flag, out):
+def outcome_of(names, flag, out):
     Path("new.py").unlink(missing_ok=True)
-    command = [os.environ["PROGRAM"], "script.py", *(f"--approved={name}" for name in names), flag, out]
-    run = subprocess.run(command, capture_output=True, text=True)
+    run = audit(*(f"--approved={name}" for name in names), flag, out)
     return run.returncode, run.stdout, run.stderr, Path("new.py").exists() and Path("new.py").read_text()
 
 
@@ -46,14 +45,14 @@ def check(seed):
         return f'"{name}": line {number}' if len(names) > 1 else found[0]
 
     flag = draw.choice(["--out", "--rewrite"])
-    code, report, message, written = audit(["all.txt"], flag, "new.py")
+    code, report, message, written = outcome_of(["all.txt"], flag, "new.py")
     expected = code, report, re.sub(r"line (\d+)", in_its_own_file, message), written
-    assert audit(names, flag, "new.py") == expected, f"{names} differ from one file: {contents}"
-    assert audit(names, flag, draw.choice(names))[0] == 2, f"one of {names} is taken as the output"
+    assert outcome_of(names, flag, "new.py") == expected, f"{names} differ from one file: {contents}"
+    assert outcome_of(names, flag, draw.choice(names))[0] == 2, f"one of {names} is taken as the output"
     assert all(Path(name).read_bytes() == content for name, content in contents.items()), f"one of {names} changed"
     return code == 2
 
 
-Path("script.py").write_text(f"T = {dict.fromkeys(KEYS, '1')}")
+write_script(f"T = {dict.fromkeys(KEYS, '1')}")
 refusals = Counter(check(seed) for seed in range(80))
 assert min(refusals[True], refusals[False]) > 15, refusals

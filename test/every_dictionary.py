@@ -1,11 +1,11 @@
 #!/usr/bin/env python3
 """Has Python run random scripts, and checks that the built program mentions each dictionary that they name."""
-import os
 import random
 import re
-import subprocess
 import sys
 from pathlib import Path
+
+from harness import audit, run_python, write_script
 
 PREAMBLE = [
     "import collections, json",
@@ -70,12 +70,11 @@ def check(seed):
     statements = [statement for name in names for statement in statements_for(name, draw, other_use != "")]
     statements.insert(draw.randint(0, len(statements)), other_use)
     source = "\n".join(PREAMBLE + statements)
-    variables = {}
-    exec(source, variables)
+    variables = run_python(source)
     assert all(isinstance(variables[name], dict) for name in names), source
 
-    Path("script.py").write_text(source)
-    run = subprocess.run([os.environ["PROGRAM"], "script.py"], capture_output=True, text=True)
+    write_script(source)
+    run = audit()
     said = run.stdout + run.stderr
     audits, _, omissions = said.partition("Not audited")
     mentioned = re.findall(r"^(\w+)[ =\w]*: \d+ key", audits, re.M) + re.findall(r"^  (\w+) ", omissions, re.M)

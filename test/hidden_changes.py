@@ -1,14 +1,13 @@
 #!/usr/bin/env python3
 """Has Python run scripts that may change a table out of sight, and checks the built program's doubts."""
 import itertools
-import os
 import re
-import subprocess
 import sys
 import types
-from pathlib import Path
 from textwrap import indent
 from unittest import mock
+
+from harness import CHANGED, EXPOSED, audit, run_python, write_script
 
 START = {"a": "b"}
 
@@ -66,20 +65,17 @@ OTHER_USES = [
     "[t.clear() for t in [{}]]",
     "for u in [t]: len(u)",
 ]
-CHANGED = "code that can't be replayed changes or replaces the table"
-EXPOSED = "other code is given the table, and could change it"
 
 
 def variables_after(source):
     script = types.ModuleType("__main__")
     with mock.patch.dict(sys.modules, __main__=script):
-        exec(source, vars(script))
-    return vars(script)
+        return run_python(source, vars(script))
 
 
 def report_on(source):
-    Path("script.py").write_text(source)
-    run = subprocess.run([os.environ["PROGRAM"], "script.py"], capture_output=True, text=True)
+    write_script(source)
+    run = audit()
     assert run.returncode in (0, 1), run
     return run.stdout
 

@@ -4,14 +4,16 @@ import os
 import subprocess
 from pathlib import Path
 
+from harness import command, write_script
+
 COUNT = int(os.environ.get("COUNT", 2_000))
 
 
 def cost_of(lines, options):
     """Returns a run's seconds on the processor and its peak memory. They leave out the process that reads the script."""
-    Path("census.py").write_text("\n".join(lines))
+    write_script("\n".join(lines))
     with open("report.txt", "w") as report:
-        run = subprocess.Popen([os.environ["PROGRAM"], "census.py", *options], stdout=report)
+        run = subprocess.Popen(command(*options), stdout=report)
     _, status, usage = os.wait4(run.pid, 0)
     assert os.waitstatus_to_exitcode(status) in (0, 1), lines[:5]
     return usage.ru_utime + usage.ru_stime, usage.ru_maxrss

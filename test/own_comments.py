@@ -1,10 +1,10 @@
 #!/usr/bin/env python3
 """Writes random scripts in which each comment is meant for a known place, and checks the whole clean file."""
 import itertools
-import os
 import random
-import subprocess
 from pathlib import Path
+
+from harness import audit, write_script
 
 # A line with KEY is an entry of the table NAME.
 NAMINGS = ["NAME = {KEY: 'é'}", "NAME = {\n  KEY: 'é',\n  KEY: 'é',\n}", "NAME: dict = dict([\n\t(KEY, 'é')])"]
@@ -98,9 +98,10 @@ def check(seed):
     for template in script.draw.choices(CHANGES + OTHER_CODE, k=12):
         script.add_statement(template, script.draw.choice("AB"))
     source = "\n".join(script.lines)
-    Path("script.py").write_text(source, encoding="utf-8", newline=script.draw.choice(["\n", "\r\n"]))
+    write_script(source.replace("\n", script.draw.choice(["\n", "\r\n"])))
 
-    subprocess.run([os.environ["PROGRAM"], "script.py", "--out", "clean.py"], stdout=subprocess.DEVNULL, check=True)
+    run = audit("--out", "clean.py")
+    assert run.returncode == 0, (source, run)
     _, *tables = Path("clean.py").read_text(encoding="utf-8").rstrip().split("\n\n")
     for name, table in zip("AB", tables, strict=True):
         expected = script.clean_table(name)

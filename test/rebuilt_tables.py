@@ -3,19 +3,14 @@
 
 The report has to match a plain model of README.md's rule, and a clean table has to match Python's.
 """
-import os
 import random
 import re
-import subprocess
 from pathlib import Path
+
+from harness import CHANGED, EXPOSED, NOT_TEXT, UNKNOWN, audit, run_python, write_script
 
 NAMES = ["T", "U"]
 KEYS = ["A", "B", "C"]  # These break the case rule, so the report gives the line of each that wins.
-
-UNKNOWN = "entries come from something that only running the script would show"
-CHANGED = "code that can't be replayed changes or replaces the table"
-NOT_TEXT = "a key or a value isn't a plain string"
-EXPOSED = "other code is given the table, and could change it"
 
 # The other ways to write {**load(), KEY: VALUE}.
 PARTLY_KNOWN = [
@@ -96,10 +91,8 @@ def check(seed):
         statements.append(draw_statement(draw, models, len(statements) + 1))
     source, model = "\n".join(statements), models["T"]
 
-    Path("script.py").write_text(source)
-    Path("clean.py").unlink(missing_ok=True)
-    command = [os.environ["PROGRAM"], "script.py", "--table", "T", "--out", "clean.py", "--trust-other-code"]
-    run = subprocess.run(command, capture_output=True, text=True)
+    write_script(source, "clean.py")
+    run = audit("--table", "T", "--out", "clean.py", "--trust-other-code")
     context = f"\n{source}\n\n{run.stdout}{run.stderr}"
 
     winners = {key: int(line) for key, line in re.findall(r'"(\w)" \(line (\d+)\) would be', run.stdout)}
@@ -110,15 +103,10 @@ def check(seed):
     assert doubts == model.doubts, "the doubts are wrong:" + context
 
     if Path("clean.py").exists():
-        assert table_of(Path("clean.py").read_text()) == table_of(source), "a guess was written:" + context
+        expected = run_python(source, {"load": lambda: {"z": "loaded"}, "use": len})["T"]
+        assert run_python(Path("clean.py"))["T"] == expected, "a guess was written:" + context
     is_known = all(reason == EXPOSED for _, reason in model.doubts)
     assert Path("clean.py").exists() == is_known == (run.returncode != 2), "the wrong table is refused:" + context
-
-
-def table_of(source):
-    variables = {"load": lambda: {"z": "loaded"}, "use": len}
-    exec(source, variables)
-    return variables["T"]
 
 
 for seed in range(200):

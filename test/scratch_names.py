@@ -6,8 +6,9 @@ A plain model says which entries and comments each table is shown with, and whic
 import os
 import random
 import re
-import subprocess
 from pathlib import Path
+
+from harness import audit, write_script
 
 NAMES = ["A", "B", "C"]
 KEYS = "KLM"  # These break the case rule, so the report gives the line of each that wins.
@@ -93,9 +94,8 @@ def check(seed):
             if model not in models.values() and (model.has_entries() or model.has_unknown_entries):
                 deletions.append((f"{name} is deleted (line {len(lines)})", model))
     source = "\n".join(lines)
-    Path("script.py").write_text(source)
-    Path("clean.py").unlink(missing_ok=True)
-    run = subprocess.run([os.environ["PROGRAM"], "script.py", "--out", "clean.py"], capture_output=True, text=True)
+    write_script(source, "clean.py")
+    run = audit("--out", "clean.py")
     context = f"\n{source}\n\n{run.stdout}{run.stderr}"
 
     audited = {}

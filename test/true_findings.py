@@ -1,10 +1,10 @@
 #!/usr/bin/env python3
 """Checks what's reported and suggested for random tables against a plain model of NOTES.md's rules."""
-import os
 import random
 import re
-import subprocess
 from pathlib import Path
+
+from harness import audit, write_script
 
 # The values are also keys, so that chains, circles and conflicts are common.
 WORDS = ["a", "A", " a", "b", "B", "c d", "c  d", "C D", "e", "f", "g", ""]
@@ -94,10 +94,8 @@ def check(seed):
     model = Model(table, lambda word: CASES[case](SPACINGS[spacing](word)))
     source = "\n".join(["T = {", *[f"{key!r}: {value!r}," for key, value in table.items()], "}"])
 
-    Path("script.py").write_text(source)
-    Path("changes.txt").unlink(missing_ok=True)
-    command = [os.environ["PROGRAM"], "script.py", "--case", case, "--spacing", spacing, "--suggest", "changes.txt"]
-    run = subprocess.run(command, capture_output=True, text=True)
+    write_script(source, "changes.txt")
+    run = audit("--case", case, "--spacing", spacing, "--suggest", "changes.txt")
     context = f"\n{source}\n{case}, {spacing}\n\n{run.stdout}{run.stderr}"
 
     expected = [finding for key in model.keys for finding in model.findings(key)]

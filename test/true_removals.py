@@ -3,11 +3,10 @@
 
 That line has to take the entry's key out of a table which the entry had reached by then.
 """
-import os
 import random
 import re
-import subprocess
-from pathlib import Path
+
+from harness import audit, run_python, write_script
 
 NAMES = ["A", "B", "C"]
 KEYS = ["a", "b"]
@@ -26,13 +25,12 @@ def check(seed):
     draw = random.Random(seed)
     lines = [f"{name} = {{'a': 'x'}}" for name in NAMES]
     reached = {name: {line} for line, name in enumerate(NAMES, 1)}  # Entries are known by their lines.
-    tables, removals, in_doubt = {}, set(), set()
-    exec("\n".join(lines), tables)
+    tables, removals, in_doubt = run_python("\n".join(lines)), set(), set()
     for template in draw.choices(STATEMENTS, k=draw.randint(4, 16)):
         name, other = draw.sample(NAMES, 2)
         lines.append(template.replace("NAME", name).replace("OTHER", other).replace("KEY", repr(draw.choice(KEYS))))
         before = dict(tables[name])
-        exec(lines[-1], tables)
+        run_python(lines[-1], tables)
         if "sorted" in template or ("OTHER" in template and other in in_doubt):
             in_doubt.add(name)
             tables[name] = before | tables[name]  # README.md's rule assumes that these survive.
@@ -44,8 +42,8 @@ def check(seed):
         reached[name] |= reached[other] if "OTHER" in template else {len(lines)}
 
     source = "\n".join(lines)
-    Path("script.py").write_text(source)
-    run = subprocess.run([os.environ["PROGRAM"], "script.py"], capture_output=True, text=True)
+    write_script(source)
+    run = audit()
     assert run.returncode in (0, 1), (source, run)
     reported = re.findall(r'"(\w)": "x" \(line (\d+)\) is removed by line (\d+)', run.stdout)
     for key, entry, line in reported:

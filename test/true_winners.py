@@ -1,10 +1,10 @@
 #!/usr/bin/env python3
 """Has Python say which entries win in random scripts, and checks the report and suggestions against that."""
-import os
 import random
 import re
-import subprocess
 from pathlib import Path
+
+from harness import audit, run_python, write_script
 
 # The values are also keys, so that chains, circles and conflicts are common.
 WORDS = ['"a"', '"A"', '"b"', '"c"']
@@ -46,14 +46,10 @@ def draw_script(draw):
 
 def check(seed):
     script, twin, entries = draw_script(random.Random(seed))
-    variables = {}
-    exec(twin, variables)
-    winners = {f'"{key}"': winner for key, winner in variables["T"].items()}
+    winners = {f'"{key}"': winner for key, winner in run_python(twin)["T"].items()}
 
-    Path("script.py").write_text(script)
-    Path("changes.txt").unlink(missing_ok=True)
-    command = [os.environ["PROGRAM"], "script.py", "--suggest", "changes.txt"]
-    report = subprocess.run(command, capture_output=True, text=True).stdout
+    write_script(script, "changes.txt")
+    report = audit("--suggest", "changes.txt").stdout
     context = f"\n{script}\n\n{report}"
     assert report.startswith(f"T: {len(winners)} key"), "the keys are miscounted:" + context
 

@@ -7,10 +7,11 @@ import json
 import os
 import random
 import re
-import subprocess
 from collections import Counter
 from pathlib import Path
 from types import SimpleNamespace
+
+from harness import SCRIPT, audit, run_python, tables_in, write_script
 
 NAMES = ["A", "B", "C", "D"]
 KEYS = ["a", "B", "c", "é", "œ", "#"]
@@ -29,15 +30,6 @@ NOTE = r'# (overridden|removed|\w+ with approval): "[^"]*": "\d" \(line \d+\)'
 notes_seen = set()  # Each kind, and whether it held a comment.
 
 
-def tables_in(variables):
-    return {name: variables[name] for name in NAMES if name in variables}
-
-
-def run_python(source):
-    exec(source, variables := {})
-    return variables
-
-
 class Script:
     """Runs each statement as it's drawn, to learn which dictionary it's about."""
 
@@ -53,7 +45,7 @@ class Script:
         return f"# comment {next(self.numbers)} é."
 
     def add(self, template, target):
-        draw, before, sources = self.draw, tables_in(self.variables), []
+        draw, before, sources = self.draw, tables_in(self.variables, NAMES), []
 
         def fill(found):
             if found[0] == "S":
@@ -69,8 +61,8 @@ class Script:
         line = (self.text + heading).count("\n") + 1
         self.text += text + blanks
 
-        exec(code, self.variables)
-        now = tables_in(self.variables)
+        run_python(code, self.variables)
+        now = tables_in(self.variables, NAMES)
         table = None if template in OTHER_CODE else now[target]
         if target in before and not any(before[target] is other for other in now.values()):
             self.replaced_by[id(before[target])] = table
@@ -114,7 +106,7 @@ def draw_script(draw, start):
     script = Script(draw, start)
     script.add(NAMINGS[0], "A")
     for _ in range(draw.randrange(10)):
-        names = list(tables_in(script.variables))
+        names = list(tables_in(script.variables, NAMES))
         if (kind := draw.random()) < 0.45:
             script.add(draw.choice(NAMINGS), draw.choice(NAMES))
         else:
@@ -161,11 +153,10 @@ def drop_notes(text):
     return re.sub(f"(?m)^ *{NOTE}(?!.*# comment).*\n", "", text)
 
 
-def check_no_notes(usual, encoding, case):
+def check_no_notes(usual, options, path, encoding, case):
     """Repeats a run with --no-notes. Inside a note that stays, others may go."""
-    *command, path = usual.args
     Path("short.py").unlink(missing_ok=True)
-    run = subprocess.run([*command, "short.py", "--no-notes"], capture_output=True, encoding="utf-8")
+    run = audit(*options, "short.py", "--no-notes")
     assert (run.returncode, run.stdout, run.stderr) == (usual.returncode, usual.stdout, usual.stderr), case
     assert Path("short.py").exists() == (run.returncode < 2), case
     if run.returncode < 2:
@@ -180,23 +171,19 @@ def check(seed):
     start = "# coding: latin-1\n" * (encoding == "latin-1") + START
     script = draw_script(draw, start)
     source = script.text.replace("\n", ending).encode(encoding)
-    originals = tables_in(script.variables)
+    originals = tables_in(script.variables, NAMES)
     chosen = draw.sample(list(originals), draw.randint(1, len(originals))) if seed % 3 == 0 else []
     audited = dict({id(originals[name]): (name, originals[name]) for name in chosen or originals}.values())
     approvals = draw_approvals(draw, audited)
 
-    Path("script.py").write_bytes(source)
+    write_script(source, "new.py")
     Path("ok.txt").write_text(approvals)
-    Path("new.py").unlink(missing_ok=True)
-    command = [os.environ["PROGRAM"], "script.py", "--approved", "ok.txt", *(f"--table={name}" for name in chosen)]
-    out, run = (
-        subprocess.run([*command, *option], capture_output=True, encoding="utf-8")
-        for option in (["--out", "clean.py"], ["--rewrite", "new.py"])
-    )
+    options = ["--approved", "ok.txt", *(f"--table={name}" for name in chosen)]
+    out, run = audit(*options, "--out", "clean.py"), audit(*options, "--rewrite", "new.py")
     case = f"seed {seed}, tables {chosen}:\n{script.text}\n{approvals}\n{run.stderr}"
-    assert out.returncode < 2 and run.stdout == out.stdout and Path("script.py").read_bytes() == source, case
-    check_no_notes(out, "utf-8", case)
-    check_no_notes(run, encoding, case)
+    assert out.returncode < 2 and run.stdout == out.stdout and SCRIPT.read_bytes() == source, case
+    check_no_notes(out, [*options, "--out"], "clean.py", "utf-8", case)
+    check_no_notes(run, [*options, "--rewrite"], "new.py", encoding, case)
 
     if line := first_unfinished_line(script, audited.values()):
         assert run.returncode == 2 and f"line {line} could see" in run.stderr and not Path("new.py").exists(), case
@@ -218,7 +205,7 @@ def check(seed):
     assert all(comment in text for comment in re.findall(r"# comment \d+ é\.", script.text)), case
 
     variables = run_python(written)
-    assert tables_in(variables) == originals | tables_in(run_python(Path("clean.py").read_bytes())), case
+    assert tables_in(variables, NAMES) == originals | tables_in(run_python(Path("clean.py")), NAMES), case
     assert approvals or variables["seen"] == script.variables["seen"], case
     return "merged" if "    **" in text else "written"
 

@@ -1,5 +1,5 @@
 #!/bin/sh
-# Runs the built program, $PROGRAM, on real files, in an empty folder.
+# Checks that the built program, $PROGRAM, audits a script without running it.
 set -e
 
 # The script would leave a file behind if it were run.
