@@ -1,6 +1,7 @@
 // spelling-audit SCRIPT [OPTIONS]
 //
 // Exits with 0 if there's nothing to report, 1 if there is, and 2 if it couldn't do its job.
+// What a whole run promises is claimed at the end, since such claims have to be in this file.
 import cli
 import io
 import system
@@ -17,99 +18,6 @@ import ./rewrite
 import ./rules { Rules }
 import ./suggestions
 import ./table { Table }
-
-// The only file that's ever replaced has passed python_file's checks, or for --rewrite,
-// script_copy's.
-claim before io.save(_, contents, _) {
-  any cli.read<Options>(_, _, _, _, _) returned options {
-    if options.rewrite is none {
-      any output.python_file(_, _, _) returned text { contents == text.bytes }
-    } else {
-      any rewrite.script_copy(_, _, _, _, _) returned written { contents == written }
-    }
-  }
-}
-
-// Those tables are the ones that were replayed, so none of their doubts is lost on the way.
-claim before output.python_file(tables, _, _) {
-  any replay.run(_) returned outcome {
-    every table in tables {
-      any found in outcome.tables { identical(table.original, found) }
-    }
-  }
-}
-
-// Other code is trusted, and answers are changed, only if the command line asks for that.
-claim before output.python_file(tables, trusts_other_code, _) {
-  any cli.read<Options>(_, _, _, _, _) returned options {
-    trusts_other_code == options.trust_other_code
-      and every table in tables { not options.approved.is_empty() or table.approved.is_empty() }
-  }
-}
-
-// Each table has just the approvals that were read for it, from all of the files that were given.
-claim before output.python_file(tables, _, _) {
-  any cli.read<Options>(_, _, _, _, _) returned options {
-    any read_approvals(files, _) returned all_approvals {
-      identical(files, options.approved)
-        and every table in tables { has_own_approvals(table, all_approvals) }
-    }
-  }
-}
-
-// A rewrite is of the script that was replayed, and is told of each of its tables.
-claim before rewrite.script_copy(source, tables, left_out, _, _) {
-  any replay.run(replayed) returned outcome {
-    replayed == source and are_all_of(outcome.tables, tables, left_out)
-  }
-}
-
-// It has the same trust and approvals as the clean file would.
-claim before rewrite.script_copy(_, tables, _, trusts_other_code, _) {
-  any cli.read<Options>(_, _, _, _, _) returned options {
-    trusts_other_code == options.trust_other_code
-      and (every table in tables { not options.approved.is_empty() or table.approved.is_empty() })
-      and any read_approvals(files, _) returned all_approvals {
-        identical(files, options.approved)
-          and every table in tables { has_own_approvals(table, all_approvals) }
-      }
-  }
-}
-
-// Notes are left out exactly if the command line asks for that.
-claim before output.python_file(_, _, notes) {
-  any cli.read<Options>(_, _, _, _, _) returned options {
-    (notes is :only_for_comments) == options.no_notes
-  }
-}
-
-claim before rewrite.script_copy(_, _, _, _, notes) {
-  any cli.read<Options>(_, _, _, _, _) returned options {
-    (notes is :only_for_comments) == options.no_notes
-  }
-}
-
-// The file that's replaced has been found not to be any other that the command line names.
-claim before io.save(out, _, _) {
-  any cli.read<Options>(_, _, _, _, _) returned options {
-    io.is_same_file(options.script.path(), out) returned false
-      and (every file in options.approved { io.is_same_file(file.path(), out) returned false })
-      and if options.suggest is some(file) { io.is_same_file(file.path(), out) returned false }
-  }
-}
-
-// It's only saved once the suggestions' path has been found to be free, and not to be its own.
-claim before io.save(out, _, _) {
-  any cli.read<Options>(_, _, _, _, _) returned options {
-    if options.suggest is some(file) {
-      io.exists(file.path()) returned false
-        and (io.is_within(file.path(), out) returned false
-          or io.is_within(out, file.path()) returned false)
-    }
-  }
-}
-
-claim never uses files except [files.read, io.save, io.save_new]
 
 // Audits the spelling tables in a Python script, without running it.
 data Options {
@@ -141,16 +49,22 @@ Options is cli.Cli {
 
 type Failure { message: Text }
 
-// The option that names the file to replace.
-fn Options.output_flag(self) -> Str {
-  if @rewrite is none { "--out" } else { "--rewrite" }
+table Form   | flag: Str {
+  clean_file | "--out"
+  whole_copy | "--rewrite"
+}
+
+// The one file that a run may replace.
+data Output { form: Form, path: Path }
+
+fn Options.output(self) -> Output? {
+  if @out is some(file) { return Output { form: :clean_file, path: file.path() } }
+  @rewrite.map(file => Output { form: :whole_copy, path: file.path() })
 }
 
 fn Options.notes(self) -> Notes {
   if @no_notes { :only_for_comments } else { :everywhere }
 }
-
-fn Options.same_outputs(self) -> Text { "{@output_flag()} and --suggest name the same file" }
 
 fn replay_script(source: [u8]) -> Outcome {
   replay.run(source) catch e {
@@ -218,26 +132,6 @@ fn read_approvals(files: [cli.File], tables: [Table]) -> List<Approval> {
   approved
 }
 
-// Each audited table was replayed, and each that was replayed is audited or left out.
-spec fn are_all_of(replayed: [Table], tables: [CleanTable], left_out: [Table]) -> Bool {
-  (every table in tables {
-    any found in replayed { identical(table.original, found) }
-  })
-    and every found in replayed {
-      (any table in tables { identical(table.original, found) })
-        or any other in left_out { identical(other, found) }
-    }
-}
-
-// It has all of the approvals that name it, and no others.
-spec fn has_own_approvals(table: CleanTable, all_approvals: [Approval]) -> Bool {
-  every change: Change {
-    table.approved.has(change) == any each in all_approvals {
-      each.change == change and table.original.names.has(each.table_name)
-    }
-  }
-}
-
 fn clean_table(original: Table, all_approvals: [Approval]) -> CleanTable {
   claim if succeeds { identical(result.original, original) }
   claim if succeeds { has_own_approvals(result, all_approvals) }
@@ -249,39 +143,58 @@ fn clean_table(original: Table, all_approvals: [Approval]) -> CleanTable {
   }
 }
 
-fn save_tables(out: Path, tables: [CleanTable], options: Options) {
-  text = output.python_file(tables, options.trust_other_code, options.notes()) catch refusal {
-    fail not_written(refusal.explanation())
+fn contents_for(
+  form: Form,
+  source: [u8],
+  tables: [CleanTable],
+  left_out: [Table],
+  options: Options,
+) -> List<u8> {
+  (trusts, wanted) = (options.trust_other_code, options.notes())
+  {
+    match form {
+      :clean_file => output.python_file(tables, trusts, wanted).into_bytes()
+      :whole_copy => rewrite.script_copy(source, tables, left_out, trusts, wanted)
+    }
+  } catch refusal {
+    fail Failure { message: "no table was written: {refusal.explanation()}" }
   }
-
-  save_output(out, text, options)
 }
 
-fn save_copy(out: Path, source: [u8], tables: [CleanTable], left_out: [Table], options: Options) {
-  (trusts, notes) = (options.trust_other_code, options.notes())
-  written = rewrite.script_copy(source, tables, left_out, trusts, notes) catch refusal {
-    fail not_written(refusal.explanation())
-  }
-
-  save_output(out, written, options)
-}
-
-fn not_written(reason: Str) -> Failure { Failure { message: "no table was written: {reason}" } }
-
-fn save_output(out: Path, contents: [u8], options: Options) {
+fn Output.save(self, contents: [u8], options: Options) {
   if options.suggest is some(file) {
-    refuse_if_taken(file.path(), out, options) catch io.Error(e) { fail Failure { message: "{e}" } }
+    @check_suggestions_can_follow(file.path()) catch io.Error(e) { fail Failure { message: "{e}" } }
   }
 
-  io.save(out, contents) catch e { fail Failure { message: "{e}" } }
+  io.save(@path, contents) catch e { fail Failure { message: "{e}" } }
 }
 
-// Fails if the suggestions' file exists, or would once `out` had been saved.
-fn refuse_if_taken(file: Path, out: Path, options: Options) {
+// Fails if the suggestions' file exists, or would once this one had been saved.
+fn Output.check_suggestions_can_follow(self, file: Path) {
   if io.exists(file) { fail io.error(file, :exists) }
-  if io.is_within(file, out) and io.is_within(out, file) {
-    fail Failure { message: options.same_outputs() }
+  if io.is_within(file, @path) and io.is_within(@path, file) { fail @clash_with_suggestions() }
+}
+
+fn Output.check_replaces_no_named_file(self, options: Options) {
+  claim if succeeds {
+    every file in options.approved { io.is_same_file(file.path(), @path) returned false }
   }
+
+  is_input = Failure { message: "{@form.flag} names one of the inputs" }
+  if @would_replace(options.script) { fail is_input }
+  for file in options.approved {
+    if @would_replace(file) { fail is_input }
+  }
+
+  if options.suggest is some(file) and @would_replace(file) { fail @clash_with_suggestions() }
+}
+
+fn Output.would_replace(self, file: cli.File) -> Bool {
+  io.is_same_file(file.path(), @path) catch e { fail Failure { message: "{e}" } }
+}
+
+fn Output.clash_with_suggestions(self) -> Failure {
+  Failure { message: "{@form.flag} and --suggest name the same file" }
 }
 
 // A file that's already there may hold a volunteer's decisions, so it's never replaced.
@@ -291,27 +204,9 @@ fn save_suggestions(file: Path, tables: [CleanTable], audits: [Audit]) {
   io.save_new(file, text) catch e { fail Failure { message: "{e}" } }
 }
 
-fn refuse_to_overwrite(kept: Path, out: Path, message: Str) {
-  is_same = io.is_same_file(kept, out) catch e { fail Failure { message: "{e}" } }
-  if is_same { fail Failure { message } }
-}
-
-fn refuse_other_files(out: Path, options: Options) {
-  claim if succeeds {
-    every file in options.approved { io.is_same_file(file.path(), out) returned false }
-  }
-
-  is_input = "{options.output_flag()} names one of the inputs"
-  refuse_to_overwrite(options.script.path(), out, is_input)
-  for file in options.approved { refuse_to_overwrite(file.path(), out, is_input) }
-  if options.suggest is some(file) {
-    refuse_to_overwrite(file.path(), out, options.same_outputs())
-  }
-}
-
 fn run(options: Options) -> u8 {
-  if options.out is some(out) { refuse_other_files(out.path(), options) }
-  if options.rewrite is some(out) { refuse_other_files(out.path(), options) }
+  out = options.output()
+  if out is some(file) { file.check_replaces_no_named_file(options) }
 
   source = io.read(options.script.path()) catch e { fail Failure { message: "{e}" } }
   outcome = replay_script(source)
@@ -325,7 +220,7 @@ fn run(options: Options) -> u8 {
   approved = read_approvals(options.approved, originals)
   tables = originals.map(original => clean_table(original, approved))
   prove every at, original in originals { identical(tables[at].original, original) }
-  prove are_all_of(outcome.tables, tables, left_out)
+  prove were_replayed(tables, outcome) and are_all_of(outcome, tables, left_out)
   project_rules = Rules { case: options.case, spacing: options.spacing }
   audits = tables.map(table => Audit(table.rows(), project_rules))
   reports = List.filled_by(tables.size, at => Report(tables[at], audits[at]))
@@ -336,8 +231,10 @@ fn run(options: Options) -> u8 {
     fail Failure { message: "the report is incomplete: {e}" }
   }
 
-  if options.out is some(out) { save_tables(out.path(), tables, options) }
-  if options.rewrite is some(out) { save_copy(out.path(), source, tables, left_out, options) }
+  if out is some(file) {
+    file.save(contents_for(file.form, source, tables, left_out, options), options)
+  }
+
   if options.suggest is some(file) { save_suggestions(file.path(), tables, audits) }
 
   if reports.any(each => each.has_findings()) { 1 } else { 0 }
@@ -347,5 +244,108 @@ fn main() -> u8 {
   options = cli.read<Options>("spelling-audit") catch e { return cli.report(e) }
   run(options) catch failure {
     io.report(2, "spelling-audit: {system.unquoted_line(failure.message)}")
+  }
+}
+
+// No file is written in any other way than these, which the claims below are about.
+claim never uses files except [files.read, io.save, io.save_new]
+
+// The only file that's ever replaced has passed python_file's checks, or for --rewrite,
+// script_copy's.
+claim before io.save(_, contents, _) {
+  any cli.read<Options>(_, _, _, _, _) returned options {
+    if options.rewrite is none {
+      any output.python_file(_, _, _) returned text { contents == text.bytes }
+    } else {
+      any rewrite.script_copy(_, _, _, _, _) returned written { contents == written }
+    }
+  }
+}
+
+// Each of the two is given the tables that were replayed, so that none of their doubts is lost on
+// the way. A copy is also of the very script that was replayed, and is told of all its tables.
+claim before output.python_file(tables, _, _) {
+  any replay.run(_) returned outcome { were_replayed(tables, outcome) }
+}
+
+claim before rewrite.script_copy(source, tables, left_out, _, _) {
+  any replay.run(replayed) returned outcome {
+    were_replayed(tables, outcome) and replayed == source and are_all_of(outcome, tables, left_out)
+  }
+}
+
+// Each of the two is given just what the command line asks for.
+claim before output.python_file(tables, trusts_other_code, wanted) {
+  any cli.read<Options>(_, _, _, _, _) returned options {
+    any read_approvals(files, _) returned approved {
+      identical(files, options.approved)
+        and is_as_asked(options, approved, tables, trusts_other_code, wanted)
+    }
+  }
+}
+
+claim before rewrite.script_copy(_, tables, _, trusts_other_code, wanted) {
+  any cli.read<Options>(_, _, _, _, _) returned options {
+    any read_approvals(files, _) returned approved {
+      identical(files, options.approved)
+        and is_as_asked(options, approved, tables, trusts_other_code, wanted)
+    }
+  }
+}
+
+// The file that's replaced has been found not to be any other that the command line names.
+claim before io.save(out, _, _) {
+  any cli.read<Options>(_, _, _, _, _) returned options {
+    io.is_same_file(options.script.path(), out) returned false
+      and (every file in options.approved { io.is_same_file(file.path(), out) returned false })
+      and if options.suggest is some(file) { io.is_same_file(file.path(), out) returned false }
+  }
+}
+
+// It's only saved once the suggestions' path has been found to be free, and not to be its own.
+claim before io.save(out, _, _) {
+  any cli.read<Options>(_, _, _, _, _) returned options {
+    if options.suggest is some(file) {
+      io.exists(file.path()) returned false
+        and (io.is_within(file.path(), out) returned false
+          or io.is_within(out, file.path()) returned false)
+    }
+  }
+}
+
+spec fn were_replayed(tables: [CleanTable], outcome: Outcome) -> Bool {
+  every table in tables {
+    any found in outcome.tables { identical(table.original, found) }
+  }
+}
+
+// Each table that was replayed is audited or left out.
+spec fn are_all_of(outcome: Outcome, tables: [CleanTable], left_out: [Table]) -> Bool {
+  every found in outcome.tables {
+    (any table in tables { identical(table.original, found) })
+      or any other in left_out { identical(other, found) }
+  }
+}
+
+// Other code is trusted, and notes are left out, exactly if the options say so. Each table has just
+// the approvals that were read for it.
+spec fn is_as_asked(
+  options: Options,
+  all_approvals: [Approval],
+  tables: [CleanTable],
+  trusts_other_code: Bool,
+  wanted: Notes,
+) -> Bool {
+  trusts_other_code == options.trust_other_code
+    and (wanted is :only_for_comments) == options.no_notes
+    and every table in tables { has_own_approvals(table, all_approvals) }
+}
+
+// It has all of the approvals that name it, and no others.
+spec fn has_own_approvals(table: CleanTable, all_approvals: [Approval]) -> Bool {
+  every change: Change {
+    table.approved.has(change) == any each in all_approvals {
+      each.change == change and table.original.names.has(each.table_name)
+    }
   }
 }
