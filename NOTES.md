@@ -82,7 +82,7 @@
   it. If several statements share a line, such a heading is the first one's.
 - A `#!` on line 1 and an encoding declaration aren't copied into a table, since they're about the file.
 - A note has its entry's comments and their continuations on the same line, so that they can't be taken for
-  another's. An earlier run's note counts as a comment.
+  another's.
 - With `--no-notes`, the note of an entry that's merged or removed with approval also stays if an entry that it
   overrode has a comment. The notes inside it, of those that have none, go. So does every note of a change, since
   that entry keeps its own comments.
