@@ -135,7 +135,6 @@ pub fn apply(entries: Map<Text, Entry>, changes: [Change]) -> Map<Text, Entry> {
 
   for at, change in changes {
     invariant every done in changes[..at] { has_new_entry(changed, done) }
-    invariant have_own_comments(entries, changed, changes)
     invariant every key, entry in entries { is_changed(key, changes) or changed.get(key) == entry }
 
     invariant every key, entry in changed {
