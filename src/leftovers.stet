@@ -50,6 +50,7 @@ pub fn Leftovers.mark_taken(edit self, held: Holdings) {
 // The name has lost a later answer for this key, so this line now stands for the earlier ones too.
 pub fn Leftovers.remove_again(edit self, key: Text, line: Int) {
   claim @has_items_of(old self)
+  claim every entry: Entry { @has_lost(entry) == (old self).has_lost(entry) }
 
   @removals.remove_again(key, line)
 }
@@ -62,6 +63,12 @@ pub fn Leftovers.move_on(edit self, left: Holdings, next: Holdings) {
     @following.has(item)
       == (((old @following).has(item) or (left.has(item) and not next.has(item)))
         and not @taken.has(item))
+  }
+
+  claim every entry: Entry {
+    @has_lost(entry)
+      == ((old self).has_lost(entry)
+        or (left.dictionary.has_entry(entry) and not next.dictionary.has_entry(entry)))
   }
 
   if not @is_sifted { @following = @following.difference(@taken) }
@@ -77,6 +84,10 @@ pub fn Leftovers.join(edit self, take other: Leftovers) {
   claim every item: Item {
     @following.has(item) == ((old @following).has(item) or (old other).following.has(item))
       and @taken.has(item) == ((old @taken).has(item) or (old other).taken.has(item))
+  }
+
+  claim every entry: Entry {
+    @has_lost(entry) == ((old self).has_lost(entry) or (old other).has_lost(entry))
   }
 
   if other.size() > @size() {
@@ -96,6 +107,9 @@ fn Leftovers.size(self) -> Int { @following.size() + @taken.size() }
 // Each entry gets the line that removed it from the other dictionary.
 fn copy_losers(edit dictionary: Dictionary, losers: Set<Entry>, from: Dictionary) {
   claim dictionary.has_winners_of(old dictionary)
+  claim every entry: Entry {
+    dictionary.has_entry(entry) == ((old dictionary).has_entry(entry) or losers.has(entry))
+  }
 
   for loser in losers { dictionary.put_loser(loser, from.removal_line(loser)) }
 }
