@@ -17,6 +17,9 @@ REACHING_ATTRIBUTES = {"f_globals", "f_locals", "__globals__", "__self__"}
 REACHING_MODULES = {"builtins", "__main__"}
 MODULE_FINDERS = {"getmodule", "import_module", "__import__"}
 
+# What a use of one of these does depends on whether the name is still the builtin's.
+SHADOWABLE_BUILTINS = READING_BUILTINS | {"locals", "vars"}
+
 FUNCTIONS = ast.FunctionDef | ast.AsyncFunctionDef | ast.Lambda
 COMPREHENSIONS = ast.ListComp | ast.SetComp | ast.DictComp | ast.GeneratorExp
 
@@ -43,6 +46,17 @@ class Scope(NamedTuple):
 
     def binds(self, name):
         return name in self.local_names or name in self.class_names
+
+
+def find_in_script(module):
+    """Returns the builtins that a script shadows anywhere, and its hazards.
+
+    A use such as len(T) isn't harmless if the script has a len of its own, even further down. Only a search of the
+    whole script shows that, so then it has to be searched again.
+    """
+    found = list(find(module))
+    shadowed = SHADOWABLE_BUILTINS & {hazard.name for hazard in found if hazard.effect == Effect.REBINDS}
+    return shadowed, list(find(module, shadowed)) if shadowed else found
 
 
 def find(root, shadowed_builtins=frozenset()):

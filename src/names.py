@@ -14,11 +14,9 @@ class Names:
         self.name_counts = Counter()  # How many names each dictionary has now.
         self.constants = {}  # The string that each name has now.
 
-        # This takes two searches. A builtin such as len is only known to be harmless if the script binds
-        # that name nowhere, so all that it binds has to be found before any use can be judged.
-        self.bound_anywhere = {hazard.name for hazard in hazards.find(module) if hazard.effect == Effect.REBINDS}
+        self.shadowed_builtins, every_hazard = hazards.find_in_script(module)
         self.deferred_hazards = {}
-        for hazard in hazards.find(module, shadowed_builtins=self.bound_anywhere):
+        for hazard in every_hazard:
             if hazard.is_deferred:
                 self.deferred_hazards.setdefault(hazard.name, []).append(hazard)
         self.is_dict_builtin = not self.can_be_rebound_any_time("dict")

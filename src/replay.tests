@@ -328,6 +328,17 @@ test "a name is looked up where Python would look" {
   expect replayed("T = dict(a='1')\n{code}") == "T: a=1 {doubt}"
 }
 
+test "a function's use of a builtin is judged by what the script later does with that name" {
+  (code, doubt) = each(
+    ("def size(): return len(T)", ""),
+    ("def size(): return len(T)\nlen = steal", " exposed@2"),
+    ("def pick(): return vars", " exposed@2"),
+    ("def pick(): return vars\nvars = ['age']", ""),
+    ("def pick(): return locals\nlocals = ['Kent']", ""),
+  )
+  expect replayed("T = dict(a='1')\n{code}") == "T: a=1{doubt}"
+}
+
 test "a name whose string may have changed isn't used" {
   code = each("if old: V = '2'", "def f(): global V; V = '2'", "V += '2'", "from more import *")
   expect replayed("V = '1'\n{code}\nT = dict(a=V)") == "T: a=? not_text@3"

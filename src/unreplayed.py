@@ -21,7 +21,7 @@ class Unreplayed:
         for name, value in namings(node):
             if is_opaque_dictionary(value) and name not in dictionaries:
                 self.unread_lines.add(value.lineno)
-        for hazard in hazards.find(node, shadowed_builtins=self.names.bound_anywhere):
+        for hazard in hazards.find(node, self.names.shadowed_builtins):
             if hazard.is_deferred:
                 continue  # These apply whenever a name is given its value.
             affected = [*dictionaries, *self.names.constants] if hazard.name == EVERY_NAME else [hazard.name]
